@@ -56,10 +56,10 @@ pub fn Word.is_lower_case(self) -> Bool {
   false
 }
 
-// Whether it's no more than one letter of an alphabet, such as the J of "J. Okafor".
+// Whether it's a lone letter, such as the J of "J. Okafor". One Chinese character can be a name.
 pub fn Word.is_initial(self) -> Bool {
   for c in @spelling.chars {
-    if is_unspaced(c) { return false }
+    if is_unspaced(c) { return unicode.script(c) != :han }
   }
 
   @folded.char_count() <= 1

@@ -1,0 +1,49 @@
+fn by_writer(name: Str, text: Str) -> Text { Anonymous.of(text, Names.of(name), Names()).text }
+
+fn by_classmate_of(name: Str, text: Str) -> Text {
+  Anonymous.of(text, Names(), Names.of(name)).text
+}
+
+test "the writer's name is hidden whatever its case, accents or order" {
+  expect by_writer("José García", "I am JOSE. garcia, José's son") == "I am █. █, █'s son"
+  expect by_writer("Jose Garcia", "Yours, García José") == "Yours, █"
+  expect by_writer("Ana Ruiz", "AnaRuiz2004 and ana_ruiz") == "█2004 and █_█"
+  expect by_writer("Seán O'Brien-Lee", "By Sean O’Brien-Lee.") == "By █."
+}
+
+test "a longer word that has the name in it is left, and so is a lone letter" {
+  expect by_writer("Ana I. Ruiz", "I like a banana analysis.") == "I like a banana analysis."
+}
+
+test "a name that's an everyday word is hidden where it's used as a name" {
+  expect by_writer("Will Chen", "I will go. Will is my name.") == "I will go. █ is my name."
+  expect by_writer("May Chen", "it may be by may chen") == "it may be by █"
+}
+
+test "a classmate's name is hidden if it has a capital" {
+  expect by_classmate_of("Tom Green", "Tom likes green tea.") == "█ likes green tea."
+  expect by_classmate_of("Wei He", "He met Mr He and wei he.") == "He met Mr █ and █."
+}
+
+test "a name is found in writing that has no spaces" {
+  expect by_writer("王小明", "我叫小明。") == "我叫█。"
+  expect by_writer("さくら", "わたしはさくらです。さかな") == "わたしは█です。さかな"
+  expect by_writer("김민수", "민수는 학생입니다") == "█는 학생입니다"
+}
+
+test "addresses and name headings are hidden though nobody typed them in" {
+  expect by_writer("Ekaterina", "Name: Katya P\r\nNote: hi") == "Name: █\nNote: hi"
+  expect by_writer("Ekaterina", "Écris à kat.p9@mail.example. Or @katp, @ 5")
+    == "Écris à █. Or █, @ 5"
+}
+
+test "a reported word is hidden even if it's an everyday one" {
+  var essay = Anonymous.of("my friend will", Names(), Names())
+  essay.hide(Names.of("Will"), :reported)
+  expect essay.text == "my friend █"
+}
+
+test "the writer's name is gone from any text round it" (before: Text, after: Text) {
+  text = by_writer("Zofia Nowak", "{before} zofia NOWAK {after} Nowak")
+  expect words.split(text).all(word => word.folded != "zofia" and word.folded != "nowak")
+}

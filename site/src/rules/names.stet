@@ -1,0 +1,109 @@
+// Recognizes students' names without keeping them. Only a number is kept for each word of a name,
+// and nothing says which essay it came with.
+import json { Json }
+import ./words { Word }
+
+// The most characters in a name that's written without spaces.
+const longest_run = 12
+
+// Words that are names too. Hiding every "will" would spoil Will's essay, and give him away.
+const everyday_words: List<Text> = """
+  a am an and are art as be by can da de del der di do dos el go grace he her hope in is it joy la
+  le lee long love man mark may me min more my no of on or park rose say see she so son sun than the
+  to van von way will with you young
+  """.words()
+  .list()
+  .map(word => Text(word))
+
+// How much reason there is to think that a word is meant as a name.
+pub type Suspicion = classmate | writer | reported
+type Casing = lower | opens_sentence | capital
+
+table is_meant_as_name(suspicion: Suspicion, is_everyday: Bool, casing: Casing) -> Bool {
+  :reported  | _     | _               => true
+  _          | _     | :capital        => true
+  :writer    | false | _               => true
+  :writer    | true  | :opens_sentence => true
+  :classmate | false | :opens_sentence => true
+  _          | _     | _               => false
+}
+
+pub type Names { fingerprints: List<u32> = [] }
+pub Names is Json
+
+pub fn Names.new() -> Names { Names {} }
+
+// Each word of the name counts, and so does each run of its words, spaced or run together.
+pub fn Names.of(name: Str) -> Names {
+  parts = words.split(name).filter(word => not word.spelling.is_empty())
+  var names = Names()
+  for start, part in parts {
+    if not part.is_initial() { names.fingerprints.push(fingerprint(part.folded)) }
+    for end in start + 2..=parts.size {
+      run = parts[start..end]
+      names.fingerprints.push(fingerprint(phrase(run)))
+      names.fingerprints.push(fingerprint(run.map(word => word.folded).join("")))
+    }
+  }
+
+  names
+}
+
+// They're sorted, since the order in which they came would match names to essays.
+pub fn Names.add(edit self, others: Names) {
+  for other in others.fingerprints {
+    if not @fingerprints.has(other) { @fingerprints.push(other) }
+  }
+
+  @fingerprints.sort()
+}
+
+pub fn Names.is_empty(self) -> Bool { @fingerprints.is_empty() }
+
+pub fn Names.has(self, folded: Str) -> Bool { @fingerprints.has(fingerprint(folded)) }
+
+// Whether the word at this place in a text is one of the names, or part of one.
+pub fn Names.is_name_at(self, text: [Word], at: Size, suspicion: Suspicion) -> Bool {
+  require at < text.size
+
+  // However it's typed, the writer's name only gets through if it's also an everyday word.
+  claim if @has(text[at].folded) and suspicion != :classmate {
+    result or (is_everyday(text[at]) and text[at].is_lower_case())
+  }
+
+  word = text[at]
+  if @has(word.folded) and is_meant_as_name(suspicion, is_everyday(word), casing(text, at)) {
+    return true
+  }
+
+  @is_in_phrase(text, at)
+}
+
+pub fn is_everyday(word: Word) -> Bool { everyday_words.has(word.folded) }
+
+fn casing(text: [Word], at: Size) -> Casing {
+  if text[at].is_lower_case() { return :lower }
+  opens_sentence = at == 0 or text[at].before.bytes.any(byte => byte is '.' | '!' | '?' | '\n')
+  if opens_sentence { :opens_sentence } else { :capital }
+}
+
+// Finds two words that are a name together, such as "may chen", and names that have no spaces.
+fn Names.is_in_phrase(self, text: [Word], at: Size) -> Bool {
+  for start in max(0, at + 1 - longest_run)..=at {
+    for end in start + 2..=min(text.size, start + longest_run) {
+      if end > start + 2 and not text[end - 1].before.is_empty() { break }
+      if end > at and @has(phrase(text[start..end])) { return true }
+    }
+  }
+
+  false
+}
+
+fn phrase(run: [Word]) -> Text { run.map(word => word.folded).join(" ") }
+
+// This is the FNV-1a hash. It hides a word from someone who reads it, but not from one who guesses.
+pub fn fingerprint(text: Str) -> u32 {
+  var hash: u32 = 0x811c9dc5
+  for byte in text.bytes { hash = (hash ^ byte) *% 0x01000193 }
+  hash
+}
