@@ -1,0 +1,26 @@
+// Essays and tutors are known by their places in a round's lists, from which nothing is removed.
+import json { Json }
+
+// The essays are in a fixed order, so that a pair is the same whichever way round it's shown.
+pub data Pair { first: Size, second: Size } where first < second
+pub data Showing { tutor: Size, pair: Pair }
+pub type Answer = first | second | passed
+
+// A tutor's choice of the stronger essay.
+pub data Pick { tutor: Size, winner: Size, loser: Size }
+
+pub Pair is Json
+pub Showing is Json
+pub Answer is Json
+
+pub fn Pair.has(self, essay: Size) -> Bool { essay == @first or essay == @second }
+
+pub fn Pick.has(self, essay: Size) -> Bool { essay == @winner or essay == @loser }
+
+pub fn Showing.pick(self, answer: Answer) -> Pick? {
+  match answer {
+    :first => Pick { tutor: @tutor, winner: @pair.first, loser: @pair.second }
+    :second => Pick { tutor: @tutor, winner: @pair.second, loser: @pair.first }
+    :passed => none
+  }
+}

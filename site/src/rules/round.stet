@@ -1,0 +1,191 @@
+// A round of marking: the essays on one task, the tutors, and every pair that each has been shown.
+// This is all that the page saves.
+import json { Json }
+import unicode
+import ./anonymous { Anonymous }
+import ./code_names
+import ./names { Names }
+import ./pairs { Answer, Pair, Pick, Showing }
+import ./scale { Grade, Scale }
+import ./words
+
+const longest_name = 80
+
+pub data Essay {
+  body: Anonymous,
+  fingerprint: u32,  // This is of the text as it was pasted, to notice if it's pasted again.
+  known_grade: Grade? = none,  // A graded example has one.
+  is_set_aside: Bool = false,
+}
+
+pub data Tutor { name: Text, has_left: Bool = false }
+
+// The pair that's on show, and its number in the tutor's turn.
+pub data Desk { showing: Showing, number: Int }
+
+pub table Refusal | message: Str {
+  no_text         | "Paste the essay’s text first."
+  no_student      | "Type the student’s name, so that it can be cut out of the essay."
+  long_name       | "That’s too long for a name."
+  same_essay      | "This essay is already in the round."
+  no_tutor        | "Type the tutor’s name first."
+  same_tutor      | "There’s already a tutor with that name."
+  off_the_scale   | "That grade isn’t on this round’s scale."
+  scale_in_use    | "The scale can’t change once an example has a grade on it."
+}
+
+pub type Round {
+  pub task: Text = "",
+  pub readonly scale: Scale,
+  pub readonly seed: u16,
+  pub readonly essays: List<Essay> = [],
+  pub readonly tutors: List<Tutor> = [],
+  // A pair is entered here as passed at the moment it's shown, so it counts as seen however it
+  // ends.
+  pub readonly answers: Map<Showing, Answer> = Map(),
+  pub readonly desk: Desk? = none,
+  students: Names = Names(),
+}
+  claim every showing, _ in @answers {
+    showing.tutor < @tutors.size and showing.pair.second < @essays.size
+  }
+  claim if @desk is some(desk) { @answers.has(desk.showing) }
+  claim every essay in @essays { (essay.known_grade else 0) <= @scale.top }
+
+pub Essay is Json
+pub Tutor is Json
+pub Desk is Json
+pub Round is Json
+
+pub fn Round.new(scale: Scale, seed: u16) -> Round { Round { scale, seed } }
+
+// Every change but `show` claims this: no pair is forgotten, and none is put on the desk.
+spec fn shows_nothing_again(before: Round, after: Round) -> Bool {
+  (every showing, _ in before.answers { after.answers.has(showing) })
+    and (after.desk is none or after.desk == before.desk)
+}
+
+// This is the only way for a pair to reach the desk.
+pub fn Round.show(edit self, showing: Showing, number: Int) {
+  proved require not @answers.has(showing)
+  proved require showing.tutor < @tutors.size and showing.pair.second < @essays.size
+  claim @desk == Desk { showing, number } and @answers.has(showing)
+  claim every earlier, answer in old @answers { @answers.get(earlier) == answer }
+
+  @answers[showing] = :passed
+  @desk = Desk { showing, number }
+}
+
+// Gives or corrects the answer for a pair that has been shown.
+pub fn Round.answer(edit self, showing: Showing, answer: Answer) {
+  claim shows_nothing_again(old self, self)
+  claim every other, given in old @answers {
+    @answers.get(other) == if other == showing { answer } else { given }
+  }
+
+  if @answers.has(showing) { @answers[showing] = answer }
+}
+
+pub fn Round.clear_desk(edit self) {
+  claim shows_nothing_again(old self, self)
+
+  @desk = none
+}
+
+// The picks that count, which leaves out those about an essay that's been set aside.
+pub fn Round.picks(self) -> List<Pick> {
+  var picks = List<Pick>()
+  for showing, answer in @answers {
+    if @is_in_play(showing.pair) and showing.pick(answer) is some(pick) { picks.push(pick) }
+  }
+
+  picks
+}
+
+pub fn Round.is_in_play(self, pair: Pair) -> Bool {
+  not @essays[pair.first].is_set_aside and not @essays[pair.second].is_set_aside
+}
+
+pub fn Round.code_name(self, essay: Size) -> Text { code_names.code_name(@seed, essay) }
+
+// The essay as it would be kept, and as tutors would see it.
+pub fn Round.anonymize(self, text: Str, student: Str) -> Anonymous {
+  if student.char_count() > longest_name { fail Refusal.long_name }
+  Anonymous.of(text, Names.of(student), @students)
+}
+
+// Returns the new essay's place. A graded example needs no name, since many come from a handbook.
+pub fn Round.add_essay(edit self, text: Str, student: Str, known_grade: Grade? = none) -> Size {
+  claim shows_nothing_again(old self, self)
+  claim if fails { identical(self, old self) }
+
+  body = @anonymize(text, student)
+  wording = words.split(text).map(word => word.folded).join("")
+  fingerprint = names.fingerprint(wording)
+  writer = Names.of(student)
+  if wording.is_empty() { fail Refusal.no_text }
+  if writer.is_empty() and known_grade is none { fail Refusal.no_student }
+  if (known_grade else 0) > @scale.top { fail Refusal.off_the_scale }
+  if @essays.any(essay => essay.fingerprint == fingerprint) { fail Refusal.same_essay }
+
+  for edit essay in @essays { essay.body.hide(writer, :classmate) }
+  @students.add(writer)
+  @essays.push(Essay { body, fingerprint, known_grade })
+  @essays.size - 1
+}
+
+// Cuts a name that got through, such as a nickname, out of every essay.
+pub fn Round.hide_name(edit self, name: Str) {
+  claim shows_nothing_again(old self, self)
+
+  if name.char_count() > longest_name { fail Refusal.long_name }
+  reported = Names.of(name)
+  for edit essay in @essays { essay.body.hide(reported, :reported) }
+  @students.add(reported)
+}
+
+pub fn Round.set_known_grade(edit self, essay: Size, grade: Grade?) {
+  claim shows_nothing_again(old self, self)
+
+  if (grade else 0) > @scale.top { fail Refusal.off_the_scale }
+  @essays[essay].known_grade = grade
+}
+
+// An essay is never deleted, or pasting it again would bring back pairs that tutors have seen.
+pub fn Round.set_aside(edit self, essay: Size, is_set_aside: Bool) {
+  claim shows_nothing_again(old self, self)
+
+  @essays[essay].is_set_aside = is_set_aside
+  if @desk is some(desk) and not @is_in_play(desk.showing.pair) { @desk = none }
+}
+
+pub fn Round.has_examples(self) -> Bool { @essays.any(essay => essay.known_grade is not none) }
+
+pub fn Round.set_scale(edit self, scale: Scale) {
+  claim shows_nothing_again(old self, self)
+
+  if @has_examples() { fail Refusal.scale_in_use }
+  @scale = scale
+}
+
+// A tutor who left and comes back is the same tutor, and has still seen what they saw.
+pub fn Round.add_tutor(edit self, typed: Str) {
+  claim shows_nothing_again(old self, self)
+
+  name = unicode.words(typed).join(" ")
+  if name.is_empty() { fail Refusal.no_tutor }
+  if name.char_count() > longest_name { fail Refusal.long_name }
+  match @tutors.find_where(tutor => unicode.name_key(tutor.name) == unicode.name_key(name)) {
+    some(place) if @tutors[place].has_left => @tutors[place] = Tutor { name }
+    some(_) => fail Refusal.same_tutor
+    none => @tutors.push(Tutor { name })
+  }
+}
+
+// Their picks still count.
+pub fn Round.remove_tutor(edit self, tutor: Size) {
+  claim shows_nothing_again(old self, self)
+
+  @tutors[tutor].has_left = true
+  if @desk is some(desk) and desk.showing.tutor == tutor { @desk = none }
+}
