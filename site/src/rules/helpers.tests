@@ -1,0 +1,19 @@
+import ./evidence { Evidence }
+import ./pairs { Pick }
+import ./scale { Grade }
+
+// With only a few essays, generated picks often share one.
+pub type FewEssays = Size where it < 6
+pub type Mark = Grade where it <= 10
+
+// Marks out of 10, with one tutor's picks given as (winner, loser).
+pub fn marks(known_grades: [Grade?], wins: [(Size, Size)]) -> Evidence {
+  picks = wins.map(((winner, loser)) => Pick { tutor: 0, winner, loser })
+  Evidence { top: 10, known_grades, picks }
+}
+
+pub fn generated(examples: [(FewEssays, Mark)], wins: [(FewEssays, FewEssays)]) -> Evidence {
+  var known_grades: List<Grade?> = List.filled(6, none)
+  for (essay, mark) in examples { known_grades[essay] = mark }
+  marks(known_grades, wins.filter(win => win.0 != win.1).map(win => (Size(win.0), Size(win.1))))
+}
