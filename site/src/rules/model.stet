@@ -1,0 +1,163 @@
+// A Bayesian Bradley-Terry model, in which strength is measured in grades. The chance that a tutor
+// picks one essay over another is logistic(sharpness × the gap between their strengths).
+//
+// Before any picks, a graded example is believed to be very near its grade, which anchors the
+// scale. Any other essay is believed to be somewhere round the examples' average. That loose belief
+// is what keeps an essay's strength finite when it wins or loses every time.
+import ./cholesky { Cholesky, Triangle }
+import ./evidence { Evidence }
+import ./pairs { Pick }
+
+// An example may be anywhere in the step that its grade covers, and this is that step's deviation.
+const example_deviation = 0.29
+
+// Nobody knows how finely these tutors tell essays apart, so each of these is tried, and weighed by
+// how well it explains their picks. They're the log odds of a win by a fifth of the scale.
+const sharpnesses = [0.8, 1.3, 2.0, 3.2, 5.0]
+
+const most_steps = 50
+const most_halvings = 30
+const settled_within = 1e-4
+
+// A normal distribution over an essay's strength.
+pub data Belief { mean: F64, deviation: F64 }
+  where mean.is_finite() and deviation.is_finite() and deviation > 0.0
+
+pub data Fit { beliefs: List<Belief>, sharpness: F64 }
+
+pub fn Belief.variance(self) -> F64 { @deviation * @deviation }
+
+pub fn Belief.chance_below(self, strength: F64) -> F64 {
+  0.5 * ((@mean - strength) / (@deviation * 2.0.sqrt())).erfc()
+}
+
+pub fn Fit.chance_of_win(self, essay: Size, rival: Size) -> F64 {
+  logistic(@sharpness * (@beliefs[essay].mean - @beliefs[rival].mean))
+}
+
+pub fn Fit.of(evidence: Evidence) -> Fit {
+  claim result.beliefs.size == evidence.known_grades.size
+
+  priors = priors_for(evidence)
+  var strengths = priors.map(prior => prior.mean), trials = List<Trial>()
+  for log_odds in sharpnesses {
+    model = Model { priors, picks: evidence.picks, sharpness: log_odds / fifth_of_scale(evidence) }
+    strengths = model.likeliest(strengths)
+    trials.push(model.trial_at(strengths))
+  }
+
+  blend(trials, priors.size)
+}
+
+fn fifth_of_scale(evidence: Evidence) -> F64 { F64(max(evidence.top, 1)) / 5.0 }
+
+fn priors_for(evidence: Evidence) -> List<Belief> {
+  grades = evidence.known_grades.filter_map(known => known.map(grade => F64(grade)))
+  middle = if grades.is_empty() { F64(evidence.top) / 2.0 } else { grades.sum() / F64(grades.size) }
+  evidence.known_grades.map(known => match known {
+    some(grade) => Belief { mean: F64(grade), deviation: example_deviation }
+    none => Belief { mean: middle, deviation: fifth_of_scale(evidence) }
+  })
+}
+
+// The fit for one sharpness, with the log of how likely that makes the picks.
+type Trial { fit: Fit, log_weight: F64 }
+
+// Where the trials disagree about an essay, that adds to its deviation.
+fn blend(trials: [Trial], essay_count: Size) -> Fit {
+  best = trials.map(trial => trial.log_weight).max() else panic("a sharpness was tried")
+  beliefs = List.filled_by(essay_count, essay => {
+    mean = average(trials, best, fit => fit.beliefs[essay].mean)
+    variance = average(trials, best, fit => {
+      fit.beliefs[essay].variance() + (fit.beliefs[essay].mean - mean).powi(2)
+    })
+
+    Belief { mean, deviation: variance.sqrt() }
+  })
+
+  Fit { beliefs, sharpness: average(trials, best, fit => fit.sharpness) }
+}
+
+// Weights are taken relative to the best, since by themselves they'd round to zero.
+fn average(trials: [Trial], best: F64, value: fn(Fit) -> F64) -> F64 {
+  trials.sum(trial => (trial.log_weight - best).exp() * value(trial.fit))
+    / trials.sum(trial => (trial.log_weight - best).exp())
+}
+
+type Model { priors: [Belief], picks: [Pick], sharpness: F64 }
+
+// Newton's method. The posterior has just one peak, so any steps that climb will reach it.
+fn Model.likeliest(self, start: [F64]) -> List<F64> {
+  var strengths: List<F64> = start
+  for _ in 0..most_steps {
+    step = Cholesky.of(@curvature(strengths)).solve(@slope(strengths))
+    if step.all(change => change.abs() < settled_within) { break }
+    strengths = @climb(strengths, step)
+  }
+
+  strengths
+}
+
+// A whole step can overshoot the peak, so it's halved until it leads upward.
+fn Model.climb(self, strengths: [F64], step: [F64]) -> List<F64> {
+  height = @log_posterior(strengths)
+  for halvings in 0..most_halvings {
+    moved = List.filled_by(strengths.size, at => strengths[at] + step[at] * 0.5.powi(halvings))
+    if @log_posterior(moved) >= height { return moved }
+  }
+
+  strengths
+}
+
+// Laplace's approximation, which treats the posterior as a normal distribution round its peak.
+fn Model.trial_at(self, peak: [F64]) -> Trial {
+  factor = Cholesky.of(@curvature(peak))
+  variances = factor.inverse_diagonal()
+  beliefs =
+    List.filled_by(peak.size, at => Belief { mean: peak[at], deviation: variances[at].sqrt() })
+  Trial {
+    fit: Fit { beliefs, sharpness: @sharpness },
+    log_weight: @log_posterior(peak) - factor.log_determinant() / 2.0,
+  }
+}
+
+fn Model.log_posterior(self, strengths: [F64]) -> F64 {
+  var total = @picks.sum(pick => @chance_of(pick, strengths).ln())
+  for at, prior in @priors {
+    total -= (strengths[at] - prior.mean).powi(2) / (2.0 * prior.variance())
+  }
+
+  total
+}
+
+fn Model.slope(self, strengths: [F64]) -> List<F64> {
+  var slope = List<F64>()
+  for at, prior in @priors { slope.push((prior.mean - strengths[at]) / prior.variance()) }
+  for pick in @picks {
+    pull = @sharpness * (1.0 - @chance_of(pick, strengths))
+    slope[pick.winner] += pull
+    slope[pick.loser] -= pull
+  }
+
+  slope
+}
+
+fn Model.curvature(self, strengths: [F64]) -> Triangle {
+  var rows = List.filled_by(@priors.size, at => List.filled(at + 1, 0.0))
+  for at, prior in @priors { rows[at][at] = 1.0 / prior.variance() }
+  for pick in @picks {
+    chance = @chance_of(pick, strengths)
+    information = @sharpness * @sharpness * chance * (1.0 - chance)
+    rows[pick.winner][pick.winner] += information
+    rows[pick.loser][pick.loser] += information
+    rows[max(pick.winner, pick.loser)][min(pick.winner, pick.loser)] -= information
+  }
+
+  rows
+}
+
+fn Model.chance_of(self, pick: Pick, strengths: [F64]) -> F64 {
+  logistic(@sharpness * (strengths[pick.winner] - strengths[pick.loser]))
+}
+
+fn logistic(log_odds: F64) -> F64 { 1.0 / (1.0 + (-log_odds).exp()) }

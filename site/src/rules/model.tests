@@ -1,0 +1,74 @@
+import ./helpers { FewEssays, Mark, generated, marks }
+
+fn belief_in_last(evidence: Evidence) -> Belief {
+  Fit.of(evidence).beliefs[evidence.known_grades.size - 1]
+}
+
+// The same model for one essay that has met one example, graded 5, with no approximation: it sums
+// the posterior over a grid of both essays' strengths.
+fn summed_belief(wins: Int, losses: Int) -> Belief {
+  var mass = 0.0, total = 0.0, squares = 0.0
+  for sharpness in [0.4, 0.65, 1.0, 1.6, 2.5] {
+    for tenths in -100..=100 {
+      for example_tenths in -12..=12 {
+        (essay, example) = (F64(tenths) / 10.0, F64(example_tenths) / 10.0)
+        chance = 1.0 / (1.0 + (sharpness * (example - essay)).exp())
+        prior = (-(essay / 2.0).powi(2) / 2.0 - (example / 0.29).powi(2) / 2.0).exp()
+        weight = prior * chance.powi(wins) * (1.0 - chance).powi(losses)
+        mass += weight
+        total += weight * essay
+        squares += weight * essay * essay
+      }
+    }
+  }
+
+  Belief { mean: 5.0 + total / mass, deviation: (squares / mass - (total / mass).powi(2)).sqrt() }
+}
+
+test "the fit is near the exact posterior" {
+  (wins, losses) = each((3, 3), (8, 4), (5, 15))
+  fitted = belief_in_last(marks([5, none], List.filled(wins, (1, 0)) + List.filled(losses, (0, 1))))
+  exact = summed_belief(wins, losses)
+  expect (fitted.mean - exact.mean).abs() < 0.06
+  expect (fitted.deviation - exact.deviation).abs() < 0.06
+}
+
+test "an essay that beats a 4 and loses to an 8 is a 6" {
+  expect belief_in_last(marks([4, 8, none], [(2, 0), (1, 2)])).mean.round_to(3) == 6.0
+}
+
+test "a thousand wins or losses in a row still give a modest estimate" {
+  expect 7.0 < belief_in_last(marks([5, none], List.filled(1000, (1, 0)))).mean < 11.0
+  expect -1.0 < belief_in_last(marks([5, none], List.filled(1000, (0, 1)))).mean < 3.0
+}
+
+test "comparing two essays again and again says little about where they both stand" {
+  between: List<(Size, Size)> = List.filled(50, (1, 2)) + List.filled(50, (2, 1))
+  expect belief_in_last(marks([5, none, none], between + [(0, 1)])).deviation > 1.0
+  expect belief_in_last(marks([5, 5, none], between)).deviation < 0.5
+}
+
+test "the search reaches the peak" (examples: [(FewEssays, Mark)], wins: [(FewEssays, FewEssays)]) {
+  evidence = generated(examples, wins)
+  priors = priors_for(evidence)
+  model = Model { priors, picks: evidence.picks, sharpness: 2.5 }
+  peak = model.likeliest(priors.map(prior => prior.mean))
+  for essay in 0..peak.size {
+    for nudge in [-0.01, 0.01] {
+      var beside = copy peak
+      beside[essay] += nudge
+      expect model.log_posterior(beside) < model.log_posterior(peak)
+    }
+  }
+}
+
+test "every estimate is finite, and doesn't depend on the order of the picks" (
+  examples: [(FewEssays, Mark)],
+  wins: [(FewEssays, FewEssays)],
+) {
+  backward = Fit.of(generated(examples, wins.reversed()))
+  for essay, belief in Fit.of(generated(examples, wins)).beliefs {
+    expect -10.0 < belief.mean < 20.0
+    expect (belief.mean - backward.beliefs[essay].mean).abs() < 0.001
+  }
+}
