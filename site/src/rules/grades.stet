@@ -1,0 +1,105 @@
+// Turns the model's beliefs into grades, and says which of them to doubt.
+import ./evidence { Evidence }
+import ./links
+import ./model { Belief, Fit }
+import ./scale { Grade }
+
+const enough_comparisons = 5
+
+// Four fifths of a normal distribution is within this many deviations of its mean.
+const range_in_deviations = 1.2816
+
+pub table Doubt   | label: Str           | reason: Str {
+  won_all         | "Never lost"         | "It won every comparison, so it may be much stronger than this."
+  lost_all        | "Never won"          | "It lost every comparison, so it may be much weaker than this."
+  few_comparisons | "Few comparisons"    | "It has been compared fewer than five times."
+  above_examples  | "Above the examples" | "No example that tutors have compared is graded this high."
+  below_examples  | "Below the examples" | "No example that tutors have compared is graded this low."
+  wide_range      | "Wide range"         | "Its range covers more than three tenths of the scale."
+}
+
+// The model gives at least four chances in five that the true grade is from `low` to `high`.
+pub data Estimate { grade: Grade, low: Grade, high: Grade, belief: Belief, doubts: List<Doubt> }
+
+pub type Verdict = example(Grade) | unconnected | estimated(Estimate)
+
+pub fn Estimate.is_uncertain(self) -> Bool { not @doubts.is_empty() }
+
+pub fn verdicts(evidence: Evidence, fit: Fit) -> List<Verdict> {
+  require fit.beliefs.size == evidence.known_grades.size
+  claim result.size == evidence.known_grades.size
+
+  // An example keeps its grade, and any other essay has one exactly when it's connected to them.
+  claim every essay, verdict in result {
+    match evidence.known_grades[essay] {
+      some(grade) => verdict is :example(kept) and kept == grade
+      none => (verdict is :estimated(_)) == links.is_connected(evidence, essay)
+    }
+  }
+
+  // Nobody gets a grade that's off the scale, or one for an essay that no tutor has judged.
+  claim every essay, verdict in result {
+    if verdict is :estimated(estimate) {
+      estimate.grade <= evidence.top and any pick in evidence.picks { pick.has(essay) }
+    }
+  }
+
+  claim every essay, verdict in result {
+    if verdict is :estimated(estimate) and is_one_sided(evidence, essay) { estimate.is_uncertain() }
+  }
+
+  connected = links.connected(evidence)
+  List.filled_by(connected.size, essay => match evidence.known_grades[essay] {
+    some(grade) => Verdict.example(grade)
+    none if connected[essay] => :estimated(estimate_for(essay, evidence, fit.beliefs[essay]))
+    none => :unconnected
+  })
+}
+
+spec fn is_one_sided(evidence: Evidence, essay: Int) -> Bool {
+  (every pick in evidence.picks { pick.loser != essay })
+    or (every pick in evidence.picks { pick.winner != essay })
+}
+
+fn estimate_for(essay: Size, evidence: Evidence, belief: Belief) -> Estimate {
+  claim result.grade <= evidence.top
+  claim if is_one_sided(evidence, essay) { result.is_uncertain() }
+
+  reach = range_in_deviations * belief.deviation
+  grade = nearest_grade(belief.mean, evidence.top)
+  low = nearest_grade(belief.mean - reach, evidence.top)
+  high = nearest_grade(belief.mean + reach, evidence.top)
+  (wins, losses) = (evidence.wins(essay), evidence.losses(essay))
+  anchors = compared_example_grades(evidence)
+  doubts = Doubt.all.filter(doubt => match doubt {
+    :won_all => losses == 0
+    :lost_all => wins == 0
+    :few_comparisons => wins + losses < enough_comparisons
+    :above_examples => anchors.all(anchor => anchor < grade)
+    :below_examples => anchors.all(anchor => anchor > grade)
+    :wide_range => (high - low) * 10 > evidence.top * 3
+  })
+
+  Estimate { grade, low, high, belief, doubts }
+}
+
+fn nearest_grade(strength: F64, top: Grade) -> Grade { strength.round().to_int_clamped(0, top) }
+
+// An example that has never been compared anchors nothing.
+fn compared_example_grades(evidence: Evidence) -> List<Grade> {
+  var grades = List<Grade>()
+  for essay, known in evidence.known_grades {
+    if known is some(grade) and evidence.picks.any(pick => pick.has(essay)) { grades.push(grade) }
+  }
+
+  grades
+}
+
+// The chance of each grade. The two ends of the scale also take whatever lies beyond them.
+pub fn Estimate.chances(self, top: Grade) -> List<F64> {
+  List.filled_by(top + 1, grade => {
+    under = if grade == 0 { 0.0 } else { @belief.chance_below(F64(grade) - 0.5) }
+    up_to = if grade == top { 1.0 } else { @belief.chance_below(F64(grade) + 0.5) }
+    up_to - under
+  })
+}
