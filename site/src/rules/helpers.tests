@@ -1,5 +1,6 @@
 import ./evidence { Evidence }
 import ./pairs { Pick }
+import ./round { Round }
 import ./scale { Grade }
 
 // With only a few essays, generated picks often share one.
@@ -16,4 +17,15 @@ pub fn generated(examples: [(FewEssays, Mark)], wins: [(FewEssays, FewEssays)]) 
   var known_grades: List<Grade?> = List.filled(6, none)
   for (essay, mark) in examples { known_grades[essay] = mark }
   marks(known_grades, wins.filter(win => win.0 != win.1).map(win => (Size(win.0), Size(win.1))))
+}
+
+// A round that's marked out of 10, with an essay for each of `known_grades`.
+pub fn round_of(known_grades: [Grade?], tutors: [Str]) -> Round {
+  var round = Round(:out_of_10, 0)
+  for essay, known_grade in known_grades {
+    _ = round.add_essay("This is {round.code_name(essay)}.", "Zofia", known_grade)
+  }
+
+  for tutor in tutors { round.add_tutor(tutor) }
+  round
 }

@@ -1,0 +1,148 @@
+// Tutors take turns, and are each dealt the pairs that there's most to learn from.
+import ./evidence { Evidence }
+import ./links
+import ./model { Fit }
+import ./names
+import ./pairs { Answer, Pair, Showing }
+import ./round { Round }
+
+pub const pairs_in_a_turn = 5
+
+// Ends any turn that's under way. If the tutor has no pair left, no new one begins.
+pub fn begin(edit round: Round, tutor: Size) {
+  require tutor < round.tutors.size
+
+  deal(edit round, tutor, 1)
+}
+
+// Answers the pair on the desk, and deals the next. It returns false, and does nothing, if that
+// isn't the pair that the tutor was looking at, as when another tab has answered it.
+pub fn answer(edit round: Round, showing: Showing, given: Answer) -> Bool {
+  claim result == ((old round).desk?.showing == showing)
+  claim if result { round.answers.get(showing) == given } else { identical(round, old round) }
+  claim if result and round.desk is some(desk) { not (old round).answers.has(desk.showing) }
+
+  desk = round.desk else return false
+  if desk.showing != showing { return false }
+  round.answer(showing, given)
+  round.clear_desk()
+  if desk.number < pairs_in_a_turn { deal(edit round, showing.tutor, desk.number + 1) }
+  true
+}
+
+fn deal(edit round: Round, tutor: Size, number: Int) {
+  require tutor < round.tutors.size
+
+  match next_pair(round, tutor) {
+    some(pair) => round.show(Showing { tutor, pair }, number)
+    none => round.clear_desk()
+  }
+}
+
+fn next_pair(round: Round, tutor: Size) -> Pair? {
+  claim match result {
+    some(pair) => is_on_offer(round, tutor, pair)
+    none => every pair: Pair { not is_on_offer(round, tutor, pair) }
+  }
+
+  claim if result is some(pair) { not round.answers.has(Showing { tutor, pair }) }
+
+  matchmaker = Matchmaker.of(round, tutor)
+  pairs_on_offer(round, tutor)
+    .max_by(pair => (matchmaker.connects(pair), matchmaker.interest(pair)))
+}
+
+pub fn pairs_on_offer(round: Round, tutor: Size) -> List<Pair> {
+  claim every pair: Pair { result.has(pair) == is_on_offer(round, tutor, pair) }
+
+  var pairs = List<Pair>()
+  for second in 0..round.essays.size {
+    invariant every found: Pair {
+      pairs.has(found) == (found.second < second and is_on_offer(round, tutor, found))
+    }
+
+    for first in 0..second {
+      invariant every found: Pair {
+        was_tried = found.second < second or (found.second == second and found.first < first)
+        pairs.has(found) == (was_tried and is_on_offer(round, tutor, found))
+      }
+
+      pair = Pair { first, second }
+      if is_on_offer(round, tutor, pair) { pairs.push(pair) }
+    }
+  }
+
+  pairs
+}
+
+// Two examples are never paired, since their grades already say which is the stronger.
+fn is_on_offer(round: Round, tutor: Size, pair: Pair) -> Bool {
+  pair.second < round.essays.size
+    and round.is_in_play(pair)
+    and (round.essays[pair.first].known_grade is none
+      or round.essays[pair.second].known_grade is none)
+    and not round.answers.has(Showing { tutor, pair })
+}
+
+// The first tutor after the latest one who still has a pair to see.
+pub fn next_tutor(round: Round) -> Size? {
+  start = round.answers.keys().last().map(showing => showing.tutor + 1) else 0
+  for offset in 0..round.tutors.size {
+    tutor = (start + offset) % round.tutors.size
+    if not round.tutors[tutor].has_left and not pairs_on_offer(round, tutor).is_empty() {
+      return tutor
+    }
+  }
+
+  none
+}
+
+// The pair as (left, right). The sides are mixed, so that a liking for one side favors no essay.
+pub fn sides(showing: Showing) -> (Size, Size) {
+  Pair { first, second } = showing.pair
+  is_swapped = names.fingerprint("{showing.tutor} {first} {second}") % 1001 < 500
+  if is_swapped { (second, first) } else { (first, second) }
+}
+
+type Matchmaker {
+  fit: Fit,
+  is_connected: List<Bool>,
+  times_read: List<Int>,  // How often this tutor has been shown each essay.
+  last_read: Pair?,
+}
+
+fn Matchmaker.of(round: Round, tutor: Size) -> Matchmaker {
+  var times_read = List.filled(round.essays.size, 0), last_read: Pair? = none
+  for showing, _ in round.answers {
+    if showing.tutor != tutor { continue }
+    times_read[showing.pair.first] += 1
+    times_read[showing.pair.second] += 1
+    last_read = showing.pair
+  }
+
+  evidence = Evidence.of(round)
+  Matchmaker {
+    fit: Fit.of(evidence),
+    is_connected: links.connected(evidence),
+    times_read,
+    last_read,
+  }
+}
+
+// Whether a pick would give an essay its first grade. Such pairs come before all others.
+fn Matchmaker.connects(self, pair: Pair) -> Bool {
+  @is_connected[pair.first] != @is_connected[pair.second]
+}
+
+// Close rivals are the most interesting, above all if little is known about one of them. Essays
+// that the tutor has read often, or a moment ago, are less so.
+fn Matchmaker.interest(self, pair: Pair) -> Int {
+  Pair { first, second } = pair
+  chance = @fit.chance_of_win(first, second)
+  closeness = 4.0 * chance * (1.0 - chance)
+  ignorance = max(@fit.beliefs[first].variance(), @fit.beliefs[second].variance())
+  familiarity = F64(2 + @times_read[first] + @times_read[second]).sqrt()
+  was_just_read = @last_read is some(last) and (last.has(first) or last.has(second))
+  freshness = if was_just_read { 0.3 } else { 1.0 }
+  (1e9 * closeness * ignorance * freshness / familiarity).to_int_clamped()
+}
