@@ -24,3 +24,11 @@ pub fn Showing.pick(self, answer: Answer) -> Pick? {
     :passed => none
   }
 }
+
+pub fn Pick.rival_of(self, essay: Size) -> Size {
+  if essay == @winner { @loser } else { @winner }
+}
+
+pub fn Pick.pair(self) -> Pair {
+  Pair { first: min(@winner, @loser), second: max(@winner, @loser) }
+}
