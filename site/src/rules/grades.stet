@@ -23,6 +23,10 @@ pub data Estimate { grade: Grade, low: Grade, high: Grade, belief: Belief, doubt
 
 pub type Verdict = example(Grade) | unconnected | estimated(Estimate)
 
+pub fn Verdict.estimate(self) -> Estimate? {
+  if self is :estimated(estimate) { estimate } else { none }
+}
+
 pub fn Estimate.is_uncertain(self) -> Bool { not @doubts.is_empty() }
 
 pub fn verdicts(evidence: Evidence, fit: Fit) -> List<Verdict> {
