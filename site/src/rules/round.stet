@@ -57,6 +57,8 @@ pub Tutor is Json
 pub Desk is Json
 pub Round is Json
 
+pub fn Essay.is_example(self) -> Bool { @known_grade is not none }
+
 pub fn Round.new(scale: Scale, seed: u16) -> Round { Round { scale, seed } }
 
 // Every change but `show` claims this: no pair is forgotten, and none is put on the desk.
@@ -159,7 +161,7 @@ pub fn Round.set_aside(edit self, essay: Size, is_set_aside: Bool) {
   if @desk is some(desk) and not @is_in_play(desk.showing.pair) { @desk = none }
 }
 
-pub fn Round.has_examples(self) -> Bool { @essays.any(essay => essay.known_grade is not none) }
+pub fn Round.has_examples(self) -> Bool { @essays.any(essay => essay.is_example()) }
 
 pub fn Round.set_scale(edit self, scale: Scale) {
   claim shows_nothing_again(old self, self)

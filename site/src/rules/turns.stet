@@ -79,8 +79,7 @@ pub fn pairs_on_offer(round: Round, tutor: Size) -> List<Pair> {
 fn is_on_offer(round: Round, tutor: Size, pair: Pair) -> Bool {
   pair.second < round.essays.size
     and round.is_in_play(pair)
-    and (round.essays[pair.first].known_grade is none
-      or round.essays[pair.second].known_grade is none)
+    and not (round.essays[pair.first].is_example() and round.essays[pair.second].is_example())
     and not round.answers.has(Showing { tutor, pair })
 }
 

@@ -1,0 +1,13 @@
+// The round that this browser keeps, and what follows from it.
+import storage
+import ./rules/report { Report }
+import ./rules/round { Round }
+
+live slot = storage.slot("round", Round(:cefr, 0), area: :unsent)
+
+pub live round = @slot.value
+pub live report = Report.of(@round)
+
+pub fn change<R: Owned, E>(make_change: pure fn(edit Round) -> R fails E) -> R fails E {
+  @slot.change(make_change)
+}

@@ -1,0 +1,59 @@
+import test_tabs { css, role }
+import ../rules/helpers { round_of }
+import ../steps { open_on, paste_essay }
+
+with test_tabs
+
+test "an essay is previewed, added and saved without its writer's name" {
+  tab = open_on(round_of([], []), "essays")
+  tab.type("Student’s name", "José García")
+  tab.type("Essay", "I am jose and I cycle.")
+  expect tab.texts(css(".preview p")) == ["I am and I cycle."]
+  expect tab.count(css(".preview .hidden-name")) == 1
+  tab.click("Add essay")
+  tab.click("Copy code name")
+  expect tab.copied() == "Amber Heron"
+  expect tab.value("Student’s name") == "" and tab.value("Essay") == ""
+  expect tab.stored(:unsent, "round")?.contains("I am █ and I cycle.") == true
+  tab.reload()
+  expect tab.texts(css(".pile h3")) == ["Amber Heron"]
+}
+
+test "a mistake is explained, and what was typed is kept" {
+  tab = open_on(round_of([], []), "essays")
+  tab.click("Add essay")
+  expect tab.texts(css("form .alert")) == ["Paste the essay’s text first."]
+  paste_essay(tab, "", "Cars are loud.")
+  expect tab.has_text(css("form .alert"), "Type the student’s name")
+  expect tab.value("Essay") == "Cars are loud."
+  paste_essay(tab, "Mei", "Cars are loud.")
+  paste_essay(tab, "Mei", "Cars are loud!")
+  expect tab.texts(css("form .alert")) == ["This essay is already in the round."]
+  expect tab.is_visible("Practice essays (1)")
+}
+
+test "a graded example fixes the scale, and the next essay isn't taken for another" {
+  tab = open_on(round_of([], []), "essays")
+  tab.type(css(".settings select"), "Bands 1 to 9, in halves")
+  tab.type("Known grade", "Example graded 6.5")
+  paste_essay(tab, "", "Cars are loud.")
+  paste_essay(tab, "Mei", "Trams are quiet.")
+  expect tab.texts(css(".pile .badge")) == ["6.5"]
+  expect tab.texts(css("section h2")) == ["Practice essays (1)", "Graded examples (1)"]
+  expect tab.is_disabled(css(".settings select"))
+}
+
+test "a grade that was chosen on one scale isn't carried over to another" {
+  tab = open_on(round_of([], []), "essays")
+  tab.type("Known grade", "Example graded 7")
+  tab.type(css(".settings select"), "Bands 1 to 9, in halves")
+  expect tab.value("Known grade") == ""
+}
+
+test "a name in a half-filled form doesn't come back after a reload" {
+  tab = open_on(round_of([], []), "essays")
+  tab.type("Student’s name", "Mei")
+  tab.type("Essay", "I am Mei.")
+  tab.reload()
+  expect tab.value("Student’s name") == "" and tab.value("Essay") == ""
+}

@@ -1,0 +1,17 @@
+// Steps that the page tests share.
+import json
+import test_tabs { BrowserTab, open_tab }
+import ./rules/round { Round }
+
+pub fn open_on(round: Round, screen: Str) -> BrowserTab {
+  tab = open_tab("/")
+  tab.store(:unsent, "round", json.encode(round))
+  tab.visit("/?screen={screen}")
+  tab
+}
+
+pub fn paste_essay(tab: BrowserTab, student: Str, text: Str) {
+  tab.type("Student’s name", student)
+  tab.type("Essay", text)
+  tab.click("Add essay")
+}
