@@ -1,0 +1,9 @@
+// The screen is named in the query string, so the page needs nothing special of its host.
+import router
+
+pub table Screen | title: Str {
+  essays         | "Essays"
+  compare        | "Compare"
+}
+
+pub live screen = Screen.from_name(router.query("screen") else "") else Screen.essays

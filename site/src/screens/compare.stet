@@ -1,0 +1,110 @@
+// The screen where tutors take turns. Between turns it asks who's next.
+import avatar { Avatar }
+import icons { Icon }
+import widgets/toasts
+import ../judging
+import ../rules/round { Refusal }
+import ../rules/turns
+import ../saved
+import ./desk { Correction, Turn }
+
+pub view Compare() {
+  match saved.round.desk {
+    some(on_show) => <Turn desk={on_show}/>
+    none => <Lobby/>
+  }
+}
+
+view Lobby() {
+  live up_next = turns.next_tutor(saved.round)
+
+  <header>
+    <hgroup>
+      <h1>"Whose turn is it?"</h1>
+      <p>
+        "A turn is {turns.pairs_in_a_turn} pairs. Read both essays, and go with your first impression."
+      </p>
+    </hgroup>
+  </header>
+  <Obstacle is_anyone_next={@up_next is not none}/>
+  <ul class="tutors" tabindex="-1">
+    for place, tutor in saved.round.tutors if not tutor.has_left key place {
+      <Tile tutor={place} name={tutor.name} is_next={@up_next == place}/>
+    }
+    <li class="newcomer"><NewTutor/></li>
+  </ul>
+  <Correction/>
+}
+
+view Obstacle(is_anyone_next: Bool) {
+  live in_play = saved.round.essays.filter(essay => not essay.is_set_aside)
+  live examples = @in_play.count(essay => essay.is_example())
+  live message = if @in_play.size < 2 or @examples == @in_play.size {
+    "There’s nothing to compare yet. It takes a practice essay and one other."
+  } else if @examples == 0 {
+    "You can compare now, but no essay gets a grade until there’s a graded example."
+  } else if not is_anyone_next and saved.round.tutors.any(tutor => not tutor.has_left) {
+    "Every tutor has seen every pair."
+  } else {
+    ""
+  }
+
+  if not @message.is_empty() {
+    <p class="alert warning">
+      <span>"{@message} " <a href="?screen=essays">"Add essays"</a></span>
+    </p>
+  }
+}
+
+view Tile(tutor: Size, name: Str, is_next: Bool) {
+  live picks = saved.round.picks().count(pick => pick.tutor == tutor)
+  live unseen = turns.pairs_on_offer(saved.round, tutor).size
+
+  fn remove(place: Size) {
+    toasts.show("{name}’s picks still count. Add the name again to bring them back.")
+    saved.change(round => round.remove_tutor(place))
+  }
+
+  <li class="panel" class.next={is_next}>
+    if is_next { <span class="badge primary">"Up next"</span> }
+    <Avatar name={name} class="face"/>
+    <h2>{name}</h2>
+    <p class="muted">
+      "{@picks.with_noun("pick", "picks")} · {@unseen.with_noun("pair", "pairs")} unseen"
+    </p>
+    <button
+      class.primary={is_next}
+      aria-label="Start {name}’s turn"
+      disabled={@unseen == 0}
+      on.click={judging.begin_turn(tutor)}
+    >
+      "Start turn"
+    </button>
+    <button class="ghost icon small remove" aria-label="Remove {name}" on.click={remove(tutor)}>
+      <Icon name={icons.x}/>
+    </button>
+  </li>
+}
+
+view NewTutor() {
+  var name = ""
+  var refusal: Refusal? = none
+
+  fn add() {
+    typed = @name
+    saved.change(round => round.add_tutor(typed)) catch e {
+      @refusal = e
+      return
+    }
+
+    (@name, @refusal) = ("", none)
+  }
+
+  <form autocomplete="off" on.submit={add()}>
+    <label>"Tutor’s name" <input value={edit @name} on.input={@refusal = none}/></label>
+    if @refusal is some(refusal) {
+      <small class="danger" role="alert">{refusal.message}</small>
+    }
+    <button><Icon name={icons.user_plus}/>"Add tutor"</button>
+  </form>
+}

@@ -1,0 +1,111 @@
+import test_tabs { BrowserTab, css, open_tab, wait }
+import ../rules/helpers { round_of }
+import ../steps { open_on, saved_round, take_step }
+
+with test_tabs
+
+fn in_a_turn() -> BrowserTab {
+  tab = open_on(round_of([5, none, none, none], ["Ines", "Tom"]), "compare")
+  take_step(tab, "Start Ines’s turn")
+  tab
+}
+
+fn on_show(tab: BrowserTab) -> List<Text> { tab.texts(css("article .writing")) }
+
+fn winners(tab: BrowserTab) -> List<Text> {
+  kept = saved_round(tab)
+  kept.picks().map(pick => kept.essays[pick.winner].body.text)
+}
+
+test "each button and key gives the win to the essay on its side" {
+  tab = in_a_turn()
+  var expected = List<Text>()
+  for (button, side) in [("A is stronger", 0), ("B is stronger", 1)] {
+    expected.push(on_show(tab)[side])
+    take_step(tab, button)
+  }
+
+  for (key, side) in [("left", 0), ("right", 1)] {
+    expected.push(on_show(tab)[side])
+    tab.press(key)
+    wait(1s)
+  }
+
+  expect tab.is_visible("Ines’s turn, pair 5 of 5")
+  tab.press("p")
+  expect winners(tab) == expected
+  expect tab.texts(css(".tutors p")) == ["4 picks · 1 pair unseen", "0 picks · 6 pairs unseen"]
+  expect tab.texts(css(".next h2")) == ["Tom"]
+}
+
+test "a pair that a tutor walked away from never comes back to them" {
+  tab = open_on(round_of([5, none, none, none], ["Ines"]), "compare")
+  var seen = Set<List<Text>>()
+  for length in [5, 5, 4, 3, 2, 1] {
+    take_step(tab, "Start Ines’s turn")
+    expect seen.add(on_show(tab).sorted()) and tab.is_visible("Ines’s turn, pair 1 of {length}")
+    take_step(tab, "Pass and end turn")
+    tab.reload()
+  }
+
+  expect tab.is_disabled("Start Ines’s turn")
+  expect tab.has_text(css(".alert"), "Every tutor has seen every pair.")
+}
+
+test "a reload leaves the turn where it was" {
+  tab = in_a_turn()
+  pair = on_show(tab)
+  tab.reload()
+  expect on_show(tab) == pair and tab.is_visible("Ines’s turn, pair 1 of 5")
+}
+
+test "a double click, a held key and a key on another screen judge nothing unread" {
+  tab = in_a_turn()
+  tab.double_click("A is stronger")
+  wait(1s)
+  tab.key_down("left")
+  wait(1s)
+  tab.key_repeat("left")
+  tab.key_up("left")
+  tab.click("Essays")
+  tab.press("left")
+  expect winners(tab).size == 2
+}
+
+test "a slip is corrected without showing its pair again" {
+  tab = in_a_turn()
+  first = on_show(tab)
+  take_step(tab, "A is stronger")
+  second = on_show(tab)
+  tab.click("Change it to B")
+  expect winners(tab) == [first[1]] and tab.is_visible("Ines picked B in the last pair.")
+  tab.click("Take it back")
+  expect winners(tab).is_empty() and on_show(tab) == second
+}
+
+test "two tabs share one turn, and lose none of each other's picks" {
+  tab = in_a_turn()
+  other = open_tab("/?screen=compare")
+  tab.click("A is stronger")
+  other.click("B is stronger")
+  expect winners(tab).size == 2 and on_show(tab) == on_show(other)
+}
+
+test "tutors are added once, and keep their picks if they leave and come back" {
+  tab = in_a_turn()
+  take_step(tab, "A is stronger")
+  take_step(tab, "Pass and end turn")
+  tab.type("Tutor’s name", "Ines")
+  tab.click("Add tutor")
+  expect tab.is_visible("There’s already a tutor with that name.")
+  tab.click("Remove Ines")
+  expect tab.texts(css(".tutors h2")) == ["Tom"]
+  tab.click("Add tutor")
+  expect tab.texts(css(".tutors p"))[0] == "1 pick · 4 pairs unseen"
+}
+
+test "the screen says what a round still lacks" {
+  expect open_on(round_of([3, 7], ["Ines"]), "compare")
+    .has_text(css(".alert"), "nothing to compare")
+  expect open_on(round_of([none, none], []), "compare").has_text(css(".alert"), "graded example")
+}
