@@ -6,6 +6,7 @@ import ./judging
 import ./navigation { Screen }
 import ./screens/compare { Compare }
 import ./screens/essays { Essays }
+import ./screens/results { Results }
 
 const config = site.Config { base: "./" }
 
@@ -28,6 +29,7 @@ view Page() {
       match navigation.screen {
         :essays => <Essays/>
         :compare => <Compare/>
+        :grades => <Results/>
       }
     </main>
     <toasts.ToastList/>
@@ -41,6 +43,7 @@ view Navigation() {
         match screen {
           :essays => <Icon name={icons.files}/>
           :compare => <Icon name={icons.scale}/>
+          :grades => <Icon name={icons.graduation_cap}/>
         }
         {screen.title}
       </a>

@@ -4,6 +4,7 @@ import router
 pub table Screen | title: Str {
   essays         | "Essays"
   compare        | "Compare"
+  grades         | "Grades"
 }
 
 pub live screen = Screen.from_name(router.query("screen") else "") else Screen.essays

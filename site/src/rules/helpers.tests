@@ -1,5 +1,5 @@
 import ./evidence { Evidence }
-import ./pairs { Pick }
+import ./pairs { Pick, Showing }
 import ./round { Round }
 import ./scale { Grade }
 
@@ -28,4 +28,27 @@ pub fn round_of(known_grades: [Grade?], tutors: [Str]) -> Round {
 
   for tutor in tutors { round.add_tutor(tutor) }
   round
+}
+
+// Enters picks that are given as (tutor, winner, loser).
+pub fn with_picks(take round: Round, picks: [(Size, Size, Size)]) -> Round {
+  var judged = round
+  for (tutor, winner, loser) in picks {
+    showing = Showing { tutor, pair: Pick { tutor, winner, loser }.pair() }
+    is_known = tutor < judged.tutors.size and showing.pair.second < judged.essays.size
+    if not is_known or judged.answers.has(showing) { panic("that pair can't be shown") }
+    judged.show(showing, 1)
+    judged.answer(showing, if winner < loser { :first } else { :second })
+  }
+
+  judged.clear_desk()
+  judged
+}
+
+// Amber Heron and Slate Otter are examples, graded 4 and 8. All three tutors put Coral Lynx between
+// them, Ivory Finch has beaten the 8 once, and Olive Badger has only met Ruby Moth.
+pub fn small_class() -> Round {
+  with_picks(round_of([4, 8, none, none, none, none], ["Ines", "Tom", "Priya"]), [
+    (0, 2, 0), (1, 2, 0), (2, 2, 0), (0, 1, 2), (1, 1, 2), (2, 1, 2), (0, 3, 1), (0, 4, 5),
+  ])
 }

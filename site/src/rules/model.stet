@@ -27,6 +27,11 @@ pub data Fit { beliefs: List<Belief>, sharpness: F64 }
 
 pub fn Belief.variance(self) -> F64 { @deviation * @deviation }
 
+// This leaves out a constant, which cancels wherever it's used.
+fn Belief.log_density(self, strength: F64) -> F64 {
+  -0.5 * (strength - @mean).powi(2) / @variance()
+}
+
 pub fn Belief.chance_below(self, strength: F64) -> F64 {
   0.5 * ((@mean - strength) / (@deviation * 2.0.sqrt())).erfc()
 }
@@ -65,23 +70,29 @@ type Trial { fit: Fit, log_weight: F64 }
 
 // Where the trials disagree about an essay, that adds to its deviation.
 fn blend(trials: [Trial], essay_count: Size) -> Fit {
-  best = trials.map(trial => trial.log_weight).max() else panic("a sharpness was tried")
+  weights = weights_from_logs(trials.map(trial => trial.log_weight))
   beliefs = List.filled_by(essay_count, essay => {
-    mean = average(trials, best, fit => fit.beliefs[essay].mean)
-    variance = average(trials, best, fit => {
-      fit.beliefs[essay].variance() + (fit.beliefs[essay].mean - mean).powi(2)
-    })
-
+    tried = trials.map(trial => trial.fit.beliefs[essay])
+    mean = average(weights, at => tried[at].mean)
+    variance = average(weights, at => tried[at].variance() + (tried[at].mean - mean).powi(2))
     Belief { mean, deviation: variance.sqrt() }
   })
 
-  Fit { beliefs, sharpness: average(trials, best, fit => fit.sharpness) }
+  Fit { beliefs, sharpness: average(weights, at => trials[at].fit.sharpness) }
 }
 
-// Weights are taken relative to the best, since by themselves they'd round to zero.
-fn average(trials: [Trial], best: F64, value: fn(Fit) -> F64) -> F64 {
-  trials.sum(trial => (trial.log_weight - best).exp() * value(trial.fit))
-    / trials.sum(trial => (trial.log_weight - best).exp())
+// They add up to 1. Each is taken relative to the largest, since by itself it could round to zero.
+fn weights_from_logs(logs: [F64]) -> List<F64> {
+  largest = logs.max() else return []
+  weights = logs.map(log => (log - largest).exp())
+  total = weights.sum()
+  weights.map(weight => weight / total)
+}
+
+fn average(weights: [F64], value_at: fn(Size) -> F64) -> F64 {
+  var total = 0.0
+  for at, weight in weights { total += weight * value_at(at) }
+  total
 }
 
 type Model { priors: [Belief], picks: [Pick], sharpness: F64 }
@@ -109,25 +120,48 @@ fn Model.climb(self, strengths: [F64], step: [F64]) -> List<F64> {
   strengths
 }
 
-// Laplace's approximation, which treats the posterior as a normal distribution round its peak.
+// Laplace's approximation treats the posterior as a normal distribution round its peak. That gives
+// the trial's weight, and the part of each essay's variance that comes from doubt about its rivals.
 fn Model.trial_at(self, peak: [F64]) -> Trial {
-  factor = Cholesky.of(@curvature(peak))
-  variances = factor.inverse_diagonal()
-  beliefs =
-    List.filled_by(peak.size, at => Belief { mean: peak[at], deviation: variances[at].sqrt() })
+  curvature = @curvature(peak)
+  factor = Cholesky.of(curvature)
+  var beliefs = List<Belief>()
+  for essay, variance in factor.inverse_diagonal() {
+    from_rivals = variance - 1.0 / curvature[essay][essay]
+    own = @belief_given_rivals(essay, peak, curvature[essay][essay])
+    beliefs.push(Belief { mean: own.mean, deviation: (own.variance() + from_rivals).sqrt() })
+  }
+
   Trial {
     fit: Fit { beliefs, sharpness: @sharpness },
     log_weight: @log_posterior(peak) - factor.log_determinant() / 2.0,
   }
 }
 
-fn Model.log_posterior(self, strengths: [F64]) -> F64 {
-  var total = @picks.sum(pick => @chance_of(pick, strengths).ln())
-  for at, prior in @priors {
-    total -= (strengths[at] - prior.mean).powi(2) / (2.0 * prior.variance())
+// An essay's own posterior is lopsided if it never lost, and flat on top if it met no close rival.
+// So it's summed over a grid, with every other essay held at the peak.
+fn Model.belief_given_rivals(self, essay: Size, peak: [F64], curvature: F64) -> Belief {
+  picks = @picks.filter(pick => pick.has(essay))
+  var strengths: List<F64> = copy peak, grid = List<F64>(), heights = List<F64>()
+  for step in -8..=8 {
+    strengths[essay] = peak[essay] + 0.6 * F64(step) / curvature.sqrt()
+    grid.push(strengths[essay])
+    heights.push(@log_likelihood(picks, strengths) + @priors[essay].log_density(strengths[essay]))
   }
 
+  weights = weights_from_logs(heights)
+  mean = average(weights, at => grid[at])
+  Belief { mean, deviation: average(weights, at => (grid[at] - mean).powi(2)).sqrt() }
+}
+
+fn Model.log_posterior(self, strengths: [F64]) -> F64 {
+  var total = @log_likelihood(@picks, strengths)
+  for at, prior in @priors { total += prior.log_density(strengths[at]) }
   total
+}
+
+fn Model.log_likelihood(self, picks: [Pick], strengths: [F64]) -> F64 {
+  picks.sum(pick => @chance_of(pick, strengths).ln())
 }
 
 fn Model.slope(self, strengths: [F64]) -> List<F64> {

@@ -26,7 +26,7 @@ fn summed_belief(wins: Int, losses: Int) -> Belief {
 }
 
 test "the fit is near the exact posterior" {
-  (wins, losses) = each((3, 3), (8, 4), (5, 15))
+  (wins, losses) = each((3, 3), (8, 4), (5, 15), (1, 0), (0, 4))
   fitted = belief_in_last(marks([5, none], List.filled(wins, (1, 0)) + List.filled(losses, (0, 1))))
   exact = summed_belief(wins, losses)
   expect (fitted.mean - exact.mean).abs() < 0.06
@@ -35,6 +35,14 @@ test "the fit is near the exact posterior" {
 
 test "an essay that beats a 4 and loses to an 8 is a 6" {
   expect belief_in_last(marks([4, 8, none], [(2, 0), (1, 2)])).mean.round_to(3) == 6.0
+}
+
+// Summing the exact posterior over a grid gives 5.98 ± 1.06 and 8.19 ± 1.55.
+test "an essay between two distant examples is near its exact posterior, as is one above them" {
+  between: List<(Size, Size)> = List.filled(3, (2, 0)) + List.filled(3, (1, 2))
+  beliefs = Fit.of(marks([4, 8, none, none], between + [(3, 1)])).beliefs
+  expect (beliefs[2].mean - 5.98).abs() < 0.1 and (beliefs[2].deviation - 1.06).abs() < 0.1
+  expect (beliefs[3].mean - 8.19).abs() < 0.1 and (beliefs[3].deviation - 1.55).abs() < 0.1
 }
 
 test "a thousand wins or losses in a row still give a modest estimate" {

@@ -1,4 +1,5 @@
 import random
+import ./disagreement
 import ./grades
 import ./helpers { FewEssays, round_of }
 import ./scale { Grade }
@@ -74,7 +75,7 @@ test "no tutor is dealt a pair twice, whatever happens in between" (steps: [Step
 test "the estimates find the true grades, and their ranges are honest" {
   set_time_limit(120s)
   (sharpness, most_error) = each((0.7, 1.1), (1.5, 0.7))
-  var rng = random.new(1), errors = List<Int>(), covered = 0
+  var rng = random.new(1), errors = List<Int>(), covered = 0, divided = 0
   for _ in 0..8 {
     truth: List<F64> = [2.0, 4.0, 6.0, 8.0] + List.filled_by(15, _ => 1.5 + 7.0 * rng.float())
     examples: List<Grade?> = [2, 4, 6, 8]
@@ -87,6 +88,7 @@ test "the estimates find the true grades, and their ranges are honest" {
     }
 
     evidence = Evidence.of(round)
+    divided += disagreement.divisions(evidence, Fit.of(evidence)).size
     for essay, verdict in grades.verdicts(evidence, Fit.of(evidence)) {
       :estimated(estimate) = verdict else continue
       true_grade = truth[essay].round().to_int_clamped()
@@ -95,6 +97,7 @@ test "the estimates find the true grades, and their ranges are honest" {
     }
   }
 
+  expect divided <= 7  // These tutors share one taste, so under 5% of essays should divide them.
   expect errors.size == 120 and covered >= 96
   expect F64(errors.sum()) / 120.0 < most_error
 }

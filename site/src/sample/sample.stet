@@ -18,10 +18,12 @@ const characters: List<Character> = [
   Character { name: "Owen", taste: -1.0 },
 ]
 
-pub const class: Round = play() catch e { panic("the sample was refused: {e.message}") }
+pub fn class() -> Round {
+  play() catch e { panic("the sample was refused: {e.message}") }
+}
 
 fn play() -> Round {
-  var round = Round(:cefr, 0), rng = random.new(1)
+  var round = Round(:cefr, 0), rng = random.new(2)
   round.task = scripts.task
   for character in characters { round.add_tutor(character.name) }
 

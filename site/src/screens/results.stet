@@ -1,0 +1,101 @@
+// The screen of likely grades.
+import browser
+import icons { Icon }
+import extra/data_table
+import ../parts/plot { Axis, Plot }
+import ../rules/standings { Standing }
+import ../saved
+
+pub view Results() {
+  live rows = standings.standings(saved.round, saved.report)
+
+  fn download() {
+    Files.download(File([standings.spreadsheet(saved.round, saved.report)], "grades.csv"))
+  }
+
+  <header>
+    <hgroup>
+      <h1>"Likely grades"</h1>
+      <p>"They’re worked out afresh after every pick, and get surer as tutors compare more."</p>
+    </hgroup>
+    <button disabled={@rows.is_empty()} on.click={download()}>
+      <Icon name={icons.download}/>"Download CSV"
+    </button>
+    <a class="button primary" href="?screen=compare">"Take a turn"</a>
+  </header>
+  if @rows.is_empty() {
+    <div class="empty panel">
+      <p>"There are no essays to grade yet."</p>
+      <a href="?screen=essays">"Add essays"</a>
+    </div>
+  } else {
+    <Figures rows={@rows}/>
+    <Standings rows={@rows}/>
+    <p class="muted">
+      "A curve shows where an essay may stand, and the bar under it is its likely range. The model "
+      "gives that at least four chances in five. A diamond is a graded example."
+    </p>
+  }
+}
+
+view Figures(rows: [Standing]) {
+  live estimates = saved.report.estimates()
+  live ungraded = rows.count(row => row.strength is none)
+
+  <dl class="stats">
+    <div>
+      <dt>"Essays with a grade"</dt><dd>"{@estimates.size} of {@estimates.size + @ungraded}"</dd>
+    </div>
+    <div><dt>"Uncertain grades"</dt><dd>"{@estimates.count(it => it.is_uncertain())}"</dd></div>
+    <div><dt>"Dividing the tutors"</dt><dd>"{saved.report.divisions.size}"</dd></div>
+    <div><dt>"Picks so far"</dt><dd>"{saved.report.evidence.picks.size}"</dd></div>
+  </dl>
+}
+
+view Standings(rows: List<Standing>) {
+  live columns = [
+    data_table.column("code_name", "Essay"),
+    data_table.column("strength", "Grade", cell_class: "card-top"),
+    data_table.column("plot", "Scale", cell_class: "plot-cell", has_data: false),
+    data_table.column("range", "Likely range", sortable: false),
+    data_table.column("wins", "Won–lost"),
+    data_table.column("notes", "Notes", cell_class: "wrap", has_data: false),
+  ]
+  live table = data_table.table(rows, row => row.code_name, @columns, default_sort: "-strength")
+
+  <data_table.Table table={@table} label="Likely grades" class="standings">
+    view header(index, column) {
+      if column.field == "plot" {
+        <th scope="col" class="plot-cell" aria-label="Scale"><Axis scale={saved.round.scale}/></th>
+      } else {
+        <data_table.Header table={@table} index={index} column={column}/>
+      }
+    }
+    view cell(row, field) {
+      match field {
+        "code_name" => <span class="code-name">{row.code_name}</span>
+        "strength" => <strong class="grade">
+          if row.grade.is_empty() { "—" } else { {row.grade} }
+        </strong>
+        "plot" => <Plot verdict={saved.report.verdicts[row.essay]} scale={saved.round.scale}/>
+        "range" => "{row.range}"
+        "wins" => "{row.wins}–{row.losses}"
+        else => <Notes essay={row.essay}/>
+      }
+    }
+  </data_table.Table>
+  if rows.size > 25 { <data_table.Footer table={@table}/> }
+}
+
+view Notes(essay: Size) {
+  <div class="notes">
+    match saved.report.verdicts[essay] {
+      :example(_) => <span class="badge example">"Graded example"</span>
+      :unconnected => <span class="muted">"Not connected to an example"</span>
+      :estimated(estimate) => if estimate.doubts.first() is some(doubt) {
+        <span class="badge">"Uncertain: {doubt.label.lower_ascii()}"</span>
+      }
+    }
+    if saved.report.is_divisive(essay) { <span class="badge danger">"Divides tutors"</span> }
+  </div>
+}

@@ -1,0 +1,49 @@
+import test_tabs { css }
+import ../rules/helpers { round_of, small_class, with_picks }
+import ../steps { open_on }
+
+with test_tabs
+
+test "the table gives each essay's grade, range, record and notes, from the strongest down" {
+  tab = open_on(small_class(), "grades")
+  expect tab.texts(css("tbody tr")) == [
+    "Ivory Finch 8 6 to 10 1–0 Uncertain: never lost",
+    "Slate Otter 8 3–1 Graded example",
+    "Coral Lynx 6 5 to 7 3–3",
+    "Amber Heron 4 0–3 Graded example",
+    "Olive Badger — 1–0 Not connected to an example",
+    "Ruby Moth — 0–1 Not connected to an example",
+  ]
+  expect tab.texts(css(".stats dd")) == ["2 of 4", "1", "0", "8"]
+}
+
+test "the drawing shows the same range and the same examples as the table" {
+  tab = open_on(small_class(), "grades")
+  bar = css(".plot:not(.uncertain) rect")
+  expect tab.attribute(bar, "x") == "4.5" and tab.attribute(bar, "width") == "3"
+  expect tab.attribute(css("tr:nth-child(4) .pin"), "style")?.contains("left: 40.9") == true
+}
+
+test "one pick that reaches the examples gives a whole group its grades" {
+  tab = open_on(with_picks(small_class(), [(1, 2, 4)]), "grades")
+  expect tab.texts(css(".stats dd")) == ["4 of 4", "3", "0", "9"]
+  expect tab.count(css(".badge", text: "Uncertain: never won")) == 1
+}
+
+test "the spreadsheet has the same results" {
+  tab = open_on(small_class(), "grades")
+  tab.click("Download CSV")
+  expect tab.downloads()[0].text().replace("\"", "").lines() == [
+    "Code name,Grade,Likely range,Wins,Losses,Notes",
+    "Ivory Finch,8,6 to 10,1,0,Uncertain: never lost, few comparisons, wide range",
+    "Slate Otter,8,,3,1,Graded example",
+    "Coral Lynx,6,5 to 7,3,3,",
+    "Amber Heron,4,,0,3,Graded example",
+    "Olive Badger,,,1,0,Not connected to a graded example",
+    "Ruby Moth,,,0,1,Not connected to a graded example",
+  ]
+}
+
+test "a round with no essays says so" {
+  expect open_on(round_of([], []), "grades").is_visible("There are no essays to grade yet.")
+}
