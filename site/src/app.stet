@@ -1,12 +1,18 @@
 import icons { Icon }
 import site
+import uploads
+import widgets/dialog
+import widgets/menus
 import widgets/shortcuts
 import widgets/toasts
 import ./judging
 import ./navigation { Screen }
+import ./rounds
+import ./saved
 import ./screens/compare { Compare }
 import ./screens/essays { Essays }
 import ./screens/results { Results }
+import ./screens/welcome { Welcome }
 
 const config = site.Config { base: "./" }
 
@@ -20,18 +26,24 @@ view Page() {
 
   <div id="top" class="shell" on.keydown={press(event)}>
     <header>
-      <span class="brand">
+      <a class="brand" href="?">
         <img src="icon.svg" alt="" width="26" height="26"/>"The Better of Two Essays"
-      </span>
+      </a>
       <Navigation/>
+      <div class="row"><RoundMenu/></div>
     </header>
-    <main class="flow">
+    <main class="flow" key={saved.round.seed}>
+      if saved.is_unreadable {
+        <p class="alert danger">"The round that this browser had saved can’t be read."</p>
+      }
       match navigation.screen {
-        :essays => <Essays/>
-        :compare => <Compare/>
-        :grades => <Results/>
+        none => <Welcome/>
+        some(:essays) => <Essays/>
+        some(:compare) => <Compare/>
+        some(:grades) => <Results/>
       }
     </main>
+    <dialog.ConfirmDialog/>
     <toasts.ToastList/>
   </div>
 }
@@ -49,4 +61,33 @@ view Navigation() {
       </a>
     }
   </nav>
+}
+
+view RoundMenu() {
+  var is_choosing_file = false
+
+  fn open(files: [File]) {
+    @is_choosing_file = false
+    if files.first() is some(file) { rounds.open_file(file) }
+  }
+
+  <menus.Menu class="ghost">
+    view label() { "Round" <Icon name={icons.chevron_down}/> }
+    <menus.MenuItem on.click={rounds.save_to_file()}>"Save to a file"</menus.MenuItem>
+    <menus.MenuItem on.click={@is_choosing_file = true}>"Open a saved round"</menus.MenuItem>
+    <menus.MenuItem on.click={rounds.open_sample()}>"Open the sample class"</menus.MenuItem>
+    <menus.MenuItem on.click={rounds.start_new()}>"Start a new round"</menus.MenuItem>
+  </menus.Menu>
+  if @is_choosing_file {
+    <dialog.Dialog aria-label="Open a saved round" on.close={@is_choosing_file = false}>
+      <h2>"Open a saved round"</h2>
+      <uploads.DropZone class="empty" on.files={open(value)}>
+        <p>"Drop a file here that this page saved."</p>
+        <uploads.FileButton accept=".json" multiple={false} on.files={open(value)}>
+          "Choose a file"
+        </uploads.FileButton>
+      </uploads.DropZone>
+      <footer><button on.click={@is_choosing_file = false}>"Cancel"</button></footer>
+    </dialog.Dialog>
+  }
 }

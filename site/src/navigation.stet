@@ -7,4 +7,5 @@ pub table Screen | title: Str {
   grades         | "Grades"
 }
 
-pub live screen = Screen.from_name(router.query("screen") else "") else Screen.essays
+// This is none on the welcome screen.
+pub live screen = Screen.from_name(router.query("screen") else "")

@@ -7,7 +7,10 @@ live slot = storage.slot("round", Round(:cefr, 0), area: :unsent)
 
 pub live round = @slot.value
 pub live report = Report.of(@round)
+pub live is_unreadable = @slot.is_unreadable
 
 pub fn change<R: Owned, E>(make_change: pure fn(edit Round) -> R fails E) -> R fails E {
   @slot.change(make_change)
 }
+
+pub fn set(next: Round) { @slot.set(next) }

@@ -108,6 +108,13 @@ pub fn Round.is_in_play(self, pair: Pair) -> Bool {
   not @essays[pair.first].is_set_aside and not @essays[pair.second].is_set_aside
 }
 
+// Whether the other is a copy of this round that lacks a pair which has been shown here.
+pub fn Round.is_ahead_of(self, other: Round) -> Bool {
+  is_same_round =
+    @seed == other.seed and @essays.first()?.fingerprint == other.essays.first()?.fingerprint
+  is_same_round and @answers.any((showing, _) => not other.answers.has(showing))
+}
+
 pub fn Round.code_name(self, essay: Size) -> Text { code_names.code_name(@seed, essay) }
 
 // The essay as it would be kept, and as tutors would see it.

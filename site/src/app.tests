@@ -1,0 +1,59 @@
+import json
+import test_tabs { BrowserTab, css, open_tab }
+import ./rules/helpers { small_class, with_picks }
+import ./steps { open_on, saved_round }
+
+with test_tabs
+
+fn choose(tab: BrowserTab, item: Str) {
+  tab.click("Round")
+  tab.click(item)
+}
+
+fn open_file(tab: BrowserTab, text: Str) {
+  choose(tab, "Open a saved round")
+  tab.add_file("round.json", "application/json", text.bytes)
+  tab.drop_files(css(".drop-zone"), ["round.json"])
+}
+
+test "a newcomer can look at the sample, or start with nothing" {
+  tab = open_tab("/")
+  tab.click("Start with your own essays")
+  expect tab.is_visible("Practice essays (0)")
+  tab.back()
+  tab.click("Explore a sample class")
+  expect tab.texts(css(".stats dd")) == ["9 of 10", "2", "1", "100"]
+}
+
+test "a round is erased only after a yes" {
+  tab = open_on(small_class(), "grades")
+  choose(tab, "Start a new round")
+  tab.click("Cancel")
+  expect saved_round(tab) == small_class()
+  choose(tab, "Start a new round")
+  tab.click("Replace it")
+  expect saved_round(tab).essays.is_empty() and tab.is_visible("Practice essays (0)")
+}
+
+test "a round moves to another browser as a file" {
+  tab = open_on(small_class(), "grades")
+  choose(tab, "Save to a file")
+  laptop = open_tab("/", browser: "laptop")
+  open_file(laptop, tab.downloads()[0].text())
+  expect saved_round(laptop) == small_class()
+}
+
+test "a file is refused if it isn't a round, or would bring back pairs that were seen" {
+  (text, message) = each(("[1, 2]", "isn’t a round"), (json.encode(small_class()), "older copy"))
+  current = with_picks(small_class(), [(1, 2, 4)])
+  tab = open_on(current, "grades")
+  open_file(tab, text)
+  expect tab.has_text(css(".toast"), message) and saved_round(tab) == current
+}
+
+test "a saved round that can't be read is reported" {
+  tab = open_tab("/")
+  tab.store(:unsent, "round", "[1, 2]")
+  tab.reload()
+  expect tab.has_text(css(".alert"), "can’t be read")
+}
