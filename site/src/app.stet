@@ -10,6 +10,7 @@ import ./navigation { Screen }
 import ./rounds
 import ./saved
 import ./screens/compare { Compare }
+import ./screens/details { Details }
 import ./screens/essays { Essays }
 import ./screens/results { Results }
 import ./screens/welcome { Welcome }
@@ -43,6 +44,7 @@ view Page() {
         some(:grades) => <Results/>
       }
     </main>
+    if navigation.essay is some(place) { <Details place={place} key={place}/> }
     <dialog.ConfirmDialog/>
     <toasts.ToastList/>
   </div>

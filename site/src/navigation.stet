@@ -9,3 +9,12 @@ pub table Screen | title: Str {
 
 // This is none on the welcome screen.
 pub live screen = Screen.from_name(router.query("screen") else "")
+
+// The essay whose details are open over the screen.
+pub live essay = Size.of((router.query("essay") else "").to_int() else -1)
+
+pub view EssayLink(place: Size, children: view(), ...a) {
+  <a href="?screen={@screen?.name else ""}&essay={place}" ...>children()</a>
+}
+
+pub fn close_essay() { router.return_to("?screen={@screen?.name else ""}") }

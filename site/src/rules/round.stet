@@ -198,3 +198,7 @@ pub fn Round.remove_tutor(edit self, tutor: Size) {
   @tutors[tutor].has_left = true
   if @desk is some(desk) and desk.showing.tutor == tutor { @desk = none }
 }
+
+pub fn Round.tutor_names(self, tutors: [Size]) -> Text {
+  tutors.sorted().map(tutor => @tutors[tutor].name).join(", ")
+}

@@ -1,6 +1,7 @@
 // The results as a list, for the table of grades and for a spreadsheet.
 import csv
 import fields
+import ./pairs { Pick }
 import ./report { Report }
 import ./round { Round }
 
@@ -69,4 +70,26 @@ fn notes_on(essay: Size, report: Report) -> List<Text> {
 
   if report.is_divisive(essay) { notes.push("Divides tutors") }
   notes
+}
+
+// How an essay fared against one rival, by the names of the tutors who picked each.
+pub data Meeting { rival: Text, for_essay: Text, for_rival: Text }
+pub Meeting is fields.Fields
+
+// The strongest rival comes first.
+pub fn meetings(essay: Size, round: Round, report: Report) -> List<Meeting> {
+  picks = report.evidence.picks.filter(pick => pick.has(essay))
+  standings(round, report).filter_map(rival => {
+    between = picks.filter(pick => pick.rival_of(essay) == rival.essay)
+    if between.is_empty() { return none }
+    Meeting {
+      rival: rival.code_name,
+      for_essay: round.tutor_names(backers(essay, between)),
+      for_rival: round.tutor_names(backers(rival.essay, between)),
+    }
+  })
+}
+
+fn backers(essay: Size, picks: [Pick]) -> List<Size> {
+  picks.filter(pick => pick.winner == essay).map(pick => pick.tutor)
 }

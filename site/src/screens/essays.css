@@ -12,6 +12,9 @@
 
 .pile li { position: relative; margin: 0; padding: 1rem 1.1rem }
 .pile li.set-aside { background: none; box-shadow: none }
+.pile li:hover { border-color: var(--estimate) }
+.cover { color: inherit; text-decoration: none }
+.cover::after { content: ""; position: absolute; inset: 0; z-index: 1 }
 
 .excerpt {
   --writing-size: 0.95rem;

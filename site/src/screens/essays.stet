@@ -1,4 +1,5 @@
 // The screen where a round is set up: its task, its scale and its essays.
+import ../navigation { EssayLink }
 import ../parts/writing { Writing }
 import ../rules/round { Essay }
 import ../rules/scale { Scale }
@@ -63,7 +64,7 @@ view Pile(title: Str, has_examples: Bool, empty: Str) {
 view Card(place: Size, essay: Essay) {
   <li class="panel" class.set-aside={essay.is_set_aside}>
     <div class="row">
-      <h3>{saved.round.code_name(place)}</h3>
+      <h3><EssayLink place={place} class="cover">{saved.round.code_name(place)}</EssayLink></h3>
       if essay.is_set_aside {
         <span class="badge end">"Set aside"</span>
       } else if essay.known_grade is some(grade) {

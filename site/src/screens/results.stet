@@ -2,6 +2,7 @@
 import browser
 import icons { Icon }
 import extra/data_table
+import ../navigation { EssayLink }
 import ../parts/plot { Axis, Plot }
 import ../rules/standings { Standing }
 import ../saved
@@ -16,7 +17,9 @@ pub view Results() {
   <header>
     <hgroup>
       <h1>"Likely grades"</h1>
-      <p>"They’re worked out afresh after every pick, and get surer as tutors compare more."</p>
+      <p>
+        "They’re worked out afresh after every pick. Open an essay to see what’s behind its grade."
+      </p>
     </hgroup>
     <button disabled={@rows.is_empty()} on.click={download()}>
       <Icon name={icons.download}/>"Download CSV"
@@ -73,7 +76,7 @@ view Standings(rows: List<Standing>) {
     }
     view cell(row, field) {
       match field {
-        "code_name" => <span class="code-name">{row.code_name}</span>
+        "code_name" => <EssayLink place={row.essay} class="row-link">{row.code_name}</EssayLink>
         "strength" => <strong class="grade">
           if row.grade.is_empty() { "—" } else { {row.grade} }
         </strong>
