@@ -26,6 +26,11 @@ pub fn Anonymous.hide(edit self, hidden: Names, suspicion: Suspicion) {
   @text = join(black_out(words.split(@text), hidden, suspicion))
 }
 
+pub fn Anonymous.has_any(self, sought: Names) -> Bool {
+  text = words.split(@text)
+  black_out(text, sought, :reported) != text
+}
+
 fn black_out(text: [Word], hidden: Names, suspicion: Suspicion) -> List<Word> {
   claim result.size == text.size
 

@@ -153,6 +153,12 @@ pub fn Round.hide_name(edit self, name: Str) {
   @students.add(reported)
 }
 
+pub fn Round.count_essays_naming(self, name: Str) -> Int {
+  if name.char_count() > longest_name { return 0 }
+  sought = Names.of(name)
+  @essays.count(essay => essay.body.has_any(sought))
+}
+
 pub fn Round.set_known_grade(edit self, essay: Size, grade: Grade?) {
   claim shows_nothing_again(old self, self)
 

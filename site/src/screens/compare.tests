@@ -109,3 +109,27 @@ test "the screen says what a round still lacks" {
     .has_text(css(".alert"), "nothing to compare")
   expect open_on(round_of([none, none], []), "compare").has_text(css(".alert"), "graded example")
 }
+
+test "a turn shows no name, code name or grade, and a nickname that got through can be cut" {
+  var class = round_of([], ["Ines"])
+  _ = class.add_essay("I am Philippa, or Pip.", "Philippa Marsh")
+  _ = class.add_essay("Omar sits by pip and Philippa.", "Omar Aziz", known_grade: 7)
+  tab = open_on(class, "compare")
+  take_step(tab, "Start Ines’s turn")
+  expect ["Philippa", "Omar", "Heron", "Otter", "7"].all(word => not tab.screen().contains(word))
+  tab.click("I can see a name")
+  tab.type("The name, as the essay spells it", "Pi")
+  expect tab.is_visible("No essay has that name.") and tab.is_disabled("Cut it out")
+  tab.press("p")
+  tab.type("The name, as the essay spells it", "Pip")
+  expect tab.is_visible("It will be cut from 2 essays. That can’t be undone.")
+  tab.click("Cut it out")
+  expect on_show(tab).sorted() == ["I am , or .", "sits by and ."]
+}
+
+test "keys that are meant for the menu judge nothing" {
+  tab = in_a_turn()
+  tab.click("Round")
+  tab.press(each("left", "right", "p"))
+  expect tab.is_visible("Ines’s turn, pair 1 of 5")
+}

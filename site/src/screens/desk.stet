@@ -2,6 +2,7 @@
 import avatar { Avatar }
 import widgets/shortcuts { KeyCaps }
 import ../judging
+import ../parts/report_name { ReportName }
 import ../parts/writing { Writing }
 import ../rules/round { Desk }
 import ../rules/turns
@@ -29,7 +30,7 @@ pub view Turn(desk: Desk) {
         </button>
       }
     </div>
-    <div class="row"><Correction/></div>
+    <div class="row"><Correction/><ReportName/></div>
   </div>
 }
 

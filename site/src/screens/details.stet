@@ -4,6 +4,7 @@ import extra/data_table
 import widgets/dialog
 import ../navigation
 import ../parts/grade_select { GradeSelect }
+import ../parts/report_name { ReportName }
 import ../parts/writing { Writing }
 import ../rules/grades { Estimate, Verdict }
 import ../rules/round { Essay }
@@ -32,7 +33,10 @@ pub view Details(place: Size) {
     } else {
       <Outcome verdict={saved.report.verdicts[place]} scale={saved.round.scale}/>
     }
-    <div class="panel"><Writing body={essay.body}/></div>
+    <div class="panel">
+      <Writing body={essay.body}/>
+      <div class="row"><ReportName/></div>
+    </div>
     <Meetings place={place}/>
     <Changes place={place} essay={essay}/>
   </dialog.Sheet>

@@ -1,0 +1,45 @@
+// Lets a tutor cut out a name that got through, so that no other tutor sees it.
+import icons { Icon }
+import widgets/dialog
+import ../saved
+
+pub view ReportName() {
+  var is_open = false
+
+  <button class="ghost small end" on.click={@is_open = true}>
+    <Icon name={icons.eye_off}/>"I can see a name"
+  </button>
+  if @is_open { <Question on.close={@is_open = false}/> }
+}
+
+view Question(on.close) {
+  var name = ""
+  live count = saved.round.count_essays_naming(@name)
+
+  fn cut_out(typed: Str) {
+    saved.change(round => round.hide_name(typed))
+    on.close()
+  }
+
+  <dialog.Dialog aria-label="Cut out a name" on.close={on.close()}>
+    <h2>"Cut out a name"</h2>
+    <form autocomplete="off" data-never-store="" on.submit={cut_out(@name)}>
+      <label>
+        "The name, as the essay spells it" <input autofocus spellcheck="false" value={edit @name}/>
+      </label>
+      <p class="muted" role="status">
+        if @name.is_blank() {
+          "It will be cut from every essay."
+        } else if @count == 0 {
+          "No essay has that name."
+        } else {
+          "It will be cut from {@count.with_noun("essay", "essays")}. That can’t be undone."
+        }
+      </p>
+      <footer>
+        <button type="button" on.click={on.close()}>"Cancel"</button>
+        <button class="primary" disabled={@count == 0}>"Cut it out"</button>
+      </footer>
+    </form>
+  </dialog.Dialog>
+}
