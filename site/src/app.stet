@@ -11,6 +11,7 @@ import ./rounds
 import ./saved
 import ./screens/compare { Compare }
 import ./screens/details { Details }
+import ./screens/disputes { Disputes }
 import ./screens/essays { Essays }
 import ./screens/results { Results }
 import ./screens/welcome { Welcome }
@@ -42,6 +43,7 @@ view Page() {
         some(:essays) => <Essays/>
         some(:compare) => <Compare/>
         some(:grades) => <Results/>
+        some(:disputes) => <Disputes/>
       }
     </main>
     if navigation.essay is some(place) { <Details place={place} key={place}/> }
@@ -58,6 +60,7 @@ view Navigation() {
           :essays => <Icon name={icons.files}/>
           :compare => <Icon name={icons.scale}/>
           :grades => <Icon name={icons.graduation_cap}/>
+          :disputes => <Icon name={icons.split}/>
         }
         {screen.title}
       </a>

@@ -5,6 +5,7 @@ pub table Screen | title: Str {
   essays         | "Essays"
   compare        | "Compare"
   grades         | "Grades"
+  disputes       | "Disputes"
 }
 
 // This is none on the welcome screen.
