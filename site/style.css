@@ -7,6 +7,8 @@
   --font-size: 15px;
   --desk: light-dark(#f7f3ea, #161513);
   --paper: light-dark(#fffefb, #23211e);
+  --secondary: light-dark(#ebe4d5, #312e29);
+  --accent: light-dark(#e8e0cf, #37332d);
   --paper-shadow: 0 1px 2px #3b2f1418, 0 8px 24px -10px #3b2f1433;
 
   /* These mean the same on every screen. */
@@ -16,7 +18,7 @@
 }
 
 body, .shell { background: var(--desk) }
-h1, h2, h3 { font-family: var(--font-heading) }
+h1, h2, h3 { margin: 0; font-family: var(--font-heading) }
 h1 { font-size: 2rem; letter-spacing: -0.01em }
 h2 { font-size: 1.35rem }
 h3 { font-size: 1.1rem }

@@ -35,9 +35,7 @@ view Page() {
       <div class="row"><RoundMenu/></div>
     </header>
     <main class="flow" key={saved.round.seed}>
-      if saved.is_unreadable {
-        <p class="alert danger">"The round that this browser had saved can’t be read."</p>
-      }
+      <Notices/>
       match navigation.screen {
         none => <Welcome/>
         some(:essays) => <Essays/>
@@ -50,6 +48,20 @@ view Page() {
     <dialog.ConfirmDialog/>
     <toasts.ToastList/>
   </div>
+}
+
+view Notices() {
+  if saved.is_unreadable {
+    <p class="alert danger">"The round that this browser had saved can’t be read."</p>
+  }
+  if saved.round.is_sample and navigation.screen is some(:essays | :grades) {
+    <p class="alert primary">
+      <span>
+        "This is a sample class, with made-up students and tutors. "
+        <button class="link" on.click={rounds.start_new()}>"Start your own round"</button>
+      </span>
+    </p>
+  }
 }
 
 view Navigation() {

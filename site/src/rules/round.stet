@@ -36,6 +36,7 @@ pub table Refusal | message: Str {
 
 pub type Round {
   pub task: Text = "",
+  pub is_sample: Bool = false,
   pub readonly scale: Scale,
   pub readonly seed: u16,
   pub readonly essays: List<Essay> = [],

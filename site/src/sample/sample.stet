@@ -25,6 +25,7 @@ pub fn class() -> Round {
 fn play() -> Round {
   var round = Round(:cefr, 0), rng = random.new(2)
   round.task = scripts.task
+  round.is_sample = true
   for character in characters { round.add_tutor(character.name) }
 
   // The last essay is handed in late, so it's still waiting for its first comparison.

@@ -20,3 +20,8 @@
   border: 1.5px dashed color-mix(in srgb, var(--input) 50%, transparent);
   border-radius: 0.6rem;
 }
+
+.meter { display: flex; gap: min(0.3rem, 0.3%) }
+.meter span { flex: 1; height: 1.1rem; border-radius: 3px; background: var(--accent) }
+.meter .graded { background: color-mix(in srgb, var(--estimate) 40%, transparent) }
+.meter .settled { background: var(--estimate) }

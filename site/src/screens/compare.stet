@@ -34,6 +34,28 @@ view Lobby() {
     <li class="newcomer"><NewTutor/></li>
   </ul>
   <Correction/>
+  <Progress/>
+}
+
+// Shows whether more turns are needed, without giving away any essay's grade.
+view Progress() {
+  live total = saved.round.essays.count(essay => not essay.is_set_aside and not essay.is_example())
+  live estimates = saved.report.estimates()
+  live settled = @estimates.count(estimate => not estimate.is_uncertain())
+
+  if @total == 0 { return }
+  <section>
+    <h2>"How far along is the round?"</h2>
+    <div class="meter" aria-hidden="true">
+      for at in 0..@total {
+        <span class.graded={at < @estimates.size} class.settled={at < @settled}></span>
+      }
+    </div>
+    <p class="tally">
+      "{@settled} settled, {@estimates.size - @settled} uncertain, and {@total - @estimates.size} with no grade yet. "
+      <a href="?screen=grades">"See the grades"</a>
+    </p>
+  </section>
 }
 
 view Obstacle(is_anyone_next: Bool) {

@@ -1,5 +1,5 @@
 import test_tabs { BrowserTab, css, open_tab, wait }
-import ../rules/helpers { round_of }
+import ../rules/helpers { round_of, small_class, with_picks }
 import ../steps { open_on, saved_round, take_step }
 
 with test_tabs
@@ -132,4 +132,13 @@ test "keys that are meant for the menu judge nothing" {
   tab.click("Round")
   tab.press(each("left", "right", "p"))
   expect tab.is_visible("Ines’s turn, pair 1 of 5")
+}
+
+test "between turns, the screen counts the grades that are settled" {
+  tab = open_on(small_class(), "compare")
+  expect tab.texts(css(".tally"))[0].starts_with("1 settled, 1 uncertain, and 2 with no grade yet.")
+  other = open_on(with_picks(small_class(), [(1, 2, 4)]), "compare")
+  expect other.texts(css(".tally"))[0]
+    .starts_with("1 settled, 3 uncertain, and 0 with no grade yet.")
+  expect other.count(css(".meter .settled")) == 1 and other.count(css(".meter .graded")) == 4
 }
