@@ -7,6 +7,7 @@
   --font-size: 15px;
   --desk: light-dark(#f7f3ea, #161513);
   --paper: light-dark(#fffefb, #23211e);
+  --primary-text: light-dark(#1f5f66, #8ccbd2);
   --secondary: light-dark(#ebe4d5, #312e29);
   --accent: light-dark(#e8e0cf, #37332d);
   --paper-shadow: 0 1px 2px #3b2f1418, 0 8px 24px -10px #3b2f1433;
@@ -22,7 +23,9 @@ h1, h2, h3 { margin: 0; font-family: var(--font-heading) }
 h1 { font-size: 2rem; letter-spacing: -0.01em }
 h2 { font-size: 1.35rem }
 h3 { font-size: 1.1rem }
+section > h2 { margin-bottom: 0.75rem }
 main.flow { max-width: 76rem }
+.alert { max-width: none }
 .brand { font-family: var(--font-heading); font-size: 1.15rem }
 
 .panel {
@@ -32,5 +35,8 @@ main.flow { max-width: 76rem }
   background: var(--paper);
   box-shadow: var(--paper-shadow);
 }
+
+.panel.with-table { --row-background: var(--paper); margin-inline: 0; padding: 0 1rem 0.25rem }
+.with-table th { background: var(--paper) }
 
 .badge.example { color: var(--warning); background: var(--warning-soft) }

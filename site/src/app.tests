@@ -57,3 +57,25 @@ test "a saved round that can't be read is reported" {
   tab.reload()
   expect tab.has_text(css(".alert"), "can’t be read")
 }
+
+test "every screen fits a phone" {
+  set_time_limit(120s)
+  tab = open_tab("/")
+  tab.resize(360, 740)
+  for step in [
+    "Explore a sample class",
+    "Disputes",
+    "Essays",
+    "Compare",
+    "Start Tom’s turn",
+    "Pass",
+  ] {
+    expect not tab.overflows_horizontally(css("html"))
+    tab.click(step)
+  }
+}
+
+test "nothing that someone presses or types makes the page panic" {
+  set_time_limit(120s)
+  open_on(small_class(), each("essays", "compare", "grades")).run_random_steps(60)
+}

@@ -81,6 +81,11 @@ view Chances(estimate: Estimate, scale: Scale) {
       </li>
     }
   </ol>
+  if @chances[estimate.grade] < @tallest - 0.005 {
+    <small class="muted">
+      "The end of the scale also counts all that lies beyond it. The grade is the middle estimate."
+    </small>
+  }
 }
 
 view Meetings(place: Size) {
@@ -97,7 +102,7 @@ view Meetings(place: Size) {
     label="Comparisons"
     empty="It has no comparisons."
     cards={false}
-    class="meetings"
+    class="meetings panel with-table"
   />
 }
 

@@ -30,7 +30,12 @@ pub view Disputes() {
           "Stronger essays are to the right. An arc is thicker for more picks, and red if they went both ways."
         </p>
       </hgroup>
-      <div class="panel"><Arcs/></div>
+      <div class="panel">
+        <Arcs/>
+        <small class="muted">
+          "A gold dot is a graded example, and a hollow one has no grade yet."
+        </small>
+      </div>
     </section>
     <section>
       <hgroup>
@@ -98,6 +103,7 @@ view Splits() {
   <data_table.Table
     table={@table}
     label="Split decisions"
+    class="panel with-table"
     empty="The tutors haven’t split on any pair."
   />
   if @rows.size > 25 { <data_table.Footer table={@table}/> }

@@ -66,7 +66,7 @@ view Standings(rows: List<Standing>) {
   ]
   live table = data_table.table(rows, row => row.code_name, @columns, default_sort: "-strength")
 
-  <data_table.Table table={@table} label="Likely grades" class="standings">
+  <data_table.Table table={@table} label="Likely grades" class="standings panel with-table">
     view header(index, column) {
       if column.field == "plot" {
         <th scope="col" class="plot-cell" aria-label="Scale"><Axis scale={saved.round.scale}/></th>
