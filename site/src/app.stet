@@ -82,10 +82,19 @@ view Navigation() {
 
 view RoundMenu() {
   var is_choosing_file = false
+  var chosen: File? = none
 
   fn open(files: [File]) {
     @is_choosing_file = false
-    if files.first() is some(file) { rounds.open_file(file) }
+    @chosen = files.first()
+  }
+
+  // A question that the file field's own handler asked would be dismissed when that field goes.
+  task open_chosen {
+    run while @chosen is not none
+
+    if @chosen is some(file) { await rounds.open_file(file) }
+    @chosen = none
   }
 
   <menus.Menu class="ghost">

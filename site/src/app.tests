@@ -43,6 +43,16 @@ test "a round moves to another browser as a file" {
   expect saved_round(laptop) == small_class()
 }
 
+test "a later copy from the file chooser replaces the round, after a yes" {
+  tab = open_on(small_class(), "grades")
+  later = with_picks(small_class(), [(1, 2, 4)])
+  choose(tab, "Open a saved round")
+  tab.add_file("later.json", "application/json", json.encode(later).bytes)
+  tab.type(css("input[type=file]"), "later.json")
+  tab.click("Replace it")
+  expect saved_round(tab) == later and tab.count(css("dialog")) == 0
+}
+
 test "a file is refused if it isn't a round, or would bring back pairs that were seen" {
   (text, message) = each(("[1, 2]", "isn’t a round"), (json.encode(small_class()), "older copy"))
   current = with_picks(small_class(), [(1, 2, 4)])

@@ -25,9 +25,7 @@ pub fn save_to_file() {
   Files.download(File([json.encode(saved.round)], "essay-round.json"))
 }
 
-pub action open_file(file: File) {
-  skip if running
-
+pub fn open_file(file: File) {
   text = await Files.read_text(file)
   match json.try_decode<Round>(text else "") {
     none => toasts.show("That file isn’t a round that this page saved.", kind: :error)
