@@ -1,7 +1,7 @@
 import json
 import test_tabs { BrowserTab, css, open_tab }
 import ./rules/helpers { small_class, with_picks }
-import ./steps { open_on, saved_round }
+import ./steps { open_on, saved_round, take_step }
 
 with test_tabs
 
@@ -51,6 +51,17 @@ test "a later copy from the file chooser replaces the round, after a yes" {
   tab.type(css("input[type=file]"), "later.json")
   tab.click("Replace it")
   expect saved_round(tab) == later and tab.count(css("dialog")) == 0
+}
+
+test "a pick from a round that has been replaced can't be corrected in the new one" {
+  tab = open_on(small_class(), "compare")
+  take_step(tab, "Start Tom’s turn")
+  take_step(tab, "A is stronger")
+  expect tab.is_visible("Take it back")
+  open_file(tab, json.encode(saved_round(tab)))
+  tab.click("Replace it")
+  tab.click("Compare")
+  expect not tab.is_visible("Take it back")
 }
 
 test "a file is refused if it isn't a round, or would bring back pairs that were seen" {

@@ -32,7 +32,12 @@ pub fn begin_turn(tutor: Size) {
   settle()
 }
 
-pub fn end_turn() { saved.change(round => round.clear_desk()) }
+pub fn end_turn() {
+  saved.change(round => round.clear_desk())
+  settle()
+}
+
+pub fn forget_latest() { @latest = none }
 
 pub fn decide(choice: Choice) {
   if settle.running { return }

@@ -4,6 +4,7 @@ import json
 import router
 import widgets/dialog
 import widgets/toasts
+import ./judging
 import ./navigation { Screen }
 import ./rules/round { Round }
 import ./sample/sample
@@ -47,5 +48,6 @@ fn take_up(next: Round, screen: Screen) {
   }
 
   saved.set(next)
+  judging.forget_latest()
   router.push("?screen={screen.name}")
 }

@@ -62,7 +62,7 @@ view Sheet(letter: Str, essay: Size) {
 pub view Correction() {
   decision = judging.latest else return
 
-  // Another round may have taken this one's place.
+  // Another tab may have replaced the round.
   if decision.choice == :pass or not saved.round.answers.has(decision.showing) { return }
 
   is_left = decision.choice == :left
