@@ -97,6 +97,10 @@ pub fn Round.clear_desk(edit self) {
 
 // The picks that count, which leaves out those about an essay that's been set aside.
 pub fn Round.picks(self) -> List<Pick> {
+  claim every pick in result {
+    any showing, answer in @answers { @is_in_play(showing.pair) and showing.pick(answer) == pick }
+  }
+
   var picks = List<Pick>()
   for showing, answer in @answers {
     if @is_in_play(showing.pair) and showing.pick(answer) is some(pick) { picks.push(pick) }

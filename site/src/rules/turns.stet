@@ -11,6 +11,9 @@ pub const pairs_in_a_turn = 5
 // Ends any turn that's under way. If the tutor has no pair left, no new one begins.
 pub fn begin(edit round: Round, tutor: Size) {
   require tutor < round.tutors.size
+  claim if round.desk is some(desk) {
+    desk.showing.tutor == tutor and not (old round).answers.has(desk.showing)
+  }
 
   deal(edit round, tutor, 1)
 }
