@@ -9,7 +9,7 @@
   --paper: light-dark(#fffefb, #23211e);
   --primary-text: light-dark(#1f5f66, #8ccbd2);
   --secondary: light-dark(#eee7d8, #312e29);
-  --accent: light-dark(#ebe3d2, #37332d);
+  --accent: light-dark(#eee6d5, #37332d);
   --paper-shadow: 0 1px 2px #3b2f1418, 0 8px 24px -10px #3b2f1433;
 
   /* These mean the same on every screen. */

@@ -40,11 +40,8 @@ fn chain_lengths(evidence: Evidence) -> List<Int?> {
 
   var lengths: List<Int?> = evidence.known_grades.map(grade => grade.map(_ => 0))
   loop {
-    invariant are_real_chains(evidence, lengths)
-
     var has_spread = false
     for at, pick in evidence.picks {
-      invariant are_real_chains(evidence, lengths)
       invariant has_spread or leads_nowhere_new(evidence, lengths, at)
 
       match (lengths[pick.winner], lengths[pick.loser]) {

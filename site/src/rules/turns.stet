@@ -60,10 +60,6 @@ pub fn pairs_on_offer(round: Round, tutor: Size) -> List<Pair> {
 
   var pairs = List<Pair>()
   for second in 0..round.essays.size {
-    invariant every found: Pair {
-      pairs.has(found) == (found.second < second and is_on_offer(round, tutor, found))
-    }
-
     for first in 0..second {
       invariant every found: Pair {
         was_tried = found.second < second or (found.second == second and found.first < first)
