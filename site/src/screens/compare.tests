@@ -62,6 +62,8 @@ test "a reload leaves the turn where it was" {
 test "a double click, a held key and a key on another screen judge nothing unread" {
   tab = in_a_turn()
   tab.double_click("A is stronger")
+  wait(250ms)
+  tab.click("A is stronger")
   wait(1s)
   tab.key_down("left")
   wait(1s)

@@ -18,6 +18,8 @@ test "an essay that divides the tutors is pointed out, with each one's record" {
     "Amber Heron Tom Coral Lynx Ines",
     "Amber Heron Tom Ivory Finch Ines",
   ]
+  expect tab.attribute(css(".tally:nth-child(1) .lost i"), "style") == "width: 45%;"
+  expect tab.attribute(css(".tally:nth-child(2) .won i"), "style") == "width: 60%;"
   expect tab.count(css(".arcs path")) == 4 and tab.count(css(".arcs .is-split")) == 3
   tab.click("Grades")
   expect tab.texts(css("tr:has(.badge.danger) a")) == ["Amber Heron"]

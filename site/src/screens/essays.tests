@@ -57,3 +57,11 @@ test "a name in a half-filled form doesn't come back after a reload" {
   tab.reload()
   expect tab.value("Student’s name") == "" and tab.value("Essay") == ""
 }
+
+test "the task is shown above each pair" {
+  tab = open_on(round_of([5, none], ["Ines"]), "essays")
+  tab.type("The task that students were set", "Describe your street.")
+  tab.click("Compare")
+  tab.click("Start Ines’s turn")
+  expect tab.texts(css(".task")) == ["Describe your street."]
+}

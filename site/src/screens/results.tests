@@ -19,6 +19,7 @@ test "the table gives each essay's grade, range, record and notes, from the stro
 
 test "the drawing shows the same range and the same examples as the table" {
   tab = open_on(small_class(), "grades")
+  expect tab.texts(css(".axis span")) == List.filled_by(11, mark => "{mark}")
   bar = css(".plot:not(.uncertain) rect")
   expect tab.attribute(bar, "x") == "4.5" and tab.attribute(bar, "width") == "3"
   expect tab.attribute(css("tr:nth-child(4) .pin"), "style")?.contains("left: 40.9") == true
