@@ -9,7 +9,7 @@
   --paper: light-dark(#fffefb, #23211e);
   --primary-text: light-dark(#1f5f66, #8ccbd2);
   --secondary: light-dark(#eee7d8, #312e29);
-  --accent: light-dark(#eee6d5, #37332d);
+  --accent: light-dark(#f0e8d7, #332f2a);
   --paper-shadow: 0 1px 2px #3b2f1418, 0 8px 24px -10px #3b2f1433;
 
   /* These mean the same on every screen. */
@@ -26,7 +26,7 @@ h3 { font-size: 1.1rem }
 section > h2 { margin-bottom: 0.75rem }
 main.flow { max-width: 76rem }
 .alert { max-width: none }
-.brand { font-family: var(--font-heading); font-size: 1.15rem }
+.brand { font-family: var(--font-heading); font-size: 1.15rem; line-height: 1 }
 
 .panel {
   padding: clamp(1rem, 2.5vw, 1.5rem);

@@ -16,5 +16,9 @@ rect { fill: var(--estimate) }
   rotate: 45deg;
 }
 
-.axis { display: flex; width: 100%; font-size: 0.75rem; color: var(--muted-foreground) }
+.axis { container-type: inline-size; display: flex; width: 100%; font-size: 0.75rem; color: var(--muted-foreground) }
 .axis span { display: flex; flex: 1; justify-content: center; min-width: 0 }
+
+@container (width < 19rem) {
+  .axis span:nth-child(even) { visibility: hidden }
+}

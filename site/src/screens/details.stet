@@ -24,6 +24,7 @@ pub view Details(place: Size) {
   >
     <div class="row">
       <h2>{code_name}</h2>
+      if saved.report.is_divisive(place) { <span class="badge danger">"Divides tutors"</span> }
       <button class="ghost icon end" aria-label="Close" on.click={navigation.close_essay()}>
         <Icon name={icons.x}/>
       </button>

@@ -23,6 +23,8 @@ test "an essay that divides the tutors is pointed out, with each one's record" {
   expect tab.count(css(".arcs path")) == 4 and tab.count(css(".arcs .is-split")) == 3
   tab.click("Grades")
   expect tab.texts(css("tr:has(.badge.danger) a")) == ["Amber Heron"]
+  tab.click("Amber Heron")
+  expect tab.texts(css("dialog .badge")) == ["Divides tutors"]
 }
 
 test "the arcs join the essays that met, and tutors who agree have no disputes" {

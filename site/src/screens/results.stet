@@ -21,10 +21,12 @@ pub view Results() {
         "They’re worked out afresh after every pick. Open an essay to see what’s behind its grade."
       </p>
     </hgroup>
-    <button disabled={@rows.is_empty()} on.click={download()}>
-      <Icon name={icons.download}/>"Download CSV"
-    </button>
-    <a class="button primary" href="?screen=compare">"Take a turn"</a>
+    <div class="row">
+      <button disabled={@rows.is_empty()} on.click={download()}>
+        <Icon name={icons.download}/>"Download CSV"
+      </button>
+      <a class="button primary" href="?screen=compare">"Take a turn"</a>
+    </div>
   </header>
   if @rows.is_empty() {
     <div class="empty panel">

@@ -48,3 +48,9 @@ test "the spreadsheet has the same results" {
 test "a round with no essays says so" {
   expect open_on(round_of([], []), "grades").is_visible("There are no essays to grade yet.")
 }
+
+test "the notes aren't cut off on a tablet" {
+  tab = open_on(small_class(), "grades")
+  tab.resize(each(768, 1100), 900)
+  expect not tab.overflows_horizontally(css(".standings"))
+}
