@@ -39,9 +39,10 @@ even if the tutor passes or ends the turn. A reload leaves an unanswered pair wh
 out before the essay is saved, and isn't kept.
 
 - Proved: the step that blacks out words leaves none that it has been given as the writer's name,
-  unless it's an everyday word in lower case, such as "will". It never rewords anything.
-- Only tested: splitting names and essays into words, ignoring case and accents, and putting the text
-  back together. So is cutting out e-mail addresses, "Name:" headings and classmates' names.
+  unless it's an everyday word in lower case, such as "will". Each word is kept or blacked out.
+- Only tested: splitting names and essays into words, ignoring case and accents, leaving other words
+  alone, and putting the text back together. So is cutting out e-mail addresses, "Name:" headings
+  and classmates' names.
 - It can't know a nickname or a misspelling. It also leaves a classmate's first or last name that
   stands alone in lower case, or is an everyday word at the start of a sentence. So there's a
   preview, and **I can see a name** lets any tutor cut one from every essay.
@@ -52,9 +53,9 @@ out before the essay is saved, and isn't kept.
 
 - Proved: a practice essay has a grade exactly when a chain of picks leads from it to an example.
   That grade is on the scale, and an example keeps its own. Each pick that counts comes from a
-  tutor's answer about two essays that aren't set aside.
-- Only tested: that a pass counts for nothing, and that all of a round's picks and examples reach
-  that step.
+  pair that a tutor was dealt.
+- Only tested: that a pass or an essay that's set aside counts for nothing, and that all the other
+  picks and examples reach that step, with the right winners.
 
 **Winning or losing every comparison gives a finite estimate, marked as uncertain.**
 
