@@ -53,6 +53,13 @@ pub type Round {
   claim if @desk is some(desk) { @answers.has(desk.showing) }
   claim every essay in @essays { (essay.known_grade else 0) <= @scale.top }
 
+  // No change forgets a pair, only an answer alters one, and only `show` puts one on the desk.
+  claim every method {
+    every showing, _ in old @answers { @answers.has(showing) }
+  }
+  claim every method except [show, answer] { identical(@answers, old @answers) }
+  claim every method except [show] { @desk is none or @desk == old @desk }
+
 pub Essay is Json
 pub Tutor is Json
 pub Desk is Json
@@ -62,17 +69,13 @@ pub fn Essay.is_example(self) -> Bool { @known_grade is not none }
 
 pub fn Round.new(scale: Scale, seed: u16) -> Round { Round { scale, seed } }
 
-// Every change but `show` claims this: no pair is forgotten, and none is put on the desk.
-spec fn shows_nothing_again(before: Round, after: Round) -> Bool {
-  (every showing, _ in before.answers { after.answers.has(showing) })
-    and (after.desk is none or after.desk == before.desk)
-}
-
 // This is the only way for a pair to reach the desk.
 pub fn Round.show(edit self, showing: Showing, number: Int) {
   proved require not @answers.has(showing)
   proved require showing.tutor < @tutors.size and showing.pair.second < @essays.size
-  claim @desk == Desk { showing, number } and @answers.has(showing)
+  claim @desk == Desk { showing, number } and @answers.get(showing) == :passed
+  claim @answers.size == old @answers.size + 1
+  claim identical(self, Round { ..old self, answers: @answers, desk: @desk })
   claim every earlier, answer in old @answers { @answers.get(earlier) == answer }
 
   @answers[showing] = :passed
@@ -81,7 +84,8 @@ pub fn Round.show(edit self, showing: Showing, number: Int) {
 
 // Gives or corrects the answer for a pair that has been shown.
 pub fn Round.answer(edit self, showing: Showing, answer: Answer) {
-  claim shows_nothing_again(old self, self)
+  claim identical(self, Round { ..old self, answers: @answers })
+  claim @answers.size == old @answers.size
   claim every other, given in old @answers {
     @answers.get(other) == if other == showing { answer } else { given }
   }
@@ -89,11 +93,7 @@ pub fn Round.answer(edit self, showing: Showing, answer: Answer) {
   if @answers.has(showing) { @answers[showing] = answer }
 }
 
-pub fn Round.clear_desk(edit self) {
-  claim shows_nothing_again(old self, self)
-
-  @desk = none
-}
+pub fn Round.clear_desk(edit self) { @desk = none }
 
 // The picks that count, which leaves out those about an essay that's been set aside.
 pub fn Round.picks(self) -> List<Pick> {
@@ -130,7 +130,6 @@ pub fn Round.anonymize(self, text: Str, student: Str) -> Anonymous {
 
 // Returns the new essay's place. A graded example needs no name, since many come from a handbook.
 pub fn Round.add_essay(edit self, text: Str, student: Str, known_grade: Grade? = none) -> Size {
-  claim shows_nothing_again(old self, self)
   claim if fails { identical(self, old self) }
 
   body = @anonymize(text, student)
@@ -150,8 +149,6 @@ pub fn Round.add_essay(edit self, text: Str, student: Str, known_grade: Grade? =
 
 // Cuts a name that got through, such as a nickname, out of every essay.
 pub fn Round.hide_name(edit self, name: Str) {
-  claim shows_nothing_again(old self, self)
-
   if name.char_count() > longest_name { fail Refusal.long_name }
   reported = Names.of(name)
   for edit essay in @essays { essay.body.hide(reported, :reported) }
@@ -165,16 +162,12 @@ pub fn Round.count_essays_naming(self, name: Str) -> Int {
 }
 
 pub fn Round.set_known_grade(edit self, essay: Size, grade: Grade?) {
-  claim shows_nothing_again(old self, self)
-
   if (grade else 0) > @scale.top { fail Refusal.off_the_scale }
   @essays[essay].known_grade = grade
 }
 
 // An essay is never deleted, or pasting it again would bring back pairs that tutors have seen.
 pub fn Round.set_aside(edit self, essay: Size, is_set_aside: Bool) {
-  claim shows_nothing_again(old self, self)
-
   @essays[essay].is_set_aside = is_set_aside
   if @desk is some(desk) and not @is_in_play(desk.showing.pair) { @desk = none }
 }
@@ -182,16 +175,12 @@ pub fn Round.set_aside(edit self, essay: Size, is_set_aside: Bool) {
 pub fn Round.has_examples(self) -> Bool { @essays.any(essay => essay.is_example()) }
 
 pub fn Round.set_scale(edit self, scale: Scale) {
-  claim shows_nothing_again(old self, self)
-
   if @has_examples() { fail Refusal.scale_in_use }
   @scale = scale
 }
 
 // A tutor who left and comes back is the same tutor, and has still seen what they saw.
 pub fn Round.add_tutor(edit self, typed: Str) {
-  claim shows_nothing_again(old self, self)
-
   name = unicode.words(typed).join(" ")
   if name.is_empty() { fail Refusal.no_tutor }
   if name.char_count() > longest_name { fail Refusal.long_name }
@@ -204,8 +193,6 @@ pub fn Round.add_tutor(edit self, typed: Str) {
 
 // Their picks still count.
 pub fn Round.remove_tutor(edit self, tutor: Size) {
-  claim shows_nothing_again(old self, self)
-
   @tutors[tutor].has_left = true
   if @desk is some(desk) and desk.showing.tutor == tutor { @desk = none }
 }
