@@ -72,6 +72,23 @@ test "a file is refused if it isn't a round, or would bring back pairs that were
   expect tab.has_text(css(".toast"), message) and saved_round(tab) == current
 }
 
+test "a file that was saved mid-turn is refused once its pair has left the desk" {
+  tab = open_on(small_class(), "compare")
+  take_step(tab, "Start Tom’s turn")
+  mid_turn = json.encode(saved_round(tab))
+  take_step(tab, "Pass and end turn")
+  open_file(tab, mid_turn)
+  expect tab.has_text(css(".toast"), "older copy") and saved_round(tab).desk is none
+}
+
+test "a file is refused if another tab deals a pair while the question is open" {
+  tab = open_on(small_class(), "grades")
+  open_file(tab, json.encode(small_class()))
+  take_step(open_tab("/?screen=compare"), "Start Tom’s turn")
+  tab.click("Replace it")
+  expect saved_round(tab).answers.size == 9 and tab.has_text(css(".toast"), "older copy")
+}
+
 test "a saved round that can't be read is reported" {
   tab = open_tab("/")
   tab.store(:unsent, "round", "[1, 2]")

@@ -13,13 +13,17 @@ import ./saved
 pub action start_new() {
   skip if running
 
-  await take_up(Round(saved.round.scale, u16(Random.below(65_536))), :essays)
+  if not await may_replace() { return }
+  saved.set(Round(saved.round.scale, u16(Random.below(65_536))))
+  arrive_at(:essays)
 }
 
 pub action open_sample() {
   skip if running
 
-  await take_up(sample.class(), :grades)
+  if not await may_replace() { return }
+  saved.set(sample.class())
+  arrive_at(:grades)
 }
 
 pub fn save_to_file() {
@@ -28,26 +32,35 @@ pub fn save_to_file() {
 
 pub fn open_file(file: File) {
   text = await Files.read_text(file)
-  match json.try_decode<Round>(text else "") {
-    none => toasts.show("That file isn’t a round that this page saved.", kind: :error)
-    some(opened) if saved.round.is_ahead_of(opened) =>
-      toasts.show("That’s an older copy of this round. Tutors would see pairs again.", kind: :error)
-    some(opened) => await take_up(opened, :grades)
+  opened = json.try_decode<Round>(text else "") else {
+    toasts.show("That file isn’t a round that this page saved.", kind: :error)
+    return
   }
+
+  if not saved.round.is_ahead_of(opened) {
+    if not await may_replace() { return }
+
+    // This checks again, since another tab may have dealt a pair while the question was open.
+    if saved.change(current => round.open_over(edit current, opened)) {
+      arrive_at(:grades)
+      return
+    }
+  }
+
+  toasts.show("That’s an older copy of this round. Tutors would see pairs again.", kind: :error)
 }
 
-fn take_up(next: Round, screen: Screen) {
-  if not saved.round.essays.is_empty() {
-    is_agreed = await dialog.confirm(
-      "Replace this round?",
-      detail: "Its essays and picks will be erased. To keep them, save the round to a file first.",
-      accept: "Replace it",
-      is_destructive: true,
-    )
-    if not is_agreed { return }
-  }
+fn may_replace() -> Bool {
+  if saved.round.essays.is_empty() { return true }
+  await dialog.confirm(
+    "Replace this round?",
+    detail: "Its essays and picks will be erased. To keep them, save the round to a file first.",
+    accept: "Replace it",
+    is_destructive: true,
+  )
+}
 
-  saved.set(next)
+fn arrive_at(screen: Screen) {
   judging.forget_latest()
   router.push("?screen={screen.name}")
 }

@@ -113,11 +113,34 @@ pub fn Round.is_in_play(self, pair: Pair) -> Bool {
   not @essays[pair.first].is_set_aside and not @essays[pair.second].is_set_aside
 }
 
-// Whether the other is a copy of this round that lacks a pair which has been shown here.
+// Whether the other is a copy of this round that would bring back a pair which has been seen here.
 pub fn Round.is_ahead_of(self, other: Round) -> Bool {
-  is_same_round =
-    @seed == other.seed and @essays.first()?.fingerprint == other.essays.first()?.fingerprint
-  is_same_round and @answers.any((showing, _) => not other.answers.has(showing))
+  lacks_a_pair = @answers.any((showing, _) => not other.answers.has(showing))
+  reopens_a_pair =
+    other.desk is some(desk) and @answers.has(desk.showing) and @desk?.showing != desk.showing
+  @is_same_round(other) and (lacks_a_pair or reopens_a_pair)
+}
+
+fn Round.is_same_round(self, other: Round) -> Bool {
+  @seed == other.seed and @essays.first()?.fingerprint == other.essays.first()?.fingerprint
+}
+
+// Puts a round from a file in this one's place. It returns false if that's an older copy of it.
+pub fn open_over(edit round: Round, opened: Round) -> Bool {
+  claim identical(round, if result { opened } else { old round })
+  claim if identical(opened, old round) or not (old round).is_same_round(opened) { result }
+
+  // A copy of the same round forgets no pair, and doesn't put one back on the desk.
+  claim if (old round).is_same_round(opened) {
+    every showing, _ in (old round).answers {
+      round.answers.has(showing)
+        and (round.desk?.showing != showing or (old round).desk?.showing == showing)
+    }
+  }
+
+  if round.is_ahead_of(opened) { return false }
+  round = opened
+  true
 }
 
 pub fn Round.code_name(self, essay: Size) -> Text { code_names.code_name(@seed, essay) }
