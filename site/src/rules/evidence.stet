@@ -9,7 +9,24 @@ pub data Evidence {
   picks: List<Pick>,
 } where picks.all(pick => pick.winner < known_grades.size and pick.loser < known_grades.size)
 
+// It has all of the round's picks that count and its examples that are in play, and no others.
+pub spec fn Evidence.is_from(self, round: Round) -> Bool {
+  @top == round.scale.top
+    and @known_grades.size == round.essays.size
+    and (every place, essay in round.essays {
+      if essay.is_set_aside {
+        @known_grades[place] is none
+      } else {
+        @known_grades[place] == essay.known_grade
+      }
+    })
+    and every pick: Pick { @picks.has(pick) == round.counts(pick) }
+}
+
 pub fn Evidence.of(round: Round) -> Evidence {
+  claim result.is_from(round)
+  claim result.picks == round.picks()
+
   known_grades =
     round.essays.map(essay => if essay.is_set_aside { none } else { essay.known_grade })
   Evidence { top: round.scale.top, known_grades, picks: round.picks() }

@@ -1,5 +1,7 @@
 // Finds which essays are connected to a graded example by comparisons, whoever won them.
 import ./evidence { Evidence }
+import ./pairs { Pick }
+import ./round { Round }
 
 // A chain of at most this many comparisons leads from the essay to a graded example.
 spec fn has_chain(evidence: Evidence, essay: Int, length: Int) -> Bool {
@@ -14,6 +16,51 @@ spec fn has_chain(evidence: Evidence, essay: Int, length: Int) -> Bool {
 
 pub spec fn is_connected(evidence: Evidence, essay: Int) -> Bool {
   any length: Int { has_chain(evidence, essay, length) }
+}
+
+// The same rule, in terms of what the tutors did in a round.
+spec fn has_chain_in(round: Round, essay: Int, length: Int) -> Bool {
+  decreases length
+
+  if round.essays.get(essay) is some(found)
+      and found.known_grade is not none
+      and not found.is_set_aside {
+    return true
+  }
+
+  length > 0 and any pick: Pick {
+    round.counts(pick)
+      and ((pick.winner == essay and has_chain_in(round, pick.loser, length - 1))
+        or (pick.loser == essay and has_chain_in(round, pick.winner, length - 1)))
+  }
+}
+
+pub spec fn is_connected_in(round: Round, essay: Int) -> Bool {
+  any length: Int { has_chain_in(round, essay, length) }
+}
+
+pub proof fn evidence_connects_as_its_round_does(evidence: Evidence, round: Round) {
+  require evidence.is_from(round)
+  claim every essay in 0..round.essays.size {
+    is_connected(evidence, essay) == is_connected_in(round, essay)
+  }
+
+  prove every length: Int {
+    every essay: Size {
+      has_chain(evidence, essay, length) == has_chain_in(round, essay, length)
+    }
+  } by {
+    has_the_same_chains(evidence, round, length)
+  }
+}
+
+proof fn has_the_same_chains(evidence: Evidence, round: Round, length: Int) {
+  require evidence.is_from(round)
+  claim every essay: Size {
+    has_chain(evidence, essay, length) == has_chain_in(round, essay, length)
+  }
+
+  if length > 0 { has_the_same_chains(evidence, round, length - 1) }
 }
 
 // For each essay, whether it's connected.

@@ -18,6 +18,14 @@ pub fn Pair.has(self, essay: Size) -> Bool { essay == @first or essay == @second
 pub fn Pick.has(self, essay: Size) -> Bool { essay == @winner or essay == @loser }
 
 pub fn Showing.pick(self, answer: Answer) -> Pick? {
+  claim (result is none) == (answer == :passed)
+  claim if result is some(pick) {
+    pick.tutor == @tutor
+      and (min(pick.winner, pick.loser), max(pick.winner, pick.loser))
+        == (@pair.first, @pair.second)
+      and (pick.winner == @pair.first) == (answer == :first)
+  }
+
   match answer {
     :first => Pick { tutor: @tutor, winner: @pair.first, loser: @pair.second }
     :second => Pick { tutor: @tutor, winner: @pair.second, loser: @pair.first }
@@ -30,5 +38,7 @@ pub fn Pick.rival_of(self, essay: Size) -> Size {
 }
 
 pub fn Pick.pair(self) -> Pair {
+  claim result.has(@winner) and result.has(@loser)
+
   Pair { first: min(@winner, @loser), second: max(@winner, @loser) }
 }

@@ -2,7 +2,9 @@
 import ./disagreement { Division, Votes }
 import ./evidence { Evidence }
 import ./grades { Estimate, Verdict }
+import ./links
 import ./model { Fit }
+import ./pairs { Pick }
 import ./round { Round }
 
 pub data Report {
@@ -12,8 +14,33 @@ pub data Report {
   votes: List<Votes>,
 }
 
+// Of the picks that count, the essay lost none, or won none.
+pub spec fn is_one_sided(round: Round, essay: Int) -> Bool {
+  (every pick: Pick { not (round.counts(pick) and pick.loser == essay) })
+    or (every pick: Pick { not (round.counts(pick) and pick.winner == essay) })
+}
+
+// The rules about grades, for each of the round's essays that's in play.
+pub spec fn Report.is_about(self, round: Round) -> Bool {
+  @evidence.is_from(round)
+    and @verdicts.size == round.essays.size
+    and every place, essay in round.essays {
+      essay.is_set_aside or match @verdicts[place] {
+        :example(grade) => essay.known_grade == grade
+        :unconnected => essay.known_grade is none and not links.is_connected_in(round, place)
+        :estimated(estimate) => essay.known_grade is none
+          and links.is_connected_in(round, place)
+          and estimate.grade <= round.scale.top
+          and (not is_one_sided(round, place) or estimate.doubts.size > 0)
+      }
+    }
+}
+
 pub fn Report.of(round: Round) -> Report {
+  claim result.is_about(round)
+
   evidence = Evidence.of(round)
+  proof links.evidence_connects_as_its_round_does(evidence, round)
   fit = Fit.of(evidence)
   Report {
     verdicts: grades.verdicts(evidence, fit),
