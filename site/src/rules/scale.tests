@@ -6,3 +6,10 @@ test "each scale runs between the grades that its title gives" {
 expect Scale.cefr.label(5) == "B1+"
 expect Scale.bands.label(11) == "6.5"
 expect Scale.cefr.range_label(6, 6) == "B2"
+
+test "each grade has a label of its own, which isn't blank" {
+  for scale in Scale.all {
+    labels = Set.of(List.filled_by(scale.top + 1, grade => scale.label(grade)))
+    expect labels.size == scale.top + 1 and not labels.has("")
+  }
+}

@@ -1,8 +1,9 @@
 // The results as a list, for the table of grades and for a spreadsheet.
 import csv
 import fields
+import ./links
 import ./pairs { Pick }
-import ./report { Report }
+import ./report { Report, is_one_sided }
 import ./round { Round }
 
 pub data Standing {
@@ -13,14 +14,48 @@ pub data Standing {
   strength: F64? = none,
   grade: Text = "",
   range: Text = "",
+  doubt: Text? = none,  // If the grade is uncertain, this is the main reason.
 }
 
 pub Standing is fields.Fields
 
+// What a row has to say about its essay, given what the tutors did.
+spec fn is_fair(row: Standing, round: Round) -> Bool {
+  essay = round.essays.get(row.essay) else return false
+  match essay.known_grade {
+    some(known) => row.grade == round.scale.label(known) and row.doubt is none
+    none if links.is_connected_in(round, row.essay) => (any grade in 0..=round.scale.top {
+      row.grade == round.scale.label(grade)
+    })
+      and row.strength is some(strength)
+      and strength.is_finite()
+      and (not is_one_sided(round, row.essay) or row.doubt is not none)
+    none => row.grade == "" and row.range == "" and row.strength is none
+  }
+}
+
 // The essays that are in play, with the strongest first and those that have no grade last.
 pub fn standings(round: Round, report: Report) -> List<Standing> {
+  claim every place, essay in round.essays {
+    result.count(row => row.essay == place) == if essay.is_set_aside { 0 } else { 1 }
+  }
+
+  claim every row in result {
+    row.code_name == round.code_name(row.essay)
+      and row.wins == report.evidence.picks.count(pick => pick.winner == row.essay)
+      and row.losses == report.evidence.picks.count(pick => pick.loser == row.essay)
+  }
+
+  claim if report.is_about(round) {
+    every row in result { is_fair(row, round) }
+  }
+
   var list = List<Standing>()
   for place, essay in round.essays {
+    invariant every at, listed in round.essays {
+      list.count(row => row.essay == at) == if at >= place or listed.is_set_aside { 0 } else { 1 }
+    }
+
     if not essay.is_set_aside { list.push(standing_of(place, round, report)) }
   }
 
@@ -29,6 +64,14 @@ pub fn standings(round: Round, report: Report) -> List<Standing> {
 }
 
 fn standing_of(essay: Size, round: Round, report: Report) -> Standing {
+  claim result.essay == essay and result.code_name == round.code_name(essay)
+  claim if report.is_about(round) and round.essays.get(essay)?.is_set_aside == false {
+    is_fair(result, round)
+  }
+
+  claim result.wins == report.evidence.picks.count(pick => pick.winner == essay)
+  claim result.losses == report.evidence.picks.count(pick => pick.loser == essay)
+
   (wins, losses) = (report.evidence.wins(essay), report.evidence.losses(essay))
   ungraded = Standing { essay, code_name: round.code_name(essay), wins, losses }
   match report.verdicts[essay] {
@@ -43,6 +86,7 @@ fn standing_of(essay: Size, round: Round, report: Report) -> Standing {
       strength: estimate.belief.mean,
       grade: round.scale.label(estimate.grade),
       range: round.scale.range_label(estimate.low, estimate.high),
+      doubt: estimate.doubts.first().map(doubt => doubt.label.lower_ascii()),
     }
   }
 }
@@ -59,6 +103,10 @@ pub fn spreadsheet(round: Round, report: Report) -> Text {
 }
 
 fn notes_on(essay: Size, report: Report) -> List<Text> {
+  claim if report.verdicts[essay] is :estimated(estimate) and estimate.doubts.size > 0 {
+    result.size > 0 and result[0].starts_with("Uncertain: ")
+  }
+
   var notes: List<Text> = match report.verdicts[essay] {
     :unconnected => ["Not connected to a graded example"]
     :example(_) => ["Graded example"]

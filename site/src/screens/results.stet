@@ -85,22 +85,20 @@ view Standings(rows: List<Standing>) {
         "plot" => <Plot verdict={saved.report.verdicts[row.essay]} scale={saved.round.scale}/>
         "range" => "{row.range}"
         "wins" => "{row.wins}–{row.losses}"
-        else => <Notes essay={row.essay}/>
+        else => <Notes row={row}/>
       }
     }
   </data_table.Table>
   if rows.size > 25 { <data_table.Footer table={@table}/> }
 }
 
-view Notes(essay: Size) {
+view Notes(row: Standing) {
   <div class="notes">
-    match saved.report.verdicts[essay] {
-      :example(_) => <span class="badge example">"Graded example"</span>
-      :unconnected => <span class="muted">"Not connected to an example"</span>
-      :estimated(estimate) => if estimate.doubts.first() is some(doubt) {
-        <span class="badge">"Uncertain: {doubt.label.lower_ascii()}"</span>
-      }
+    if saved.report.verdicts[row.essay] is :example(_) {
+      <span class="badge example">"Graded example"</span>
     }
-    if saved.report.is_divisive(essay) { <span class="badge danger">"Divides tutors"</span> }
+    if row.strength is none { <span class="muted">"Not connected to an example"</span> }
+    if row.doubt is some(doubt) { <span class="badge">"Uncertain: {doubt}"</span> }
+    if saved.report.is_divisive(row.essay) { <span class="badge danger">"Divides tutors"</span> }
   </div>
 }
