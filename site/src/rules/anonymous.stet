@@ -1,10 +1,7 @@
 // The text of an essay, with its names cut out. It's the only form in which an essay is kept.
 import json { Json }
 import ./names { Names, Suspicion }
-import ./words { Word }
-
-// This stands where a name was, however long the name.
-pub const bar = "█"
+import ./words { Word, bar }
 
 const address_bytes =
   ascii_set_where(c => c is 'a'..='z' | 'A'..='Z' | '0'..='9' | '.' | '_' | '-' | '+' | '@')
@@ -15,52 +12,102 @@ pub type Anonymous { pub readonly text: Text }
 pub Anonymous is Json
 
 pub fn Anonymous.of(pasted: Str, writer: Names, classmates: Names) -> Anonymous {
-  lines = pasted.trim().lines().map(line => hide_addresses(hide_labeled_name(line)))
-  var essay = Anonymous { text: lines.join("\n") }
-  essay.hide(writer, :writer)
-  essay.hide(classmates, :classmate)
+  claim result.is_free_of(writer, :writer) and result.is_free_of(classmates, :classmate)
+  claim loses_only_names(without_headings_or_addresses(pasted), result.text, writer, classmates)
+
+  var essay = Anonymous { text: without_headings_or_addresses(pasted) }
+  essay.hide(writer, :writer, classmates)
   essay
 }
 
-pub fn Anonymous.hide(edit self, hidden: Names, suspicion: Suspicion) {
-  @text = join(black_out(words.split(@text), hidden, suspicion))
+// Any `classmates` are hidden too, with less suspicion.
+pub fn Anonymous.hide(edit self, hidden: Names, suspicion: Suspicion, classmates: Names = Names()) {
+  claim @is_free_of(hidden, suspicion) and @is_free_of(classmates, :classmate)
+  claim loses_only_names(old @text, @text, hidden, classmates)
+
+  text = words.split(@text)
+  shown = share_bars(black_out(text, hidden, suspicion, classmates))
+  proof words.bar_is_no_part_of_a_word()
+  proof words.are_the_words_of(@text, text)
+  proof words.are_the_words_of(words.join(shown), shown)
+  @text = words.join(shown)
+}
+
+pub spec fn Anonymous.is_free_of(self, hidden: Names, suspicion: Suspicion) -> Bool {
+  every spelling: Text {
+    if words.has_word(@text, spelling) {
+      hidden.may_leave(spelling, words.fold(spelling), suspicion)
+    }
+  }
+}
+
+// The text has no new word, and still has each one that wasn't part of a name.
+pub spec fn loses_only_names(before: Str, after: Str, hidden: Names, classmates: Names) -> Bool {
+  text = words.split(before)
+  (every spelling: Text {
+    words.has_word(before, spelling) or not words.has_word(after, spelling)
+  })
+    and every at, word in text {
+      word.spelling.is_empty()
+        or words.has_word(after, word.spelling)
+        or hidden.matches(text, at)
+        or classmates.matches(text, at)
+    }
 }
 
 pub fn Anonymous.has_any(self, sought: Names) -> Bool {
   text = words.split(@text)
-  black_out(text, sought, :reported) != text
+  black_out(text, sought, :reported, Names()) != text
 }
 
-fn black_out(text: [Word], hidden: Names, suspicion: Suspicion) -> List<Word> {
+fn black_out(text: [Word], hidden: Names, suspicion: Suspicion, classmates: Names) -> List<Word> {
   claim result.size == text.size
 
-  // No word of the writer's name is left, unless it's an everyday word in lower case.
+  // No word of a name is left, but for those that may be meant as ordinary words.
   claim every at, word in text {
-    if suspicion != :classmate and hidden.has(word.folded) {
-      result[at].spelling == bar or (names.is_everyday(word) and word.is_lower_case())
-    }
+    result[at].spelling == bar
+      or (hidden.may_leave(word.spelling, word.folded, suspicion)
+        and classmates.may_leave(word.spelling, word.folded, :classmate))
   }
 
-  // A student's writing is never reworded.
-  claim every at, word in text { result[at] == word or result[at].spelling == bar }
+  // A student's writing is never reworded, and only a name is blacked out.
+  claim every at, word in text {
+    result[at] == word
+      or (result[at].spelling == bar
+        and result[at].before == word.before
+        and (hidden.matches(text, at) or classmates.matches(text, at)))
+  }
 
+  claim if words.is_cut_between_words(text) { words.is_cut_between_words(result) }
+
+  proof words.bar_is_no_part_of_a_word()
   List.filled_by(text.size, at => {
-    if not hidden.is_name_at(text, at, suspicion) { return text[at] }
+    is_name = hidden.is_name_at(text, at, suspicion) or classmates.is_name_at(text, at, :classmate)
+    if not is_name { return text[at] }
     Word { before: text[at].before, spelling: bar, folded: bar }
   })
 }
 
 // The words of one name share a bar, so that it doesn't show how many there were.
-fn join(text: [Word]) -> Text {
-  var joined = ""
-  for at, word in text {
-    follows_bar = at > 0 and text[at - 1].spelling == bar
-    is_same_name =
-      follows_bar and word.spelling == bar and word.before is "" | " " | "-" | "'" | "’"
-    if not is_same_name { joined.add(word.before + word.spelling) }
+fn share_bars(text: [Word]) -> List<Word> {
+  claim result.size == text.size
+  claim every at, word in text {
+    result[at] == word or (word.spelling == bar and result[at].spelling == "")
   }
 
-  joined
+  claim if words.is_cut_between_words(text) { words.is_cut_between_words(result) }
+
+  proof words.bar_is_no_part_of_a_word()
+  List.filled_by(text.size, at => {
+    follows_bar = at > 0 and text[at - 1].spelling == bar
+    is_same_name =
+      follows_bar and text[at].spelling == bar and text[at].before is "" | " " | "-" | "'" | "’"
+    if is_same_name { Word { before: "", spelling: "", folded: "" } } else { text[at] }
+  })
+}
+
+pub fn without_headings_or_addresses(pasted: Str) -> Text {
+  pasted.trim().lines().map(line => hide_addresses(hide_labeled_name(line))).join("\n")
 }
 
 // A heading such as "Name: Katya" may spell the name in a way that nobody typed in.

@@ -47,3 +47,8 @@ test "the writer's name is gone from any text round it" (before: Text, after: Te
   text = by_writer("Zofia Nowak", "{before} zofia NOWAK {after} Nowak")
   expect words.split(text).all(word => word.folded != "zofia" and word.folded != "nowak")
 }
+
+test "a classmate's full name is hidden though it shares a word with the writer's" {
+  essay = Anonymous.of("I met ana maria there.", Names.of("Maria Costa"), Names.of("Ana Maria"))
+  expect essay.text == "I met █ there."
+}

@@ -35,11 +35,19 @@ pub fn Names.new() -> Names { Names {} }
 
 // Each word of the name counts, and so does each run of its words, spaced or run together.
 pub fn Names.of(name: Str) -> Names {
+  claim every part in words.split(name) {
+    part.spelling.is_empty() or part.is_initial() or result.has(part.folded)
+  }
+
   parts = words.split(name).filter(word => not word.spelling.is_empty())
   var names = Names()
   for start, part in parts {
+    invariant every done in parts[..start] { done.is_initial() or names.has(done.folded) }
+
     if not part.is_initial() { names.fingerprints.push(fingerprint(part.folded)) }
     for end in start + 2..=parts.size {
+      invariant every done in parts[..start + 1] { done.is_initial() or names.has(done.folded) }
+
       run = parts[start..end]
       names.fingerprints.push(fingerprint(phrase(run)))
       names.fingerprints.push(fingerprint(run.map(word => word.folded).join("")))
@@ -51,6 +59,12 @@ pub fn Names.of(name: Str) -> Names {
 
 // They're sorted, since the order in which they came would match names to essays.
 pub fn Names.add(edit self, others: Names) {
+  claim every folded: Text {
+    @has(folded) == ((old self).has(folded) or others.has(folded))
+  }
+
+  claim every at in 1..@fingerprints.size { @fingerprints[at - 1] <= @fingerprints[at] }
+
   for other in others.fingerprints {
     if not @fingerprints.has(other) { @fingerprints.push(other) }
   }
@@ -66,23 +80,42 @@ pub fn Names.has(self, folded: Str) -> Bool { @fingerprints.has(fingerprint(fold
 pub fn Names.is_name_at(self, text: [Word], at: Size, suspicion: Suspicion) -> Bool {
   require at < text.size
 
-  // However it's typed, the writer's name only gets through if it's also an everyday word.
-  claim if @has(text[at].folded) and suspicion != :classmate {
-    result or (is_everyday(text[at]) and text[at].is_lower_case())
-  }
+  claim result or @may_leave(text[at].spelling, text[at].folded, suspicion)
+  claim if result { @matches(text, at) }
 
+  if @is_empty() { return false }
   word = text[at]
-  if @has(word.folded) and is_meant_as_name(suspicion, is_everyday(word), casing(text, at)) {
+  if @has(word.folded) and is_meant_as_name(suspicion, is_everyday(word.folded), casing(text, at)) {
     return true
   }
 
   @is_in_phrase(text, at)
 }
 
-pub fn is_everyday(word: Word) -> Bool { everyday_words.has(word.folded) }
+// The word isn't one of the names, or else it may be meant as an ordinary word.
+pub spec fn Names.may_leave(self, spelling: Str, folded: Str, suspicion: Suspicion) -> Bool {
+  not @has(folded) or match suspicion {
+    :reported => false
+    :writer => is_everyday(folded) and words.is_lower_case(spelling)
+    :classmate => is_everyday(folded) or words.is_lower_case(spelling)
+  }
+}
+
+// The word is one of the names, by itself or together with its neighbors.
+pub spec fn Names.matches(self, text: [Word], at: Int) -> Bool {
+  require 0 <= at < text.size
+
+  @has(text[at].folded) or any start in 0..=at {
+    any end in at + 1..=text.size {
+      end - start <= longest_run and @has(phrase(text[start..end]))
+    }
+  }
+}
+
+fn is_everyday(folded: Str) -> Bool { everyday_words.has(folded) }
 
 fn casing(text: [Word], at: Size) -> Casing {
-  if text[at].is_lower_case() { return :lower }
+  if words.is_lower_case(text[at].spelling) { return :lower }
   opens_sentence = at == 0 or text[at].before.bytes.any(byte => byte is '.' | '!' | '?' | '\n')
   if opens_sentence { :opens_sentence } else { :capital }
 }

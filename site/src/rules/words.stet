@@ -2,6 +2,11 @@
 import text_search
 import unicode
 
+part proofs/words
+
+// This stands where a name was, however long the name.
+pub const bar = "█"
+
 pub data Word {
   before: Text,  // The spaces and punctuation that lead up to it.
   spelling: Text,
@@ -11,29 +16,58 @@ pub data Word {
 // In a script that has no spaces round a name, each character counts as a word. If the text ends in
 // spaces or punctuation, those lead up to a last word that is empty.
 pub fn split(text: Str) -> List<Word> {
-  var words = List<Word>(), rest = text
-  while not rest.is_empty() {
-    (before, from_word) = unicode.split_prefix_where(rest, c => not unicode.is_letter(c))
-    (spelling, after) = cut_word(from_word)
+  claim written(result) == text and is_cut_between_words(result)
+  claim every word in result { word.folded == fold(word.spelling) }
+  claim every word in result { word.is_real() == not word.spelling.is_empty() }
+
+  var words = List<Word>(), before = "", spelling = "", is_alone = false
+  for c in text.chars {
+    invariant written(words) + before + spelling + _rest == text
+    invariant is_cut_between_words(words)
+    invariant every word in words { word.folded == fold(word.spelling) and word.is_real() }
+    invariant is_gap(utf8_chars(before))
+    invariant spelling.is_empty()
+      or (is_word(utf8_chars(spelling)) and is_alone == stands_alone(utf8_chars(spelling)[0]))
+    invariant if words.last() is some(last) {
+      ends_before(utf8_chars(last.spelling), utf8_chars(before) + utf8_chars(spelling))
+    }
+
+    if not spelling.is_empty() and (is_alone or not continues_word(c)) {
+      words.push(Word { before, spelling, folded: fold(spelling) })
+      (before, spelling) = ("", "")
+    }
+
+    proof utf8_push(before, Int(c))
+    proof utf8_push(spelling, Int(c))
+    if spelling.is_empty() and not unicode.is_letter(c) {
+      before.push_char(c)
+    } else {
+      if spelling.is_empty() { is_alone = is_unspaced(c) }
+      spelling.push_char(c)
+    }
+  }
+
+  if not before.is_empty() or not spelling.is_empty() {
     words.push(Word { before, spelling, folded: fold(spelling) })
-    rest = after
   }
 
   words
 }
 
-fn cut_word(text: Str) -> (Str, Str) {
-  var count = 0, is_alone = false
-  unicode.split_prefix_where(text, c => {
-    count += 1
-    is_alone = is_alone or is_unspaced(c)
-    count == 1 or (not is_alone and is_inside_word(c))
-  })
+pub fn join(words: [Word]) -> Text {
+  claim result == written(words)
+
+  var text = ""
+  for word in words { text.add(word.before + word.spelling) }
+  text
 }
 
 // A word processor may leave a soft hyphen, or something else invisible, in the middle of a word.
-fn is_inside_word(c: Char) -> Bool {
-  unicode.is_letter(c) or unicode.mark_category(c) is not none or unicode.is_default_ignorable(c)
+fn continues_word(c: Char) -> Bool {
+  not is_unspaced(c)
+    and (unicode.is_letter(c)
+      or unicode.mark_category(c) is not none
+      or unicode.is_default_ignorable(c))
 }
 
 // Korean has spaces, but joins its particles to the end of a name.
@@ -41,7 +75,7 @@ fn is_unspaced(c: Char) -> Bool {
   unicode.script(c) is :han | :hiragana | :katakana | :hangul | :thai | :lao | :khmer | :myanmar
 }
 
-fn fold(spelling: Str) -> Text {
+pub fn fold(spelling: Str) -> Text {
   if spelling.bytes.all(byte => byte < 128) { return spelling.lower_ascii() }
   var visible = ""
   for c in spelling.chars {
@@ -51,8 +85,8 @@ fn fold(spelling: Str) -> Text {
   text_search.fold(visible)
 }
 
-pub fn Word.is_lower_case(self) -> Bool {
-  for c in @spelling.chars { return unicode.is_lower(c) }
+pub fn is_lower_case(spelling: Str) -> Bool {
+  for c in spelling.chars { return unicode.is_lower(c) }
   false
 }
 
@@ -63,4 +97,72 @@ pub fn Word.is_initial(self) -> Bool {
   }
 
   @folded.char_count() <= 1
+}
+
+// Whether it's one of the text's whole words. This and what follows are only for claims.
+pub spec fn has_word(text: Str, spelling: Str) -> Bool {
+  opaque
+  read_on([], utf8_chars(text)).has(utf8_chars(spelling))
+}
+
+// The words of a text, when `word` has been read and `rest` hasn't.
+spec fn read_on(word: [Int], rest: [Int]) -> List<List<Int>> {
+  decreases rest.size
+
+  finished: List<List<Int>> = if word.size == 0 { [] } else { [word] }
+  next = rest.first() else return finished
+  if word.size > 0 and goes_on(word[0], next) { return read_on(word + [next], rest[1..]) }
+  finished + read_on(if is_letter(next) { [next] } else { [] }, rest[1..])
+}
+
+pub spec fn written(words: [Word]) -> [u8] {
+  words.flat_map(word => word.before.bytes + word.spelling.bytes)
+}
+
+// It's a word, and not the empty one at the end or a bar that has taken a word's place.
+pub spec fn Word.is_real(self) -> Bool { is_word(utf8_chars(@spelling)) }
+
+// No letter is outside a word, and no word would run on into what follows it.
+pub spec fn is_cut_between_words(words: [Word]) -> Bool {
+  (every word in words {
+    is_gap(utf8_chars(word.before)) and (word.is_real() or is_gap(utf8_chars(word.spelling)))
+  })
+    and every at in 1..words.size {
+      not words[at - 1].is_real()
+        or ends_before(
+          utf8_chars(words[at - 1].spelling),
+          utf8_chars(words[at].before) + utf8_chars(words[at].spelling),
+        )
+    }
+}
+
+spec fn is_gap(codes: [Int]) -> Bool {
+  every code in codes { not is_letter(code) }
+}
+
+spec fn is_word(codes: [Int]) -> Bool {
+  codes.size > 0
+    and is_letter(codes[0])
+    and every at in 1..codes.size { goes_on(codes[0], codes[at]) }
+}
+
+spec fn ends_before(word: [Int], next: [Int]) -> Bool {
+  word.size > 0 and next.size > 0 and not goes_on(word[0], next[0])
+}
+
+spec fn goes_on(first: Int, next: Int) -> Bool { not stands_alone(first) and is_continuation(next) }
+
+spec fn is_letter(code: Int) -> Bool {
+  opaque
+  Char.of(code) is some(c) and unicode.is_letter(c)
+}
+
+spec fn stands_alone(code: Int) -> Bool {
+  opaque
+  Char.of(code) is some(c) and is_unspaced(c)
+}
+
+spec fn is_continuation(code: Int) -> Bool {
+  opaque
+  Char.of(code) is some(c) and continues_word(c)
 }
