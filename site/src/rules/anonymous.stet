@@ -41,18 +41,21 @@ pub spec fn Anonymous.is_free_of(self, hidden: Names, suspicion: Suspicion) -> B
   }
 }
 
+pub spec fn adds_no_word(before: Str, after: Str) -> Bool {
+  every spelling: Text {
+    words.has_word(before, spelling) or not words.has_word(after, spelling)
+  }
+}
+
 // The text has no new word, and still has each one that wasn't part of a name.
 pub spec fn loses_only_names(before: Str, after: Str, hidden: Names, classmates: Names) -> Bool {
   text = words.split(before)
-  (every spelling: Text {
-    words.has_word(before, spelling) or not words.has_word(after, spelling)
-  })
-    and every at, word in text {
-      word.spelling.is_empty()
-        or words.has_word(after, word.spelling)
-        or hidden.matches(text, at)
-        or classmates.matches(text, at)
-    }
+  adds_no_word(before, after) and every at, word in text {
+    word.spelling.is_empty()
+      or words.has_word(after, word.spelling)
+      or hidden.matches(text, at)
+      or classmates.matches(text, at)
+  }
 }
 
 pub fn Anonymous.has_any(self, sought: Names) -> Bool {

@@ -4,7 +4,7 @@ import json { Json }
 import unicode
 import ./anonymous { Anonymous }
 import ./code_names
-import ./names { Names }
+import ./names { Names, Suspicion }
 import ./pairs { Answer, Pair, Pick, Showing }
 import ./scale { Grade, Scale }
 import ./words
@@ -59,6 +59,14 @@ pub type Round {
   }
   claim every method except [show, answer] { identical(@answers, old @answers) }
   claim every method except [show] { @desk is none or @desk == old @desk }
+
+  // An essay keeps its place and never gains a word, so a name that's been cut can't come back.
+  claim every method {
+    every place, essay in old @essays {
+      @essays.get(place) is some(now) and anonymous.adds_no_word(essay.body.text, now.body.text)
+    }
+  }
+  claim every method except [add_essay, hide_name] { identical(@students, old @students) }
 
 pub Essay is Json
 pub Tutor is Json
@@ -166,9 +174,37 @@ pub fn Round.anonymize(self, text: Str, student: Str) -> Anonymous {
   Anonymous.of(text, Names.of(student), @students)
 }
 
+// The name, and no other word, has gone from the essays so far, and will be looked for in later
+// ones.
+spec fn has_cut_out(name: Names, suspicion: Suspicion, before: Round, after: Round) -> Bool {
+  (every folded: Text {
+    after.students.has(folded) == (before.students.has(folded) or name.has(folded))
+  })
+    and every place, essay in before.essays {
+      after.essays.get(place) is some(now)
+        and now.body.is_free_of(name, suspicion)
+        and anonymous.loses_only_names(essay.body.text, now.body.text, name, Names())
+    }
+}
+
 // Returns the new essay's place. A graded example needs no name, since many come from a handbook.
 pub fn Round.add_essay(edit self, text: Str, student: Str, known_grade: Grade? = none) -> Size {
   claim if fails { identical(self, old self) }
+  claim if succeeds { result == old @essays.size and @essays.size == result + 1 }
+
+  // What's kept is what was pasted, less the writer's name and those of the class so far.
+  claim if succeeds {
+    added = @essays[result]
+    pasted = anonymous.without_headings_or_addresses(text)
+    added.body.is_free_of(Names.of(student), :writer)
+      and added.body.is_free_of(old @students, :classmate)
+      and anonymous.loses_only_names(pasted, added.body.text, Names.of(student), old @students)
+      and added.known_grade == known_grade
+      and not added.is_set_aside
+  }
+
+  claim if succeeds { has_cut_out(Names.of(student), :classmate, old self, self) }
+  claim if succeeds and known_grade is none { not Names.of(student).is_empty() }
 
   body = @anonymize(text, student)
   wording = words.split(text).map(word => word.folded).join("")
@@ -187,6 +223,9 @@ pub fn Round.add_essay(edit self, text: Str, student: Str, known_grade: Grade? =
 
 // Cuts a name that got through, such as a nickname, out of every essay.
 pub fn Round.hide_name(edit self, name: Str) {
+  claim succeeds == (name.char_count() <= longest_name)
+  claim if succeeds { has_cut_out(Names.of(name), :reported, old self, self) }
+
   if name.char_count() > longest_name { fail Refusal.long_name }
   reported = Names.of(name)
   for edit essay in @essays { essay.body.hide(reported, :reported) }
