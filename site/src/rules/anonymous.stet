@@ -1,5 +1,6 @@
 // The text of an essay, with its names cut out. It's the only form in which an essay is kept.
 import json { Json }
+import unicode
 import ./names { Names, Suspicion }
 import ./words { Word, bar }
 
@@ -55,6 +56,44 @@ pub spec fn loses_only_names(before: Str, after: Str, hidden: Names, classmates:
       or words.has_word(after, word.spelling)
       or hidden.matches(text, at)
       or classmates.matches(text, at)
+  }
+}
+
+// What a tutor would know it by. That's its letters and digits, whatever their case and layout,
+// and wherever a name has been cut.
+pub spec fn Anonymous.as_read(self) -> [Char] {
+  opaque
+  @text.lines().flat_map(line => if name_label(line) is none {
+    utf8_chars(line).flat_map(code => as_noticed(code))
+  } else {
+    []
+  })
+}
+
+spec fn as_noticed(code: Int) -> [Char] {
+  c = Char.of(code) else return []
+  if unicode.is_letter(c) or unicode.is_digit(c) { [unicode.fold_char(c)] } else { [] }
+}
+
+pub fn Anonymous.wording(self) -> List<Char> {
+  claim result == @as_read()
+
+  var wording = List<Char>()
+  for line in @text.lines() {
+    if name_label(line) is none { add_wording(line, edit wording) }
+  }
+
+  wording
+}
+
+fn add_wording(line: Str, edit wording: List<Char>) {
+  claim wording == old wording + utf8_chars(line).flat_map(code => as_noticed(code))
+
+  for c in line.chars {
+    invariant wording + utf8_chars(_rest).flat_map(code => as_noticed(code))
+      == old wording + utf8_chars(line).flat_map(code => as_noticed(code))
+
+    if unicode.is_letter(c) or unicode.is_digit(c) { wording.push(unicode.fold_char(c)) }
   }
 }
 
@@ -115,8 +154,12 @@ pub fn without_headings_or_addresses(pasted: Str) -> Text {
 
 // A heading such as "Name: Katya" may spell the name in a way that nobody typed in.
 fn hide_labeled_name(line: Str) -> Text {
-  (label, some(_)) = line.cut(':') else return line
-  if name_labels.has(label.trim().lower_ascii()) { "{label}: {bar}" } else { line }
+  if name_label(line) is some(label) { "{label}: {bar}" } else { line }
+}
+
+fn name_label(line: Str) -> Str? {
+  (label, some(_)) = line.cut(':') else return none
+  if name_labels.has(label.trim().lower_ascii()) { label } else { none }
 }
 
 // An e-mail address or a handle often has a name run into it.

@@ -52,3 +52,8 @@ test "a classmate's full name is hidden though it shares a word with the writer'
   essay = Anonymous.of("I met ana maria there.", Names.of("Maria Costa"), Names.of("Ana Maria"))
   expect essay.text == "I met █ there."
 }
+
+test "an essay's wording ignores all but its letters and digits" {
+  essay = Anonymous.of("Name: Kat\nIt’s ÉTÉ, Zofia:\n\n2 夏!", Names.of("Zofia"), Names())
+  expect essay.wording() == ['i', 't', 's', 'é', 't', 'é', '2', '夏']
+}

@@ -77,10 +77,42 @@ pub fn Essay.is_example(self) -> Bool { @known_grade is not none }
 
 pub fn Round.new(scale: Scale, seed: u16) -> Round { Round { scale, seed } }
 
+pub spec fn Round.read_alike(self, essay: Size, other: Size) -> Bool {
+  require essay < @essays.size and other < @essays.size
+
+  @essays[essay].body.as_read() == @essays[other].body.as_read()
+}
+
+// The tutor has been dealt two essays that read like these, either way round.
+pub spec fn Round.has_read(self, showing: Showing) -> Bool {
+  require showing.pair.second < @essays.size
+
+  Pair { first, second } = showing.pair
+  any seen, _ in @answers {
+    seen.tutor == showing.tutor
+      and ((@read_alike(seen.pair.first, first) and @read_alike(seen.pair.second, second))
+        or (@read_alike(seen.pair.first, second) and @read_alike(seen.pair.second, first)))
+  }
+}
+
+// For each essay, the place of the first one that reads like it. That's nearly always its own, but
+// cutting out a name can take away all that told two essays apart.
+pub fn Round.originals(self) -> List<Size> {
+  claim result.size == @essays.size
+  claim every essay in 0..result.size {
+    every other in 0..result.size {
+      (result[essay] == result[other]) == @read_alike(essay, other)
+    }
+  }
+
+  wordings = @essays.map(essay => essay.body.wording())
+  wordings.map(wording => wordings.find(wording) else panic("it's in the list"))
+}
+
 // This is the only way for a pair to reach the desk.
 pub fn Round.show(edit self, showing: Showing, number: Int) {
-  proved require not @answers.has(showing)
   proved require showing.tutor < @tutors.size and showing.pair.second < @essays.size
+  proved require not @answers.has(showing) and not @has_read(showing)
   claim @desk == Desk { showing, number } and @answers.get(showing) == :passed
   claim @answers.size == old @answers.size + 1
   claim identical(self, Round { ..old self, answers: @answers, desk: @desk })
@@ -204,22 +236,39 @@ pub fn Round.add_essay(edit self, text: Str, student: Str, known_grade: Grade? =
   }
 
   claim if succeeds { has_cut_out(Names.of(student), :classmate, old self, self) }
-  claim if succeeds and known_grade is none { not Names.of(student).is_empty() }
+
+  // It's taken unless it's blank, has no usable name or grade, or is already there.
+  claim succeeds
+    == (student.char_count() <= longest_name
+      and not letters_of(text).is_empty()
+      and (if known_grade is some(grade) {
+        grade <= @scale.top
+      } else {
+        not Names.of(student).is_empty()
+      })
+      and every essay in old @essays {
+        essay.fingerprint != names.fingerprint(letters_of(text))
+          and essay.body.as_read() != Anonymous.of(text, Names.of(student), old @students).as_read()
+      })
 
   body = @anonymize(text, student)
-  wording = words.split(text).map(word => word.folded).join("")
-  fingerprint = names.fingerprint(wording)
+  wording = body.wording()
+  letters = letters_of(text)
+  fingerprint = names.fingerprint(letters)
   writer = Names.of(student)
-  if wording.is_empty() { fail Refusal.no_text }
+  if letters.is_empty() { fail Refusal.no_text }
   if writer.is_empty() and known_grade is none { fail Refusal.no_student }
   if (known_grade else 0) > @scale.top { fail Refusal.off_the_scale }
   if @essays.any(essay => essay.fingerprint == fingerprint) { fail Refusal.same_essay }
+  if @essays.any(essay => essay.body.wording() == wording) { fail Refusal.same_essay }
 
   for edit essay in @essays { essay.body.hide(writer, :classmate) }
   @students.add(writer)
   @essays.push(Essay { body, fingerprint, known_grade })
   @essays.size - 1
 }
+
+fn letters_of(text: Str) -> Text { words.split(text).map(word => word.folded).join("") }
 
 // Cuts a name that got through, such as a nickname, out of every essay.
 pub fn Round.hide_name(edit self, name: Str) {

@@ -31,6 +31,17 @@ test "an essay is refused if it's blank, nameless, off the scale or already ther
   expect round.add_essay("Hello", "", known_grade: 10) == 2
 }
 
+test "an essay is refused if only a name tells it from one that's there" {
+  var round = round_on_show()
+  text = each(
+    "I am Mei. Katarzyna is my friend.",
+    "I am Bruno. Katarzyna is my friend.\n\nMei Lin, mei@mail.example",
+    "Name: May\nI am Bruno — Katarzyna IS my friend",
+  )
+  expect round.add_essay(text, "Mei Lin") fails Refusal.same_essay
+  expect round.add_essay("I am Mei. Katarzyna was my friend.", "Mei Lin") == 2
+}
+
 test "a pair counts only once it's picked, and only while both essays are in play" {
   var round = round_on_show()
   expect round.picks().is_empty()

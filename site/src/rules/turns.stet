@@ -78,16 +78,31 @@ fn next_pair(round: Round, tutor: Size) -> Pair? {
     none => every pair: Pair { not is_on_offer(round, tutor, pair) }
   }
 
-  claim if result is some(pair) { not round.answers.has(Showing { tutor, pair }) }
+  // However essays are told apart, the tutor has never been dealt these two texts together.
+  claim if result is some(pair) {
+    every seen, _ in round.answers {
+      (first, second) = texts(round, seen.pair)
+      seen.tutor != tutor
+        or (texts(round, pair) != (first, second) and texts(round, pair) != (second, first))
+    }
+  }
 
   matchmaker = Matchmaker.of(round, tutor)
   pairs_on_offer(round, tutor)
     .max_by(pair => (matchmaker.connects(pair), matchmaker.interest(pair)))
 }
 
+spec fn texts(round: Round, pair: Pair) -> (Text, Text) {
+  require pair.second < round.essays.size
+
+  (round.essays[pair.first].body.text, round.essays[pair.second].body.text)
+}
+
 pub fn pairs_on_offer(round: Round, tutor: Size) -> List<Pair> {
   claim every pair: Pair { result.has(pair) == is_on_offer(round, tutor, pair) }
 
+  originals = round.originals()
+  read = pairs_read(round, tutor, originals)
   var pairs = List<Pair>()
   for second in 0..round.essays.size {
     for first in 0..second {
@@ -97,7 +112,12 @@ pub fn pairs_on_offer(round: Round, tutor: Size) -> List<Pair> {
       }
 
       pair = Pair { first, second }
-      if is_on_offer(round, tutor, pair) { pairs.push(pair) }
+      prove read.has((originals[first], originals[second]))
+        == round.has_read(Showing { tutor, pair })
+      is_new = originals[first] != originals[second]
+        and not read.has((originals[first], originals[second]))
+      are_examples = round.essays[first].is_example() and round.essays[second].is_example()
+      if is_new and round.is_in_play(pair) and not are_examples { pairs.push(pair) }
     }
   }
 
@@ -105,11 +125,35 @@ pub fn pairs_on_offer(round: Round, tutor: Size) -> List<Pair> {
 }
 
 // Two examples are never paired, since their grades already say which is the stronger.
-fn is_on_offer(round: Round, tutor: Size, pair: Pair) -> Bool {
-  pair.second < round.essays.size
-    and round.is_in_play(pair)
-    and not (round.essays[pair.first].is_example() and round.essays[pair.second].is_example())
-    and not round.answers.has(Showing { tutor, pair })
+spec fn is_on_offer(round: Round, tutor: Size, pair: Pair) -> Bool {
+  second = round.essays.get(pair.second) else return false
+  first = round.essays[pair.first]
+  not first.is_set_aside
+    and not second.is_set_aside
+    and (first.known_grade is none or second.known_grade is none)
+    and not round.read_alike(pair.first, pair.second)
+    and not round.has_read(Showing { tutor, pair })
+}
+
+// The originals of each pair that the tutor has been dealt, both ways round.
+fn pairs_read(round: Round, tutor: Size, originals: [Size]) -> Set<(Size, Size)> {
+  require originals.size == round.essays.size
+  claim every found: (Size, Size) {
+    result.has(found) == any seen, _ in round.answers {
+      (first, second) = (originals[seen.pair.first], originals[seen.pair.second])
+      seen.tutor == tutor and (found == (first, second) or found == (second, first))
+    }
+  }
+
+  var read = Set<(Size, Size)>()
+  for seen, _ in round.answers {
+    if seen.tutor != tutor { continue }
+    (first, second) = (originals[seen.pair.first], originals[seen.pair.second])
+    _ = read.add((first, second))
+    _ = read.add((second, first))
+  }
+
+  read
 }
 
 // The first tutor after the latest one who still has a pair to see.

@@ -50,6 +50,17 @@ test "the earlier essay of a pair is on the left about half of the time" {
   expect 80 <= pairs.count(pair => sides(Showing { tutor: 0, pair }).0 == pair.first) <= 110
 }
 
+test "essays that read alike once a nickname is cut out count as one for each tutor" {
+  var round = round_of([], ["Ines", "Tom"])
+  _ = round.add_essay("I walk. Pip", "Philippa")
+  _ = round.add_essay("I cycle.", "", known_grade: 5)
+  expect play(edit round, 0, _ => :first).size == 1
+  _ = round.add_essay("I walk.", "Philippa")
+  round.hide_name("Pip")
+  expect play(edit round, 0, _ => :first).is_empty()
+  expect play(edit round, 1, _ => :first) == [Pair { first: 1, second: 2 }]
+}
+
 type Step = begin(Bool) | answer(Answer) | walk_away | set_aside(FewEssays, Bool) | leave_and_return
 
 test "no tutor is dealt a pair twice, whatever happens in between" (steps: [Step]) {
@@ -68,6 +79,37 @@ test "no tutor is dealt a pair twice, whatever happens in between" (steps: [Step
     }
 
     if round.desk is some(desk) and round.desk != before { expect seen.add(desk.showing) }
+  }
+}
+
+type Verb = walk | cycle | drive
+type Nickname = pip | kit | bo
+type Event = paste(Verb, Nickname) | cut_out(Nickname) | deal
+
+test "no tutor reads two texts together twice, however they're pasted and signed" (
+  events: [Event],
+) {
+  var round = round_of([], ["Ines"]), seen = Set<List<Text>>()
+  for event in events + List.filled(4, Event.deal) {
+    match event {
+      :paste(verb, nickname) => _ = round.add_essay(
+        "I {verb.name}. {nickname.name}",
+        "Kit",
+      ) catch _ {
+        continue
+      }
+      :cut_out(nickname) => {
+        round.hide_name(nickname.name)
+        seen =
+          Set.of(seen.keys().map(texts => texts.map(it => it.replace(nickname.name, "█")).sorted()))
+      }
+      :deal => {
+        begin(edit round, 0)
+        Pair { first, second } = round.desk?.showing.pair else continue
+        shown: List<Text> = [round.essays[first].body.text, round.essays[second].body.text]
+        expect shown[0] != shown[1] and seen.add(shown.sorted())
+      }
+    }
   }
 }
 
