@@ -1,7 +1,7 @@
 import ./evidence { Evidence }
 import ./pairs { Pick, Showing }
 import ./round { Round }
-import ./scale { Grade }
+import ./scale { Grade, Scale }
 
 // With only a few essays, generated picks often share one.
 pub type FewEssays = Size where it < 6
@@ -19,9 +19,9 @@ pub fn generated(examples: [(FewEssays, Mark)], wins: [(FewEssays, FewEssays)]) 
   marks(known_grades, wins.filter(win => win.0 != win.1).map(win => (Size(win.0), Size(win.1))))
 }
 
-// A round that's marked out of 10, with an essay for each of `known_grades`.
-pub fn round_of(known_grades: [Grade?], tutors: [Str]) -> Round {
-  var round = Round(:out_of_10, 0)
+// A round with an essay for each of `known_grades`.
+pub fn round_of(known_grades: [Grade?], tutors: [Str], scale: Scale = :out_of_10) -> Round {
+  var round = Round(scale, 0)
   for essay, known_grade in known_grades {
     _ = round.add_essay("This is {round.code_name(essay)}.", "Zofia", known_grade)
   }

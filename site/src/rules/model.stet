@@ -1,15 +1,11 @@
 // A Bayesian Bradley-Terry model, in which strength is measured in grades. The chance that a tutor
 // picks one essay over another is logistic(sharpness × the gap between their strengths).
 //
-// Before any picks, a graded example is believed to be very near its grade, which anchors the
-// scale. Any other essay is believed to be somewhere round the examples' average. That loose belief
-// is what keeps an essay's strength finite when it wins or loses every time.
+// The prior is what keeps an essay's strength finite when it wins or loses every time.
 import ./cholesky { Cholesky, Triangle }
 import ./evidence { Evidence }
 import ./pairs { Pick }
-
-// An example may be anywhere in the step that its grade covers, and this is that step's deviation.
-const example_deviation = 0.29
+import ./prior { Normal, Prior }
 
 // Nobody knows how finely these tutors tell essays apart, so each of these is tried, and weighed by
 // how well it explains their picks. They're the log odds of a win by a fifth of the scale.
@@ -27,11 +23,6 @@ pub data Fit { beliefs: List<Belief>, sharpness: F64 }
 
 pub fn Belief.variance(self) -> F64 { @deviation * @deviation }
 
-// This leaves out a constant, which cancels wherever it's used.
-fn Belief.log_density(self, strength: F64) -> F64 {
-  -0.5 * (strength - @mean).powi(2) / @variance()
-}
-
 pub fn Belief.chance_below(self, strength: F64) -> F64 {
   0.5 * ((@mean - strength) / (@deviation * 2.0.sqrt())).erfc()
 }
@@ -43,27 +34,18 @@ pub fn Fit.chance_of_win(self, essay: Size, rival: Size) -> F64 {
 pub fn Fit.of(evidence: Evidence) -> Fit {
   claim result.beliefs.size == evidence.known_grades.size
 
-  priors = priors_for(evidence)
-  var strengths = priors.map(prior => prior.mean), trials = List<Trial>()
+  prior = Prior.of(evidence)
+  var strengths = prior.likeliest(), trials = List<Trial>()
   for log_odds in sharpnesses {
-    model = Model { priors, picks: evidence.picks, sharpness: log_odds / fifth_of_scale(evidence) }
+    model = Model { prior, picks: evidence.picks, sharpness: log_odds / fifth_of_scale(evidence) }
     strengths = model.likeliest(strengths)
     trials.push(model.trial_at(strengths))
   }
 
-  blend(trials, priors.size)
+  blend(trials, evidence.known_grades.size)
 }
 
 fn fifth_of_scale(evidence: Evidence) -> F64 { F64(max(evidence.top, 1)) / 5.0 }
-
-fn priors_for(evidence: Evidence) -> List<Belief> {
-  grades = evidence.known_grades.filter_map(known => known.map(grade => F64(grade)))
-  middle = if grades.is_empty() { F64(evidence.top) / 2.0 } else { grades.sum() / F64(grades.size) }
-  evidence.known_grades.map(known => match known {
-    some(grade) => Belief { mean: F64(grade), deviation: example_deviation }
-    none => Belief { mean: middle, deviation: fifth_of_scale(evidence) }
-  })
-}
 
 // The fit for one sharpness, with the log of how likely that makes the picks.
 type Trial { fit: Fit, log_weight: F64 }
@@ -95,7 +77,7 @@ fn average(weights: [F64], value_at: fn(Size) -> F64) -> F64 {
   total
 }
 
-type Model { priors: [Belief], picks: [Pick], sharpness: F64 }
+type Model { prior: read Prior, picks: [Pick], sharpness: F64 }
 
 // Newton's method. The posterior has just one peak, so any steps that climb will reach it.
 fn Model.likeliest(self, start: [F64]) -> List<F64> {
@@ -125,10 +107,11 @@ fn Model.climb(self, strengths: [F64], step: [F64]) -> List<F64> {
 fn Model.trial_at(self, peak: [F64]) -> Trial {
   curvature = @curvature(peak)
   factor = Cholesky.of(curvature)
+  priors = @prior.given_others(peak)
   var beliefs = List<Belief>()
   for essay, variance in factor.inverse_diagonal() {
     from_rivals = variance - 1.0 / curvature[essay][essay]
-    own = @belief_given_rivals(essay, peak, curvature[essay][essay])
+    own = @belief_given_rivals(essay, peak, priors[essay], curvature[essay][essay])
     beliefs.push(Belief { mean: own.mean, deviation: (own.variance() + from_rivals).sqrt() })
   }
 
@@ -140,13 +123,19 @@ fn Model.trial_at(self, peak: [F64]) -> Trial {
 
 // An essay's own posterior is lopsided if it never lost, and flat on top if it met no close rival.
 // So it's summed over a grid, with every other essay held at the peak.
-fn Model.belief_given_rivals(self, essay: Size, peak: [F64], curvature: F64) -> Belief {
+fn Model.belief_given_rivals(
+  self,
+  essay: Size,
+  peak: [F64],
+  prior: Normal,
+  curvature: F64,
+) -> Belief {
   picks = @picks.filter(pick => pick.has(essay))
   var strengths: List<F64> = copy peak, grid = List<F64>(), heights = List<F64>()
   for step in -8..=8 {
     strengths[essay] = peak[essay] + 0.6 * F64(step) / curvature.sqrt()
     grid.push(strengths[essay])
-    heights.push(@log_likelihood(picks, strengths) + @priors[essay].log_density(strengths[essay]))
+    heights.push(@log_likelihood(picks, strengths) + prior.log_density(strengths[essay]))
   }
 
   weights = weights_from_logs(heights)
@@ -155,9 +144,7 @@ fn Model.belief_given_rivals(self, essay: Size, peak: [F64], curvature: F64) -> 
 }
 
 fn Model.log_posterior(self, strengths: [F64]) -> F64 {
-  var total = @log_likelihood(@picks, strengths)
-  for at, prior in @priors { total += prior.log_density(strengths[at]) }
-  total
+  @log_likelihood(@picks, strengths) + @prior.log_density(strengths)
 }
 
 fn Model.log_likelihood(self, picks: [Pick], strengths: [F64]) -> F64 {
@@ -166,7 +153,10 @@ fn Model.log_likelihood(self, picks: [Pick], strengths: [F64]) -> F64 {
 
 fn Model.slope(self, strengths: [F64]) -> List<F64> {
   var slope = List<F64>()
-  for at, prior in @priors { slope.push((prior.mean - strengths[at]) / prior.variance()) }
+  for at, prior in @prior.given_others(strengths) {
+    slope.push((prior.mean - strengths[at]) / prior.variance)
+  }
+
   for pick in @picks {
     pull = @sharpness * (1.0 - @chance_of(pick, strengths))
     slope[pick.winner] += pull
@@ -177,8 +167,7 @@ fn Model.slope(self, strengths: [F64]) -> List<F64> {
 }
 
 fn Model.curvature(self, strengths: [F64]) -> Triangle {
-  var rows = List.filled_by(@priors.size, at => List.filled(at + 1, 0.0))
-  for at, prior in @priors { rows[at][at] = 1.0 / prior.variance() }
+  var rows = @prior.curvature()
   for pick in @picks {
     chance = @chance_of(pick, strengths)
     information = @sharpness * @sharpness * chance * (1.0 - chance)

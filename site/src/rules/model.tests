@@ -7,13 +7,14 @@ fn belief_in_last(evidence: Evidence) -> Belief {
 // The same model for one essay that has met one example, graded 5, with no approximation: it sums
 // the posterior over a grid of both essays' strengths.
 fn summed_belief(wins: Int, losses: Int) -> Belief {
+  essay_deviation = 2.0.sqrt() * 10.0 / 6.0  // That of the level, and its own round the level.
   var mass = 0.0, total = 0.0, squares = 0.0
   for sharpness in [0.4, 0.65, 1.0, 1.6, 2.5] {
     for tenths in -100..=100 {
       for example_tenths in -12..=12 {
         (essay, example) = (F64(tenths) / 10.0, F64(example_tenths) / 10.0)
         chance = 1.0 / (1.0 + (sharpness * (example - essay)).exp())
-        prior = (-(essay / 2.0).powi(2) / 2.0 - (example / 0.29).powi(2) / 2.0).exp()
+        prior = (-(essay / essay_deviation).powi(2) / 2.0 - (example / 0.29).powi(2) / 2.0).exp()
         weight = prior * chance.powi(wins) * (1.0 - chance).powi(losses)
         mass += weight
         total += weight * essay
@@ -37,12 +38,12 @@ test "an essay that beats a 4 and loses to an 8 is a 6" {
   expect belief_in_last(marks([4, 8, none], [(2, 0), (1, 2)])).mean.round_to(3) == 6.0
 }
 
-// Summing the exact posterior over a grid gives 5.98 ± 1.06 and 8.19 ± 1.55.
+// Summing the exact posterior over a grid gives 6.27 ± 1.10 and 8.30 ± 1.61.
 test "an essay between two distant examples is near its exact posterior, as is one above them" {
   between: List<(Size, Size)> = List.filled(3, (2, 0)) + List.filled(3, (1, 2))
   beliefs = Fit.of(marks([4, 8, none, none], between + [(3, 1)])).beliefs
-  expect (beliefs[2].mean - 5.98).abs() < 0.1 and (beliefs[2].deviation - 1.06).abs() < 0.1
-  expect (beliefs[3].mean - 8.19).abs() < 0.1 and (beliefs[3].deviation - 1.55).abs() < 0.1
+  expect (beliefs[2].mean - 6.27).abs() < 0.1 and (beliefs[2].deviation - 1.10).abs() < 0.1
+  expect (beliefs[3].mean - 8.30).abs() < 0.1 and (beliefs[3].deviation - 1.61).abs() < 0.1
 }
 
 test "a thousand wins or losses in a row still give a modest estimate" {
@@ -58,9 +59,9 @@ test "comparing two essays again and again says little about where they both sta
 
 test "the search reaches the peak" (examples: [(FewEssays, Mark)], wins: [(FewEssays, FewEssays)]) {
   evidence = generated(examples, wins)
-  priors = priors_for(evidence)
-  model = Model { priors, picks: evidence.picks, sharpness: 2.5 }
-  peak = model.likeliest(priors.map(prior => prior.mean))
+  prior = Prior.of(evidence)
+  model = Model { prior, picks: evidence.picks, sharpness: 2.5 }
+  peak = model.likeliest(prior.likeliest())
   for essay in 0..peak.size {
     for nudge in [-0.01, 0.01] {
       var beside = copy peak

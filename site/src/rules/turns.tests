@@ -143,3 +143,50 @@ test "the estimates find the true grades, and their ranges are honest" {
   expect errors.size == 120 and covered >= 96
   expect F64(errors.sum()) / 120.0 < most_error
 }
+
+// Twelve classes of 24 essays round band 6, each judged by 240 picks. Each estimate comes with its
+// true grade. Grades are counted in half bands, so 7 is band 4.5 and 10 is band 6.
+fn simulate_classes(examples: [Grade], spread: F64) -> List<(grades.Estimate, Int)> {
+  var rng = random.new(1), found = List<(grades.Estimate, Int)>()
+  known_grades = examples.map(grade => some(grade)) + List.filled(24, none)
+  for class in 0..12 {
+    sharpness = if class % 2 == 0 { 0.5 } else { 1.2 }
+    truth =
+      known_grades.map(known => known.map(grade => F64(grade)) else (10.0 + spread * rng.normal()))
+    var round = round_of(known_grades, ["A", "B", "C"], scale: :bands)
+    for turn in 0..48 {
+      _ = play(edit round, turn % 3, pair => {
+        odds = (sharpness * (truth[pair.first] - truth[pair.second])).exp()
+        if rng.chance(odds / (1.0 + odds)) { :first } else { :second }
+      })
+    }
+
+    evidence = Evidence.of(round)
+    for essay, verdict in grades.verdicts(evidence, Fit.of(evidence)) {
+      :estimated(estimate) = verdict else continue
+      found.push((estimate, truth[essay].round().to_int_clamped(0, 16)))
+    }
+  }
+
+  found
+}
+
+fn percent_in_range(found: [(grades.Estimate, Int)]) -> Int {
+  100 * found.count(((estimate, truth)) => estimate.low <= truth <= estimate.high) / found.size
+}
+
+test "ranges are honest though the examples are few, and all below or above the class" {
+  set_time_limit(240s)
+  cases: List<(List<Grade>, F64)> = [([7], 2.0), ([15], 2.0), ([6, 7], 1.0)]
+  (examples, spread) = cases[each(0..3)]
+  found = simulate_classes(examples, spread)
+  expect found.size == 12 * 24 and percent_in_range(found) >= 80
+}
+
+// This is the limit that README.md gives.
+test "ranges fall short if one example is three bands from a varied class, but are marked" {
+  set_time_limit(240s)
+  found = simulate_classes([4], 3.0)
+  expect percent_in_range(found) >= 75
+  expect found.count(it => it.0.is_uncertain()) >= found.size * 95 / 100
+}

@@ -7,11 +7,11 @@ with test_tabs
 test "an essay's details give its text, its chances and who picked it" {
   tab = open_on(small_class(), "grades")
   tab.click("Coral Lynx")
-  expect tab.texts(css(".outcome")) == ["6 Likely range: 5 to 7"]
+  expect tab.texts(css(".outcome")) == ["6 Likely range: 5 to 8"]
   expect tab.texts(css("dialog .writing")) == ["This is Coral Lynx."]
 
-  // These are the chances for a normal distribution of 6.00 ± 1.04, which model.tests checks.
-  expect tab.texts(css(".chances .likely")) == ["5 24%", "6 37%", "7 24%"]
+  // These are the chances for a normal distribution of 6.26 ± 1.11, which model.tests checks.
+  expect tab.texts(css(".chances .likely")) == ["5 19%", "6 34%", "7 28%", "8 11%"]
   expect tab.texts(css(".meetings td")).filter(text => text != "")
     == ["Slate Otter", "Ines, Tom, Priya", "Amber Heron", "Ines, Tom, Priya"]
   expect tab.texts(css(".meetings td:nth-child(2)")) == ["", "Ines, Tom, Priya"]

@@ -9,7 +9,7 @@ test "the table gives each essay's grade, range, record and notes, from the stro
   expect tab.texts(css("tbody tr")) == [
     "Ivory Finch 8 6 to 10 1–0 Uncertain: never lost",
     "Slate Otter 8 3–1 Graded example",
-    "Coral Lynx 6 5 to 7 3–3",
+    "Coral Lynx 6 5 to 8 3–3",
     "Amber Heron 4 0–3 Graded example",
     "Olive Badger — 1–0 Not connected to an example",
     "Ruby Moth — 0–1 Not connected to an example",
@@ -21,7 +21,7 @@ test "the drawing shows the same range and the same examples as the table" {
   tab = open_on(small_class(), "grades")
   expect tab.texts(css(".axis span")) == List.filled_by(11, mark => "{mark}")
   bar = css(".plot:not(.uncertain) rect")
-  expect tab.attribute(bar, "x") == "4.5" and tab.attribute(bar, "width") == "3"
+  expect tab.attribute(bar, "x") == "4.5" and tab.attribute(bar, "width") == "4"
   expect tab.attribute(css("tr:nth-child(4) .pin"), "style")?.contains("left: 40.9") == true
 }
 
@@ -38,7 +38,7 @@ test "the spreadsheet has the same results" {
     "Code name,Grade,Likely range,Wins,Losses,Notes",
     "Ivory Finch,8,6 to 10,1,0,Uncertain: never lost, few comparisons, wide range",
     "Slate Otter,8,,3,1,Graded example",
-    "Coral Lynx,6,5 to 7,3,3,",
+    "Coral Lynx,6,5 to 8,3,3,",
     "Amber Heron,4,,0,3,Graded example",
     "Olive Badger,,,1,0,Not connected to a graded example",
     "Ruby Moth,,,0,1,Not connected to a graded example",
