@@ -3,10 +3,19 @@
 // Row r has the r + 1 entries up to the diagonal.
 pub type Triangle = List<List<F64>>
 
+pub spec fn is_triangle(rows: Triangle) -> Bool {
+  every at, row in rows { row.size == at + 1 }
+}
+
 // The triangle L for which the matrix is L times its transpose.
-pub type Cholesky { rows: Triangle }
+pub type Cholesky { pub readonly rows: Triangle }
+  claim is_triangle(@rows)
 
 pub fn Cholesky.of(take matrix: Triangle) -> Cholesky {
+  proved require is_triangle(matrix)
+  claim result.rows.size == old matrix.size
+  claim never panics
+
   var rows = matrix
   for row in 0..rows.size {
     for column in 0..=row {
@@ -20,6 +29,10 @@ pub fn Cholesky.of(take matrix: Triangle) -> Cholesky {
 
 // The vector that the matrix turns into `target`.
 pub fn Cholesky.solve(self, target: [F64]) -> List<F64> {
+  require target.size == @rows.size
+  claim result.size == @rows.size
+  claim never panics
+
   var answer = @solve_forward(target, 0)
   for at, row in reverse @rows {
     answer[at] /= row[at]

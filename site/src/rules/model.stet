@@ -15,6 +15,18 @@ const most_steps = 50
 const most_halvings = 30
 const settled_within = 1e-4
 
+// The prover can't follow `exp`, `ln` or the rounding in a large matrix. These limits keep a fit
+// finite whatever those give, and tests show that real ones stay far inside the first three.
+const farthest_strength = 1000.0
+const least_variance = 1e-12
+const most_variance = 1000.0
+const least_weight = 1e-30
+
+// Nothing is averaged over more points than an essay's grid has.
+const most_weights = 17
+
+type Weight = F64 where 0.0 <= it <= 1.01
+
 // A normal distribution over an essay's strength.
 pub data Belief { mean: F64, deviation: F64 }
   where mean.is_finite() and deviation.is_finite() and deviation > 0.0
@@ -34,6 +46,10 @@ pub fn Fit.chance_of_win(self, essay: Size, rival: Size) -> F64 {
 pub fn Fit.of(evidence: Evidence) -> Fit {
   claim result.beliefs.size == evidence.known_grades.size
 
+  // A Belief that wasn't finite would be a panic. So whatever the picks, there's a finite answer.
+  claim never panics
+  claim terminates
+
   prior = Prior.of(evidence)
   var strengths = prior.likeliest(), trials = List<Trial>()
   for log_odds in sharpnesses {
@@ -49,38 +65,83 @@ fn fifth_of_scale(evidence: Evidence) -> F64 { F64(max(evidence.top, 1)) / 5.0 }
 
 // The fit for one sharpness, with the log of how likely that makes the picks.
 type Trial { fit: Fit, log_weight: F64 }
+  claim every belief in @fit.beliefs { belief.mean.abs() <= 1e5 }
 
 // Where the trials disagree about an essay, that adds to its deviation.
 fn blend(trials: [Trial], essay_count: Size) -> Fit {
+  require trials.size <= most_weights
+  require trials.all(trial => trial.fit.beliefs.size == essay_count)
+  claim result.beliefs.size == essay_count
+  claim never panics
+
   weights = weights_from_logs(trials.map(trial => trial.log_weight))
   beliefs = List.filled_by(essay_count, essay => {
     tried = trials.map(trial => trial.fit.beliefs[essay])
-    mean = average(weights, at => tried[at].mean)
-    variance = average(weights, at => tried[at].variance() + (tried[at].mean - mean).powi(2))
-    Belief { mean, deviation: variance.sqrt() }
+    mean = average(weights, tried.map(belief => belief.mean))
+    variance =
+      average(weights, tried.map(belief => belief.variance() + (belief.mean - mean).powi(2)))
+    Belief { mean, deviation: deviation_for(variance) }
   })
 
-  Fit { beliefs, sharpness: average(weights, at => trials[at].fit.sharpness) }
+  Fit { beliefs, sharpness: average(weights, trials.map(trial => trial.fit.sharpness)) }
+}
+
+// A variance that isn't a number counts as the widest, which would mark its grade as uncertain.
+fn deviation_for(variance: F64) -> F64 {
+  claim 0.0 < result <= 40.0
+  claim if least_variance <= variance <= most_variance { result == variance.sqrt() }
+
+  variance.min_ignoring_nan(most_variance).max_ignoring_nan(least_variance).sqrt()
 }
 
 // They add up to 1. Each is taken relative to the largest, since by itself it could round to zero.
-fn weights_from_logs(logs: [F64]) -> List<F64> {
+fn weights_from_logs(logs: [F64]) -> List<Weight> {
+  require logs.size <= most_weights
+  claim result.size == logs.size
+  claim never panics
+
   largest = logs.max() else return []
-  weights = logs.map(log => (log - largest).exp())
-  total = weights.sum()
+  weights =
+    logs.map(log => (log - largest).exp().max_ignoring_nan(least_weight).min_ignoring_nan(1.0))
+  var total = 0.0
+  for at, weight in weights {
+    invariant 0.0 <= total <= 2.0 * F64(at) and every added in weights[..at] { added <= total }
+
+    total += weight
+  }
+
   weights.map(weight => weight / total)
 }
 
-fn average(weights: [F64], value_at: fn(Size) -> F64) -> F64 {
+fn average(weights: [Weight], values: [F64]) -> F64 {
+  require values.size == weights.size <= most_weights
+  claim if values.all(value => value.abs() <= 2e3) { result.abs() <= 1e5 }
+  claim if values.all(value => value.abs() <= 1e5) { result.is_finite() }
+
   var total = 0.0
-  for at, weight in weights { total += weight * value_at(at) }
+  for at, weight in weights {
+    invariant if values.all(value => value.abs() <= 2e3) { total.abs() <= 4e3 * F64(at) }
+    invariant if values.all(value => value.abs() <= 1e5) { total.abs() <= 2e5 * F64(at) }
+
+    total += weight * values[at]
+  }
+
   total
 }
 
 type Model { prior: read Prior, picks: [Pick], sharpness: F64 }
+  claim every pick in @picks { pick.winner < @prior.size() and pick.loser < @prior.size() }
+
+fn Model.allows(self, strengths: [F64]) -> Bool {
+  strengths.size == @prior.size() and strengths.all(strength => strength.abs() <= farthest_strength)
+}
 
 // Newton's method. The posterior has just one peak, so any steps that climb will reach it.
 fn Model.likeliest(self, start: [F64]) -> List<F64> {
+  proved require @allows(start)
+  claim @allows(result)
+  claim never panics
+
   var strengths: List<F64> = start
   for _ in 0..most_steps {
     step = Cholesky.of(@curvature(strengths)).solve(@slope(strengths))
@@ -93,10 +154,14 @@ fn Model.likeliest(self, start: [F64]) -> List<F64> {
 
 // A whole step can overshoot the peak, so it's halved until it leads upward.
 fn Model.climb(self, strengths: [F64], step: [F64]) -> List<F64> {
+  proved require @allows(strengths) and step.size == strengths.size
+  claim @allows(result)
+  claim never panics
+
   height = @log_posterior(strengths)
   for halvings in 0..most_halvings {
     moved = List.filled_by(strengths.size, at => strengths[at] + step[at] * 0.5.powi(halvings))
-    if @log_posterior(moved) >= height { return moved }
+    if @allows(moved) and @log_posterior(moved) >= height { return moved }
   }
 
   strengths
@@ -105,6 +170,10 @@ fn Model.climb(self, strengths: [F64], step: [F64]) -> List<F64> {
 // Laplace's approximation treats the posterior as a normal distribution round its peak. That gives
 // the trial's weight, and the part of each essay's variance that comes from doubt about its rivals.
 fn Model.trial_at(self, peak: [F64]) -> Trial {
+  proved require @allows(peak)
+  claim result.fit.beliefs.size == peak.size
+  claim never panics
+
   curvature = @curvature(peak)
   factor = Cholesky.of(curvature)
   priors = @prior.given_others(peak)
@@ -112,7 +181,7 @@ fn Model.trial_at(self, peak: [F64]) -> Trial {
   for essay, variance in factor.inverse_diagonal() {
     from_rivals = variance - 1.0 / curvature[essay][essay]
     own = @belief_given_rivals(essay, peak, priors[essay], curvature[essay][essay])
-    beliefs.push(Belief { mean: own.mean, deviation: (own.variance() + from_rivals).sqrt() })
+    beliefs.push(Belief { mean: own.mean, deviation: deviation_for(own.variance + from_rivals) })
   }
 
   Trial {
@@ -129,18 +198,23 @@ fn Model.belief_given_rivals(
   peak: [F64],
   prior: Normal,
   curvature: F64,
-) -> Belief {
+) -> Normal {
+  proved require @allows(peak) and essay < peak.size
+  claim result.mean.abs() <= 1e5
+  claim never panics
+
+  spacing = 0.6 * deviation_for(1.0 / curvature)
   picks = @picks.filter(pick => pick.has(essay))
   var strengths: List<F64> = copy peak, grid = List<F64>(), heights = List<F64>()
   for step in -8..=8 {
-    strengths[essay] = peak[essay] + 0.6 * F64(step) / curvature.sqrt()
+    strengths[essay] = peak[essay] + spacing * F64(step)
     grid.push(strengths[essay])
     heights.push(@log_likelihood(picks, strengths) + prior.log_density(strengths[essay]))
   }
 
   weights = weights_from_logs(heights)
-  mean = average(weights, at => grid[at])
-  Belief { mean, deviation: average(weights, at => (grid[at] - mean).powi(2)).sqrt() }
+  mean = average(weights, grid)
+  Normal { mean, variance: average(weights, grid.map(point => (point - mean).powi(2))) }
 }
 
 fn Model.log_posterior(self, strengths: [F64]) -> F64 {
@@ -167,6 +241,10 @@ fn Model.slope(self, strengths: [F64]) -> List<F64> {
 }
 
 fn Model.curvature(self, strengths: [F64]) -> Triangle {
+  proved require strengths.size == @prior.size()
+  claim cholesky.is_triangle(result) and result.size == strengths.size
+  claim never panics
+
   var rows = @prior.curvature()
   for pick in @picks {
     chance = @chance_of(pick, strengths)

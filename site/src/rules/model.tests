@@ -1,4 +1,5 @@
 import ./helpers { FewEssays, Mark, generated, marks }
+import ./scale { Grade }
 
 fn belief_in_last(evidence: Evidence) -> Belief {
   Fit.of(evidence).beliefs[evidence.known_grades.size - 1]
@@ -78,6 +79,40 @@ test "every estimate is finite, and doesn't depend on the order of the picks" (
   backward = Fit.of(generated(examples, wins.reversed()))
   for essay, belief in Fit.of(generated(examples, wins)).beliefs {
     expect -10.0 < belief.mean < 20.0
+    expect 0.01 < belief.deviation < 5.0
     expect (belief.mean - backward.beliefs[essay].mean).abs() < 0.001
   }
 }
+
+type Extreme = ladder | whitewash | upset | stalemate
+
+fn extreme_evidence(extreme: Extreme, top: Grade) -> Evidence {
+  wins: List<(Size, Size)> = List.filled_by(2000, at => match extreme {
+    :ladder => (at % 38 + 2, at % 38 + 1)
+    :whitewash => (at % 38 + 2, 1)
+    :upset => (0, 1)
+    :stalemate => (at % 2, 1 - at % 2)
+  })
+
+  examples: List<Grade?> = [0, top]
+  Evidence { ..marks(examples + List.filled(38, none), wins), top }
+}
+
+test "the limits that keep a fit finite are nowhere near, even for extreme picks" {
+  evidence = extreme_evidence(each(:ladder, :whitewash, :upset, :stalemate), each(10, 30))
+  prior = Prior.of(evidence)
+  for log_odds in sharpnesses {
+    model = Model { prior, picks: evidence.picks, sharpness: log_odds / fifth_of_scale(evidence) }
+    peak = model.likeliest(prior.likeliest())
+    expect model.slope(peak).all(slope => slope.abs() < 0.1)
+    expect peak.all(strength => strength.abs() < 200.0)
+    expect Cholesky.of(model.curvature(peak))
+      .inverse_diagonal()
+      .all(variance => 1e-6 < variance < 100.0)
+    expect model.trial_at(peak).log_weight.is_finite()
+  }
+
+  expect Fit.of(evidence).beliefs.all(belief => 1e-3 < belief.deviation < 10.0)
+}
+
+expect deviation_for(F64.nan()) > 30.0

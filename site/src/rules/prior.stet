@@ -24,17 +24,30 @@ pub type Prior {
   variance: F64,    // That of a practice essay round the level, and of the level round the middle.
   class_size: F64,  // The number of practice essays.
 }
+  claim 0.0 <= @middle <= 31.0
 
 pub fn Prior.of(evidence: Evidence) -> Prior {
-  grades = evidence.known_grades.filter_map(known => known.map(grade => F64(grade)))
-  middle = if grades.is_empty() { F64(evidence.top) / 2.0 } else { grades.sum() / F64(grades.size) }
+  claim result.size() == evidence.known_grades.size
+  claim never panics
+
+  var total = 0, examples = 0
+  for at, known in evidence.known_grades {
+    invariant 0 <= examples <= at and 0 <= total <= 30 * examples
+
+    total += known else continue
+    examples += 1
+  }
+
+  middle = if examples == 0 { F64(evidence.top) / 2.0 } else { F64(total) / F64(examples) }
   Prior {
     known_grades: evidence.known_grades,
     middle,
     variance: (F64(max(evidence.top, 1)) / 6.0).powi(2),
-    class_size: F64(evidence.known_grades.size - grades.size),
+    class_size: F64(evidence.known_grades.size - examples),
   }
 }
+
+pub fn Prior.size(self) -> Size { @known_grades.size }
 
 pub fn Prior.likeliest(self) -> List<F64> {
   @known_grades.map(known => known.map(grade => F64(grade)) else @middle)
@@ -73,6 +86,8 @@ pub fn Prior.given_others(self, strengths: [F64]) -> List<Normal> {
 }
 
 pub fn Prior.curvature(self) -> Triangle {
+  claim cholesky.is_triangle(result) and result.size == @size()
+
   shared = -1.0 / (@variance * (@class_size + 1.0))
   List.filled_by(@known_grades.size, row => List.filled_by(row + 1, column => {
     match (@known_grades[row], @known_grades[column]) {
