@@ -79,6 +79,7 @@ pub fn Anonymous.wording(self) -> List<Char> {
   claim result == @as_read()
 
   var wording = List<Char>()
+  wording.reserve(@text.size)
   for line in @text.lines() {
     if name_label(line) is none { add_wording(line, edit wording) }
   }

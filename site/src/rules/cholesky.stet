@@ -63,6 +63,8 @@ fn Cholesky.solve_forward(self, take target: List<F64>, start: Size) -> List<F64
 }
 
 fn dot(left: [F64], right: [F64], start: Size, end: Size) -> F64 {
+  require end <= left.size and end <= right.size  // This takes the guards out of the hottest loop.
+
   var total = 0.0
   for at in start..end { total += left[at] * right[at] }
   total
