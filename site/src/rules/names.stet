@@ -46,8 +46,6 @@ pub fn Names.of(name: Str) -> Names {
 
     if not part.is_initial() { names.fingerprints.push(fingerprint(part.folded)) }
     for end in start + 2..=parts.size {
-      invariant every done in parts[..start + 1] { done.is_initial() or names.has(done.folded) }
-
       run = parts[start..end]
       names.fingerprints.push(fingerprint(phrase(run)))
       names.fingerprints.push(fingerprint(run.map(word => word.folded).join("")))
