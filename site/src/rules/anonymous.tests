@@ -57,3 +57,19 @@ test "an essay's wording ignores all but its letters and digits" {
   essay = Anonymous.of("Name: Kat\nIt’s ÉTÉ, Zofia:\n\n2 夏!", Names.of("Zofia"), Names())
   expect essay.wording() == ['i', 't', 's', 'é', 't', 'é', '2', '夏']
 }
+
+table Token | typed: Str         | kept: Str {
+  ordinary  | "it’s 2 cafés"     | "it’s 2 cafés"
+  new_line  | "end.\nNote: so"   | "end.\nNote: so"
+  writer    | "ZOFÍA"            | "█"
+  everyday  | "will"             | "will"
+  classmate | "Tom Green"        | "█"
+  color     | "green"            | "green"
+  address   | "z.w@mail.example" | "█"
+}
+
+test "all but the names is kept, in order and with its punctuation" (tokens: [Token]) {
+  pasted = tokens.map(token => token.typed).join(", or ")
+  essay = Anonymous.of(pasted, Names.of("Zofia Will"), Names.of("Tom Green"))
+  expect essay.text == tokens.map(token => token.kept).join(", or ")
+}
