@@ -35,6 +35,7 @@ pub fn Names.new() -> Names { Names {} }
 
 // Each word of the name counts, and so does each run of its words, spaced or run together.
 pub fn Names.of(name: Str) -> Names {
+  claim if words.split(name).all(part => part.spelling.is_empty()) { result.is_empty() }
   claim every part in words.split(name) {
     part.spelling.is_empty() or part.is_initial() or result.has(part.folded)
   }

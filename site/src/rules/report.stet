@@ -38,6 +38,7 @@ pub spec fn Report.is_about(self, round: Round) -> Bool {
 
 pub fn Report.of(round: Round) -> Report {
   claim result.is_about(round)
+  claim result.evidence.picks == round.picks()
 
   evidence = Evidence.of(round)
   proof links.evidence_connects_as_its_round_does(evidence, round)

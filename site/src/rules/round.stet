@@ -66,7 +66,11 @@ pub type Round {
       @essays.get(place) is some(now) and anonymous.adds_no_word(essay.body.text, now.body.text)
     }
   }
-  claim every method except [add_essay, hide_name] { identical(@students, old @students) }
+  claim every method except [add_essay, hide_name] {
+    identical(@students, old @students)
+      and @essays.size == old @essays.size
+      and every place, essay in old @essays { @essays[place].body == essay.body }
+  }
 
 pub Essay is Json
 pub Tutor is Json
