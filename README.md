@@ -23,55 +23,82 @@ The **Round** menu saves the round to a file, opens one, or starts again.
 
 ## The rules that it keeps
 
-The proofs are about the rules in site/src/rules. What the screens draw from those is only tested.
+The proofs are about the rules in site/src/rules. What the screens pass to those and draw from them
+is only tested. Except for the fit, a proof doesn't rule out a panic.
 
 **No tutor sees the same pair twice.** A pair counts as seen the moment it's dealt, either way round,
-even if the tutor passes or ends the turn. A reload leaves an unanswered pair where it was.
+even if the tutor passes or ends the turn. A reload leaves an unanswered pair where it was. Two
+essays *read alike* if they have the same letters and digits once names are cut out, ignoring case
+and any "Name:" heading.
 
-- Proved: a tutor is only dealt a pair that they haven't been dealt before, and no change to a
-  round's essays, tutors, scale or picks forgets one. The search for their next pair fails only if
-  none is left.
-- Only tested: an essay that's pasted again is refused, a tutor who leaves and returns is the same
-  tutor, and an older file of the open round is refused. A copy that's opened anywhere else only
-  knows of the pairs that were seen before it was saved.
+- Proved: a tutor is never dealt two essays that read like a pair that they've had, or like each
+  other. An essay is refused if it reads like one that's there. If cutting out a name leaves two
+  alike, both stay, but a tutor meets only one of them against each rival.
+- Proved: beginning a turn, or answering any of its first four pairs, deals a pair unless none is
+  left. Neither alters another answer, and no change to a round's essays, tutors, scale or picks
+  forgets a pair.
+- Proved: a file of the open round is refused if it lacks a pair that's been dealt, or would put one
+  back on show. It's taken for the same round if it has the same seed and first essay.
+- Only tested: recognizing a heading, and that a tutor who leaves and returns is the same tutor.
+- An essay that's pasted again with a word changed is a new essay. A file that's opened anywhere
+  else, or after starting a new round, only knows of the pairs that were seen before it was saved.
 
 **No tutor sees a student's name.** Whoever pastes an essay in sees the name that they type. It's cut
 out before the essay is saved, and isn't kept.
 
-- Proved: the step that blacks out words leaves none that it has been given as the writer's name,
-  unless it's an everyday word in lower case, such as "will". Each word is kept or blacked out.
-- Only tested: splitting names and essays into words, ignoring case and accents, leaving other words
-  alone, and putting the text back together. So is cutting out e-mail addresses, "Name:" headings
-  and classmates' names.
-- It can't know a nickname or a misspelling. It also leaves a classmate's first or last name that
-  stands alone in lower case, or is an everyday word at the start of a sentence. So there's a
-  preview, and **I can see a name** lets any tutor cut one from every essay.
-- To find a name in later essays, it keeps a hash of each word, tied to no essay. Someone who has the
-  saved file could test a guess at who's in the class.
+- Proved: the text that's kept has no word of the name that was typed for it, except an initial, or
+  an everyday word in lower case, such as "will". A practice essay is refused without a name.
+- Proved: that name's words are also cut from earlier and later essays, except where they're in
+  lower case or are everyday words. One that's reported by **I can see a name** is cut from every
+  essay so far, whatever its case, and counts as a classmate's from then on.
+- Proved: cutting names blacks out a word only if its hash matches a name's, alone or with its
+  neighbors. No change to a round adds a word to an essay, so a cut name can't come back, unless
+  someone opens a file that was saved before the cut.
+- Only tested: ignoring case and accents, telling which words are initials, everyday or in lower
+  case, and finding a run of a name's words. That's the only way that a name is found in kana,
+  Hangul, Thai and the like, where each character counts as an initial.
+- Also only tested: cutting out e-mail addresses and "Name:" headings, which comes first, and that
+  the text keeps its order and punctuation.
+- It can't know a nickname or a misspelling, so there's a preview. The task isn't searched for names.
+- To find a name in later essays, it keeps a hash of each word, tied to no essay. It also keeps one of
+  each essay as it was pasted. Someone who has the saved file could test a guess at who's in the
+  class, or at the name that was cut from an essay.
 
 **An essay gets a grade only when comparisons connect it to the graded examples.**
 
-- Proved: a practice essay has a grade exactly when a chain of picks leads from it to an example.
-  That grade is on the scale, and an example keeps its own. Each pick that counts comes from a
-  pair that a tutor was dealt.
-- Only tested: that a pass or an essay that's set aside counts for nothing, and that all the other
-  picks and examples reach that step, with the right winners.
+- Proved: each pick counts once, for the essay that was picked. A pass counts for nothing, and nor
+  does a pick about an essay that's set aside.
+- Proved, from a round's answers to the rows of its results: each essay that isn't set aside has one
+  row. A practice essay's has a grade exactly when a chain of those picks leads from it to an
+  example. That grade is on the scale, and an example keeps its own.
+- Only tested: how grades are labeled, and writing the rows as a spreadsheet.
 
 **Winning or losing every comparison gives a finite estimate, marked as uncertain.**
 
-- Proved: such an essay's grade is marked as uncertain.
-- That an estimate is finite is checked on every fit, and tested on generated picks and on a thousand
-  wins or losses in a row.
+- Proved: if such an essay has an estimate, its row is marked as uncertain, and so is its note for
+  the spreadsheet.
+- Proved: for any picks, the fit ends without a panic, and gives each essay a finite strength and
+  deviation. That rests on limits within which the fit holds its strengths, variances and weights,
+  so it doesn't say that an estimate is sensible.
+- Only tested: that estimates are modest after a thousand wins or losses in a row, and that extreme
+  picks stay far inside the limits on strengths and variances.
 
 ## How the grades are worked out
 
 All of this is only tested.
 
 - **The model** is a Bayesian Bradley-Terry model, with strength measured in grades. It takes a
-  scale's steps to be equal, holds each example near its grade, and starts every other essay loosely
-  round their average. It's approximate, and tests compare it with exact sums for small cases.
-- **A likely range** has at least four chances in five under the model. In simulated classes, the
-  ranges held the true grade at least that often. It hasn't been tried on real tutors.
+  scale's steps to be equal, and holds each example near its grade. Every other essay starts loosely
+  round the level of its class, which is fitted too. It's approximate, and tests compare it with
+  exact sums for small cases.
+- **A likely range** has at least four chances in five under the model. In the tests' simulated
+  classes, ranges hold the true grade at least that often with four evenly spread examples, and with
+  one or two that are up to two and a half bands from the class's average. It hasn't been tried on
+  real tutors.
+- **Ranges can fall short** if the examples are all close together, since the picks then can't show
+  how large a grade is. With one example three bands below a varied class, they held 77% of the
+  time, and nearly all of those grades were marked as uncertain. These are averages over twelve
+  classes, and a whole class can be out together. So give it both a weak example and a strong one.
 - **A grade is also uncertain** if it has fewer than five comparisons, lies beyond the examples that
   have been compared, or has a range of over three tenths of the scale.
 - **The next pair** is one that would give an essay its first grade, if there is one. Otherwise close
@@ -79,7 +106,8 @@ All of this is only tested.
 - **An essay divides the tutors** if one of them picks it much more than another does, by 2.4
   standard errors, allowing for the rivals that each saw. Now and then that happens by chance.
 
-With 200 essays and 2,000 picks, a pick took about a tenth of a second when measured by hand.
+With 200 essays and 2,000 picks, a pick took about a quarter of a second in Chromium, when measured
+by hand.
 
 ## Working on it
 
