@@ -81,6 +81,14 @@ test "a file that was saved mid-turn is refused once its pair has left the desk"
   expect tab.has_text(css(".toast"), "older copy") and saved_round(tab).desk is none
 }
 
+test "a file that was saved before a name was cut is refused" {
+  var current = small_class()
+  current.hide_name("Otter")
+  tab = open_on(current, "grades")
+  open_file(tab, json.encode(small_class()))
+  expect tab.has_text(css(".toast"), "older copy") and saved_round(tab) == current
+}
+
 test "a file is refused if another tab deals a pair while the question is open" {
   tab = open_on(small_class(), "grades")
   open_file(tab, json.encode(small_class()))

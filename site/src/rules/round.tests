@@ -1,3 +1,5 @@
+import ./helpers { round_of, with_picks }
+
 const first_pair = Showing { tutor: 0, pair: Pair { first: 0, second: 1 } }
 
 fn round_on_show() -> Round {
@@ -74,4 +76,19 @@ test "a saved round reads back, unless it names an essay that it doesn't have" {
   saved = json.encode(round_on_show())
   expect json.try_decode<Round>(saved) == round_on_show()
   expect json.try_decode<Round>(saved.replace(`"second":1`, `"second":2`)) is none
+}
+
+test "a copy is refused if its pairs were dealt to other tutors" {
+  var here = with_picks(round_of([5, none, none], ["Ines", "Tom"]), [(0, 0, 1)])
+  there = with_picks(round_of([5, none, none], ["Tom", "Ines"]), [(0, 0, 1)])
+  expect not open_over(edit here, there)
+}
+
+test "a copy is refused if late essays went into it in another order" {
+  var here = round_of([5], ["Ines"]), there = round_of([5], ["Ines"])
+  _ = here.add_essay("I walk.", "Mei")
+  _ = there.add_essay("I cycle.", "Omar")
+  _ = there.add_essay("I walk.", "Mei")
+  here = with_picks(here, [(0, 0, 1)])
+  expect not open_over(edit here, with_picks(there, [(0, 0, 1)]))
 }
