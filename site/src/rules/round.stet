@@ -79,6 +79,8 @@ pub Round is Json
 
 pub fn Essay.is_example(self) -> Bool { @known_grade is not none }
 
+fn Tutor.is_called(self, name: Str) -> Bool { unicode.name_key(@name) == unicode.name_key(name) }
+
 pub fn Round.new(scale: Scale, seed: u16) -> Round { Round { scale, seed } }
 
 pub spec fn Round.read_alike(self, essay: Size, other: Size) -> Bool {
@@ -194,7 +196,20 @@ pub fn open_over(edit round: Round, opened: Round) -> Bool {
     every showing, _ in (old round).answers {
       round.answers.has(showing)
         and (round.desk?.showing != showing or (old round).desk?.showing == showing)
+        and round.tutors[showing.tutor].is_called((old round).tutors[showing.tutor].name)
     }
+  }
+
+  // It has each essay under the same code name, and brings back no name that's been cut.
+  claim if (old round).is_same_round(opened) {
+    (every place, essay in (old round).essays {
+      round.essays.get(place) is some(now)
+        and now.fingerprint == essay.fingerprint
+        and anonymous.adds_no_word(essay.body.text, now.body.text)
+    })
+      and every folded: Text {
+        round.students.has(folded) or not (old round).students.has(folded)
+      }
   }
 
   if round.is_ahead_of(opened) { return false }
@@ -314,7 +329,7 @@ pub fn Round.add_tutor(edit self, typed: Str) {
   name = unicode.words(typed).join(" ")
   if name.is_empty() { fail Refusal.no_tutor }
   if name.char_count() > longest_name { fail Refusal.long_name }
-  match @tutors.find_where(tutor => unicode.name_key(tutor.name) == unicode.name_key(name)) {
+  match @tutors.find_where(tutor => tutor.is_called(name)) {
     some(place) if @tutors[place].has_left => @tutors[place] = Tutor { name }
     some(_) => fail Refusal.same_tutor
     none => @tutors.push(Tutor { name })
