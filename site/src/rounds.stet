@@ -47,7 +47,10 @@ pub fn open_file(file: File) {
     }
   }
 
-  toasts.show("That’s an older copy of this round. Tutors would see pairs again.", kind: :error)
+  toasts.show(
+    "That’s an older copy of this round. It would bring back pairs or names.",
+    kind: :error,
+  )
 }
 
 fn may_replace() -> Bool {

@@ -98,6 +98,16 @@ fn add_wording(line: Str, edit wording: List<Char>) {
   }
 }
 
+pub fn Anonymous.has_only_words_of(self, other: Anonymous) -> Bool {
+  claim result == adds_no_word(other.text, @text)
+
+  (own, others) = (words.split(@text), words.split(other.text))
+  proof words.are_the_words_of(@text, own)
+  proof words.are_the_words_of(other.text, others)
+  spellings = Set.of(others.map(word => word.spelling))
+  own.all(word => word.spelling.is_empty() or spellings.has(word.spelling))
+}
+
 pub fn Anonymous.has_any(self, sought: Names) -> Bool {
   text = words.split(@text)
   black_out(text, sought, :reported, Names()) != text

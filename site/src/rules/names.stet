@@ -75,6 +75,10 @@ pub fn Names.is_empty(self) -> Bool { @fingerprints.is_empty() }
 
 pub fn Names.has(self, folded: Str) -> Bool { @fingerprints.has(fingerprint(folded)) }
 
+pub fn Names.has_all(self, others: Names) -> Bool {
+  others.fingerprints.all(other => @fingerprints.has(other))
+}
+
 // Whether the word at this place in a text is one of the names, or part of one.
 pub fn Names.is_name_at(self, text: [Word], at: Size, suspicion: Suspicion) -> Bool {
   require at < text.size

@@ -174,12 +174,29 @@ pub fn Round.is_in_play(self, pair: Pair) -> Bool {
   not @essays[pair.first].is_set_aside and not @essays[pair.second].is_set_aside
 }
 
-// Whether the other is a copy of this round that would bring back a pair which has been seen here.
+// Whether the other is a copy of this round that would bring back a pair which has been seen here,
+// or a name which has been cut.
 pub fn Round.is_ahead_of(self, other: Round) -> Bool {
-  lacks_a_pair = @answers.any((showing, _) => not other.answers.has(showing))
+  lacks_a_pair = @answers.any(
+    (showing, _) => not other.answers.has(showing)
+      or not other.tutors[showing.tutor].is_called(@tutors[showing.tutor].name)
+  )
   reopens_a_pair =
     other.desk is some(desk) and @answers.has(desk.showing) and @desk?.showing != desk.showing
-  @is_same_round(other) and (lacks_a_pair or reopens_a_pair)
+  lacks_a_name = not other.students.has_all(@students)
+  @is_same_round(other)
+    and (lacks_a_pair or reopens_a_pair or lacks_a_name or not other.keeps(@essays))
+}
+
+// Each of the essays is in the same place here, with at least as much cut out of it.
+fn Round.keeps(self, essays: [Essay]) -> Bool {
+  for place, essay in essays {
+    kept = @essays.get(place) else return false
+    if kept.fingerprint != essay.fingerprint { return false }
+    if not kept.body.has_only_words_of(essay.body) { return false }
+  }
+
+  true
 }
 
 fn Round.is_same_round(self, other: Round) -> Bool {
@@ -196,7 +213,14 @@ pub fn open_over(edit round: Round, opened: Round) -> Bool {
     every showing, _ in (old round).answers {
       round.answers.has(showing)
         and (round.desk?.showing != showing or (old round).desk?.showing == showing)
-        and round.tutors[showing.tutor].is_called((old round).tutors[showing.tutor].name)
+    }
+  }
+
+  // Each pair is still the same tutor's. The prover can't tell that comparing names always ends.
+  claim if (old round).is_same_round(opened) {
+    every showing, _ in (old round).answers {
+      (was, now) = ((old round).tutors[showing.tutor], round.tutors[showing.tutor])
+      if now.is_called(was.name) returns is_same { is_same }
     }
   }
 
