@@ -73,3 +73,13 @@ test "all but the names is kept, in order and with its punctuation" (tokens: [To
   essay = Anonymous.of(pasted, Names.of("Zofia Will"), Names.of("Tom Green"))
   expect essay.text == tokens.map(token => token.kept).join(", or ")
 }
+
+test "an essay that's pasted on the same line as its heading is kept" {
+  expect by_writer("Ekaterina", "Name: Katya P. Cars are loud. We should ban them.")
+    == "Name: █. Cars are loud. We should ban them."
+}
+
+test "a student's part in a dialogue is kept" {
+  dialogue = "Teacher: Why are you late?\nStudent: The bus did not come."
+  expect by_writer("Ekaterina", dialogue) == dialogue
+}
