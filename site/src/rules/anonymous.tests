@@ -83,3 +83,32 @@ test "a student's part in a dialogue is kept" {
   dialogue = "Teacher: Why are you late?\nStudent: The bus did not come."
   expect by_writer("Ekaterina", dialogue) == dialogue
 }
+
+table Heading | typed: Str                | kept: Str {
+  no_heading  | ""                        | ""
+  speaker     | "Student: "               | "Student: "
+  candidate   | "CANDIDATE:"              | "CANDIDATE:"
+  one_word    | "Name: katya "            | "Name: █ "
+  full_stop   | "Full name: Katya P. "    | "Full name: █. "
+  comma       | "Name:O’Neil, Mary-Kate " | "Name: █ "
+  own_line    | "Student: katya p\n"      | "Student: █\n"
+  with_class  | "Name: Kat, class 3B\n"   | "Name: █\n"
+}
+
+table Sentence | text: Str {
+  statement    | "Cars are loud."
+  question     | "I wonder: why?"
+  quotation    | "“We walk!”"
+  chinese      | "我喜欢车。"
+}
+
+test "a heading loses its name, and every sentence after it is kept and read" (
+  heading: Heading,
+  first: Sentence,
+  others: [Sentence],
+) {
+  writing = first.text + others.map(sentence => " {sentence.text}").join("")
+  essay = Anonymous.of(heading.typed + writing, Names(), Names())
+  expect essay.text == heading.kept + writing
+  expect essay.wording() == Anonymous.of(writing, Names(), Names()).wording()
+}
