@@ -1,13 +1,12 @@
 // The text of an essay, with its names cut out. It's the only form in which an essay is kept.
 import json { Json }
 import unicode
+import ./headings
 import ./names { Names, Suspicion }
 import ./words { Word, bar }
 
 const address_bytes =
   ascii_set_where(c => c is 'a'..='z' | 'A'..='Z' | '0'..='9' | '.' | '_' | '-' | '+' | '@')
-
-const name_labels: List<Text> = ["name", "full name", "student", "student name", "candidate"]
 
 pub type Anonymous { pub readonly text: Text }
 pub Anonymous is Json
@@ -63,11 +62,8 @@ pub spec fn loses_only_names(before: Str, after: Str, hidden: Names, classmates:
 // and wherever a name has been cut.
 pub spec fn Anonymous.as_read(self) -> [Char] {
   opaque
-  @text.lines().flat_map(line => if name_label(line) is none {
-    utf8_chars(line).flat_map(code => as_noticed(code))
-  } else {
-    []
-  })
+  @text.lines()
+    .flat_map(line => utf8_chars(headings.without_label(line)).flat_map(code => as_noticed(code)))
 }
 
 spec fn as_noticed(code: Int) -> [Char] {
@@ -80,10 +76,7 @@ pub fn Anonymous.wording(self) -> List<Char> {
 
   var wording = List<Char>()
   wording.reserve(@text.size)
-  for line in @text.lines() {
-    if name_label(line) is none { add_wording(line, edit wording) }
-  }
-
+  for line in @text.lines() { add_wording(headings.without_label(line), edit wording) }
   wording
 }
 
@@ -160,17 +153,7 @@ fn share_bars(text: [Word]) -> List<Word> {
 }
 
 pub fn without_headings_or_addresses(pasted: Str) -> Text {
-  pasted.trim().lines().map(line => hide_addresses(hide_labeled_name(line))).join("\n")
-}
-
-// A heading such as "Name: Katya" may spell the name in a way that nobody typed in.
-fn hide_labeled_name(line: Str) -> Text {
-  if name_label(line) is some(label) { "{label}: {bar}" } else { line }
-}
-
-fn name_label(line: Str) -> Str? {
-  (label, some(_)) = line.cut(':') else return none
-  if name_labels.has(label.trim().lower_ascii()) { label } else { none }
+  pasted.trim().lines().map(line => hide_addresses(headings.hide_name(line))).join("\n")
 }
 
 // An e-mail address or a handle often has a name run into it.

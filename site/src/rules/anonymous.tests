@@ -112,3 +112,17 @@ test "a heading loses its name, and every sentence after it is kept and read" (
   expect essay.text == heading.kept + writing
   expect essay.wording() == Anonymous.of(writing, Names(), Names()).wording()
 }
+
+test "a heading that has no sentence in it is hidden whole" {
+  name = each("Katya P.", "maria de souza", "Kat (evening class), 4.5.2026", "สมศักดิ์ ชายดี")
+  expect by_writer("Ekaterina", "Student: {name}") == "Student: █"
+}
+
+test "a long essay is kept after its heading, though it has no full stop" {
+  writing = " I like car my father have car".repeat(3)
+  expect by_writer("Ekaterina", "Name: Katya{writing}") == "Name: █{writing}"
+}
+
+test "anything may follow a label" (rest: Text) {
+  expect by_writer("Ekaterina", "Name: {rest}").starts_with("Name: █")
+}

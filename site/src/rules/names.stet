@@ -3,6 +3,8 @@
 import json { Json }
 import ./words { Word }
 
+pub const longest_name = 80
+
 // The most characters in a name that's written without spaces.
 const longest_run = 12
 

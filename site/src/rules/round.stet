@@ -4,12 +4,10 @@ import json { Json }
 import unicode
 import ./anonymous { Anonymous }
 import ./code_names
-import ./names { Names, Suspicion }
+import ./names { Names, Suspicion, longest_name }
 import ./pairs { Answer, Pair, Pick, Showing }
 import ./scale { Grade, Scale }
 import ./words
-
-const longest_name = 80
 
 pub data Essay {
   body: Anonymous,

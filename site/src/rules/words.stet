@@ -90,6 +90,11 @@ pub fn is_lower_case(spelling: Str) -> Bool {
   false
 }
 
+pub fn has_capital(spelling: Str) -> Bool {
+  for c in spelling.chars { return unicode.is_upper(c) }
+  false
+}
+
 // Whether it's a lone letter, such as the J of "J. Okafor". One Chinese character can be a name.
 pub fn Word.is_initial(self) -> Bool {
   for c in @spelling.chars {
