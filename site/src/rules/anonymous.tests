@@ -126,3 +126,8 @@ test "a long essay is kept after its heading, though it has no full stop" {
 test "anything may follow a label" (rest: Text) {
   expect by_writer("Ekaterina", "Name: {rest}").starts_with("Name: █")
 }
+
+test "an address with accents is hidden whole" {
+  expect by_writer("José García", "Write to josé.garcía@mail.example or @josé_g")
+    == "Write to █ or █"
+}
