@@ -131,3 +131,22 @@ test "an address with accents is hidden whole" {
   expect by_writer("José García", "Write to josé.garcía@mail.example or @josé_g")
     == "Write to █ or █"
 }
+
+table Stretch | text: Str {
+  plain       | "kat"
+  accented    | "müller"
+  decomposed  | "jose\u{301}"
+  cyrillic    | "катя"
+  dotted      | "p.n"
+  numbered    | "_9"
+}
+
+test "an address is hidden whole, and nothing round it is" (
+  mailbox: [Stretch],
+  host: Stretch,
+  is_in_chinese: Bool,
+) {
+  address = "{mailbox.map(stretch => stretch.text).join("")}@{host.text}"
+  (before, after) = if is_in_chinese { ("请写给", "谢谢") } else { ("Écris à ", ". À bientôt") }
+  expect by_writer("Ekaterina", before + address + after) == before + "█" + after
+}
