@@ -5,9 +5,6 @@ import ./headings
 import ./names { Names, Suspicion }
 import ./words { Word, bar }
 
-const address_bytes =
-  ascii_set_where(c => c is 'a'..='z' | 'A'..='Z' | '0'..='9' | '.' | '_' | '-' | '+' | '@')
-
 pub type Anonymous { pub readonly text: Text }
 pub Anonymous is Json
 
@@ -159,18 +156,23 @@ pub fn without_headings_or_addresses(pasted: Str) -> Text {
 // An e-mail address or a handle often has a name run into it.
 fn hide_addresses(line: Str) -> Text {
   var kept = "", rest = line
-  while rest.bytes.find_in(address_bytes) is some(start) {
-    end = rest.bytes.skip(start, address_bytes)
-    run = rest[start..end]
-    kept.add(rest[..start])
+  while not rest.is_empty() {
+    (gap, after_gap) = unicode.split_prefix_where(rest, c => not may_be_in_address(c))
+    (run, after_run) = unicode.split_prefix_where(after_gap, c => may_be_in_address(c))
+    kept.add(gap)
     if run.size > 1 and run.has('@') {
       kept.add(if run.ends_with(".") { "{bar}." } else { bar })
     } else {
       kept.add(run)
     }
 
-    rest = rest[end..]
+    rest = after_run
   }
 
-  kept + rest
+  kept
+}
+
+// Where writing has no spaces, its letters would take the whole sentence with them.
+fn may_be_in_address(c: Char) -> Bool {
+  words.continues_word(c) or c is '0'..='9' | '.' | '_' | '-' | '+' | '@'
 }

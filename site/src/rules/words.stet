@@ -63,7 +63,7 @@ pub fn join(words: [Word]) -> Text {
 }
 
 // A word processor may leave a soft hyphen, or something else invisible, in the middle of a word.
-fn continues_word(c: Char) -> Bool {
+pub fn continues_word(c: Char) -> Bool {
   not is_unspaced(c)
     and (unicode.is_letter(c)
       or unicode.mark_category(c) is not none
