@@ -150,3 +150,17 @@ test "an address is hidden whole, and nothing round it is" (
   (before, after) = if is_in_chinese { ("请写给", "谢谢") } else { ("Écris à ", ". À bientôt") }
   expect by_writer("Ekaterina", before + address + after) == before + "█" + after
 }
+
+test "a name is hidden though the essay spaces it differently" {
+  expect by_writer("Xiaoming Wang", "I am Xiao Ming, or Xiao-ming.") == "I am █, or █."
+  expect by_writer("Sean OBrien", "By O’Brien") == "By █"
+}
+
+test "a name is hidden next to a mark that Unicode counts as a letter" {
+  expect by_writer("Tom", "Tom\u{2bc}s car") == "█\u{2bc}s car"
+  expect by_writer("Maria", "コーヒーMaria") == "コーヒー█"
+}
+
+test "a classmate's name is hidden in an alphabet that has no capitals" {
+  expect by_classmate_of("ნინო", "მე და ნინო") == "მე და █"
+}
