@@ -164,3 +164,32 @@ test "a name is hidden next to a mark that Unicode counts as a letter" {
 test "a classmate's name is hidden in an alphabet that has no capitals" {
   expect by_classmate_of("ნინო", "მე და ნინო") == "მე და █"
 }
+
+type Joiner = closed | hyphen | space | apostrophe
+
+fn joined(joiner: Joiner) -> Str {
+  match joiner {
+    :closed => "Xiaoming"
+    :hyphen => "Xiao-ming"
+    :space => "Xiao Ming"
+    :apostrophe => "Xiao’Ming"
+  }
+}
+
+test "a name is hidden however its halves were joined, as typed and as written" (
+  typed: Joiner,
+  written: Joiner,
+) {
+  text = "I met {joined(written)} there."
+  expect by_writer(joined(typed), text) == "I met █ there."
+  expect by_classmate_of(joined(typed), text) == "I met █ there."
+}
+
+test "a name in any alphabet is hidden, whatever mark touches it" {
+  name =
+    each("Zofia", "Катя", "Νίκος", "ნინო", "Անի", "محمد", "שרה", "प्रिया", "민수", "小明", "マリー")
+  for mark in [" ", "'", "’", "`", "´", "\u{2bc}", "\u{2bb}", "ー", "\u{2014}", "\u{a0}", "7"] {
+    expect by_writer(name, "x{mark}{name}{mark}s") == "x{mark}█{mark}s"
+    expect by_classmate_of(name, "x{mark}{name}{mark}s") == "x{mark}█{mark}s"
+  }
+}
