@@ -193,3 +193,7 @@ test "a name in any alphabet is hidden, whatever mark touches it" {
     expect by_classmate_of(name, "x{mark}{name}{mark}s") == "x{mark}█{mark}s"
   }
 }
+
+test "ordinary words are left though they'd spell a name if they were joined" {
+  expect by_writer("Asa Im", "As a rule, I’m late.") == "As a rule, I’m late."
+}

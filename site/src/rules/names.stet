@@ -51,7 +51,7 @@ pub fn Names.of(name: Str) -> Names {
     for end in start + 2..=parts.size {
       run = parts[start..end]
       names.fingerprints.push(fingerprint(phrase(run)))
-      names.fingerprints.push(fingerprint(run.map(word => word.folded).join("")))
+      names.fingerprints.push(fingerprint(run_together(run)))
     }
   }
 
@@ -94,7 +94,7 @@ pub fn Names.is_name_at(self, text: [Word], at: Size, suspicion: Suspicion) -> B
     return true
   }
 
-  @is_in_phrase(text, at)
+  @is_in_phrase(text, at) or @is_split_at(text, at) or (at > 0 and @is_split_at(text, at - 1))
 }
 
 // The word isn't one of the names, or else it may be meant as an ordinary word.
@@ -112,7 +112,8 @@ pub spec fn Names.matches(self, text: [Word], at: Int) -> Bool {
 
   @has(text[at].folded) or any start in 0..=at {
     any end in at + 1..=text.size {
-      end - start <= longest_run and @has(phrase(text[start..end]))
+      end - start <= longest_run
+        and (@has(phrase(text[start..end])) or @has(run_together(text[start..end])))
     }
   }
 }
@@ -137,7 +138,18 @@ fn Names.is_in_phrase(self, text: [Word], at: Size) -> Bool {
   false
 }
 
+// Whether this word and the next are one name, as Xiao Ming is Xiaoming. It goes by their capitals,
+// or else Asa would be found in "As a rule".
+fn Names.is_split_at(self, text: [Word], at: Size) -> Bool {
+  next = text.get(at + 1) else return false
+  is_second_half =
+    next.before == "-" or (next.before is " " | "'" | "’" and words.has_capital(next.spelling))
+  is_second_half and words.has_capital(text[at].spelling) and @has(run_together(text[at..at + 2]))
+}
+
 fn phrase(run: [Word]) -> Text { run.map(word => word.folded).join(" ") }
+
+fn run_together(run: [Word]) -> Text { run.map(word => word.folded).join("") }
 
 // This is the FNV-1a hash. It hides a word from someone who reads it, but not from one who guesses.
 pub fn fingerprint(text: Str) -> u32 {

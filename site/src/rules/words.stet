@@ -70,9 +70,11 @@ pub fn continues_word(c: Char) -> Bool {
       or unicode.is_default_ignorable(c))
 }
 
-// Korean has spaces, but joins its particles to the end of a name.
+// Korean has spaces, but joins its particles to the end of a name. Unicode's modifier letters, such
+// as ʼ and ー, are used as punctuation is.
 fn is_unspaced(c: Char) -> Bool {
   unicode.script(c) is :han | :hiragana | :katakana | :hangul | :thai | :lao | :khmer | :myanmar
+    or unicode.category(c) == :modifier_letter
 }
 
 pub fn fold(spelling: Str) -> Text {
@@ -85,8 +87,9 @@ pub fn fold(spelling: Str) -> Text {
   text_search.fold(visible)
 }
 
+// Georgian letters count as lower case in Unicode, though no name there begins with a capital.
 pub fn is_lower_case(spelling: Str) -> Bool {
-  for c in spelling.chars { return unicode.is_lower(c) }
+  for c in spelling.chars { return unicode.is_lower(c) and unicode.title_char(c) != c }
   false
 }
 
