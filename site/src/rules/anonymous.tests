@@ -197,3 +197,9 @@ test "a name in any alphabet is hidden, whatever mark touches it" {
 test "ordinary words are left though they'd spell a name if they were joined" {
   expect by_writer("Asa Im", "As a rule, I’m late.") == "As a rule, I’m late."
 }
+
+test "two letters from a name in kana or Thai aren't taken for the name" {
+  expect by_classmate_of("ますだ こうすけ", "がっこうへいきます。ますだです。")
+    == "がっこうへいきます。█です。"
+  expect by_classmate_of("สมชาย", "สมชายขายชาและสมุด") == "█ขายชาและสมุด"
+}
