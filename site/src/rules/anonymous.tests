@@ -203,3 +203,27 @@ test "two letters from a name in kana or Thai aren't taken for the name" {
     == "がっこうへいきます。█です。"
   expect by_classmate_of("สมชาย", "สมชายขายชาและสมุด") == "█ขายชาและสมุด"
 }
+
+test "where letters spell sounds, each word of a name is hidden and no scrap of one is" {
+  (given, family, filler) = each(
+    ("ゆき", "たかはし", "を"),
+    ("マリー", "ジョンソン", "は"),
+    ("สมศักดิ์", "รัตนโกสินทรวิบูลย์", "ผ"),
+    ("ສຸກ", "ວົງໄຊ", "ຜ"),
+  )
+  for word in [given, family] {
+    hidden = by_classmate_of("{given} {family}", filler + word + filler)
+    expect letters_in(hidden) == [filler, filler] and hidden.split_text(bar).list().size == 2
+
+    letters = words.split(word).filter(letter => not letter.spelling.is_empty())
+    if letters.size == 2 { continue }
+    for at in 1..letters.size {
+      scrap = filler + words.join(letters[at - 1..=at]) + filler
+      expect by_classmate_of("{given} {family}", scrap) == scrap
+    }
+  }
+}
+
+fn letters_in(text: Str) -> List<Text> {
+  words.split(text).map(word => word.spelling).filter(spelling => not spelling.is_empty())
+}
