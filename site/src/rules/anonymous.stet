@@ -143,8 +143,8 @@ fn share_bars(text: [Word]) -> List<Word> {
   proof words.bar_is_no_part_of_a_word()
   List.filled_by(text.size, at => {
     follows_bar = at > 0 and text[at - 1].spelling == bar
-    is_same_name =
-      follows_bar and text[at].spelling == bar and text[at].before is "" | " " | "-" | "'" | "’"
+    is_joined = text[at].is_attached() or text[at].before is " " | "-" | "'" | "’"
+    is_same_name = follows_bar and text[at].spelling == bar and is_joined
     if is_same_name { Word { before: "", spelling: "", folded: "" } } else { text[at] }
   })
 }

@@ -227,3 +227,8 @@ test "where letters spell sounds, each word of a name is hidden and no scrap of 
 fn letters_in(text: Str) -> List<Text> {
   words.split(text).map(word => word.spelling).filter(spelling => not spelling.is_empty())
 }
+
+test "a name in kana is found though it was typed without its space" {
+  expect by_writer("やまださくら", "わたしはさくらです") == "わたしは█です"
+  expect by_writer("山田ゆき", "わたしはゆきです") == "わたしは█です"
+}

@@ -49,6 +49,7 @@ pub fn Names.of(name: Str) -> Names {
 
     if not part.is_initial() { names.fingerprints.push(fingerprint(part.folded)) }
     for end in start + 2..=parts.size {
+      if is_scrap(parts, start, end) { continue }
       run = parts[start..end]
       names.fingerprints.push(fingerprint(phrase(run)))
       names.fingerprints.push(fingerprint(run_together(run)))
@@ -56,6 +57,17 @@ pub fn Names.of(name: Str) -> Names {
   }
 
   names
+}
+
+// In kana or Thai, a few letters from a name are in many ordinary words too. Three or more from
+// either end still count, since the name may have been typed without its space.
+fn is_scrap(parts: [Word], start: Size, end: Size) -> Bool {
+  (is_cut_at_start, is_cut_at_end) = (is_mid_word(parts, start), is_mid_word(parts, end))
+  if end - start < 3 { is_cut_at_start or is_cut_at_end } else { is_cut_at_start and is_cut_at_end }
+}
+
+fn is_mid_word(parts: [Word], at: Size) -> Bool {
+  0 < at < parts.size and parts[at - 1].is_sound() and parts[at].is_sound() and parts[at].is_attached()
 }
 
 // They're sorted, since the order in which they came would match names to essays.
@@ -130,7 +142,7 @@ fn casing(text: [Word], at: Size) -> Casing {
 fn Names.is_in_phrase(self, text: [Word], at: Size) -> Bool {
   for start in max(0, at + 1 - longest_run)..=at {
     for end in start + 2..=min(text.size, start + longest_run) {
-      if end > start + 2 and not text[end - 1].before.is_empty() { break }
+      if end > start + 2 and not text[end - 1].is_attached() { break }
       if end > at and @has(phrase(text[start..end])) { return true }
     }
   }

@@ -107,6 +107,21 @@ pub fn Word.is_initial(self) -> Bool {
   @folded.char_count() <= 1
 }
 
+// Nothing but the last letter's marks, such as a Thai vowel, comes between it and the word before.
+pub fn Word.is_attached(self) -> Bool {
+  unicode.trim_where(@before, c => unicode.mark_category(c) is not none).is_empty()
+}
+
+// Whether it's a letter that's only a sound, where a Chinese or Korean one can be a family name.
+pub fn Word.is_sound(self) -> Bool {
+  for c in @spelling.chars {
+    return c == 'ー'
+      or unicode.script(c) is :hiragana | :katakana | :thai | :lao | :khmer | :myanmar
+  }
+
+  false
+}
+
 // Whether it's one of the text's whole words. This and what follows are only for claims.
 pub spec fn has_word(text: Str, spelling: Str) -> Bool {
   opaque
