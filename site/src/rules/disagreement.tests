@@ -1,3 +1,4 @@
+import random
 import ./scale { Grade }
 
 // Each pick is (tutor, winner, loser).
@@ -35,4 +36,37 @@ test "a pair is split only if tutors called it both ways" {
   cast = votes(picks_of([(0, 2, 1), (0, 0, 1), (1, 1, 2), (2, 2, 1), (1, 0, 1)]))
   expect cast.map(it => (it.count(), it.is_split())) == [(3, true), (2, false)]
   expect cast[0] == Votes { pair: Pair { first: 1, second: 2 }, for_first: [1], for_second: [0, 2] }
+}
+
+// Ten classes of 16 essays, in which each tutor judges about half of the pairs. Tutors share one
+// taste, except that half of them put essay 0 `split` grades higher, and the rest as much lower. It
+// returns the essays that were said to divide them.
+fn simulate_divisions(tutors: Size, split: F64 = 0.0) -> List<Size> {
+  var rng = random.new(1), found = List<Size>()
+  known_grades: List<Grade?> = List.filled(12, none) + [2, 4, 6, 8]
+  for _ in 0..10 {
+    truth: List<F64> =
+      [5.0] + List.filled_by(11, _ => 3.0 + 4.0 * rng.float()) + [2.0, 4.0, 6.0, 8.0]
+    var picks = List<(Size, Size, Size)>()
+    for tutor in 0..tutors {
+      var opinions = copy truth
+      opinions[0] += if tutor % 2 == 0 { split } else { -split }
+      for second in 0..16 {
+        for first in 0..second {
+          if rng.chance(0.5) { continue }
+          odds = (opinions[first] - opinions[second]).exp()
+          is_first = rng.chance(odds / (1.0 + odds))
+          picks.push(if is_first { (tutor, first, second) } else { (tutor, second, first) })
+        }
+      }
+    }
+
+    found.extend(divided(known_grades, picks).map(division => division.0))
+  }
+
+  found
+}
+
+test "eight tutors who share one taste are divided by under 5% of essays" {
+  expect simulate_divisions(8).size < 8
 }

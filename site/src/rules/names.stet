@@ -67,7 +67,10 @@ fn is_scrap(parts: [Word], start: Size, end: Size) -> Bool {
 }
 
 fn is_mid_word(parts: [Word], at: Size) -> Bool {
-  0 < at < parts.size and parts[at - 1].is_sound() and parts[at].is_sound() and parts[at].is_attached()
+  0 < at < parts.size
+    and parts[at - 1].is_sound()
+    and parts[at].is_sound()
+    and parts[at].is_attached()
 }
 
 // They're sorted, since the order in which they came would match names to essays.
