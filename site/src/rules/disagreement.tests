@@ -70,3 +70,10 @@ fn simulate_divisions(tutors: Size, split: F64 = 0.0) -> List<Size> {
 test "eight tutors who share one taste are divided by under 5% of essays" {
   expect simulate_divisions(8).size < 8
 }
+
+test "however many tutors there are, flukes are rare and a real division is found" {
+  set_time_limit(120s)
+  tutors = each(3, 4, 6, 12, 20)
+  expect simulate_divisions(tutors).size < 8
+  expect simulate_divisions(tutors, split: 2.0).count(essay => essay == 0) >= 8
+}
