@@ -52,6 +52,7 @@ fn tallies(essay: Size, picks: [Pick], fit: Fit) -> List<Tally> {
 
 // It takes two picks on each side, so that one slip of the finger can't make a division.
 fn division_over(essay: Size, tallies: [Tally]) -> Division? {
+  if tallies.size > 3 and not are_scattered(tallies) { return none }
   var widest = telling_gap, found: Division? = none
   for admirer in tallies.filter(tally => tally.wins >= 2) {
     for critic in tallies.filter(tally => tally.losses >= 2) {
@@ -63,6 +64,17 @@ fn division_over(essay: Size, tallies: [Tally]) -> Division? {
   }
 
   found
+}
+
+// Among many tutors, some two will be far apart by chance. So they must also differ as a group, by
+// two deviations in a chi-squared test. The limit is Wilson and Hilferty's approximation.
+fn are_scattered(tallies: [Tally]) -> Bool {
+  average =
+    tallies.sum(tally => tally.leaning() * tally.variance) / tallies.sum(tally => tally.variance)
+  scatter = tallies.sum(tally => (tally.leaning() - average).powi(2) * tally.variance)
+  freedom = F64(tallies.size - 1)
+  spread = 2.0 / (9.0 * freedom)
+  scatter > freedom * (1.0 - spread + 2.0 * spread.sqrt()).powi(3)
 }
 
 // In standard errors. It allows for the two tutors having seen the essay against different rivals.

@@ -77,3 +77,14 @@ test "however many tutors there are, flukes are rare and a real division is foun
   expect simulate_divisions(tutors).size < 8
   expect simulate_divisions(tutors, split: 2.0).count(essay => essay == 0) >= 8
 }
+
+test "two camps divide over an essay, though each tutor has only seen it three times" {
+  var picks = List<(Size, Size, Size)>()
+  for tutor in 0..each(4, 8, 20) {
+    for rival in 1..=3 {
+      picks.push(if tutor % 2 == 0 { (tutor, 0, rival) } else { (tutor, rival, 0) })
+    }
+  }
+
+  expect divided([none, 5, 5, 5], picks) == [(0, 0, 1)]
+}
