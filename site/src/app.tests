@@ -1,6 +1,6 @@
 import json
 import test_tabs { BrowserTab, css, open_tab }
-import ./rules/helpers { small_class, with_picks }
+import ./rules/helpers { round_of, small_class, with_picks }
 import ./steps { open_on, saved_round, take_step }
 
 with test_tabs
@@ -33,6 +33,12 @@ test "a round is erased only after a yes" {
   choose(tab, "Start a new round")
   tab.click("Replace it")
   expect saved_round(tab).essays.is_empty() and tab.is_visible("Practice essays (0)")
+}
+
+test "a round's tutors aren't erased without a yes, though it has no essays yet" {
+  tab = open_on(round_of([], ["Ines", "Tom"]), "")
+  tab.click("Explore a sample class")
+  expect tab.is_visible("Replace this round?") and saved_round(tab).tutors.size == 2
 }
 
 test "a round moves to another browser as a file" {
