@@ -54,7 +54,7 @@ pub fn open_file(file: File) {
 }
 
 fn may_replace() -> Bool {
-  if saved.round.essays.is_empty() { return true }
+  if saved.round.is_blank() { return true }
   await dialog.confirm(
     "Replace this round?",
     detail: "Its essays and picks will be erased. To keep them, save the round to a file first.",
