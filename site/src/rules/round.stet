@@ -82,11 +82,7 @@ fn Tutor.is_called(self, name: Str) -> Bool { unicode.name_key(@name) == unicode
 pub fn Round.new(scale: Scale, seed: u16) -> Round { Round { scale, seed } }
 
 // Nobody has put anything in it, so nothing is lost if it's replaced.
-pub fn Round.is_blank(self) -> Bool {
-  claim result == (self == Round(@scale, @seed))
-
-  @essays.is_empty()
-}
+pub fn Round.is_blank(self) -> Bool { self == Round(@scale, @seed) }
 
 pub spec fn Round.read_alike(self, essay: Size, other: Size) -> Bool {
   require essay < @essays.size and other < @essays.size
