@@ -1,6 +1,6 @@
 import test_tabs { css, role }
 import ../rules/helpers { round_of }
-import ../steps { open_on, paste_essay }
+import ../steps { open_on, paste_essay, saved_round }
 
 with test_tabs
 
@@ -64,4 +64,12 @@ test "the task is shown above each pair" {
   tab.click("Compare")
   tab.click("Start Ines’s turn")
   expect tab.texts(css(".task")) == ["Describe your street."]
+}
+
+test "the task is kept though its field never loses the focus" {
+  tab = open_on(round_of([], []), "grades")
+  tab.click("Essays")
+  tab.type("The task that students were set", "Describe your street.")
+  if each(true, false) { tab.back() } else { tab.reload() }
+  expect saved_round(tab).task == "Describe your street."
 }
