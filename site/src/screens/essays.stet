@@ -30,7 +30,7 @@ view Settings() {
       <input
         placeholder="Optional. It’s shown above each pair."
         value={saved.round.task}
-        on.change={saved.change(round => round.task = copy value)}
+        on.input={saved.change(round => round.task = copy value)}
       />
     </label>
     <label>
