@@ -1,3 +1,4 @@
+import json
 import test_tabs { BrowserTab, css, open_tab, wait }
 import ../rules/helpers { round_of, small_class, with_picks }
 import ../steps { open_on, saved_round, take_step }
@@ -91,6 +92,15 @@ test "two tabs share one turn, and lose none of each other's picks" {
   tab.click("A is stronger")
   other.click("B is stronger")
   expect winners(tab).size == 2 and on_show(tab) == on_show(other)
+}
+
+test "a pick can't be changed once another tab has replaced its round" {
+  tab = in_a_turn()
+  take_step(tab, "A is stronger")
+  expect tab.is_visible("Take it back")
+  other = with_picks(round_of([2, none, none, none], ["Owen"]), [(0, 0, 1), (0, 0, 2), (0, 0, 3)])
+  tab.store(:unsent, "round", json.encode(other))
+  expect not tab.is_visible("Take it back")
 }
 
 test "tutors are added once, and keep their picks if they leave and come back" {
