@@ -1,9 +1,11 @@
 // The round that this browser keeps, and what follows from it.
 import storage
+import ./judging
 import ./rules/report { Report }
 import ./rules/round { Round }
 
-live slot = storage.slot("round", Round(:cefr, 0), area: :unsent)
+// After another tab's change, the latest pick may not be the latest, or even be of this round.
+live slot = storage.slot("round", Round(:cefr, 0), area: :unsent, on.outside_change: judging.forget_latest())
 
 pub live round = @slot.value
 pub live report = Report.of(@round)

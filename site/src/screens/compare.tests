@@ -98,7 +98,8 @@ test "a pick can't be changed once another tab has replaced its round" {
   tab = in_a_turn()
   take_step(tab, "A is stronger")
   expect tab.is_visible("Take it back")
-  other = with_picks(round_of([2, none, none, none], ["Owen"]), [(0, 0, 1), (0, 0, 2), (0, 0, 3)])
+  similar = with_picks(round_of([2, none, none, none], ["Owen"]), [(0, 0, 1), (0, 0, 2), (0, 0, 3)])
+  other = if each(true, false) { similar } else { round_of([], []) }
   tab.store(:unsent, "round", json.encode(other))
   expect not tab.is_visible("Take it back")
 }

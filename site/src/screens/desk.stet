@@ -61,9 +61,7 @@ view Sheet(letter: Str, essay: Size) {
 
 pub view Correction() {
   decision = judging.latest else return
-
-  // Another tab may have replaced the round.
-  if decision.choice == :pass or not saved.round.answers.has(decision.showing) { return }
+  if decision.choice == :pass { return }
 
   is_left = decision.choice == :left
   tutor = saved.round.tutors[decision.showing.tutor].name
