@@ -6,6 +6,27 @@ a round is kept in the browser, and tutors take turns at one device.
 
 It's written in Stet, whose web pages are experimental. It has only been tried in Chromium.
 
+## Open questions for the owner
+
+The first five are ways in which a tutor can still see a name, or a pair again.
+
+1. **Should a name be cut even where it may be an ordinary word?** Today "my friend katarzyna" stays
+   in a classmate's essay, as do "Rose is nice", a writer's own "my name is lee", and a reported
+   nickname in lower case in a later essay. Cutting them all would also take "green" from every essay
+   in Tom Green's class. It already errs that way in places: Tom loses his own "green", A. T. Kumar
+   each "at", and each Chinese character of a name goes from every essay, even inside another word.
+2. **Should a graded example need a name?** Today it doesn't, since many come from a handbook. So a
+   signed one keeps its signature, even if it's later made a practice essay.
+3. **Should names be kept out of the task and the code names?** Today the task is shown as it's
+   typed, and a class with an Amber in it can have an Amber Heron.
+4. **Are tutors trusted with the saved file?** Today they are. With a class list and a few lines of
+   code, its hashes tell whose name was cut from an essay. Dropping the essays' hashes would end
+   that, but they help to recognize an essay, or a round, that comes again.
+5. **Should the browser remember a round after it's replaced?** Today it doesn't. So an old file
+   that's opened after starting a new round, or on another device, brings back pairs and names.
+6. **Should a grade be marked as uncertain when the tutors are close to guessing?** Today it isn't.
+   See "Ranges can fall short", below. Allowing for that would shift the grades in saved rounds.
+
 ## Using it
 
 **Explore a sample class** opens a made-up round that's partway through. For your own:
@@ -19,7 +40,8 @@ It's written in Stet, whose web pages are experimental. It has only been tried i
    comparisons, give it a known grade or set it aside.
 4. **Disputes.** See the essays that divide the tutors, and the pairs that they called both ways.
 
-The **Round** menu saves the round to a file, opens one, or starts again.
+The **Round** menu saves the round to a file, opens one, or starts again. It asks before it replaces a
+round that has anything in it.
 
 ## The rules that it keeps
 
@@ -29,7 +51,7 @@ is only tested. Except for the fit, a proof doesn't rule out a panic.
 **No tutor sees the same pair twice.** A pair counts as seen the moment it's dealt, either way round,
 even if the tutor passes or ends the turn. A reload leaves an unanswered pair where it was. Two
 essays *read alike* if they have the same letters and digits once names are cut out, ignoring case
-and any "Name:" heading.
+and a heading's label, such as "Name:".
 
 - Proved: a tutor is never dealt two essays that read like a pair that they've had, or like each
   other. An essay is refused if it reads like one that's there. If cutting out a name leaves two
@@ -37,9 +59,12 @@ and any "Name:" heading.
 - Proved: beginning a turn, or answering any of its first four pairs, deals a pair unless none is
   left. Neither alters another answer, and no change to a round's essays, tutors, scale or picks
   forgets a pair.
-- Proved: a file of the open round is refused if it lacks a pair that's been dealt, or would put one
-  back on show. It's taken for the same round if it has the same seed and first essay.
-- Only tested: recognizing a heading, and that a tutor who leaves and returns is the same tutor.
+- Proved: a file of the open round is refused if it lacks a pair that's been dealt, gives one to
+  another tutor, or would put one back on show. So is one that lacks an essay or has it under another
+  code name, going by the essay's hash. It's taken for the same round if it has the same seed and
+  first essay.
+- Only tested: recognizing a heading, that a tutor who leaves and returns is the same tutor, and that
+  a later file of the open round is taken.
 - An essay that's pasted again with a word changed is a new essay. A file that's opened anywhere
   else, or after starting a new round, only knows of the pairs that were seen before it was saved.
 
@@ -52,14 +77,21 @@ out before the essay is saved, and isn't kept.
   lower case or are everyday words. One that's reported by **I can see a name** is cut from every
   essay so far, whatever its case, and counts as a classmate's from then on.
 - Proved: cutting names blacks out a word only if its hash matches a name's, alone or with its
-  neighbors. No change to a round adds a word to an essay, so a cut name can't come back, unless
-  someone opens a file that was saved before the cut.
-- Only tested: ignoring case and accents, telling which words are initials, everyday or in lower
-  case, and finding a run of a name's words. That's the only way that a name is found in kana,
-  Hangul, Thai and the like, where each character counts as an initial.
-- Also only tested: cutting out e-mail addresses and "Name:" headings, which comes first, and that
-  the text keeps its order and punctuation.
-- It can't know a nickname or a misspelling, so there's a preview. The task isn't searched for names.
+  neighbors. No change to a round adds a word to an essay, and a file of the open round is refused if
+  it would add one or forget a name. So a cut name can't come back while the round is open.
+- Only tested: which characters make up a word, ignoring case and accents, and telling which words
+  are initials, everyday or in lower case.
+- Only tested: finding a name that's split in two, as Xiaoming is in "Xiao Ming", and finding a run of
+  a name's words. That's the only way that a name is found in kana, Hangul, Thai and the like, where
+  each character counts as an initial. In kana and Thai, a run is a whole word of the name, or three
+  or more letters from either end of one, so type a name with its space.
+- Also only tested: cutting out e-mail addresses and headings, which comes first, and that the text
+  keeps its order and punctuation.
+- A heading is a line that begins "Name:", "Full name:", "Student name:", "Student:" or "Candidate:".
+  The rest of the line is cut, unless it ends as a sentence does or is too long for a name. Then only
+  the name at its start is, and a sentence after "Student:" or "Candidate:" is left as dialogue.
+- It can't know a nickname, a misspelling or a form such as "Annas", so there's a preview. The task
+  isn't searched for names.
 - To find a name in later essays, it keeps a hash of each word, tied to no essay. It also keeps one of
   each essay as it was pasted. Someone who has the saved file could test a guess at who's in the
   class, or at the name that was cut from an essay.
@@ -99,12 +131,17 @@ All of this is only tested.
   how large a grade is. With one example three bands below a varied class, they held 77% of the
   time, and nearly all of those grades were marked as uncertain. These are averages over twelve
   classes, and a whole class can be out together. So give it both a weak example and a strong one.
+  They also fall short if tutors are close to guessing. When those picked an essay that was a whole
+  CEFR level better only three times in five, ranges held 74% of the time in a run by hand, and
+  hardly any grade was marked.
 - **A grade is also uncertain** if it has fewer than five comparisons, lies beyond the examples that
   have been compared, or has a range of over three tenths of the scale.
 - **The next pair** is one that would give an essay its first grade, if there is one. Otherwise close
   rivals are favored, above all where little is known. Two examples are never paired.
 - **An essay divides the tutors** if one of them picks it much more than another does, by 2.4
-  standard errors, allowing for the rivals that each saw. Now and then that happens by chance.
+  standard errors, allowing for the rivals that each saw. If more than three have judged it, they
+  must also differ as a group. In the tests, with three to twenty tutors who share one taste, that
+  happens by chance to under 5% of essays.
 
 With 200 essays and 2,000 picks, a pick took about a quarter of a second in Chromium, when measured
 by hand.
