@@ -109,6 +109,7 @@ pub fn Word.is_initial(self) -> Bool {
 
 // Nothing but the last letter's marks, such as a Thai vowel, comes between it and the word before.
 pub fn Word.is_attached(self) -> Bool {
+  if @before == " " { return false }  // This is the usual case, and saves a lookup.
   unicode.trim_where(@before, c => unicode.mark_category(c) is not none).is_empty()
 }
 
