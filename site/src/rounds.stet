@@ -57,7 +57,7 @@ fn may_replace() -> Bool {
   if saved.round.is_blank() { return true }
   await dialog.confirm(
     "Replace this round?",
-    detail: "Its essays and picks will be erased. To keep them, save the round to a file first.",
+    detail: "Its essays, tutors and picks will be erased. To keep them, save it to a file first.",
     accept: "Replace it",
     is_destructive: true,
   )

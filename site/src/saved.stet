@@ -5,7 +5,8 @@ import ./rules/report { Report }
 import ./rules/round { Round }
 
 // After another tab's change, the latest pick may not be the latest, or even be of this round.
-live slot = storage.slot("round", Round(:cefr, 0), area: :unsent, on.outside_change: judging.forget_latest())
+live slot =
+  storage.slot("round", Round(:cefr, 0), area: :unsent, on.outside_change: judging.forget_latest())
 
 pub live round = @slot.value
 pub live report = Report.of(@round)

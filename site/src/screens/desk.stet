@@ -61,6 +61,7 @@ view Sheet(letter: Str, essay: Size) {
 
 pub view Correction() {
   decision = judging.latest else return
+
   if decision.choice == :pass { return }
 
   is_left = decision.choice == :left
