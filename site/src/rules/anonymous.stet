@@ -155,21 +155,23 @@ pub fn without_headings_or_addresses(pasted: Str) -> Text {
 
 // An e-mail address or a handle often has a name run into it.
 fn hide_addresses(line: Str) -> Text {
-  var kept = "", rest = line
-  while not rest.is_empty() {
-    (gap, after_gap) = unicode.split_prefix_where(rest, c => not may_be_in_address(c))
-    (run, after_run) = unicode.split_prefix_where(after_gap, c => may_be_in_address(c))
-    kept.add(gap)
-    if run.size > 1 and run.has('@') {
-      kept.add(if run.ends_with(".") { "{bar}." } else { bar })
+  var kept = "", run = ""
+  for c in line.chars {
+    if may_be_in_address(c) {
+      run.push_char(c)
     } else {
-      kept.add(run)
+      kept.add(hide_if_address(run))
+      kept.push_char(c)
+      run.clear()
     }
-
-    rest = after_run
   }
 
-  kept
+  kept + hide_if_address(run)
+}
+
+fn hide_if_address(run: Str) -> Text {
+  if run.size <= 1 or not run.has('@') { return run }
+  if run.ends_with(".") { "{bar}." } else { bar }
 }
 
 // Where writing has no spaces, its letters would take the whole sentence with them.
