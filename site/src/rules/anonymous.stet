@@ -10,7 +10,7 @@ pub Anonymous is Json
 
 pub fn Anonymous.of(pasted: Str, writer: Names, classmates: Names) -> Anonymous {
   claim result.is_free_of(writer, :writer) and result.is_free_of(classmates, :classmate)
-  claim loses_only_names(without_headings_or_addresses(pasted), result.text, writer, classmates)
+  claim loses_only_names(without_headings_or_addresses(pasted), result.text, writer, :writer, classmates)
 
   var essay = Anonymous { text: without_headings_or_addresses(pasted) }
   essay.hide(writer, :writer, classmates)
@@ -20,7 +20,7 @@ pub fn Anonymous.of(pasted: Str, writer: Names, classmates: Names) -> Anonymous 
 // Any `classmates` are hidden too, with less suspicion.
 pub fn Anonymous.hide(edit self, hidden: Names, suspicion: Suspicion, classmates: Names = Names()) {
   claim @is_free_of(hidden, suspicion) and @is_free_of(classmates, :classmate)
-  claim loses_only_names(old @text, @text, hidden, classmates)
+  claim loses_only_names(old @text, @text, hidden, suspicion, classmates)
 
   text = words.split(@text)
   shown = share_bars(black_out(text, hidden, suspicion, classmates))
@@ -45,13 +45,13 @@ pub spec fn adds_no_word(before: Str, after: Str) -> Bool {
 }
 
 // The text has no new word, and still has each one that wasn't part of a name.
-pub spec fn loses_only_names(before: Str, after: Str, hidden: Names, classmates: Names) -> Bool {
+pub spec fn loses_only_names(before: Str, after: Str, hidden: Names, suspicion: Suspicion, classmates: Names) -> Bool {
   text = words.split(before)
   adds_no_word(before, after) and every at, word in text {
     word.spelling.is_empty()
       or words.has_word(after, word.spelling)
-      or hidden.matches(text, at)
-      or classmates.matches(text, at)
+      or hidden.may_cut(text, at, suspicion)
+      or classmates.may_cut(text, at, :classmate)
   }
 }
 
@@ -118,7 +118,7 @@ fn black_out(text: [Word], hidden: Names, suspicion: Suspicion, classmates: Name
     result[at] == word
       or (result[at].spelling == bar
         and result[at].before == word.before
-        and (hidden.matches(text, at) or classmates.matches(text, at)))
+        and (hidden.may_cut(text, at, suspicion) or classmates.may_cut(text, at, :classmate)))
   }
 
   claim if words.is_cut_between_words(text) { words.is_cut_between_words(result) }

@@ -101,7 +101,7 @@ pub fn Names.is_name_at(self, text: [Word], at: Size, suspicion: Suspicion) -> B
   require at < text.size
 
   claim result or @may_leave(text[at].spelling, text[at].folded, suspicion)
-  claim if result { @matches(text, at) }
+  claim if result { @may_cut(text, at, suspicion) }
 
   if @is_empty() { return false }
   word = text[at]
@@ -121,16 +121,21 @@ pub spec fn Names.may_leave(self, spelling: Str, folded: Str, suspicion: Suspici
   }
 }
 
-// The word is one of the names, by itself or together with its neighbors.
-pub spec fn Names.matches(self, text: [Word], at: Int) -> Bool {
+// The word is one of the names, by itself or together with its neighbors, and isn't plain English.
+pub spec fn Names.may_cut(self, text: [Word], at: Int, suspicion: Suspicion) -> Bool {
   require 0 <= at < text.size
 
-  @has(text[at].folded) or any start in 0..=at {
+  (@has(text[at].folded) and not is_plain(text[at], suspicion)) or any start in 0..=at {
     any end in at + 1..=text.size {
-      end - start <= longest_run
+      2 <= end - start <= longest_run
         and (@has(phrase(text[start..end])) or @has(run_together(text[start..end])))
+        and (suspicion == :writer or any part in start..end { not is_plain(text[part], suspicion) })
     }
   }
+}
+
+spec fn is_plain(word: Word, suspicion: Suspicion) -> Bool {
+  is_everyday(word.folded) and words.is_lower_case(word.spelling) and suspicion != :reported
 }
 
 fn is_everyday(folded: Str) -> Bool { everyday_words.has(folded) }

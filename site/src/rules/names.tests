@@ -39,3 +39,64 @@ test "a name doesn't take a run of everyday words from a classmate" {
     "Cars are cheap, so young people like them. Ask So-young.",
   ) == "Cars are cheap, so young people like them. Ask █."
 }
+
+// These were chosen without looking at the list of everyday words.
+const common_words: List<Text> = """
+  long best day king rich young white brown song won hill price park said were went people little
+  money summer field wood rose love winter page bill black strong moon sang ran fields cars van de
+  """.words()
+  .list()
+  .map(word => Text(word))
+
+// The * stands for the word in lower case, and the ^ for it with a capital.
+table Place      | text: Str            | stays_for_writer: Bool | stays_for_classmate: Bool {
+  lower_case     | "It is * now."       | true                   | true
+  lower_first    | "* now."             | true                   | true
+  first          | "^ now."             | false                  | true
+  after_stop     | "So do I. ^ now."    | false                  | true
+  after_question | "Is it? “^ now.”"    | false                  | true
+  on_new_line    | "Yes\n^ now."        | false                  | true
+  after_signing  | "By Zofia. ^ now."   | false                  | true
+  after_comma    | "Dear Zofia, * now." | true                   | true
+  mid_sentence   | "Ask ^ now."         | false                  | false
+  after_title    | "Ask Mrs. ^ now."    | false                  | false
+  after_initial  | "Ask J. ^ now."      | false                  | false
+}
+
+test "an everyday word of a name stays just where it reads as that word" {
+  place = Place.all[each(0..Place.all.size)]
+  for word in common_words {
+    capital = word[..1].upper_ascii() + word[1..]
+    text = place.text.replace("*", word).replace("^", capital)
+    kept = text.replace("Zofia", "█")
+    cut = place.text.replace("^", "█").replace("Zofia", "█")
+    expect texts(class_of([("Zofia {capital}", text)]))
+      == [if place.stays_for_writer { kept } else { cut }]
+    expect beside(["Zofia {capital}"], text) == if place.stays_for_classmate { kept } else { cut }
+  }
+}
+
+test "a run of everyday words stays in a classmate's essay, unless one of them wouldn't" {
+  name = each("So-young", "So Young")
+  for run in ["It is so young.", "So young!", "So-young!", "Is it so? Young ones go."] {
+    expect beside(["Kim {name}"], run) == run
+  }
+
+  for run in ["So Young", "so Young", "So-young", "kim so-young"] {
+    expect beside(["Kim {name}"], "Ask {run}.") == "Ask █."
+  }
+
+  expect texts(class_of([("Kim {name}", "I am so young.")])) == ["I am █."]
+}
+
+test "an initial in a name doesn't take a classmate's words, but initials are still cut" {
+  text = "A young man is here, so I think it’s a car. I’m sure."
+  expect beside(["Kim A-young", "Han So-i", "S. A. Costa", "I. M. Pei"], text) == text
+  expect beside(["A. T. Kumar"], "A. T. is here. Ask A. T. Kumar.") == "█. █. is here. Ask █. █. █."
+}
+
+test "a word doesn't come to open a sentence because a name was cut before it" {
+  class =
+    class_of([("Ana", "Tom Green is here. Tom Green won."), ("Tom Baker", "A"), ("Green", "B")])
+  expect texts(class)[0] == "█ █ is here. █ █ won."
+}
