@@ -10,7 +10,13 @@ pub Anonymous is Json
 
 pub fn Anonymous.of(pasted: Str, writer: Names, classmates: Names) -> Anonymous {
   claim result.is_free_of(writer, :writer) and result.is_free_of(classmates, :classmate)
-  claim loses_only_names(without_headings_or_addresses(pasted), result.text, writer, :writer, classmates)
+  claim loses_only_names(
+    without_headings_or_addresses(pasted),
+    result.text,
+    writer,
+    :writer,
+    classmates,
+  )
 
   var essay = Anonymous { text: without_headings_or_addresses(pasted) }
   essay.hide(writer, :writer, classmates)
@@ -45,7 +51,13 @@ pub spec fn adds_no_word(before: Str, after: Str) -> Bool {
 }
 
 // The text has no new word, and still has each one that wasn't part of a name.
-pub spec fn loses_only_names(before: Str, after: Str, hidden: Names, suspicion: Suspicion, classmates: Names) -> Bool {
+pub spec fn loses_only_names(
+  before: Str,
+  after: Str,
+  hidden: Names,
+  suspicion: Suspicion,
+  classmates: Names,
+) -> Bool {
   text = words.split(before)
   adds_no_word(before, after) and every at, word in text {
     word.spelling.is_empty()

@@ -1,21 +1,14 @@
 // Recognizes students' names without keeping them. Only a number is kept for each word of a name,
 // and nothing says which essay it came with.
 import json { Json }
+import unicode
+import ./everyday
 import ./words { Word }
 
 pub const longest_name = 80
 
 // The most characters in a name that's written without spaces.
 const longest_run = 12
-
-// Words that are names too. Hiding every "will" would spoil Will's essay, and give him away.
-const everyday_words: List<Text> = """
-  a am an and are art as be by can da de del der di do dos el go grace he her hope in is it joy la
-  le lee long love man mark may me min more my no of on or park rose say see she so son sun than the
-  to van von way will with you young
-  """.words()
-  .list()
-  .map(word => Text(word))
 
 // How much reason there is to think that a word is meant as a name.
 pub type Suspicion = classmate | writer | reported
@@ -105,19 +98,22 @@ pub fn Names.is_name_at(self, text: [Word], at: Size, suspicion: Suspicion) -> B
 
   if @is_empty() { return false }
   word = text[at]
-  if @has(word.folded) and is_meant_as_name(suspicion, is_everyday(word.folded), casing(text, at)) {
+  if @has(word.folded)
+      and is_meant_as_name(suspicion, everyday.has(word.spelling), casing(text, at)) {
     return true
   }
 
-  @is_in_phrase(text, at) or @is_split_at(text, at) or (at > 0 and @is_split_at(text, at - 1))
+  @is_in_phrase(text, at, suspicion)
+    or @is_split_at(text, at, suspicion)
+    or (at > 0 and @is_split_at(text, at - 1, suspicion))
 }
 
 // The word isn't one of the names, or else it may be meant as an ordinary word.
 pub spec fn Names.may_leave(self, spelling: Str, folded: Str, suspicion: Suspicion) -> Bool {
   not @has(folded) or match suspicion {
     :reported => false
-    :writer => is_everyday(folded) and words.is_lower_case(spelling)
-    :classmate => is_everyday(folded) or words.is_lower_case(spelling)
+    :writer => everyday.has(spelling) and words.is_lower_case(spelling)
+    :classmate => everyday.has(spelling) or words.is_lower_case(spelling)
   }
 }
 
@@ -135,36 +131,72 @@ pub spec fn Names.may_cut(self, text: [Word], at: Int, suspicion: Suspicion) -> 
 }
 
 spec fn is_plain(word: Word, suspicion: Suspicion) -> Bool {
-  is_everyday(word.folded) and words.is_lower_case(word.spelling) and suspicion != :reported
+  everyday.has(word.spelling) and words.is_lower_case(word.spelling) and suspicion != :reported
 }
-
-fn is_everyday(folded: Str) -> Bool { everyday_words.has(folded) }
 
 fn casing(text: [Word], at: Size) -> Casing {
   if words.is_lower_case(text[at].spelling) { return :lower }
-  opens_sentence = at == 0 or text[at].before.bytes.any(byte => byte is '.' | '!' | '?' | '\n')
-  if opens_sentence { :opens_sentence } else { :capital }
+  if words.opens_sentence(text, at) { :opens_sentence } else { :capital }
 }
 
-// Finds two words that are a name together, such as "may chen", and names that have no spaces.
-fn Names.is_in_phrase(self, text: [Word], at: Size) -> Bool {
+// Whether it's an everyday word, in a place where it's taken for one.
+fn is_ordinary(text: [Word], at: Size, suspicion: Suspicion) -> Bool {
+  everyday.has(text[at].spelling) and not is_meant_as_name(suspicion, true, casing(text, at))
+}
+
+// In a student's own essay, even "so young" is more likely to be her name.
+fn is_ordinary_run(text: [Word], start: Size, end: Size, suspicion: Suspicion) -> Bool {
+  if suspicion == :writer { return false }
+  for at in start..end {
+    if text[at].spelling != "I" and not is_ordinary(text, at, suspicion) { return false }
+  }
+
+  true
+}
+
+// Finds words that are a name together, such as "may chen", and names that have no spaces.
+fn Names.is_in_phrase(self, text: [Word], at: Size, suspicion: Suspicion) -> Bool {
+  is_known = @has(text[at].folded)
   for start in max(0, at + 1 - longest_run)..=at {
     for end in start + 2..=min(text.size, start + longest_run) {
-      if end > start + 2 and not text[end - 1].is_attached() { break }
-      if end > at and @has(phrase(text[start..end])) { return true }
+      last = text[end - 1]
+
+      // Trying every long run would be slow, so one with spaces only takes in the names' own words.
+      if end > start + 2 and not last.is_attached() and not (is_known and @has(last.folded)) {
+        break
+      }
+
+      if end <= at or not @has(phrase(text[start..end])) { continue }
+      if is_unbroken(text[start..end]) and not is_ordinary_run(text, start, end, suspicion) {
+        return true
+      }
     }
   }
 
   false
 }
 
+// Tom Green isn't named in "I met Tom. Green buses are best", but initials have stops between them.
+fn is_unbroken(run: [Word]) -> Bool {
+  for at in 1..run.size {
+    between = words.visible(run[at].before)
+    is_joined = unicode.trim(between) is "" | "-" | "'" | "’" | "_" | "·" | "・"
+    if not is_joined and not run[at - 1].is_initial() and not run[at].is_initial() { return false }
+  }
+
+  true
+}
+
 // Whether this word and the next are one name, as Xiao Ming is Xiaoming. It goes by their capitals,
 // or else Asa would be found in "As a rule".
-fn Names.is_split_at(self, text: [Word], at: Size) -> Bool {
+fn Names.is_split_at(self, text: [Word], at: Size, suspicion: Suspicion) -> Bool {
   next = text.get(at + 1) else return false
   is_second_half =
     next.before == "-" or (next.before is " " | "'" | "’" and words.has_capital(next.spelling))
-  is_second_half and words.has_capital(text[at].spelling) and @has(run_together(text[at..at + 2]))
+  is_second_half
+    and words.has_capital(text[at].spelling)
+    and @has(run_together(text[at..at + 2]))
+    and not is_ordinary_run(text, at, at + 2, suspicion)
 }
 
 fn phrase(run: [Word]) -> Text { run.map(word => word.folded).join(" ") }

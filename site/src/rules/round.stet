@@ -274,7 +274,13 @@ pub fn Round.add_essay(edit self, text: Str, student: Str, known_grade: Grade? =
     pasted = anonymous.without_headings_or_addresses(text)
     added.body.is_free_of(Names.of(student), :writer)
       and added.body.is_free_of(old @students, :classmate)
-      and anonymous.loses_only_names(pasted, added.body.text, Names.of(student), :writer, old @students)
+      and anonymous.loses_only_names(
+        pasted,
+        added.body.text,
+        Names.of(student),
+        :writer,
+        old @students,
+      )
       and added.known_grade == known_grade
       and not added.is_set_aside
   }

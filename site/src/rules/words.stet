@@ -79,12 +79,16 @@ fn is_unspaced(c: Char) -> Bool {
 
 pub fn fold(spelling: Str) -> Text {
   if spelling.bytes.all(byte => byte < 128) { return spelling.lower_ascii() }
-  var visible = ""
+  text_search.fold(visible(spelling))
+}
+
+pub fn visible(spelling: Str) -> Text {
+  var kept = ""
   for c in spelling.chars {
-    if not unicode.is_default_ignorable(c) { visible.push_char(c) }
+    if not unicode.is_default_ignorable(c) { kept.push_char(c) }
   }
 
-  text_search.fold(visible)
+  kept
 }
 
 // Georgian letters count as lower case in Unicode, though no name there begins with a capital.
@@ -111,6 +115,22 @@ pub fn Word.is_initial(self) -> Bool {
 pub fn Word.is_attached(self) -> Bool {
   if @before == " " { return false }  // This is the usual case, and saves a lookup.
   unicode.trim_where(@before, c => unicode.mark_category(c) is not none).is_empty()
+}
+
+// Whether the word at this place in a text begins a sentence or a line.
+pub fn opens_sentence(text: [Word], at: Size) -> Bool {
+  before = text[at].before
+  if before is "." | ". " and at > 0 and text[at - 1].is_short_for_a_word() { return false }
+
+  // A bar stands for a word, and if that opened the sentence then this one doesn't.
+  lead = before.split_text(bar).list().last() else before
+  (at == 0 and lead == before) or lead.bytes.any(byte => byte is '.' | '!' | '?' | '\n')
+}
+
+// The stop after it doesn't end a sentence, as in "Mr. Green" and "T. Green".
+fn Word.is_short_for_a_word(self) -> Bool {
+  @folded is "mr" | "mrs" | "ms" | "mx" | "dr" | "prof"
+    or (@is_initial() and has_capital(@spelling) and @spelling != "I")
 }
 
 // Whether it's a letter that's only a sound, where a Chinese or Korean one can be a family name.
