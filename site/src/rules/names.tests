@@ -100,3 +100,9 @@ test "a word doesn't come to open a sentence because a name was cut before it" {
     class_of([("Ana", "Tom Green is here. Tom Green won."), ("Tom Baker", "A"), ("Green", "B")])
   expect texts(class)[0] == "█ █ is here. █ █ won."
 }
+
+test "a name in lower case is cut from a classmate's essay, and from its own student's" {
+  expect beside(["Katarzyna Nowak"], "my friend katarzyna has a car.") == "my friend █ has a car."
+  expect texts(class_of([("Lee Jun", "hello, my name is lee and i like cars.")]))
+    == ["hello, my name is █ and i like cars."]
+}

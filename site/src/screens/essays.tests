@@ -58,6 +58,20 @@ test "a name in a half-filled form doesn't come back after a reload" {
   expect tab.value("Student’s name") == "" and tab.value("Essay") == ""
 }
 
+test "a reported name is cut from an essay that's added after a reload" {
+  tab = open_on(round_of([], []), "essays")
+  paste_essay(tab, "Ekaterina Orlova", "Hi I am katya.")
+  tab.click("Amber Heron")
+  tab.click("I can see a name")
+  tab.type("The name, as the essay spells it", "katya")
+  tab.click("Cut it out")
+  tab.click("Close")
+  tab.reload()
+  paste_essay(tab, "Pablo Diaz", "my friend katya says no.")
+  expect saved_round(tab).essays.map(essay => essay.body.text)
+    == ["Hi I am █.", "my friend █ says no."]
+}
+
 test "the task is shown above each pair" {
   tab = open_on(round_of([5, none], ["Ines"]), "essays")
   tab.type("The task that students were set", "Describe your street.")
