@@ -113,7 +113,7 @@ pub spec fn Names.may_leave(self, spelling: Str, folded: Str, suspicion: Suspici
   not @has(folded) or match suspicion {
     :reported => false
     :writer => everyday.has(spelling) and words.is_lower_case(spelling)
-    :classmate => everyday.has(spelling) or words.is_lower_case(spelling)
+    :classmate => everyday.has(spelling)
   }
 }
 

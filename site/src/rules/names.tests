@@ -106,3 +106,53 @@ test "a name in lower case is cut from a classmate's essay, and from its own stu
   expect texts(class_of([("Lee Jun", "hello, my name is lee and i like cars.")]))
     == ["hello, my name is █ and i like cars."]
 }
+
+table Person | spelling: Str {
+  katarzyna  | "Katarzyna"
+  lee        | "Lee"
+  son        | "Sơn"
+  katya      | "Катя"
+}
+
+type Case = lower | capital | upper
+type Event = paste(writer: Person, named: Person, Case) | report(Person, Case)
+
+fn in_case(name: Str, case: Case) -> Text {
+  match case {
+    :lower => unicode.lower(name)
+    :capital => name
+    :upper => unicode.upper(name)
+  }
+}
+
+test "no essay shows a name that's been typed or reported, in any case or order" (events: [Event]) {
+  var round = class_of([]), known = Set<Person>(), pasted = List<(Person, Text)>()
+  for at, event in events {
+    match event {
+      :paste(writer, named, case) => {
+        name = in_case(named.spelling, case)
+        _ = round.add_essay("{name} is {"x".repeat(at + 1)}, says {name}.", writer.spelling)
+        pasted.push((named, name))
+        _ = known.add(writer)
+      }
+      :report(person, case) => {
+        round.hide_name(in_case(person.spelling, case))
+        _ = known.add(person)
+      }
+    }
+
+    for place, (named, name) in pasted {
+      expect texts(round)[place].contains(name) == not known.has(named)
+    }
+  }
+}
+
+test "a name that's split in two is cut whatever its case" {
+  written = each("xiao ming", "Xiao ming", "xiao-ming", "XIAO MING")
+  expect beside(["Xiaoming Wang"], "I met {written} there.") == "I met █ there."
+}
+
+test "ordinary writing isn't taken for a name that's split in two" {
+  text = "I am in town, as a rule, by a dam."
+  expect beside(["Amin Asa", "Adam"], text) == text
+}

@@ -4,6 +4,7 @@ import json { Json }
 import unicode
 import ./anonymous { Anonymous }
 import ./code_names
+import ./everyday
 import ./names { Names, Suspicion, longest_name }
 import ./pairs { Answer, Pair, Pick, Showing }
 import ./scale { Grade, Scale }
@@ -70,6 +71,12 @@ pub type Round {
       and every place, essay in old @essays { @essays[place].body == essay.body }
   }
 
+  // Whichever came first, the name or the essay. It isn't claimed outright, since a saved round's
+  // essays aren't cut again.
+  claim every method {
+    if show_no_name(old @essays, old @students) { show_no_name(@essays, @students) }
+  }
+
 pub Essay is Json
 pub Tutor is Json
 pub Desk is Json
@@ -80,6 +87,17 @@ pub fn Essay.is_example(self) -> Bool { @known_grade is not none }
 fn Tutor.is_called(self, name: Str) -> Bool { unicode.name_key(@name) == unicode.name_key(name) }
 
 pub fn Round.new(scale: Scale, seed: u16) -> Round { Round { scale, seed } }
+
+// No essay has a word of a name that's been typed or reported, unless it's an everyday word.
+spec fn show_no_name(essays: [Essay], students: Names) -> Bool {
+  every essay in essays {
+    every spelling: Text {
+      if words.has_word(essay.body.text, spelling) and students.has(words.fold(spelling)) {
+        everyday.has(spelling)
+      }
+    }
+  }
+}
 
 // Nobody has put anything in it, so nothing is lost if it's replaced.
 pub fn Round.is_blank(self) -> Bool { self == Round(@scale, @seed) }
