@@ -20,7 +20,7 @@ test "a name that's an everyday word is hidden where it's used as a name" {
   expect by_writer("May Chen", "it may be by may chen") == "it may be by █"
 }
 
-test "a classmate's name is hidden if it has a capital" {
+test "a classmate's name that's an everyday word is hidden where it's used as a name" {
   expect by_classmate_of("Tom Green", "Tom likes green tea.") == "█ likes green tea."
   expect by_classmate_of("Wei He", "He met Mr He and wei he.") == "He met Mr █ and █."
 }

@@ -12,16 +12,6 @@ const longest_run = 12
 
 // How much reason there is to think that a word is meant as a name.
 pub type Suspicion = classmate | writer | reported
-type Casing = lower | opens_sentence | capital
-
-table is_meant_as_name(suspicion: Suspicion, is_everyday: Bool, casing: Casing) -> Bool {
-  :reported  | _     | _               => true
-  _          | _     | :capital        => true
-  :writer    | false | _               => true
-  :writer    | true  | :opens_sentence => true
-  :classmate | false | :opens_sentence => true
-  _          | _     | _               => false
-}
 
 pub type Names { fingerprints: List<u32> = [] }
 pub Names is Json
@@ -97,12 +87,7 @@ pub fn Names.is_name_at(self, text: [Word], at: Size, suspicion: Suspicion) -> B
   claim if result { @may_cut(text, at, suspicion) }
 
   if @is_empty() { return false }
-  word = text[at]
-  if @has(word.folded)
-      and is_meant_as_name(suspicion, everyday.has(word.spelling), casing(text, at)) {
-    return true
-  }
-
+  if @has(text[at].folded) and not is_ordinary(text, at, suspicion) { return true }
   @is_in_phrase(text, at, suspicion)
     or @is_split_at(text, at, suspicion)
     or (at > 0 and @is_split_at(text, at - 1, suspicion))
@@ -134,14 +119,14 @@ spec fn is_plain(word: Word, suspicion: Suspicion) -> Bool {
   everyday.has(word.spelling) and words.is_lower_case(word.spelling) and suspicion != :reported
 }
 
-fn casing(text: [Word], at: Size) -> Casing {
-  if words.is_lower_case(text[at].spelling) { return :lower }
-  if words.opens_sentence(text, at) { :opens_sentence } else { :capital }
-}
-
 // Whether it's an everyday word, in a place where it's taken for one.
 fn is_ordinary(text: [Word], at: Size, suspicion: Suspicion) -> Bool {
-  everyday.has(text[at].spelling) and not is_meant_as_name(suspicion, true, casing(text, at))
+  is_lower_case = words.is_lower_case(text[at].spelling)
+  everyday.has(text[at].spelling) and match suspicion {
+    :classmate => is_lower_case or words.opens_sentence(text, at)
+    :writer => is_lower_case
+    :reported => false
+  }
 }
 
 // In a student's own essay, even "so young" is more likely to be her name.
@@ -187,16 +172,21 @@ fn is_unbroken(run: [Word]) -> Bool {
   true
 }
 
-// Whether this word and the next are one name, as Xiao Ming is Xiaoming. It goes by their capitals,
-// or else Asa would be found in "As a rule".
+// Whether this word and the next are one name, as Xiao Ming is Xiaoming.
 fn Names.is_split_at(self, text: [Word], at: Size, suspicion: Suspicion) -> Bool {
   next = text.get(at + 1) else return false
-  is_second_half =
-    next.before == "-" or (next.before is " " | "'" | "’" and words.has_capital(next.spelling))
-  is_second_half
-    and words.has_capital(text[at].spelling)
+  next.before is " " | "-" | "'" | "’"
     and @has(run_together(text[at..at + 2]))
+    and look_like_halves(text[at], next)
     and not is_ordinary_run(text, at, at + 2, suspicion)
+}
+
+// Without capitals to go by, Asa mustn't be found in "As a rule", or Amin in "I am in".
+fn look_like_halves(first: Word, second: Word) -> Bool {
+  has_capitals = words.has_capital(first.spelling)
+    and (second.before == "-" or words.has_capital(second.spelling))
+  are_everyday = everyday.has(first.spelling) and everyday.has(second.spelling)
+  has_capitals or not (are_everyday or first.is_initial() or second.is_initial())
 }
 
 fn phrase(run: [Word]) -> Text { run.map(word => word.folded).join(" ") }

@@ -95,9 +95,9 @@ test "a copy is refused if late essays went into it in another order" {
 
 test "a copy is refused if it lacks a cut, even of a name that it knows" {
   var here = round_on_show()
-  _ = here.add_essay("I sit by bruno.", "Mei")
+  _ = here.add_essay("I will sit.", "Will Tan")
   there = copy here
-  here.hide_name("Bruno")
+  here.hide_name("will")
   expect not open_over(edit here, there)
 }
 
