@@ -72,6 +72,22 @@ test "a reported name is cut from an essay that's added after a reload" {
     == ["Hi I am █.", "my friend █ says no."]
 }
 
+test "a reported everyday word that's typed with a capital is cut only where it has one" {
+  (typed, count, first, second) = each(
+    ("Will", "1 essay", "I will go. Yours, █", "Cars will vanish."),
+    ("will", "2 essays", "I █ go. Yours, █", "Cars █ vanish."),
+  )
+  tab = open_on(round_of([], []), "essays")
+  paste_essay(tab, "William Tan", "I will go. Yours, Will")
+  paste_essay(tab, "Pablo Diaz", "Cars will vanish.")
+  tab.click("Amber Heron")
+  tab.click("I can see a name")
+  tab.type("The name, as the essay spells it", typed)
+  expect tab.is_visible("It will be cut from {count}. That can’t be undone.")
+  tab.click("Cut it out")
+  expect saved_round(tab).essays.map(essay => essay.body.text) == [first, second]
+}
+
 test "the task is shown above each pair" {
   tab = open_on(round_of([5, none], ["Ines"]), "essays")
   tab.type("The task that students were set", "Describe your street.")
