@@ -156,3 +156,30 @@ test "ordinary writing isn't taken for a name that's split in two" {
   text = "I am in town, as a rule, by a dam."
   expect beside(["Amin Asa", "Adam"], text) == text
 }
+
+test "a reported everyday word is cut where it has a capital, or anywhere if it's typed without" {
+  (is_typed_with_capital, is_full_name) = (each(true, false), each(true, false))
+  for word in common_words {
+    capital = word[..1].upper_ascii() + word[1..]
+    typed = if is_typed_with_capital { capital } else { word }
+    reported = if is_full_name { "Zofia {typed}" } else { typed }
+    var round =
+      class_of([("Ana", "It is {word}."), ("Ana", "{capital} is."), ("Ana", "Ask {capital} now.")])
+    expect round.count_essays_naming(reported) == if is_typed_with_capital { 2 } else { 3 }
+    round.hide_name(reported)
+    _ = round.add_essay("{capital} is {word}, says {capital}.", "Ana")
+    expect texts(round) == [
+      if is_typed_with_capital { "It is {word}." } else { "It is █." },
+      "█ is.",
+      "Ask █ now.",
+      "{capital} is {word}, says █.",
+    ]
+  }
+}
+
+test "a reported run of everyday words follows the capitals that it's typed with" {
+  (typed, kept) = each(("So Young", "█ is so young."), ("so young", "█ is █."))
+  var round = class_of([("Ana", "So Young is so young.")])
+  round.hide_name(typed)
+  expect texts(round) == [kept]
+}
