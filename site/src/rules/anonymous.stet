@@ -110,9 +110,9 @@ pub fn Anonymous.has_only_words_of(self, other: Anonymous) -> Bool {
   own.all(word => word.spelling.is_empty() or spellings.has(word.spelling))
 }
 
-pub fn Anonymous.has_any(self, sought: Names) -> Bool {
+pub fn Anonymous.has_any(self, sought: Names, suspicion: Suspicion) -> Bool {
   text = words.split(@text)
-  black_out(text, sought, :reported, Names()) != text
+  black_out(text, sought, suspicion, Names()) != text
 }
 
 fn black_out(text: [Word], hidden: Names, suspicion: Suspicion, classmates: Names) -> List<Word> {

@@ -37,9 +37,9 @@ test "addresses and name headings are hidden though nobody typed them in" {
     == "Écris à █. Or █, @ 5"
 }
 
-test "a reported word is hidden even if it's an everyday one" {
+test "a word that's reported in lower case is hidden even if it's an everyday one" {
   var essay = Anonymous.of("my friend will", Names(), Names())
-  essay.hide(Names.of("Will"), :reported)
+  essay.hide(Names.of("will"), :reported("will"))
   expect essay.text == "my friend █"
 }
 

@@ -11,7 +11,7 @@ pub const longest_name = 80
 const longest_run = 12
 
 // How much reason there is to think that a word is meant as a name.
-pub type Suspicion = classmate | writer | reported
+pub type Suspicion = classmate | writer | reported(as_typed: Text)
 
 pub type Names { fingerprints: List<u32> = [] }
 pub Names is Json
@@ -95,28 +95,32 @@ pub fn Names.is_name_at(self, text: [Word], at: Size, suspicion: Suspicion) -> B
 
 // The word isn't one of the names, or else it may be meant as an ordinary word.
 pub spec fn Names.may_leave(self, spelling: Str, folded: Str, suspicion: Suspicion) -> Bool {
-  not @has(folded) or match suspicion {
-    :reported => false
-    :writer => everyday.has(spelling) and words.is_lower_case(spelling)
-    :classmate => everyday.has(spelling)
-  }
+  not @has(folded)
+    or is_plain(spelling, folded, suspicion)
+    or (suspicion == :classmate and everyday.has(spelling))
 }
 
 // The word is one of the names, by itself or together with its neighbors, and isn't plain English.
 pub spec fn Names.may_cut(self, text: [Word], at: Int, suspicion: Suspicion) -> Bool {
   require 0 <= at < text.size
 
-  (@has(text[at].folded) and not is_plain(text[at], suspicion)) or any start in 0..=at {
-    any end in at + 1..=text.size {
-      2 <= end - start <= longest_run
-        and (@has(phrase(text[start..end])) or @has(run_together(text[start..end])))
-        and (suspicion == :writer or any part in start..end { not is_plain(text[part], suspicion) })
+  (@has(text[at].folded) and not is_plain(text[at].spelling, text[at].folded, suspicion))
+    or any start in 0..=at {
+      any end in at + 1..=text.size {
+        2 <= end - start <= longest_run
+          and (@has(phrase(text[start..end])) or @has(run_together(text[start..end])))
+          and (suspicion == :writer or any part in start..end {
+            not is_plain(text[part].spelling, text[part].folded, suspicion)
+          })
+      }
     }
-  }
 }
 
-spec fn is_plain(word: Word, suspicion: Suspicion) -> Bool {
-  everyday.has(word.spelling) and words.is_lower_case(word.spelling) and suspicion != :reported
+// It's an everyday word in lower case, and hasn't just been reported in lower case.
+spec fn is_plain(spelling: Str, folded: Str, suspicion: Suspicion) -> Bool {
+  everyday.has(spelling)
+    and words.is_lower_case(spelling)
+    and not (suspicion is :reported(name) and has_in_lower_case(name, folded))
 }
 
 // Whether it's an everyday word, in a place where it's taken for one.
@@ -125,8 +129,12 @@ fn is_ordinary(text: [Word], at: Size, suspicion: Suspicion) -> Bool {
   everyday.has(text[at].spelling) and match suspicion {
     :classmate => is_lower_case or words.opens_sentence(text, at)
     :writer => is_lower_case
-    :reported => false
+    :reported(name) => is_lower_case and not has_in_lower_case(name, text[at].folded)
   }
+}
+
+fn has_in_lower_case(name: Str, folded: Str) -> Bool {
+  words.split(name).any(part => part.folded == folded and words.is_lower_case(part.spelling))
 }
 
 // In a student's own essay, even "so young" is more likely to be her name.

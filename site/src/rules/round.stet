@@ -341,18 +341,18 @@ fn letters_of(text: Str) -> Text { words.split(text).map(word => word.folded).jo
 // Cuts a name that got through, such as a nickname, out of every essay.
 pub fn Round.hide_name(edit self, name: Str) {
   claim succeeds == (name.char_count() <= longest_name)
-  claim if succeeds { has_cut_out(Names.of(name), :reported, old self, self) }
+  claim if succeeds { has_cut_out(Names.of(name), :reported(name), old self, self) }
 
   if name.char_count() > longest_name { fail Refusal.long_name }
   reported = Names.of(name)
-  for edit essay in @essays { essay.body.hide(reported, :reported) }
+  for edit essay in @essays { essay.body.hide(reported, :reported(name)) }
   @students.add(reported)
 }
 
 pub fn Round.count_essays_naming(self, name: Str) -> Int {
   if name.char_count() > longest_name { return 0 }
   sought = Names.of(name)
-  @essays.count(essay => essay.body.has_any(sought))
+  @essays.count(essay => essay.body.has_any(sought, :reported(name)))
 }
 
 pub fn Round.set_known_grade(edit self, essay: Size, grade: Grade?) {
