@@ -183,3 +183,7 @@ test "a reported run of everyday words follows the capitals that it's typed with
   round.hide_name(typed)
   expect texts(round) == [kept]
 }
+
+test "a Chinese name doesn't take its characters from a classmate's words" {
+  expect beside(["王小明"], "明天我和小明去小学。") == "明天我和█去小学。"
+}
