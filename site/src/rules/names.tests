@@ -187,3 +187,41 @@ test "a reported run of everyday words follows the capitals that it's typed with
 test "a Chinese name doesn't take its characters from a classmate's words" {
   expect beside(["王小明"], "明天我和小明去小学。") == "明天我和█去小学。"
 }
+
+table Character | text: Str {
+  wang          | "王"
+  xiao          | "小"
+  ming          | "明"
+  other         | "天"
+  stop          | "。"
+}
+
+test "a lone character of a name goes only from its student's essay, or if it's reported alone" (
+  written: [Character],
+) {
+  is_in_run = List.filled_by(written.size, at => {
+    nearby = written[max(at - 1, 0)..min(at + 2, written.size)].map(it => it.text).join("")
+    nearby.contains("王小") or nearby.contains("小明")
+  })
+
+  text = with_bars(written, _ => false)
+  expect beside(["王小明"], text) == with_bars(written, at => is_in_run[at])
+  expect texts(class_of([("王小明", text)]))
+    == [with_bars(written, at => written[at] is :wang | :xiao | :ming)]
+
+  var whole = class_of([("Ana", text)]), alone = class_of([("Ana", text)])
+  whole.hide_name("王小明")
+  alone.hide_name(" 明 ")
+  _ = alone.add_essay("明天", "Ana")
+  expect texts(whole) == [with_bars(written, at => is_in_run[at])]
+  expect texts(alone) == [with_bars(written, at => written[at] == :ming), "明天"]
+}
+
+fn with_bars(written: [Character], is_cut: fn(Size) -> Bool) -> Text {
+  var text = "我"
+  for at, character in written {
+    if not is_cut(at) { text.add(character.text) } else if not text.ends_with("█") { text.add("█") }
+  }
+
+  text
+}
