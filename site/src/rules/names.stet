@@ -87,7 +87,13 @@ pub fn Names.is_name_at(self, text: [Word], at: Size, suspicion: Suspicion) -> B
   claim if result { @may_cut(text, at, suspicion) }
 
   if @is_empty() { return false }
-  if @has(text[at].folded) and not is_ordinary(text, at, suspicion) { return true }
+  word = text[at]
+  if @has(word.folded)
+      and not is_ordinary(text, at, suspicion)
+      and not needs_a_run(word.spelling, suspicion) {
+    return true
+  }
+
   @is_in_phrase(text, at, suspicion)
     or @is_split_at(text, at, suspicion)
     or (at > 0 and @is_split_at(text, at - 1, suspicion))
@@ -97,6 +103,7 @@ pub fn Names.is_name_at(self, text: [Word], at: Size, suspicion: Suspicion) -> B
 pub spec fn Names.may_leave(self, spelling: Str, folded: Str, suspicion: Suspicion) -> Bool {
   not @has(folded)
     or is_plain(spelling, folded, suspicion)
+    or needs_a_run(spelling, suspicion)
     or (suspicion == :classmate and everyday.has(spelling))
 }
 
@@ -104,7 +111,10 @@ pub spec fn Names.may_leave(self, spelling: Str, folded: Str, suspicion: Suspici
 pub spec fn Names.may_cut(self, text: [Word], at: Int, suspicion: Suspicion) -> Bool {
   require 0 <= at < text.size
 
-  (@has(text[at].folded) and not is_plain(text[at].spelling, text[at].folded, suspicion))
+  Word { spelling, folded, .. } = text[at]
+  (@has(folded)
+      and not is_plain(spelling, folded, suspicion)
+      and not needs_a_run(spelling, suspicion))
     or any start in 0..=at {
       any end in at + 1..=text.size {
         2 <= end - start <= longest_run
@@ -135,6 +145,15 @@ fn is_ordinary(text: [Word], at: Size, suspicion: Suspicion) -> Bool {
 
 fn has_in_lower_case(name: Str, folded: Str) -> Bool {
   words.split(name).any(part => part.folded == folded and words.is_lower_case(part.spelling))
+}
+
+// One Chinese character of a name is in many ordinary words too.
+fn needs_a_run(spelling: Str, suspicion: Suspicion) -> Bool {
+  words.is_chinese(spelling) and match suspicion {
+    :classmate => true
+    :writer => false
+    :reported(name) => words.split(name).count(part => not part.spelling.is_empty()) > 1
+  }
 }
 
 // In a student's own essay, even "so young" is more likely to be her name.

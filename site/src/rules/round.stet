@@ -88,12 +88,13 @@ fn Tutor.is_called(self, name: Str) -> Bool { unicode.name_key(@name) == unicode
 
 pub fn Round.new(scale: Scale, seed: u16) -> Round { Round { scale, seed } }
 
-// No essay has a word of a name that's been typed or reported, unless it's an everyday word.
+// No essay has a word of a name that's been typed or reported, unless it's an everyday word or a
+// Chinese character. A name's initials aren't among its words.
 spec fn show_no_name(essays: [Essay], students: Names) -> Bool {
   every essay in essays {
     every spelling: Text {
       if words.has_word(essay.body.text, spelling) and students.has(words.fold(spelling)) {
-        everyday.has(spelling)
+        everyday.has(spelling) or words.is_chinese(spelling)
       }
     }
   }

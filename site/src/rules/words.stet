@@ -111,6 +111,11 @@ pub fn Word.is_initial(self) -> Bool {
   @folded.char_count() <= 1
 }
 
+pub fn is_chinese(spelling: Str) -> Bool {
+  for c in spelling.chars { return unicode.script(c) == :han }
+  false
+}
+
 // Nothing but the last letter's marks, such as a Thai vowel, comes between it and the word before.
 pub fn Word.is_attached(self) -> Bool {
   if @before == " " { return false }  // This is the usual case, and saves a lookup.
