@@ -43,6 +43,20 @@ test "a graded example fixes the scale, and the next essay isn't taken for anoth
   expect tab.is_disabled(css(".settings select"))
 }
 
+test "a signed example is refused until its writer is named" {
+  tab = open_on(round_of([], [], scale: :cefr), "essays")
+  tab.type("Known grade", "Example graded B1")
+  paste_essay(tab, "", "Cars are bad. Yours, Maria Lopez")
+  expect saved_round(tab).essays.is_empty()
+  expect tab.texts(css("form .alert"))
+    == ["Type the name of the example’s writer, or tick “This example names no student”."]
+  expect tab.value("Essay") == "Cars are bad. Yours, Maria Lopez"
+    and tab.value("Known grade") == "4"
+  tab.type("Student’s name", "Maria Lopez")
+  tab.click("Add essay")
+  expect saved_round(tab).essays.map(essay => essay.body.text) == ["Cars are bad. Yours, █"]
+}
+
 test "a grade that was chosen on one scale isn't carried over to another" {
   tab = open_on(round_of([], []), "essays")
   tab.type("Known grade", "Example graded 7")
