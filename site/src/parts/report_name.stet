@@ -27,7 +27,9 @@ view Question(on.close) {
       <label>
         "The name, as the essay spells it" <input autofocus spellcheck="false" value={edit @name}/>
       </label>
-      <small class="muted">"An everyday word that’s typed with a capital, such as Will, is cut only where it has one."</small>
+      <small class="muted">
+        "An everyday word that’s typed with a capital, such as Will, is cut only where it has one."
+      </small>
       <p class="muted" role="status">
         if @name.is_blank() {
           "It will be cut from every essay."

@@ -282,8 +282,15 @@ spec fn has_cut_out(name: Names, suspicion: Suspicion, before: Round, after: Rou
     }
 }
 
-// Returns the new essay's place. A graded example needs no name, since many come from a handbook.
-pub fn Round.add_essay(edit self, text: Str, student: Str, known_grade: Grade? = none) -> Size {
+// Returns the new essay's place. A graded example that names no student, such as one from a
+// handbook, needs no name, but whoever pastes it has to say so.
+pub fn Round.add_essay(
+  edit self,
+  text: Str,
+  student: Str,
+  known_grade: Grade? = none,
+  names_no_student: Bool = false,
+) -> Size {
   claim if fails { identical(self, old self) }
   claim if succeeds { result == old @essays.size and @essays.size == result + 1 }
 
@@ -310,11 +317,8 @@ pub fn Round.add_essay(edit self, text: Str, student: Str, known_grade: Grade? =
   claim succeeds
     == (student.char_count() <= longest_name
       and not letters_of(text).is_empty()
-      and (if known_grade is some(grade) {
-        grade <= @scale.top
-      } else {
-        not Names.of(student).is_empty()
-      })
+      and (known_grade else 0) <= @scale.top
+      and (not Names.of(student).is_empty() or (known_grade is not none and names_no_student))
       and every essay in old @essays {
         essay.fingerprint != names.fingerprint(letters_of(text))
           and essay.body.as_read() != Anonymous.of(text, Names.of(student), old @students).as_read()
