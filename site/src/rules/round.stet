@@ -25,6 +25,7 @@ pub data Desk { showing: Showing, number: Int }
 pub table Refusal | message: Str {
   no_text         | "Paste the essay’s text first."
   no_student      | "Type the student’s name, so that it can be cut out of the essay."
+  no_writer       | "Type the name of the example’s writer, or tick “This example names no student”."
   long_name       | "That’s too long for a name."
   same_essay      | "This essay is already in the round."
   no_tutor        | "Type the tutor’s name first."
@@ -331,6 +332,7 @@ pub fn Round.add_essay(
   writer = Names.of(student)
   if letters.is_empty() { fail Refusal.no_text }
   if writer.is_empty() and known_grade is none { fail Refusal.no_student }
+  if writer.is_empty() and not names_no_student { fail Refusal.no_writer }
   if (known_grade else 0) > @scale.top { fail Refusal.off_the_scale }
   if @essays.any(essay => essay.fingerprint == fingerprint) { fail Refusal.same_essay }
   if @essays.any(essay => essay.body.wording() == wording) { fail Refusal.same_essay }

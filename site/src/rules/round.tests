@@ -28,9 +28,11 @@ test "an essay is refused if it's blank, nameless, off the scale or already ther
   expect round.add_essay(" … ", "Mei") fails Refusal.no_text
   expect round.add_essay("Hello", "M.") fails Refusal.no_student
   expect round.add_essay("Mei", "Hello there. ".repeat(9)) fails Refusal.long_name
-  expect round.add_essay("Hello", "", known_grade: 11) fails Refusal.off_the_scale
+  expect round.add_essay("Hello", "", names_no_student: true) fails Refusal.no_student
+  expect round.add_essay("Hello", each("", "M."), known_grade: 10) fails Refusal.no_writer
+  expect round.add_essay("Hello", "Mei", known_grade: 11) fails Refusal.off_the_scale
   expect round.add_essay("bruno and Kasia\nwalk to school", "Mei") fails Refusal.same_essay
-  expect round.add_essay("Hello", "", known_grade: 10) == 2
+  expect round.add_essay("Hello", "", known_grade: 10, names_no_student: true) == 2
 }
 
 test "an essay is refused if only a name tells it from one that's there" {
@@ -68,7 +70,7 @@ test "a tutor who comes back has still seen their pairs" {
 test "the scale is fixed by the first graded example" {
   var round = Round(:cefr, 0)
   round.set_scale(:bands)
-  _ = round.add_essay("Hello", "", known_grade: 16)
+  _ = round.add_essay("Hello", "Mei", known_grade: 16)
   expect round.set_scale(:cefr) fails Refusal.scale_in_use
 }
 

@@ -53,7 +53,7 @@ test "the earlier essay of a pair is on the left about half of the time" {
 test "essays that read alike once a nickname is cut out count as one for each tutor" {
   var round = round_of([], ["Ines", "Tom"])
   _ = round.add_essay("I walk. Pip", "Philippa")
-  _ = round.add_essay("I cycle.", "", known_grade: 5)
+  _ = round.add_essay("I cycle.", "", known_grade: 5, names_no_student: true)
   expect play(edit round, 0, _ => :first).size == 1
   _ = round.add_essay("I walk.", "Philippa")
   round.hide_name("Pip")

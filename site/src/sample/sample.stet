@@ -44,7 +44,12 @@ fn play() -> Round {
 
 fn hand_in(edit round: Round, script: Script) {
   paragraphs = script.text.split_text("\n\n").list().map(lines => lines.replace("\n", " "))
-  _ = round.add_essay(paragraphs.join("\n"), script.student, script.known_grade)
+  _ = round.add_essay(
+    paragraphs.join("\n"),
+    script.student,
+    script.known_grade,
+    names_no_student: script.student.is_empty(),
+  )
 }
 
 fn judge(showing: Showing, edit rng: Rng) -> Answer {

@@ -13,6 +13,7 @@ pub view EssayForm() {
   var student = ""
   var text = ""
   var known_grade: Grade? = none
+  var names_no_student = false
   var refusal: Refusal? = none
   var code_name: Text? = none
 
@@ -24,13 +25,15 @@ pub view EssayForm() {
   }
 
   fn add() {
-    (name, pasted, grade) = (@student, @text, @known_grade)
-    essay = saved.change(round => round.add_essay(pasted, name, grade)) catch e {
+    (name, pasted, grade, is_ticked) = (@student, @text, @known_grade, @names_no_student)
+    essay = saved.change(
+      round => round.add_essay(pasted, name, grade, names_no_student: is_ticked)
+    ) catch e {
       @refusal = e
       return
     }
 
-    (@student, @text, @known_grade, @refusal) = ("", "", none, none)
+    (@student, @text, @known_grade, @names_no_student, @refusal) = ("", "", none, false, none)
     @code_name = saved.round.code_name(essay)
     Window.focus("student")
   }
@@ -52,6 +55,11 @@ pub view EssayForm() {
           "Known grade" <GradeSelect grade={@known_grade} on.choose={@known_grade = value}/>
         </label>
       </div>
+      if @known_grade is not none {
+        <label>
+          <input type="checkbox" checked={edit @names_no_student}/>"This example names no student"
+        </label>
+      }
       <label>"Essay" <textarea dir="auto" spellcheck="false" value={edit @text}></textarea></label>
       if @refusal is some(refusal) { <p class="alert danger" role="alert">{refusal.message}</p> }
       <footer>

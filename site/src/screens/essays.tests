@@ -36,7 +36,7 @@ test "a graded example fixes the scale, and the next essay isn't taken for anoth
   tab = open_on(round_of([], []), "essays")
   tab.type(css(".settings select"), "Bands 1 to 9, in halves")
   tab.type("Known grade", "Example graded 6.5")
-  paste_essay(tab, "", "Cars are loud.")
+  paste_essay(tab, "Omar", "Cars are loud.")
   paste_essay(tab, "Mei", "Trams are quiet.")
   expect tab.texts(css(".pile .badge")) == ["6.5"]
   expect tab.texts(css("section h2")) == ["Practice essays (1)", "Graded examples (1)"]
@@ -55,6 +55,29 @@ test "a signed example is refused until its writer is named" {
   tab.type("Student’s name", "Maria Lopez")
   tab.click("Add essay")
   expect saved_round(tab).essays.map(essay => essay.body.text) == ["Cars are bad. Yours, █"]
+}
+
+const tick = "This example names no student"
+
+test "an example that names no student is taken with a tick, which isn't left for the next" {
+  tab = open_on(round_of([], [], scale: :cefr), "essays")
+  expect not tab.is_visible(tick)
+  tab.type("Known grade", "Example graded B2")
+  tab.click(tick)
+  paste_essay(tab, "", "Trains are good.")
+  expect tab.texts(css(".pile .badge")) == ["B2"] and not tab.is_visible(tick)
+  tab.type("Known grade", "Example graded B1")
+  expect not tab.is_checked(tick)
+}
+
+test "a tick doesn't let a practice essay in without a name" {
+  tab = open_on(round_of([], []), "essays")
+  tab.type("Known grade", "Example graded 7")
+  tab.click(tick)
+  tab.type("Known grade", "None: a practice essay")
+  paste_essay(tab, "", "Trains are good.")
+  expect tab.has_text(css("form .alert"), "Type the student’s name")
+  expect saved_round(tab).essays.is_empty() and not tab.is_visible(tick)
 }
 
 test "a grade that was chosen on one scale isn't carried over to another" {
