@@ -1,7 +1,9 @@
+import random { Rng }
 import ./evidence { Evidence }
-import ./pairs { Pick, Showing }
+import ./pairs { Answer, Pick, Showing }
 import ./round { Round }
 import ./scale { Grade, Scale }
+import ./turns
 
 // With only a few essays, generated picks often share one.
 pub type FewEssays = Size where it < 6
@@ -51,4 +53,31 @@ pub fn small_class() -> Round {
   with_picks(round_of([4, 8, none, none, none, none], ["Ines", "Tom", "Priya"]), [
     (0, 2, 0), (1, 2, 0), (2, 2, 0), (0, 1, 2), (1, 1, 2), (2, 1, 2), (0, 3, 1), (0, 4, 5),
   ])
+}
+
+// Four tutors judge the pairs that they're dealt, in a class that's spread round band 6. Examples
+// are at 4.0, 5.0, 6.5 and 8.0. `spread` is in half bands, and `sharpness` is the log odds that a
+// tutor picks an essay that's half a band better, so 0 is a coin and 1 is right 73% of the time.
+pub fn judged_class(
+  edit rng: Rng,
+  sharpness: F64,
+  picks: Int = 240,
+  essays: Size = 24,
+  spread: F64 = 2.0,
+) -> Round {
+  examples: List<Grade?> = [6, 8, 11, 14]
+  known_grades = examples + List.filled(essays, none)
+  truth =
+    known_grades.map(known => known.map(grade => F64(grade)) else (10.0 + spread * rng.normal()))
+  var round = round_of(known_grades, ["Ines", "Tom", "Priya", "Owen"], scale: :bands)
+  for turn in 0..picks / turns.pairs_in_a_turn {
+    turns.begin(edit round, turn % 4)
+    while round.desk?.showing is some(showing) {
+      odds = (sharpness * (truth[showing.pair.first] - truth[showing.pair.second])).exp()
+      given = if rng.chance(odds / (1.0 + odds)) { Answer.first } else { Answer.second }
+      _ = turns.answer(edit round, showing, given)
+    }
+  }
+
+  round
 }

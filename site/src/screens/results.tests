@@ -1,5 +1,6 @@
+import random
 import test_tabs { css }
-import ../rules/helpers { round_of, small_class, with_picks }
+import ../rules/helpers { judged_class, round_of, small_class, with_picks }
 import ../steps { open_on }
 
 with test_tabs
@@ -43,6 +44,26 @@ test "the spreadsheet has the same results" {
     "Olive Badger,,,1,0,Not connected to a graded example",
     "Ruby Moth,,,0,1,Not connected to a graded example",
   ]
+}
+
+test "tutors who toss coins get a warning, and every estimate is marked but none is changed" {
+  set_time_limit(120s)
+  var rng = random.new(1)
+  tab = open_on(judged_class(edit rng, 0.0), "grades")
+  tab.click("Download CSV")
+  rows = tab.downloads()[0].text().replace("\"", "").lines()[1..]
+  estimates = rows.filter(row => not row.contains("Graded example"))
+  expect estimates[..3].map(row => row.split(',').list()[..3].join(" "))
+    == ["Bronze Walrus 6.0 5.0 to 7.0", "Plum Tapir 5.0 3.5 to 6.0", "Ivory Toucan 4.5 3.5 to 5.5"]
+  expect estimates.size == 24
+  expect estimates.all(row => row.contains(",Uncertain: picks look like guesses"))
+
+  expect tab.texts(css("main > header + .alert strong")) == ["Picks look like guesses."]
+  expect tab.texts(css(".stats dd"))[..2] == ["24 of 24", "24"]
+  expect tab.texts(css("tbody .badge:not(.example)"))
+    == List.filled(21, "Uncertain: picks look like guesses")
+  tab.click("Bronze Walrus")
+  expect tab.texts(css(".doubts li"))[0].starts_with("Picks look like guesses")
 }
 
 test "a round with no essays says so" {
