@@ -9,13 +9,15 @@ const enough_comparisons = 5
 // Four fifths of a normal distribution is within this many deviations of its mean.
 const range_in_deviations = 1.2816
 
-pub table Doubt   | label: Str           | reason: Str {
-  won_all         | "Never lost"         | "It won every comparison, so it may be much stronger than this."
-  lost_all        | "Never won"          | "It lost every comparison, so it may be much weaker than this."
-  few_comparisons | "Few comparisons"    | "It has been compared fewer than five times."
-  above_examples  | "Above the examples" | "No example that tutors have compared is graded this high."
-  below_examples  | "Below the examples" | "No example that tutors have compared is graded this low."
-  wide_range      | "Wide range"         | "Its range covers more than three tenths of the scale."
+// The main reason for a doubt comes first.
+pub table Doubt   | label: Str                | reason: Str {
+  guesses         | "Picks look like guesses" | "Picks look like guesses in this round, so its grade and range may be far out."
+  won_all         | "Never lost"              | "It won every comparison, so it may be much stronger than this."
+  lost_all        | "Never won"               | "It lost every comparison, so it may be much weaker than this."
+  few_comparisons | "Few comparisons"         | "It has been compared fewer than five times."
+  above_examples  | "Above the examples"      | "No example that tutors have compared is graded this high."
+  below_examples  | "Below the examples"      | "No example that tutors have compared is graded this low."
+  wide_range      | "Wide range"              | "Its range covers more than three tenths of the scale."
 }
 
 // The model gives at least four chances in five that the true grade is from `low` to `high`.
@@ -28,6 +30,8 @@ pub fn Verdict.estimate(self) -> Estimate? {
 }
 
 pub fn Estimate.is_uncertain(self) -> Bool { not @doubts.is_empty() }
+
+pub spec fn Estimate.rests_on_guesses(self) -> Bool { @doubts.first() == :guesses }
 
 pub fn verdicts(evidence: Evidence, fit: Fit) -> List<Verdict> {
   require fit.beliefs.size == evidence.known_grades.size
@@ -52,10 +56,16 @@ pub fn verdicts(evidence: Evidence, fit: Fit) -> List<Verdict> {
     if verdict is :estimated(estimate) and is_one_sided(evidence, essay) { estimate.is_uncertain() }
   }
 
+  // While the picks look like guesses, that's the main doubt about every estimate.
+  claim every verdict in result {
+    if verdict is :estimated(estimate) { estimate.rests_on_guesses() == fit.looks_like_guesses }
+  }
+
   connected = links.connected(evidence)
   List.filled_by(connected.size, essay => match evidence.known_grades[essay] {
     some(grade) => Verdict.example(grade)
-    none if connected[essay] => :estimated(estimate_for(essay, evidence, fit.beliefs[essay]))
+    none if connected[essay] =>
+      :estimated(estimate_for(essay, evidence, fit.beliefs[essay], fit.looks_like_guesses))
     none => :unconnected
   })
 }
@@ -65,7 +75,13 @@ spec fn is_one_sided(evidence: Evidence, essay: Int) -> Bool {
     or (every pick in evidence.picks { pick.winner != essay })
 }
 
-fn estimate_for(essay: Size, evidence: Evidence, belief: Belief) -> Estimate {
+fn estimate_for(
+  essay: Size,
+  evidence: Evidence,
+  belief: Belief,
+  looks_like_guesses: Bool,
+) -> Estimate {
+  claim result.rests_on_guesses() == looks_like_guesses
   claim result.grade <= evidence.top
   claim if is_one_sided(evidence, essay) { result.is_uncertain() }
 
@@ -76,6 +92,7 @@ fn estimate_for(essay: Size, evidence: Evidence, belief: Belief) -> Estimate {
   (wins, losses) = (evidence.wins(essay), evidence.losses(essay))
   anchors = compared_example_grades(evidence)
   doubts = Doubt.all.filter(doubt => match doubt {
+    :guesses => looks_like_guesses
     :won_all => losses == 0
     :lost_all => wins == 0
     :few_comparisons => wins + losses < enough_comparisons

@@ -30,7 +30,8 @@ test "an example that has never been compared doesn't vouch for a grade" {
 }
 
 test "a range and its chances come from the normal distribution" {
-  estimate = estimate_for(1, marks([5, none], [(0, 1)]), Belief { mean: 9.0, deviation: 1.0 })
+  estimate =
+    estimate_for(1, marks([5, none], [(0, 1)]), Belief { mean: 9.0, deviation: 1.0 }, false)
   expect (estimate.low, estimate.grade, estimate.high) == (8, 9, 10)
   expect estimate.chances(10)[7..].map(chance => chance.round_to(3)) == [0.061, 0.242, 0.383, 0.309]
 }

@@ -4,12 +4,16 @@
 // The prior is what keeps an essay's strength finite when it wins or loses every time.
 import ./cholesky { Cholesky, Triangle }
 import ./evidence { Evidence }
+import ./guessing
 import ./pairs { Pick }
 import ./prior { Normal, Prior }
 
 // Nobody knows how finely these tutors tell essays apart, so each of these is tried, and weighed by
 // how well it explains their picks. They're the log odds of a win by a fifth of the scale.
 const sharpnesses = [0.8, 1.3, 2.0, 3.2, 5.0]
+
+// From this one up, they count as careful tutors. The first two are hard to tell from coins.
+const first_careful = 2
 
 const most_steps = 50
 const most_halvings = 30
@@ -31,7 +35,7 @@ type Weight = F64 where 0.0 <= it <= 1.01
 pub data Belief { mean: F64, deviation: F64 }
   where mean.is_finite() and deviation.is_finite() and deviation > 0.0
 
-pub data Fit { beliefs: List<Belief>, sharpness: F64 }
+pub data Fit { beliefs: List<Belief>, sharpness: F64, looks_like_guesses: Bool }
 
 pub fn Belief.variance(self) -> F64 { @deviation * @deviation }
 
@@ -58,32 +62,46 @@ pub fn Fit.of(evidence: Evidence) -> Fit {
     trials.push(model.trial_at(strengths))
   }
 
-  blend(trials, evidence.known_grades.size)
+  looks_like_guesses =
+    guessing.is_suspected(evidence, log_chance_of_picks(trials[first_careful..], prior))
+  blend(trials, evidence.known_grades.size, looks_like_guesses)
+}
+
+// The log of the picks' chance, averaged over the trials. A trial's weight leaves out the prior's
+// constant, which doesn't cancel here.
+fn log_chance_of_picks(trials: [Trial], prior: Prior) -> F64 {
+  largest = trials.map(trial => trial.log_weight).max() else 0.0
+  average = trials.sum(trial => (trial.log_weight - largest).exp()) / F64(trials.size)
+  largest + average.ln() + prior.log_determinant() / 2.0
 }
 
 fn fifth_of_scale(evidence: Evidence) -> F64 { F64(max(evidence.top, 1)) / 5.0 }
 
 // The fit for one sharpness, with the log of how likely that makes the picks.
-type Trial { fit: Fit, log_weight: F64 }
-  claim every belief in @fit.beliefs { belief.mean.abs() <= 1e5 }
+type Trial { beliefs: List<Belief>, sharpness: F64, log_weight: F64 }
+  claim every belief in @beliefs { belief.mean.abs() <= 1e5 }
 
 // Where the trials disagree about an essay, that adds to its deviation.
-fn blend(trials: [Trial], essay_count: Size) -> Fit {
+fn blend(trials: [Trial], essay_count: Size, looks_like_guesses: Bool) -> Fit {
   require trials.size <= most_weights
-  require trials.all(trial => trial.fit.beliefs.size == essay_count)
+  require trials.all(trial => trial.beliefs.size == essay_count)
   claim result.beliefs.size == essay_count
   claim never panics
 
   weights = weights_from_logs(trials.map(trial => trial.log_weight))
   beliefs = List.filled_by(essay_count, essay => {
-    tried = trials.map(trial => trial.fit.beliefs[essay])
+    tried = trials.map(trial => trial.beliefs[essay])
     mean = average(weights, tried.map(belief => belief.mean))
     variance =
       average(weights, tried.map(belief => belief.variance() + (belief.mean - mean).powi(2)))
     Belief { mean, deviation: deviation_for(variance) }
   })
 
-  Fit { beliefs, sharpness: average(weights, trials.map(trial => trial.fit.sharpness)) }
+  Fit {
+    beliefs,
+    sharpness: average(weights, trials.map(trial => trial.sharpness)),
+    looks_like_guesses,
+  }
 }
 
 // A variance that isn't a number counts as the widest, which would mark its grade as uncertain.
@@ -171,7 +189,7 @@ fn Model.climb(self, strengths: [F64], step: [F64]) -> List<F64> {
 // the trial's weight, and the part of each essay's variance that comes from doubt about its rivals.
 fn Model.trial_at(self, peak: [F64]) -> Trial {
   proved require @allows(peak)
-  claim result.fit.beliefs.size == peak.size
+  claim result.beliefs.size == peak.size
   claim never panics
 
   curvature = @curvature(peak)
@@ -185,7 +203,8 @@ fn Model.trial_at(self, peak: [F64]) -> Trial {
   }
 
   Trial {
-    fit: Fit { beliefs, sharpness: @sharpness },
+    beliefs,
+    sharpness: @sharpness,
     log_weight: @log_posterior(peak) - factor.log_determinant() / 2.0,
   }
 }

@@ -35,6 +35,15 @@ test "the fit is near the exact posterior" {
   expect (fitted.deviation - exact.deviation).abs() < 0.06
 }
 
+// By symmetry, either of two new essays is as likely to win. Whatever one pick was, it's a toss-up.
+test "the chance that the fit gives the picks is a true chance" {
+  evidence = marks([5, none, none], [(1, 2)])
+  prior = Prior.of(evidence)
+  model = Model { prior, picks: evidence.picks, sharpness: 1.0 }
+  trial = model.trial_at(model.likeliest(prior.likeliest()))
+  expect log_chance_of_picks([trial, trial], prior).exp().is_near(0.5, 0.03)
+}
+
 test "an essay that beats a 4 and loses to an 8 is a 6" {
   expect belief_in_last(marks([4, 8, none], [(2, 0), (1, 2)])).mean.round_to(3) == 6.0
 }

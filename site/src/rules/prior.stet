@@ -97,4 +97,10 @@ pub fn Prior.curvature(self) -> Triangle {
   }))
 }
 
+// That of the curvature.
+pub fn Prior.log_determinant(self) -> F64 {
+  examples = F64(@size()) - @class_size
+  -(examples * example_variance.ln() + @class_size * @variance.ln() + (@class_size + 1.0).ln())
+}
+
 fn near_grade(grade: Grade) -> Normal { Normal { mean: F64(grade), variance: example_variance } }

@@ -1,3 +1,4 @@
+import ./cholesky { Cholesky }
 import ./helpers { FewEssays, Mark, generated }
 
 // The log density is a quadratic, so whole steps give its slope and its curvature exactly.
@@ -15,6 +16,11 @@ test "each essay's prior and the curvature agree with the density" (
 
   bend = rise + rise_after(prior, strengths, [other]) - rise_after(prior, strengths, [one, other])
   expect prior.curvature()[max(one, other)][min(one, other)].is_near(bend, 1e-9)
+}
+
+test "the determinant is the curvature's" (examples: [(FewEssays, Mark)]) {
+  prior = Prior.of(generated(examples, []))
+  expect prior.log_determinant().is_near(Cholesky.of(prior.curvature()).log_determinant(), 1e-9)
 }
 
 fn rise_after(prior: Prior, strengths: [F64], raised: [Size]) -> F64 {

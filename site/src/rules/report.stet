@@ -12,6 +12,7 @@ pub data Report {
   verdicts: List<Verdict>,
   divisions: List<Division>,
   votes: List<Votes>,
+  looks_like_guesses: Bool,
 }
 
 // Of the picks that count, the essay lost none, or won none.
@@ -32,6 +33,7 @@ pub spec fn Report.is_about(self, round: Round) -> Bool {
           and links.is_connected_in(round, place)
           and estimate.grade <= round.scale.top
           and (not is_one_sided(round, place) or estimate.doubts.size > 0)
+          and estimate.rests_on_guesses() == @looks_like_guesses
       }
     }
 }
@@ -47,6 +49,7 @@ pub fn Report.of(round: Round) -> Report {
     verdicts: grades.verdicts(evidence, fit),
     divisions: disagreement.divisions(evidence, fit),
     votes: disagreement.votes(evidence.picks),
+    looks_like_guesses: fit.looks_like_guesses,
     evidence,
   }
 }

@@ -2,13 +2,13 @@ import random
 import ./helpers { judged_class, round_of, with_picks }
 import ./standings
 
-// The warning has to be on every estimate in the spreadsheet, or on none.
+// The warning has to be on every estimate in the spreadsheet, or else on none.
 fn has_warning(round: Round) -> Bool {
   report = Report.of(round)
   rows = standings.spreadsheet(round, report).lines()
   marked = rows.count(row => row.contains("Uncertain: picks look like guesses"))
-  expect marked == 0 or marked == report.estimates().size
-  marked > 0
+  expect marked == if report.looks_like_guesses { report.estimates().size } else { 0 }
+  report.looks_like_guesses
 }
 
 fn warnings_in(

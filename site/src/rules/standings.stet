@@ -34,6 +34,12 @@ spec fn is_fair(row: Standing, round: Round) -> Bool {
   }
 }
 
+// If the picks look like guesses, a practice essay has either no grade or an uncertain one.
+spec fn heeds_guessing(row: Standing, round: Round, report: Report) -> Bool {
+  essay = round.essays.get(row.essay) else return false
+  not report.looks_like_guesses or essay.is_example() or row.grade == "" or row.doubt is not none
+}
+
 // The essays that are in play, with the strongest first and those that have no grade last.
 pub fn standings(round: Round, report: Report) -> List<Standing> {
   claim every place, essay in round.essays {
@@ -47,7 +53,7 @@ pub fn standings(round: Round, report: Report) -> List<Standing> {
   }
 
   claim if report.is_about(round) {
-    every row in result { is_fair(row, round) }
+    every row in result { is_fair(row, round) and heeds_guessing(row, round, report) }
   }
 
   var list = List<Standing>()
@@ -66,7 +72,7 @@ pub fn standings(round: Round, report: Report) -> List<Standing> {
 fn standing_of(essay: Size, round: Round, report: Report) -> Standing {
   claim result.essay == essay and result.code_name == round.code_name(essay)
   claim if report.is_about(round) and round.essays.get(essay)?.is_set_aside == false {
-    is_fair(result, round)
+    is_fair(result, round) and heeds_guessing(result, round, report)
   }
 
   claim result.wins == report.evidence.picks.count(pick => pick.winner == essay)

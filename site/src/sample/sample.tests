@@ -7,6 +7,7 @@ test "the sample has an essay that never lost, one that never won, a divisive on
   expect report.verdicts[8].estimate()?.doubts.has(:lost_all) == true
   expect report.divisions.map(division => Int(division.essay)) == [3]
   expect report.verdicts[13] == :unconnected
+  expect not report.looks_like_guesses
 }
 
 test "none of its students' names is kept" {

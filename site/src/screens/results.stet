@@ -28,6 +28,15 @@ pub view Results() {
       <a class="button primary" href="?screen=compare">"Take a turn"</a>
     </div>
   </header>
+  if saved.report.looks_like_guesses {
+    <p class="alert warning">
+      <span>
+        <strong>"Picks look like guesses."</strong>
+        " Tossing coins would explain them better than careful reading, so every estimate is marked "
+        "as uncertain. Check the examples’ grades, and ask the tutors to pass when they can’t decide."
+      </span>
+    </p>
+  }
   if @rows.is_empty() {
     <div class="empty panel">
       <p>"There are no essays to grade yet."</p>

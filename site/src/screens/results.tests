@@ -16,6 +16,7 @@ test "the table gives each essay's grade, range, record and notes, from the stro
     "Ruby Moth — 0–1 Not connected to an example",
   ]
   expect tab.texts(css(".stats dd")) == ["2 of 4", "1", "0", "8"]
+  expect tab.count(css(".alert")) == 0
 }
 
 test "the drawing shows the same range and the same examples as the table" {
