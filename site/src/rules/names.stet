@@ -168,12 +168,12 @@ fn is_ordinary_run(text: [Word], start: Size, end: Size, suspicion: Suspicion) -
 
 // Finds words that are a name together, such as "may chen", and names that have no spaces.
 fn Names.is_in_phrase(self, text: [Word], at: Size, suspicion: Suspicion) -> Bool {
+  // Trying every long run would be slow, so one with spaces only takes in the names' own words.
   is_known = @has(text[at].folded)
-  for start in max(0, at + 1 - longest_run)..=at {
+  reach = if is_known or text[at].is_attached() { longest_run } else { 2 }
+  for start in max(0, at + 1 - reach)..=at {
     for end in start + 2..=min(text.size, start + longest_run) {
       last = text[end - 1]
-
-      // Trying every long run would be slow, so one with spaces only takes in the names' own words.
       if end > start + 2 and not last.is_attached() and not (is_known and @has(last.folded)) {
         break
       }
@@ -218,7 +218,11 @@ fn look_like_halves(first: Word, second: Word) -> Bool {
 
 fn phrase(run: [Word]) -> Text { run.map(word => word.folded).join(" ") }
 
-fn run_together(run: [Word]) -> Text { run.map(word => word.folded).join("") }
+fn run_together(run: [Word]) -> Text {
+  var text = ""
+  for word in run { text.add(word.folded) }
+  text
+}
 
 // This is the FNV-1a hash. It hides a word from someone who reads it, but not from one who guesses.
 pub fn fingerprint(text: Str) -> u32 {
