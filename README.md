@@ -6,27 +6,6 @@ a round is kept in the browser, and tutors take turns at one device.
 
 It's written in Stet, whose web pages are experimental. It has only been tried in Chromium.
 
-## Open questions for the owner
-
-The first five are ways in which a tutor can still see a name, or a pair again.
-
-1. **Should a name be cut even where it may be an ordinary word?** Today "my friend katarzyna" stays
-   in a classmate's essay, as do "Rose is nice", a writer's own "my name is lee", and a reported
-   nickname in lower case in a later essay. Cutting them all would also take "green" from every essay
-   in Tom Green's class. It already errs that way in places: Tom loses his own "green", A. T. Kumar
-   each "at", and each Chinese character of a name goes from every essay, even inside another word.
-2. **Should a graded example need a name?** Today it doesn't, since many come from a handbook. So a
-   signed one keeps its signature, even if it's later made a practice essay.
-3. **Should names be kept out of the task and the code names?** Today the task is shown as it's
-   typed, and a class with an Amber in it can have an Amber Heron.
-4. **Are tutors trusted with the saved file?** Today they are. With a class list and a few lines of
-   code, its hashes tell whose name was cut from an essay. Dropping the essays' hashes would end
-   that, but they help to recognize an essay, or a round, that comes again.
-5. **Should the browser remember a round after it's replaced?** Today it doesn't. So an old file
-   that's opened after starting a new round, or on another device, brings back pairs and names.
-6. **Should a grade be marked as uncertain when the tutors are close to guessing?** Today it isn't.
-   See "Ranges can fall short", below. Allowing for that would shift the grades in saved rounds.
-
 ## Using it
 
 **Explore a sample class** opens a made-up round that's partway through. For your own:
@@ -71,16 +50,59 @@ and a heading's label, such as "Name:".
 **No tutor sees a student's name.** Whoever pastes an essay in sees the name that they type. It's cut
 out before the essay is saved, and isn't kept.
 
-- Proved: the text that's kept has no word of the name that was typed for it, except an initial, or
-  an everyday word in lower case, such as "will". A practice essay is refused without a name.
-- Proved: that name's words are also cut from earlier and later essays, except where they're in
-  lower case or are everyday words. One that's reported by **I can see a name** is cut from every
-  essay so far, whatever its case, and counts as a classmate's from then on.
+A practice essay needs a name. A graded example needs either its writer's name or a tick in **This
+example names no student**. A name that gets through can be reported by **I can see a name**, and
+counts as a classmate's in later essays. These rules say what's cut:
+
+1. A word of a name, typed or reported, is cut from every essay, earlier or later, whatever its case,
+   unless it's an *everyday word*. A lone initial stays.
+2. The everyday words are some 1,900 common English ones, such as "green", "song" and "won", and
+   particles such as "de". They're listed in site/src/rules/everyday.stet. A word with an accent,
+   such as Sơn, isn't one.
+3. An everyday word stays where it's in lower case, and where it opens a sentence in a classmate's
+   essay. A new line opens a sentence, but the stop in "Mr. Green" or "T. Green" doesn't.
+4. A run of a name's words, such as "may chen", is cut whole. But in a classmate's essay, a run of
+   everyday words stays if each would stay alone. A comma or a stop ends a run, except at an initial.
+5. A reported everyday word that's typed with a capital is cut from the essays so far only where it
+   has one, or is in a run that's cut. Typed in lower case, it's cut from them in any case.
+6. One Chinese character of a name is cut alone only from that student's essay, or from the essays so
+   far if it's reported alone. Elsewhere it takes two or more of the name's characters in a row.
+
+No rule can always guess right, and these have limits:
+
+- A name that's an everyday word can show, as in "my name is will", or a classmate's "Rose is nice" or
+  "So-young is here". So can one Chinese character, as in a classmate's "王老师".
+- A rarer or foreign word is lost if it's also a name, as "tan" is in William Tan's class. So is an
+  everyday word with a capital, as in Tom Green's own "Green buses are best" or anyone's "the Green
+  Party". Kim So-young loses her own "so young", and 王小明 each 小.
+- Each word of a report goes by its own case, so reporting "So-young" cuts every "young" so far. The
+  dialog first says how many essays that would change.
+- It can't know a nickname, a misspelling or a form such as "Annas", so there's a preview. It takes a
+  tick on trust, and doesn't ask again if that example is later made a practice essay.
+- Essays in a saved round aren't cut again when it's opened, so one that was cut by older rules may
+  still show a name until that's reported.
+- The task isn't searched for names, and a code name may match a student's by chance.
+- To find a name in later essays, it keeps a hash of each word, tied to no essay. It also keeps one of
+  each essay as it was pasted. Whoever holds the saved file is trusted, since they could test a guess
+  at who's in the class, or at the name that was cut from an essay.
+
+What's been checked:
+
+- Proved: once a round's essays have no word of a typed or reported name, except an everyday word or
+  a Chinese character, no change to the round gives them one. That covers both orders, name first and
+  essay first. An initial isn't counted as a word of a name.
+- Proved: a new essay keeps no word of its own writer's name, except an initial, or an everyday word
+  in lower case. It's refused without a name, unless it's an example and has the tick.
+- Proved: a report leaves none of its words in the essays so far, except an initial, an everyday word
+  in lower case that wasn't typed in lower case, or one Chinese character of a longer name.
 - Proved: cutting names blacks out a word only if its hash matches a name's, alone or with its
-  neighbors. No change to a round adds a word to an essay, and a file of the open round is refused if
-  it would add one or forget a name. So a cut name can't come back while the round is open.
+  neighbors. An everyday word in lower case goes only in a run or if it's reported in lower case, and
+  a classmate's run of such words stays. A Chinese character goes alone only as rule 6 says.
+- Proved: no change to a round adds a word to an essay, and a file of the open round is refused if it
+  would add one or forget a name. So a cut name can't come back while the round is open.
 - Only tested: which characters make up a word, ignoring case and accents, and telling which words
-  are initials, everyday or in lower case.
+  are initials, everyday, Chinese or in lower case. So is all that rule 3 says about an everyday word
+  with a capital in a classmate's essay, and the count in the dialog.
 - Only tested: finding a name that's split in two, as Xiaoming is in "Xiao Ming", and finding a run of
   a name's words. That's the only way that a name is found in kana, Hangul, Thai and the like, where
   each character counts as an initial. In kana and Thai, a run is a whole word of the name, or three
@@ -90,11 +112,6 @@ out before the essay is saved, and isn't kept.
 - A heading is a line that begins "Name:", "Full name:", "Student name:", "Student:" or "Candidate:".
   The rest of the line is cut, unless it ends as a sentence does or is too long for a name. Then only
   the name at its start is, and a sentence after "Student:" or "Candidate:" is left as dialogue.
-- It can't know a nickname, a misspelling or a form such as "Annas", so there's a preview. The task
-  isn't searched for names.
-- To find a name in later essays, it keeps a hash of each word, tied to no essay. It also keeps one of
-  each essay as it was pasted. Someone who has the saved file could test a guess at who's in the
-  class, or at the name that was cut from an essay.
 
 **An essay gets a grade only when comparisons connect it to the graded examples.**
 
@@ -115,6 +132,13 @@ out before the essay is saved, and isn't kept.
 - Only tested: that estimates are modest after a thousand wins or losses in a row, and that extreme
   picks stay far inside the limits on strengths and variances.
 
+**While the picks look like guesses, every estimate is marked as uncertain.** Grades says so at its
+top, and the grades, ranges and pairs are as they would be without the warning.
+
+- Proved: while the round's report has the warning, every estimate has that as its first doubt, and
+  its row and its note for the spreadsheet are marked as uncertain. Otherwise none has that doubt.
+- Only tested: when the warning is raised, which is described below.
+
 ## How the grades are worked out
 
 All of this is only tested.
@@ -131,11 +155,28 @@ All of this is only tested.
   how large a grade is. With one example three bands below a varied class, they held 77% of the
   time, and nearly all of those grades were marked as uncertain. These are averages over twelve
   classes, and a whole class can be out together. So give it both a weak example and a strong one.
-  They also fall short if tutors are close to guessing. When those picked an essay that was a whole
-  CEFR level better only three times in five, ranges held 74% of the time in a run by hand, and
-  hardly any grade was marked.
+  They also fall short if tutors are close to guessing, which is what the warning below is for.
 - **A grade is also uncertain** if it has fewer than five comparisons, lies beyond the examples that
   have been compared, or has a range of over three tenths of the scale.
+- **Picks look like guesses** if tossing coins makes them over three times as likely as the model does
+  with careful tutors, who pick an essay that's a fifth of the scale better at least 88% of the time.
+  Both expect close rivals to split, so that counts for neither. There's no warning under 20 picks.
+  The three times doubles for each 50 picks that a round is short of ten for each practice essay
+  that's been compared, or of 240 if that's more.
+- **The warning can be wrong.** The tests play forty rounds of each kind, with 24 essays, four
+  examples and 240 picks. At least 28 with coins must have it, and at most 5 with tutors who pick an
+  essay that's half a band better 73% of the time. In longer runs by hand, it was raised this often:
+
+  | The tutors | 60 picks | 120 | 240 | 480 |
+  |-|-|-|-|-|
+  | Toss coins | 22% | 53% | 89% | 100% |
+  | Are right 62% of the time over half a band | 7% | 16% | 42% | 21% |
+  | Are right 73% of the time | 1% | 1% | 1% | 0% |
+  | The same, when all 24 essays are equally good | 7% | 8% | 4% | 2% |
+
+  So a short round without the warning may still be guesswork, and a larger class needs more picks
+  before it shows. It judges the round as a whole, so it can miss one guesser among careful tutors.
+  Examples with wrong grades can raise it.
 - **The next pair** is one that would give an essay its first grade, if there is one. Otherwise close
   rivals are favored, above all where little is known. Two examples are never paired.
 - **An essay divides the tutors** if one of them picks it much more than another does, by 2.4
