@@ -89,20 +89,21 @@ No rule can always guess right, and these have limits:
 What's been checked:
 
 - Proved: once a round's essays have no word of a typed or reported name, except an everyday word or
-  a Chinese character, no change to the round gives them one. That covers both orders, name first and
-  essay first. An initial isn't counted as a word of a name.
+  a Chinese character, no essay or name that's added later gives them one. That covers both orders,
+  name first and essay first. An initial isn't counted as a word of a name.
 - Proved: a new essay keeps no word of its own writer's name, except an initial, or an everyday word
   in lower case. It's refused without a name, unless it's an example and has the tick.
 - Proved: a report leaves none of its words in the essays so far, except an initial, an everyday word
   in lower case that wasn't typed in lower case, or one Chinese character of a longer name.
 - Proved: cutting names blacks out a word only if its hash matches a name's, alone or with its
   neighbors. An everyday word in lower case goes only in a run or if it's reported in lower case, and
-  a classmate's run of such words stays. A Chinese character goes alone only as rule 6 says.
+  a classmate's run of such words stays. A classmate's Chinese character never goes alone.
 - Proved: no change to a round adds a word to an essay, and a file of the open round is refused if it
   would add one or forget a name. So a cut name can't come back while the round is open.
 - Only tested: which characters make up a word, ignoring case and accents, and telling which words
   are initials, everyday, Chinese or in lower case. So is all that rule 3 says about an everyday word
-  with a capital in a classmate's essay, and the count in the dialog.
+  with a capital in a classmate's essay, telling whether a word was reported alone or in lower case,
+  and the count in the dialog.
 - Only tested: finding a name that's split in two, as Xiaoming is in "Xiao Ming", and finding a run of
   a name's words. That's the only way that a name is found in kana, Hangul, Thai and the like, where
   each character counts as an initial. In kana and Thai, a run is a whole word of the name, or three

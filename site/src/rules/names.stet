@@ -149,6 +149,10 @@ fn has_in_lower_case(name: Str, folded: Str) -> Bool {
 
 // One Chinese character of a name is in many ordinary words too.
 fn needs_a_run(spelling: Str, suspicion: Suspicion) -> Bool {
+  // Other claims make an exception of this, so it mustn't widen or narrow unnoticed.
+  claim if result { words.is_chinese(spelling) and suspicion != :writer }
+  claim if words.is_chinese(spelling) and suspicion == :classmate { result }
+
   words.is_chinese(spelling) and match suspicion {
     :classmate => true
     :writer => false
