@@ -115,15 +115,25 @@ pub spec fn Names.may_cut(self, text: [Word], at: Int, suspicion: Suspicion) -> 
   (@has(folded)
       and not is_plain(spelling, folded, suspicion)
       and not needs_a_run(spelling, suspicion))
-    or any start in 0..=at {
-      any end in at + 1..=text.size {
-        2 <= end - start <= longest_run
-          and (@has(phrase(text[start..end])) or @has(run_together(text[start..end])))
-          and (suspicion == :writer or any part in start..end {
-            not is_plain(text[part].spelling, text[part].folded, suspicion)
-          })
-      }
-    }
+    or @may_cut_in_a_run(text, at, suspicion)
+}
+
+spec fn Names.may_cut_in_a_run(self, text: [Word], at: Int, suspicion: Suspicion) -> Bool {
+  require 0 <= at < text.size
+
+  any start in 0..=at {
+    any end in at + 1..=text.size { @may_cut_run(text, start, end, suspicion) }
+  }
+}
+
+spec fn Names.may_cut_run(self, text: [Word], start: Int, end: Int, suspicion: Suspicion) -> Bool {
+  require 0 <= start <= end <= text.size
+
+  2 <= end - start <= longest_run
+    and (@has(phrase(text[start..end])) or @has(run_together(text[start..end])))
+    and (suspicion == :writer or any part in start..end {
+      not is_plain(text[part].spelling, text[part].folded, suspicion)
+    })
 }
 
 // It's an everyday word in lower case, and hasn't just been reported in lower case.
@@ -172,6 +182,9 @@ fn is_ordinary_run(text: [Word], start: Size, end: Size, suspicion: Suspicion) -
 
 // Finds words that are a name together, such as "may chen", and names that have no spaces.
 fn Names.is_in_phrase(self, text: [Word], at: Size, suspicion: Suspicion) -> Bool {
+  require at < text.size
+  claim if result { @may_cut_in_a_run(text, at, suspicion) }
+
   // Trying every long run would be slow, so one with spaces only takes in the names' own words.
   is_known = @has(text[at].folded)
   reach = if is_known or text[at].is_attached() { longest_run } else { 2 }
@@ -205,6 +218,10 @@ fn is_unbroken(run: [Word]) -> Bool {
 
 // Whether this word and the next are one name, as Xiao Ming is Xiaoming.
 fn Names.is_split_at(self, text: [Word], at: Size, suspicion: Suspicion) -> Bool {
+  claim if result {
+    at + 1 < text.size and @may_cut_run(text, at, at + 2, suspicion)
+  }
+
   next = text.get(at + 1) else return false
   next.before is " " | "-" | "'" | "’"
     and @has(run_together(text[at..at + 2]))
