@@ -2,7 +2,7 @@
 
 Tutors agree more readily on which of two essays is better than on a grade. This page turns their
 quick choices into likely grades, anchored by a few essays whose grades are known. It has no server:
-a round is kept in the browser, and tutors take turns at one device.
+a round is kept in the browser, and tutors take turns at one device or mark packs on their own.
 
 It's written in Stet, whose web pages are experimental. It has only been tried in Chromium.
 
@@ -21,6 +21,29 @@ It's written in Stet, whose web pages are experimental. It has only been tried i
 
 The **Round** menu saves the round to a file, opens one, or starts again. It asks before it replaces a
 round that has anything in it.
+
+## Packs
+
+A pack is a file of pairs for one tutor, so that several can mark at once, each on their own device.
+
+1. **Deal a pack**, on a tutor's card on Compare, downloads from 1 to 100 pairs, or as many as the
+   tutor hasn't seen. They count as seen at once, and as passes until they're brought in. The tutor
+   can still take turns, or be dealt more packs.
+2. **Open a pack**, on the first screen or in the Round menu, shows its pairs as a turn does, and
+   leaves that browser's own round alone. A reload, or opening the file again, goes on from the same
+   place. **I can see a name** cuts the name from that pack at once.
+3. **Hand in** downloads a file of answers, and ends the pack for good. Pairs that are left stay
+   passes. Afterwards the pack shows no essays, and only offers that file again.
+4. **Bring in picks**, on Compare, takes those files, even during a turn, and says what became of
+   each. Names that were reported are cut from the whole round, and whatever else has changed
+   meanwhile stands. It refuses a second file for a pack, a damaged one, and one for a pack that the
+   round didn't deal.
+
+A file that's opened in the wrong place is refused, with where it belongs. Packs have these limits:
+
+- A second browser can't know how far a pack has got, so it starts from the first pair.
+- A name that's cut from the round stays in packs that are already out.
+- A lost pack's pairs stay passes.
 
 ## The rules that it keeps
 
