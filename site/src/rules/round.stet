@@ -5,7 +5,7 @@ import unicode
 import ./anonymous { Anonymous }
 import ./code_names
 import ./everyday
-import ./names { Names, Suspicion, longest_name }
+import ./names { Names, Sighting, Suspicion, longest_name }
 import ./pairs { Answer, Pair, Pick, Showing }
 import ./scale { Grade, Scale }
 import ./words
@@ -66,7 +66,7 @@ pub type Round {
       @essays.get(place) is some(now) and anonymous.adds_no_word(essay.body.text, now.body.text)
     }
   }
-  claim every method except [add_essay, hide_name] {
+  claim every method except [add_essay, hide_name, hide_sighted] {
     identical(@students, old @students)
       and @essays.size == old @essays.size
       and every place, essay in old @essays { @essays[place].body == essay.body }
@@ -348,18 +348,26 @@ fn letters_of(text: Str) -> Text { words.split(text).map(word => word.folded).jo
 // Cuts a name that got through, such as a nickname, out of every essay.
 pub fn Round.hide_name(edit self, name: Str) {
   claim succeeds == (name.char_count() <= longest_name)
-  claim if succeeds { has_cut_out(Names.of(name), :reported(name), old self, self) }
+  claim if succeeds {
+    has_cut_out(Names.of(name), :reported(Sighting.of(name)), old self, self)
+  }
 
   if name.char_count() > longest_name { fail Refusal.long_name }
-  reported = Names.of(name)
-  for edit essay in @essays { essay.body.hide(reported, :reported(name)) }
-  @students.add(reported)
+  @hide_sighted(Sighting.of(name))
+}
+
+pub fn Round.hide_sighted(edit self, sighting: Sighting) {
+  claim has_cut_out(sighting.name, :reported(sighting), old self, self)
+
+  suspicion = Suspicion.reported(sighting)
+  for edit essay in @essays { essay.body.hide(sighting.name, suspicion) }
+  @students.add(sighting.name)
 }
 
 pub fn Round.count_essays_naming(self, name: Str) -> Int {
   if name.char_count() > longest_name { return 0 }
-  sought = Names.of(name)
-  @essays.count(essay => essay.body.has_any(sought, :reported(name)))
+  (sought, suspicion) = (Names.of(name), Suspicion.reported(Sighting.of(name)))
+  @essays.count(essay => essay.body.has_any(sought, suspicion))
 }
 
 pub fn Round.set_known_grade(edit self, essay: Size, grade: Grade?) {

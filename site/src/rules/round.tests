@@ -122,3 +122,18 @@ test "a later copy is taken, whatever has been done to it" (changes: [Change]) {
 
   expect open_over(edit here, there) and here == there
 }
+
+test "a report that's sent without its spelling still goes by its case and its length" {
+  (typed, left) = each(
+    ("Will", "█ will see 王小明 and 小猫."),
+    ("will", "█ see 王小明 and 小猫."),
+    ("王小明", "Will will see █ and 小猫."),
+    ("小", "Will will see 王█明 and █猫."),
+  )
+  var round = round_of([], [])
+  _ = round.add_essay("Will will see 王小明 and 小猫.", "Zofia")
+  sent = json.encode(Sighting.of(typed))
+  expect not sent.lower_ascii().contains(typed.lower_ascii())
+  round.hide_sighted(json.decode<Sighting>(sent))
+  expect round.essays[0].body.text == left
+}
