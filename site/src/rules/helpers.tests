@@ -1,6 +1,7 @@
 import random { Rng }
 import ./evidence { Evidence }
-import ./pairs { Answer, Pick, Showing }
+import ./packs { Pack, PackSize }
+import ./pairs { Answer, PackId, Pick, Showing }
 import ./round { Round }
 import ./scale { Grade, Scale }
 import ./turns
@@ -53,6 +54,26 @@ pub fn small_class() -> Round {
   with_picks(round_of([4, 8, none, none, none, none], ["Ines", "Tom", "Priya"]), [
     (0, 2, 0), (1, 2, 0), (2, 2, 0), (0, 1, 2), (1, 1, 2), (2, 1, 2), (0, 3, 1), (0, 4, 5),
   ])
+}
+
+pub const ines = 0
+pub const tom = 1
+
+// Cars (A2) and Trains (B2) are examples. Ines and Tom each have nine pairs unseen.
+pub fn transport_class() -> Round {
+  var round = Round(:cefr, 0)
+  _ = round.add_essay("Cars are bad.", "Maria Lopez", known_grade: 2)
+  _ = round.add_essay("Trains are good.", "Omar Haddad", known_grade: 6)
+  _ = round.add_essay("Hi I am Katya.", "Ekaterina Orlova")
+  _ = round.add_essay("Buses are slow.", "Pablo Diaz")
+  _ = round.add_essay("Bikes are cheap.", "Ana Ruiz")
+  round.add_tutor("Ines")
+  round.add_tutor("Tom")
+  round
+}
+
+pub fn deal_to(edit round: Round, tutor: Size, size: PackSize) -> Pack {
+  packs.deal(edit round, tutor, size, PackId(round.packs.size)) else panic("no pair is left")
 }
 
 // Four tutors judge the pairs that they're dealt, in a class that's spread round band 6. Examples

@@ -9,6 +9,10 @@ pub type Answer = first | second | passed
 // A tutor's choice of the stronger essay.
 pub data Pick { tutor: Size, winner: Size, loser: Size }
 
+// It's drawn at random, so that two copies of a round don't take each other's packs for their own.
+pub type PackId = Int where 0 <= it < pack_ids
+pub const pack_ids = 1_000_000_000_000_000
+
 pub Pair is Json
 pub Showing is Json
 pub Answer is Json

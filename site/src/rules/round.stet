@@ -1,12 +1,12 @@
 // A round of marking: the essays on one task, the tutors, and every pair that each has been shown.
-// This is all that the page saves.
+// Apart from packs that are being marked, this is all that the page saves.
 import json { Json }
 import unicode
 import ./anonymous { Anonymous }
 import ./code_names
 import ./everyday
 import ./names { Names, Sighting, Suspicion, longest_name }
-import ./pairs { Answer, Pair, Pick, Showing }
+import ./pairs { Answer, PackId, Pair, Pick, Showing }
 import ./scale { Grade, Scale }
 import ./words
 
@@ -21,6 +21,9 @@ pub data Tutor { name: Text, has_left: Bool = false }
 
 // The pair that's on show, and its number in the tutor's turn.
 pub data Desk { showing: Showing, number: Int }
+
+// What a round remembers of a pack. The pairs are in the order that the tutor gets them.
+pub data Dealt { tutor: Size, pairs: List<Pair>, is_in: Bool = false }
 
 pub table Refusal | message: Str {
   no_text         | "Paste the essay’s text first."
@@ -45,6 +48,7 @@ pub type Round {
   // ends.
   pub readonly answers: Map<Showing, Answer> = Map(),
   pub readonly desk: Desk? = none,
+  pub readonly packs: Map<PackId, Dealt> = Map(),
   students: Names = Names(),
 }
   claim every showing, _ in @answers {
@@ -52,12 +56,16 @@ pub type Round {
   }
   claim if @desk is some(desk) { @answers.has(desk.showing) }
   claim every essay in @essays { (essay.known_grade else 0) <= @scale.top }
+  claim every _, pack in @packs {
+    pack.tutor < @tutors.size
+      and every pair in pack.pairs { @answers.has(Showing { tutor: pack.tutor, pair }) }
+  }
 
   // No change forgets a pair, only an answer alters one, and only `show` puts one on the desk.
   claim every method {
     every showing, _ in old @answers { @answers.has(showing) }
   }
-  claim every method except [show, answer] { identical(@answers, old @answers) }
+  claim every method except [show, answer, send_out] { identical(@answers, old @answers) }
   claim every method except [show] { @desk is none or @desk == old @desk }
 
   // An essay keeps its place and never gains a word, so a name that's been cut can't come back.
@@ -81,11 +89,16 @@ pub type Round {
 pub Essay is Json
 pub Tutor is Json
 pub Desk is Json
+pub Dealt is Json
 pub Round is Json
 
 pub fn Essay.is_example(self) -> Bool { @known_grade is not none }
 
 fn Tutor.is_called(self, name: Str) -> Bool { unicode.name_key(@name) == unicode.name_key(name) }
+
+pub fn Dealt.has(self, showing: Showing) -> Bool {
+  showing.tutor == @tutor and @pairs.has(showing.pair)
+}
 
 pub fn Round.new(scale: Scale, seed: u16) -> Round { Round { scale, seed } }
 
@@ -110,16 +123,31 @@ pub spec fn Round.read_alike(self, essay: Size, other: Size) -> Bool {
   @essays[essay].body.as_read() == @essays[other].body.as_read()
 }
 
-// The tutor has been dealt two essays that read like these, either way round.
+// The two pairs read alike, either way round.
+pub spec fn Round.pairs_read_alike(self, pair: Pair, other: Pair) -> Bool {
+  require pair.second < @essays.size and other.second < @essays.size
+
+  (@read_alike(pair.first, other.first) and @read_alike(pair.second, other.second))
+    or (@read_alike(pair.first, other.second) and @read_alike(pair.second, other.first))
+}
+
+// The tutor has been dealt two essays that read like these.
 pub spec fn Round.has_read(self, showing: Showing) -> Bool {
   require showing.pair.second < @essays.size
 
-  Pair { first, second } = showing.pair
   any seen, _ in @answers {
-    seen.tutor == showing.tutor
-      and ((@read_alike(seen.pair.first, first) and @read_alike(seen.pair.second, second))
-        or (@read_alike(seen.pair.first, second) and @read_alike(seen.pair.second, first)))
+    seen.tutor == showing.tutor and @pairs_read_alike(seen.pair, showing.pair)
   }
+}
+
+// The tutor has read none of the pairs, and no two of them read alike.
+pub spec fn Round.are_new_to(self, tutor: Size, pairs: [Pair]) -> Bool {
+  (every pair in pairs {
+    pair.second < @essays.size and not @has_read(Showing { tutor, pair })
+  })
+    and every later in 0..pairs.size {
+      every earlier in 0..later { not @pairs_read_alike(pairs[earlier], pairs[later]) }
+    }
 }
 
 // For each essay, the place of the first one that reads like it. That's nearly always its own, but
@@ -161,6 +189,26 @@ pub fn Round.answer(edit self, showing: Showing, answer: Answer) {
 }
 
 pub fn Round.clear_desk(edit self) { @desk = none }
+
+// This is the only way for a pair to get into a pack.
+pub fn Round.send_out(edit self, id: PackId, tutor: Size, pairs: [Pair]) {
+  require not @packs.has(id)
+  proved require tutor < @tutors.size and @are_new_to(tutor, pairs)
+  claim @packs.get(id) == Dealt { tutor, pairs }
+  claim identical(self, Round { ..old self, answers: @answers, packs: @packs })
+  claim every showing: Showing {
+    is_sent = showing.tutor == tutor and pairs.has(showing.pair)
+    @answers.get(showing) == if is_sent { some(Answer.passed) } else { old @answers.get(showing) }
+  }
+
+  for pair in pairs { @answers[Showing { tutor, pair }] = :passed }
+  @packs[id] = Dealt { tutor, pairs }
+}
+
+pub fn Round.count_pairs_out(self, tutor: Size) -> Int {
+  @packs.values()
+    .sum(pack => if pack.tutor == tutor and not pack.is_in { pack.pairs.size } else { 0 })
+}
 
 // The tutor's answer for the two essays prefers the winner, and neither of them is set aside.
 pub spec fn Round.counts(self, pick: Pick) -> Bool {

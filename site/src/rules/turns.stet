@@ -92,6 +92,34 @@ fn next_pair(round: Round, tutor: Size) -> Pair? {
     .max_by(pair => (matchmaker.connects(pair), matchmaker.interest(pair)))
 }
 
+// The pairs for a pack. They're chosen as for a turn, but with no answer to go by in between.
+pub fn next_pairs(round: Round, tutor: Size, count: Size) -> List<Pair> {
+  claim result.size <= count and round.are_new_to(tutor, result)
+  claim every pair in result { is_on_offer(round, tutor, pair) }
+  claim result.size == count or every pair: Pair {
+    not is_on_offer(round, tutor, pair)
+      or any dealt in result { round.pairs_read_alike(dealt, pair) }
+  }
+
+  originals = round.originals()
+  var matchmaker = Matchmaker.of(round, tutor)
+  var on_offer = pairs_on_offer(round, tutor), chosen = List<Pair>()
+  while chosen.size < count {
+    best =
+      on_offer.max_by(pair => (matchmaker.connects(pair), matchmaker.interest(pair))) else break
+    (first, second) = (originals[best.first], originals[best.second])
+    on_offer.retain(pair => {
+      read = (originals[pair.first], originals[pair.second])
+      read != (first, second) and read != (second, first)
+    })
+
+    matchmaker.note_reading(best)
+    chosen.push(best)
+  }
+
+  chosen
+}
+
 spec fn texts(round: Round, pair: Pair) -> (Text, Text) {
   require pair.second < round.essays.size
 
@@ -125,7 +153,7 @@ pub fn pairs_on_offer(round: Round, tutor: Size) -> List<Pair> {
 }
 
 // Two examples are never paired, since their grades already say which is the stronger.
-spec fn is_on_offer(round: Round, tutor: Size, pair: Pair) -> Bool {
+pub spec fn is_on_offer(round: Round, tutor: Size, pair: Pair) -> Bool {
   second = round.essays.get(pair.second) else return false
   first = round.essays[pair.first]
   not first.is_set_aside
@@ -156,9 +184,10 @@ fn pairs_read(round: Round, tutor: Size, originals: [Size]) -> Set<(Size, Size)>
   read
 }
 
-// The first tutor after the latest one who still has a pair to see.
+// The first tutor after the latest to take a turn who still has a pair to see.
 pub fn next_tutor(round: Round) -> Size? {
-  start = round.answers.keys().last().map(showing => showing.tutor + 1) else 0
+  latest = round.answers.keys().last_where(seen => not round.packs.any((_, pack) => pack.has(seen)))
+  start = latest.map(showing => showing.tutor + 1) else 0
   for offset in 0..round.tutors.size {
     tutor = (start + offset) % round.tutors.size
     if not round.tutors[tutor].has_left and not pairs_on_offer(round, tutor).is_empty() {
@@ -184,21 +213,25 @@ type Matchmaker {
 }
 
 fn Matchmaker.of(round: Round, tutor: Size) -> Matchmaker {
-  var times_read = List.filled(round.essays.size, 0), last_read: Pair? = none
-  for showing, _ in round.answers {
-    if showing.tutor != tutor { continue }
-    times_read[showing.pair.first] += 1
-    times_read[showing.pair.second] += 1
-    last_read = showing.pair
-  }
-
   evidence = Evidence.of(round)
-  Matchmaker {
+  var matchmaker = Matchmaker {
     fit: Fit.of(evidence),
     is_connected: links.connected(evidence),
-    times_read,
-    last_read,
+    times_read: List.filled(round.essays.size, 0),
+    last_read: none,
   }
+
+  for showing, _ in round.answers {
+    if showing.tutor == tutor { matchmaker.note_reading(showing.pair) }
+  }
+
+  matchmaker
+}
+
+fn Matchmaker.note_reading(edit self, pair: Pair) {
+  @times_read[pair.first] += 1
+  @times_read[pair.second] += 1
+  @last_read = pair
 }
 
 // Whether a pick would give an essay its first grade. Such pairs come before all others.

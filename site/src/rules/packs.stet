@@ -1,0 +1,53 @@
+// A pack has pairs for one tutor to mark on their own device.
+import json { Json }
+import ./anonymous { Anonymous }
+import ./pairs { PackId, Showing }
+import ./round { Round }
+import ./turns
+
+pub const most_pairs = 100
+pub const usual_pairs = 20
+
+pub type PackSize = Size where 1 <= it <= most_pairs, "A pack has from 1 to 100 pairs."
+
+// All that marking needs, and no more. The essays are in the order that they're first shown, since
+// their places in the round would give away code names, and often which are examples.
+pub data Pack {
+  id: PackId,
+  tutor: Text,
+  task: Text,
+  essays: List<Anonymous>,
+  pairs: List<(Size, Size)>,  // Each is (left, right), by their places in `essays`.
+} where pairs.all(pair => pair.0 < essays.size and pair.1 < essays.size)
+
+pub Pack is Json
+
+// Returns none if the tutor has no pair left.
+pub fn deal(edit round: Round, tutor: Size, size: PackSize, id: PackId) -> Pack? {
+  require tutor < round.tutors.size and not round.packs.has(id)
+  claim (result is none) == every pair: pairs.Pair { not turns.is_on_offer(old round, tutor, pair) }
+  claim if result is none { identical(round, old round) }
+  claim round.essays == (old round).essays and round.desk == (old round).desk
+  claim every earlier, given in (old round).answers { round.answers.get(earlier) == given }
+
+  chosen = turns.next_pairs(round, tutor, size)
+  if chosen.is_empty() { return none }
+  round.send_out(id, tutor, chosen)
+  pack_up(round, id, tutor, chosen.map(pair => turns.sides(Showing { tutor, pair })))
+}
+
+fn pack_up(round: Round, id: PackId, tutor: Size, sides: [(Size, Size)]) -> Pack {
+  var places = List<Size>(), pairs = List<(Size, Size)>()
+  for (left, right) in sides {
+    pairs.push((find_or_add(edit places, left), find_or_add(edit places, right)))
+  }
+
+  essays = places.map(place => round.essays[place].body)
+  Pack { id, tutor: round.tutors[tutor].name, task: round.task, essays, pairs }
+}
+
+fn find_or_add(edit places: List<Size>, essay: Size) -> Size {
+  if places.find(essay) is some(at) { return at }
+  places.push(essay)
+  places.size - 1
+}
