@@ -1,10 +1,9 @@
 // What a tutor can do during a turn, by the buttons or by the keys.
 import widgets/shortcuts { Command }
-import ./rules/pairs { Answer, Showing }
+import ./rules/pairs { Choice, Showing }
 import ./rules/turns
 import ./saved
 
-pub type Choice = left | right | pass
 pub data Decision { showing: Showing, choice: Choice }
 
 pub const commands: List<Command<Choice>> = [
@@ -42,24 +41,13 @@ pub fn forget_latest() { @latest = none }
 pub fn decide(choice: Choice) {
   if settle.running { return }
   showing = saved.round.desk?.showing else return
-  is_taken = saved.change(round => turns.answer(edit round, showing, answer_for(showing, choice)))
+  is_taken = saved.change(round => turns.answer(edit round, showing, turns.answer_for(showing, choice)))
   @latest = if is_taken { Decision { showing, choice } } else { none }
   settle()
 }
 
 pub fn correct(choice: Choice) {
   showing = @latest?.showing else return
-  saved.change(round => round.answer(showing, answer_for(showing, choice)))
+  saved.change(round => round.answer(showing, turns.answer_for(showing, choice)))
   @latest = Decision { showing, choice }
-}
-
-fn answer_for(showing: Showing, choice: Choice) -> Answer {
-  (left, right) = turns.sides(showing)
-  winner = match choice {
-    :left => left
-    :right => right
-    :pass => return :passed
-  }
-
-  if winner == showing.pair.first { :first } else { :second }
 }

@@ -48,7 +48,7 @@ pub fn open_file(file: File) {
   }
 
   toasts.show(
-    "That’s an older copy of this round. It would bring back pairs or names.",
+    "That’s an older copy of this round. It would bring back pairs or names, or forget a pack.",
     kind: :error,
   )
 }

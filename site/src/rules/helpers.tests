@@ -1,7 +1,7 @@
 import random { Rng }
 import ./evidence { Evidence }
-import ./packs { Pack, PackSize }
-import ./pairs { Answer, PackId, Pick, Showing }
+import ./packs { Answers, Pack, PackSize }
+import ./pairs { Answer, Choice, PackId, Pick, Showing }
 import ./round { Round }
 import ./scale { Grade, Scale }
 import ./turns
@@ -74,6 +74,18 @@ pub fn transport_class() -> Round {
 
 pub fn deal_to(edit round: Round, tutor: Size, size: PackSize) -> Pack {
   packs.deal(edit round, tutor, size, PackId(round.packs.size)) else panic("no pair is left")
+}
+
+// The tutors of the transport class agree on this order, which has the strongest first.
+pub fn stronger_of(left: Str, right: Str) -> Choice {
+  order = ["Bikes", "Trains", "Buses", "Cars", "Hi"]
+  best = order.first_where(word => left.starts_with(word) or right.starts_with(word))
+  if left.starts_with(best else panic("it's one of the class")) { :left } else { :right }
+}
+
+pub fn marked_in_order(pack: Pack) -> Answers {
+  choices = pack.pairs.map(((left, right)) => stronger_of(pack.essays[left].text, pack.essays[right].text))
+  Answers { pack: pack.id, choices }
 }
 
 // Four tutors judge the pairs that they're dealt, in a class that's spread round band 6. Examples

@@ -6,6 +6,9 @@ pub data Pair { first: Size, second: Size } where first < second
 pub data Showing { tutor: Size, pair: Pair }
 pub type Answer = first | second | passed
 
+// An answer as the tutor gives it, by the side that the essay was on.
+pub type Choice = left | right | pass
+
 // A tutor's choice of the stronger essay.
 pub data Pick { tutor: Size, winner: Size, loser: Size }
 
@@ -16,6 +19,7 @@ pub const pack_ids = 1_000_000_000_000_000
 pub Pair is Json
 pub Showing is Json
 pub Answer is Json
+pub Choice is Json
 
 pub fn Pair.has(self, essay: Size) -> Bool { essay == @first or essay == @second }
 

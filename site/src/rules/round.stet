@@ -65,8 +65,11 @@ pub type Round {
   claim every method {
     every showing, _ in old @answers { @answers.has(showing) }
   }
-  claim every method except [show, answer, send_out] { identical(@answers, old @answers) }
+  claim every method except [show, answer, send_out, take_in] { identical(@answers, old @answers) }
   claim every method except [show] { @desk is none or @desk == old @desk }
+
+  // No change forgets a pack, or puts one out again once it's in.
+  claim every method { keeps_packs(old @packs, @packs) }
 
   // An essay keeps its place and never gains a word, so a name that's been cut can't come back.
   claim every method {
@@ -100,6 +103,11 @@ pub fn Dealt.has(self, showing: Showing) -> Bool {
   showing.tutor == @tutor and @pairs.has(showing.pair)
 }
 
+// It's the same pack, and may have been brought in since.
+fn Dealt.follows(self, earlier: Dealt) -> Bool {
+  self == earlier or self == Dealt { ..earlier, is_in: true }
+}
+
 pub fn Round.new(scale: Scale, seed: u16) -> Round { Round { scale, seed } }
 
 // No essay has a word of a name that's been typed or reported, unless it's an everyday word or a
@@ -111,6 +119,15 @@ spec fn show_no_name(essays: [Essay], students: Names) -> Bool {
         everyday.has(spelling) or words.is_chinese(spelling)
       }
     }
+  }
+}
+
+spec fn keeps_packs(before: Map<PackId, Dealt>, after: Map<PackId, Dealt>) -> Bool {
+  every id, was in before {
+    after.get(id) is some(now)
+      and now.tutor == was.tutor
+      and now.pairs == was.pairs
+      and (now.is_in or not was.is_in)
   }
 }
 
@@ -205,6 +222,18 @@ pub fn Round.send_out(edit self, id: PackId, tutor: Size, pairs: [Pair]) {
   @packs[id] = Dealt { tutor, pairs }
 }
 
+// Answers a pack's pairs, in their order.
+pub fn Round.take_in(edit self, id: PackId, given: [Answer]) {
+  proved require @packs.get(id) is some(out) and not out.is_in and given.size == out.pairs.size
+  claim @packs.get(id)?.is_in == true
+  claim identical(self, Round { ..old self, answers: @answers, packs: @packs })
+
+  edit pack = @packs.get(id) else panic("it's out")
+  for at, pair in pack.pairs { @answers[Showing { tutor: pack.tutor, pair }] = given[at] }
+
+  pack.is_in = true
+}
+
 pub fn Round.count_pairs_out(self, tutor: Size) -> Int {
   @packs.values()
     .sum(pack => if pack.tutor == tutor and not pack.is_in { pack.pairs.size } else { 0 })
@@ -244,7 +273,7 @@ pub fn Round.is_in_play(self, pair: Pair) -> Bool {
 }
 
 // Whether the other is a copy of this round that would bring back a pair which has been seen here,
-// or a name which has been cut.
+// or a name which has been cut, or that would lose track of a pack.
 pub fn Round.is_ahead_of(self, other: Round) -> Bool {
   lacks_a_pair = @answers.any(
     (showing, _) => not other.answers.has(showing)
@@ -253,8 +282,10 @@ pub fn Round.is_ahead_of(self, other: Round) -> Bool {
   reopens_a_pair =
     other.desk is some(desk) and @answers.has(desk.showing) and @desk?.showing != desk.showing
   lacks_a_name = not other.students.has_all(@students)
+  lacks_a_pack =
+    not @packs.all((id, pack) => other.packs.get(id) is some(kept) and kept.follows(pack))
   @is_same_round(other)
-    and (lacks_a_pair or reopens_a_pair or lacks_a_name or not other.keeps(@essays))
+    and (lacks_a_pair or reopens_a_pair or lacks_a_name or lacks_a_pack or not other.keeps(@essays))
 }
 
 // Each of the essays is in the same place here, with at least as much cut out of it.
@@ -304,6 +335,9 @@ pub fn open_over(edit round: Round, opened: Round) -> Bool {
         round.students.has(folded) or not (old round).students.has(folded)
       }
   }
+
+  // A pack that's out can still be brought in, and one that's in can't be again.
+  claim if (old round).is_same_round(opened) { keeps_packs((old round).packs, round.packs) }
 
   if round.is_ahead_of(opened) { return false }
   round = opened

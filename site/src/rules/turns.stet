@@ -3,7 +3,7 @@ import ./evidence { Evidence }
 import ./links
 import ./model { Fit }
 import ./names
-import ./pairs { Answer, Pair, Showing }
+import ./pairs { Answer, Choice, Pair, Showing }
 import ./round { Round }
 
 pub const pairs_in_a_turn = 5
@@ -199,10 +199,22 @@ pub fn next_tutor(round: Round) -> Size? {
 }
 
 // The pair as (left, right). The sides are mixed, so that a liking for one side favors no essay.
+// Packs that are out depend on it, since their answers only say which side won.
 pub fn sides(showing: Showing) -> (Size, Size) {
   Pair { first, second } = showing.pair
   is_swapped = names.fingerprint("{showing.tutor} {first} {second}") % 1001 < 500
   if is_swapped { (second, first) } else { (first, second) }
+}
+
+pub fn answer_for(showing: Showing, choice: Choice) -> Answer {
+  (left, right) = sides(showing)
+  winner = match choice {
+    :left => left
+    :right => right
+    :pass => return :passed
+  }
+
+  if winner == showing.pair.first { :first } else { :second }
 }
 
 type Matchmaker {
