@@ -1,6 +1,10 @@
+import random
 import ./helpers {
   deal_to, ines, marked_in_order, round_of, stronger_of, tom, transport_class, with_picks,
 }
+import ./links
+import ./evidence { Evidence }
+import ./scale { Grade }
 import ./report { Report }
 import ./round { open_over }
 import ./standings
@@ -30,8 +34,9 @@ test "a pack's pairs count as seen and passed, and the next turn has the others"
 }
 
 test "a pack holds its own essays, and nothing else about the round" {
-  var round = with_picks(transport_class(), [(tom, 4, 0)])
+  var round = with_picks(transport_class(), [(tom, 4, 2)])
   round.task = "How do you travel?"
+  for essay in [0, 1, 3] { round.set_aside(essay, true) }
   expect json.encode(deal_to(edit round, ines, 1))
     == `{"id":0,"tutor":"Ines","task":"How do you travel?",`
       + `"essays":[{"text":"Hi I am Katya."},{"text":"Bikes are cheap."}],"pairs":[[0,1]]}`
@@ -165,4 +170,87 @@ fn note_pick(edit made: List<(Text, Text, Text)>, tutor: Str, a: Str, b: Str, ch
     :right => made.push((tutor, b, a))
     :pass => {}
   }
+}
+
+// Forty classes of 24 round band 6, with examples at 4.0, 5.0, 6.5 and 8.0. Grades are counted in
+// half bands, and the tutors pick an essay that's one of those better 73% of the time.
+fn percent_within_half_a_band(sittings: Int, size: PackSize) -> Int {
+  examples: List<Grade?> = [6, 8, 11, 14]
+  known_grades = examples + List.filled(24, none)
+  var rng = random.new(1), close = 0
+  for _ in 0..40 {
+    truth =
+      known_grades.map(known => known.map(grade => F64(grade)) else (10.0 + 2.0 * rng.normal()))
+    var round = round_of(known_grades, ["Ines", "Tom", "Priya", "Owen"], scale: :bands)
+    for _ in 0..sittings {
+      for pack in List.filled_by(4, tutor => deal_to(edit round, tutor, size)) {
+        shown = pack.essays.map(
+          body => truth[round.essays.find_where(it => it.body == body) else panic("it's there")]
+        )
+        choices = pack.pairs.map(((left, right)) => {
+          odds = (shown[left] - shown[right]).exp()
+          if rng.chance(odds / (1.0 + odds)) { Choice.left } else { Choice.right }
+        })
+
+        _ = bring_in(edit round, Answers { pack: pack.id, choices })
+      }
+
+      expect links.connected(Evidence.of(round)).all(is_connected => is_connected)
+    }
+
+    for essay, verdict in Report.of(round).verdicts {
+      :estimated(estimate) = verdict else continue
+      if (estimate.grade - truth[essay].round().to_int_clamped(0, 16)).abs() <= 1 { close += 1 }
+    }
+  }
+
+  100 * close / (40 * 24)
+}
+
+test "packs that are out together grade the whole class, and nearly always within half a band" {
+  set_time_limit(240s)
+  expect percent_within_half_a_band(sittings: 3, size: 20) >= 90
+  expect percent_within_half_a_band(sittings: 1, size: 60) >= 82
+}
+
+fn class_of_24() -> Round {
+  examples: List<Grade?> = [3, 7]
+  round_of(examples + List.filled(24, none), ["Ines", "Tom", "Priya", "Owen"])
+}
+
+test "four packs of six share out a class of 24, and grade all of it" {
+  var round = class_of_24()
+  for pack in List.filled_by(4, tutor => deal_to(edit round, tutor, 6)) {
+    _ = bring_in(edit round, Answers { pack: pack.id, choices: List.filled(6, Choice.left) })
+  }
+
+  expect Report.of(round).estimates().size == 24
+}
+
+test "a pack connects essays by itself, in case the others are lost, but by other pairs" {
+  var round = class_of_24()
+  lost = texts_in(deal_to(edit round, ines, 24))
+  pack = deal_to(edit round, tom, 24)
+  _ = bring_in(edit round, Answers { pack: pack.id, choices: List.filled(24, Choice.left) })
+  expect Report.of(round).estimates().size == 24
+  expect texts_in(pack).all(texts => not lost.has(texts))
+}
+
+test "once essays are connected, a pack has close rivals" {
+  var round = round_of([1, 9, none, none, none, none], ["Ines", "B", "C", "D", "E", "F", "G"])
+
+  // Essays 2 and 3 are about as weak as example 0, and 4 and 5 are about as strong as example 1.
+  for tutor in 1..7 {
+    round = with_picks(round, [(tutor, 4, 2), (tutor, 4, 3), (tutor, 5, 2), (tutor, 5, 3)])
+    for (essay, example) in [(2, 0), (3, 0), (4, 1), (5, 1)] {
+      (winner, loser) = if tutor % 2 == 0 { (example, essay) } else { (essay, example) }
+      round = with_picks(round, [(tutor, winner, loser)])
+    }
+  }
+
+  _ = deal_to(edit round, ines, 6)
+  is_strong = [false, true, false, false, true, true]
+  expect round.packs.values()[0].pairs
+      .count(pair => is_strong[pair.first] == is_strong[pair.second])
+    == 6
 }

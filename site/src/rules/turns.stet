@@ -1,9 +1,9 @@
-// Tutors take turns, and are each dealt the pairs that there's most to learn from.
+// Tutors take turns or packs, and are each dealt the pairs that there's most to learn from.
 import ./evidence { Evidence }
 import ./links
 import ./model { Fit }
 import ./names
-import ./pairs { Answer, Choice, Pair, Showing }
+import ./pairs { Answer, Choice, Pair, Pick, Showing }
 import ./round { Round }
 
 pub const pairs_in_a_turn = 5
@@ -102,18 +102,17 @@ pub fn next_pairs(round: Round, tutor: Size, count: Size) -> List<Pair> {
   }
 
   originals = round.originals()
-  var matchmaker = Matchmaker.of(round, tutor)
+  var packer = Packer.of(round, tutor)
   var on_offer = pairs_on_offer(round, tutor), chosen = List<Pair>()
   while chosen.size < count {
-    best =
-      on_offer.max_by(pair => (matchmaker.connects(pair), matchmaker.interest(pair))) else break
+    best = on_offer.max_by(pair => packer.rank(pair)) else break
     (first, second) = (originals[best.first], originals[best.second])
     on_offer.retain(pair => {
       read = (originals[pair.first], originals[pair.second])
       read != (first, second) and read != (second, first)
     })
 
-    matchmaker.note_reading(best)
+    packer.add(Showing { tutor, pair: best })
     chosen.push(best)
   }
 
@@ -258,8 +257,97 @@ fn Matchmaker.interest(self, pair: Pair) -> Int {
   chance = @fit.chance_of_win(first, second)
   closeness = 4.0 * chance * (1.0 - chance)
   ignorance = max(@fit.beliefs[first].variance(), @fit.beliefs[second].variance())
+  @discount_for_reading(pair, 1e9 * closeness * ignorance)
+}
+
+fn Matchmaker.discount_for_reading(self, pair: Pair, interest: F64) -> Int {
+  Pair { first, second } = pair
   familiarity = F64(2 + @times_read[first] + @times_read[second]).sqrt()
   was_just_read = @last_read is some(last) and (last.has(first) or last.has(second))
   freshness = if was_just_read { 0.3 } else { 1.0 }
-  (1e9 * closeness * ignorance * freshness / familiarity).to_int_clamped()
+  (interest * freshness / familiarity).to_int_clamped()
+}
+
+// A matchmaker for a pack, which looks ahead to when the pairs that are out have been picked.
+type Packer {
+  matchmaker: Matchmaker,
+  with_this_pack: Evidence,
+  with_all_packs: Evidence,
+  is_connected_by_all: List<Bool> = [],
+  times_out: Map<Pair, Int> = Map(),
+  variances: List<F64>,  // What's likely to be left of each essay's, once those picks are in.
+}
+
+fn Packer.of(round: Round, tutor: Size) -> Packer {
+  matchmaker = Matchmaker.of(round, tutor)
+  evidence = Evidence.of(round)
+
+  // An example's own grade is known, but the class's level rests on picks against the examples. So
+  // each gets the share of an average practice essay.
+  own = matchmaker.fit.beliefs.map(belief => belief.variance())
+  var practice = List<F64>()
+  for place, essay in round.essays {
+    if not essay.is_example() and not essay.is_set_aside { practice.push(own[place]) }
+  }
+
+  average = practice.sum() / F64(practice.size)
+  variances =
+    List.filled_by(own.size, at => if round.essays[at].is_example() { average } else { own[at] })
+
+  var packer = Packer { matchmaker, with_this_pack: evidence, with_all_packs: evidence, variances }
+  for _, pack in round.packs {
+    if pack.is_in { continue }
+    for pair in pack.pairs {
+      if round.is_in_play(pair) { packer.foresee(Showing { tutor: pack.tutor, pair }) }
+    }
+  }
+
+  packer.is_connected_by_all = links.connected(packer.with_all_packs)
+  packer
+}
+
+// First come essays that no pack would connect, and then those that only another would, since that
+// one may be lost. A pair is less interesting for each pack that's out with it.
+fn Packer.rank(self, pair: Pair) -> (Bool, Bool, Int) {
+  ignorance = @variances[pair.first] + @variances[pair.second]
+  interest = 1e9 * @information(pair) * ignorance / F64(1 + (@times_out.get(pair) else 0))
+  (
+    @is_connected_by_all[pair.first] != @is_connected_by_all[pair.second],
+    @matchmaker.connects(pair),
+    @matchmaker.discount_for_reading(pair, interest),
+  )
+}
+
+// How much a pick is likely to tell. Close rivals tell most, but a pack can't wait to find out who
+// they are, so a gap counts for less where it's in doubt.
+fn Packer.information(self, pair: Pair) -> F64 {
+  fit = @matchmaker.fit
+  (first, second) = (fit.beliefs[pair.first], fit.beliefs[pair.second])
+  doubt = fit.sharpness * fit.sharpness * (first.variance() + second.variance())
+  sharpness = fit.sharpness / (1.0 + 0.39 * doubt).sqrt()  // That's π/8, as MacKay has it.
+  chance = 1.0 / (1.0 + (sharpness * (second.mean - first.mean)).exp())
+  fit.sharpness * sharpness * chance * (1.0 - chance)
+}
+
+fn Packer.foresee(edit self, showing: Showing) {
+  information = @information(showing.pair)
+  for essay in [showing.pair.first, showing.pair.second] {
+    @variances[essay] = 1.0 / (1.0 / @variances[essay] + information)
+  }
+
+  @with_all_packs.picks.push(as_if_picked(showing))
+  @times_out.get_or_insert(showing.pair, 0) += 1
+}
+
+fn Packer.add(edit self, showing: Showing) {
+  @foresee(showing)
+  @is_connected_by_all = links.connected(@with_all_packs)
+  @with_this_pack.picks.push(as_if_picked(showing))
+  @matchmaker.is_connected = links.connected(@with_this_pack)
+  @matchmaker.note_reading(showing.pair)
+}
+
+// It's only for finding connections, where it doesn't matter who won.
+fn as_if_picked(showing: Showing) -> Pick {
+  Pick { tutor: showing.tutor, winner: showing.pair.first, loser: showing.pair.second }
 }
