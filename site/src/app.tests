@@ -1,20 +1,9 @@
 import json
-import test_tabs { BrowserTab, css, open_tab }
+import test_tabs { css, open_tab }
 import ./rules/helpers { round_of, small_class, with_picks }
-import ./steps { open_on, saved_round, take_step }
+import ./steps { choose, open_file, open_on, saved_round, take_step }
 
 with test_tabs
-
-fn choose(tab: BrowserTab, item: Str) {
-  tab.click("Round")
-  tab.click(item)
-}
-
-fn open_file(tab: BrowserTab, text: Str) {
-  choose(tab, "Open a saved round")
-  tab.add_file("round.json", "application/json", text.bytes)
-  tab.drop_files(css(".drop-zone"), ["round.json"])
-}
 
 test "a newcomer can look at the sample, or start with nothing" {
   tab = open_tab("/")

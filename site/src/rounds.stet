@@ -6,6 +6,7 @@ import widgets/dialog
 import widgets/toasts
 import ./judging
 import ./navigation { Screen }
+import ./rules/page_files
 import ./rules/round { Round }
 import ./sample/sample
 import ./saved
@@ -31,9 +32,9 @@ pub fn save_to_file() {
 }
 
 pub fn open_file(file: File) {
-  text = await Files.read_text(file)
-  opened = json.try_decode<Round>(text else "") else {
-    toasts.show("That file isn’t a round that this page saved.", kind: :error)
+  found = page_files.read(await Files.read_text(file) else "")
+  some(:round(opened)) = found else {
+    toasts.show(found?.where_it_belongs() else "That file isn’t a round that this page saved.", kind: :error)
     return
   }
 

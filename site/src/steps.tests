@@ -1,6 +1,6 @@
 // Steps that the page tests share.
 import json
-import test_tabs { BrowserTab, open_tab, wait }
+import test_tabs { BrowserTab, css, open_tab, wait }
 import ./rules/round { Round }
 
 pub fn open_on(round: Round, screen: Str) -> BrowserTab {
@@ -20,6 +20,29 @@ pub fn paste_essay(tab: BrowserTab, student: Str, text: Str) {
 pub fn take_step(tab: BrowserTab, button: Str) {
   tab.click(button)
   wait(1s)
+}
+
+pub fn choose(tab: BrowserTab, item: Str) {
+  tab.click("Round")
+  tab.click(item)
+}
+
+pub fn open_file(tab: BrowserTab, text: Str) {
+  choose(tab, "Open a saved round")
+  tab.add_file("round.json", "application/json", text.bytes)
+  tab.drop_files(css(".drop-zone"), ["round.json"])
+}
+
+pub fn last_download(tab: BrowserTab) -> Text {
+  tab.downloads().last()?.text() else panic("nothing was downloaded")
+}
+
+// Returns the pack's file.
+pub fn deal_pack(tab: BrowserTab, tutor: Str, size: Int) -> Text {
+  tab.click("Deal a pack to {tutor}")
+  tab.type("How many pairs?", "{size}")
+  tab.click("Deal and download")
+  last_download(tab)
 }
 
 pub fn saved_round(tab: BrowserTab) -> Round {

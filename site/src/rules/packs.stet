@@ -9,7 +9,7 @@ import ./turns
 pub const most_pairs = 100
 pub const usual_pairs = 20
 
-pub type PackSize = Size where 1 <= it <= most_pairs, "A pack has from 1 to 100 pairs."
+pub type PackSize = Size where 1 <= it <= most_pairs
 
 // All that marking needs, and no more. The essays are in the order that they're first shown, since
 // their places in the round would give away code names, and often which are examples.

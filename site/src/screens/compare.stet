@@ -6,6 +6,7 @@ import ../judging
 import ../rules/round { Refusal }
 import ../rules/turns
 import ../saved
+import ./deal { DealPack }
 import ./desk { Correction, Turn }
 
 pub view Compare() {
@@ -81,6 +82,7 @@ view Obstacle(is_anyone_next: Bool) {
 view Tile(tutor: Size, name: Str, is_next: Bool) {
   live picks = saved.round.picks().count(pick => pick.tutor == tutor)
   live unseen = turns.pairs_on_offer(saved.round, tutor).size
+  live out = saved.round.count_pairs_out(tutor)
 
   fn remove(place: Size) {
     toasts.show("{name}’s picks still count. Add the name again to bring them back.")
@@ -93,6 +95,9 @@ view Tile(tutor: Size, name: Str, is_next: Bool) {
     <h2>{name}</h2>
     <p class="muted">
       "{@picks.with_noun("pick", "picks")} · {@unseen.with_noun("pair", "pairs")} unseen"
+      if @out > 0 {
+        " · " <strong>"{@out.with_noun("pair", "pairs")} out"</strong>
+      }
     </p>
     <button
       class.primary={is_next}
@@ -102,6 +107,7 @@ view Tile(tutor: Size, name: Str, is_next: Bool) {
     >
       "Start turn"
     </button>
+    <DealPack tutor={tutor} name={name} unseen={@unseen}/>
     <button class="ghost icon small remove" aria-label="Remove {name}" on.click={remove(tutor)}>
       <Icon name={icons.x}/>
     </button>
