@@ -1,12 +1,12 @@
 import icons { Icon }
 import site
-import uploads
 import widgets/dialog
 import widgets/menus
 import widgets/shortcuts
 import widgets/toasts
 import ./judging
 import ./navigation { Screen }
+import ./parts/choose_file { ChooseFile }
 import ./rounds
 import ./saved
 import ./screens/compare { Compare }
@@ -84,11 +84,6 @@ view RoundMenu() {
   var is_choosing_file = false
   var chosen: File? = none
 
-  fn open(files: [File]) {
-    @is_choosing_file = false
-    @chosen = files.first()
-  }
-
   // A question that the file field's own handler asked would be dismissed when that field goes.
   task open_chosen {
     run while @chosen is not none
@@ -105,15 +100,11 @@ view RoundMenu() {
     <menus.MenuItem on.click={rounds.start_new()}>"Start a new round"</menus.MenuItem>
   </menus.Menu>
   if @is_choosing_file {
-    <dialog.Dialog aria-label="Open a saved round" on.close={@is_choosing_file = false}>
-      <h2>"Open a saved round"</h2>
-      <uploads.DropZone class="empty" on.files={open(value)}>
-        <p>"Drop a file here that this page saved."</p>
-        <uploads.FileButton accept=".json" multiple={false} on.files={open(value)}>
-          "Choose a file"
-        </uploads.FileButton>
-      </uploads.DropZone>
-      <footer><button on.click={@is_choosing_file = false}>"Cancel"</button></footer>
-    </dialog.Dialog>
+    <ChooseFile
+      title="Open a saved round"
+      hint="Drop a file here that this page saved."
+      on.file={@chosen = value}
+      on.close={@is_choosing_file = false}
+    />
   }
 }

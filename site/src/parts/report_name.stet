@@ -1,23 +1,30 @@
 // Lets a tutor cut out a name that got through, so that no other tutor sees it.
 import icons { Icon }
 import widgets/dialog
+import ../rules/anonymous { Anonymous }
 import ../saved
 
 pub view ReportName() {
+  fn cut_out(name: Str) { saved.change(round => round.hide_name(name)) }
+
+  <ReportNameIn essays={saved.round.bodies()} on.report={cut_out(value)}/>
+}
+
+pub view ReportNameIn(essays: [Anonymous], on.report: Text) {
   var is_open = false
 
   <button class="ghost small end" on.click={@is_open = true}>
     <Icon name={icons.eye_off}/>"I can see a name"
   </button>
-  if @is_open { <Question on.close={@is_open = false}/> }
+  if @is_open { <Question essays={essays} on.report={on.report(value)} on.close={@is_open = false}/> }
 }
 
-view Question(on.close) {
+view Question(essays: [Anonymous], on.report: Text, on.close) {
   var name = ""
-  live count = saved.round.count_essays_naming(@name)
+  live count = anonymous.count_naming(essays, @name)
 
   fn cut_out(typed: Str) {
-    saved.change(round => round.hide_name(typed))
+    on.report(typed)
     on.close()
   }
 

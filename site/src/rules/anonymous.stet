@@ -2,7 +2,7 @@
 import json { Json }
 import unicode
 import ./headings
-import ./names { Names, Suspicion }
+import ./names { Names, Sighting, Suspicion, longest_name }
 import ./words { Word, bar }
 
 pub type Anonymous { pub readonly text: Text }
@@ -113,6 +113,13 @@ pub fn Anonymous.has_only_words_of(self, other: Anonymous) -> Bool {
 pub fn Anonymous.has_any(self, sought: Names, suspicion: Suspicion) -> Bool {
   text = words.split(@text)
   black_out(text, sought, suspicion, Names()) != text
+}
+
+// How many of the essays would change if the name were reported.
+pub fn count_naming(essays: [Anonymous], name: Str) -> Int {
+  if name.char_count() > longest_name { return 0 }
+  (sought, suspicion) = (Names.of(name), Suspicion.reported(Sighting.of(name)))
+  essays.count(essay => essay.has_any(sought, suspicion))
 }
 
 fn black_out(text: [Word], hidden: Names, suspicion: Suspicion, classmates: Names) -> List<Word> {

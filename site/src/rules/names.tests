@@ -1,4 +1,5 @@
 import ./round { Round }
+import ./anonymous
 
 // Each essay is given as (student, text), and they're added in that order.
 fn class_of(essays: [(Str, Str)]) -> Round {
@@ -165,7 +166,8 @@ test "a reported everyday word is cut where it has a capital, or anywhere if it'
     reported = if is_full_name { "Zofia {typed}" } else { typed }
     var round =
       class_of([("Ana", "It is {word}."), ("Ana", "{capital} is."), ("Ana", "Ask {capital} now.")])
-    expect round.count_essays_naming(reported) == if is_typed_with_capital { 2 } else { 3 }
+    expect anonymous.count_naming(round.bodies(), reported)
+      == if is_typed_with_capital { 2 } else { 3 }
     round.hide_name(reported)
     _ = round.add_essay("{capital} is {word}, says {capital}.", "Ana")
     expect texts(round) == [

@@ -446,11 +446,7 @@ pub fn Round.hide_sighted(edit self, sighting: Sighting) {
   @students.add(sighting.name)
 }
 
-pub fn Round.count_essays_naming(self, name: Str) -> Int {
-  if name.char_count() > longest_name { return 0 }
-  (sought, suspicion) = (Names.of(name), Suspicion.reported(Sighting.of(name)))
-  @essays.count(essay => essay.body.has_any(sought, suspicion))
-}
+pub fn Round.bodies(self) -> List<Anonymous> { @essays.map(essay => essay.body) }
 
 pub fn Round.set_known_grade(edit self, essay: Size, grade: Grade?) {
   if (grade else 0) > @scale.top { fail Refusal.off_the_scale }
