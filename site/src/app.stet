@@ -6,6 +6,7 @@ import widgets/shortcuts
 import widgets/toasts
 import ./judging
 import ./navigation { Screen }
+import ./opened
 import ./parts/choose_file { ChooseFile }
 import ./rounds
 import ./saved
@@ -13,6 +14,7 @@ import ./screens/compare { Compare }
 import ./screens/details { Details }
 import ./screens/disputes { Disputes }
 import ./screens/essays { Essays }
+import ./screens/pack { OpenPack, PackScreen }
 import ./screens/results { Results }
 import ./screens/welcome { Welcome }
 
@@ -22,8 +24,10 @@ view Page() {
   var listener = shortcuts.Listener()
 
   fn press(key: KeyEvent) {
-    if navigation.screen != :compare or key.repeat { return }
-    if @listener.press(key, judging.commands) is some(choice) { judging.decide(choice) }
+    is_in_pack = opened.on_screen is not none
+    if key.repeat or not (is_in_pack or navigation.screen == :compare) { return }
+    choice = @listener.press(key, judging.commands) else return
+    if is_in_pack { opened.decide(choice) } else { judging.decide(choice) }
   }
 
   <div id="top" class="shell" on.keydown={press(event)}>
@@ -37,6 +41,10 @@ view Page() {
     <main class="flow" key={saved.round.seed}>
       <Notices/>
       match navigation.screen {
+        none if opened.on_screen is some(marking) => <PackScreen
+          marking={marking}
+          key={marking.pack.id}
+        />
         none => <Welcome/>
         some(:essays) => <Essays/>
         some(:compare) => <Compare/>
@@ -53,6 +61,9 @@ view Page() {
 view Notices() {
   if saved.is_unreadable {
     <p class="alert danger">"The round that this browser had saved can’t be read."</p>
+  }
+  if opened.is_unreadable {
+    <p class="alert danger">"The packs that this browser had saved can’t be read."</p>
   }
   if saved.round.is_sample and navigation.screen is some(:essays | :grades) {
     <p class="alert primary">
@@ -82,6 +93,7 @@ view Navigation() {
 
 view RoundMenu() {
   var is_choosing_file = false
+  var is_choosing_pack = false
   var chosen: File? = none
 
   // A question that the file field's own handler asked would be dismissed when that field goes.
@@ -96,9 +108,11 @@ view RoundMenu() {
     view label() { "Round" <Icon name={icons.chevron_down}/> }
     <menus.MenuItem on.click={rounds.save_to_file()}>"Save to a file"</menus.MenuItem>
     <menus.MenuItem on.click={@is_choosing_file = true}>"Open a saved round"</menus.MenuItem>
+    <menus.MenuItem on.click={@is_choosing_pack = true}>"Open a pack"</menus.MenuItem>
     <menus.MenuItem on.click={rounds.open_sample()}>"Open the sample class"</menus.MenuItem>
     <menus.MenuItem on.click={rounds.start_new()}>"Start a new round"</menus.MenuItem>
   </menus.Menu>
+  if @is_choosing_pack { <OpenPack on.close={@is_choosing_pack = false}/> }
   if @is_choosing_file {
     <ChooseFile
       title="Open a saved round"

@@ -17,7 +17,7 @@ pub var latest: Decision? = none
 
 // For a moment after the screen changes, presses are ignored. Otherwise a double click would judge
 // a pair that nobody has read.
-action settle() {
+pub action settle() {
   restart if running
 
   Window.scroll_to("top")

@@ -1,6 +1,6 @@
 // Steps that the page tests share.
 import json
-import test_tabs { BrowserTab, css, open_tab, wait }
+import test_tabs { BrowserTab, css, open_tab, role, wait }
 import ./rules/round { Round }
 
 pub fn open_on(round: Round, screen: Str) -> BrowserTab {
@@ -32,6 +32,20 @@ pub fn open_file(tab: BrowserTab, text: Str) {
   tab.add_file("round.json", "application/json", text.bytes)
   tab.drop_files(css(".drop-zone"), ["round.json"])
 }
+
+// Gives the file to the dialog that's open.
+pub fn give_file(tab: BrowserTab, name: Str, text: Str) {
+  tab.add_file(name, "application/json", text.bytes)
+  tab.type(css("input[type=file]"), name)
+}
+
+pub fn open_pack(tab: BrowserTab, file: Str) {
+  tab.click("Round")
+  tab.click(role(:menuitem, "Open a pack"))
+  give_file(tab, "pack.json", file)
+}
+
+pub fn on_show(tab: BrowserTab) -> List<Text> { tab.texts(css("article .writing")) }
 
 pub fn last_download(tab: BrowserTab) -> Text {
   tab.downloads().last()?.text() else panic("nothing was downloaded")

@@ -1,7 +1,7 @@
 import json
 import test_tabs { BrowserTab, css, open_tab, wait }
 import ../rules/helpers { round_of, small_class, with_picks }
-import ../steps { open_on, saved_round, take_step }
+import ../steps { on_show, open_on, saved_round, take_step }
 
 with test_tabs
 
@@ -10,8 +10,6 @@ fn in_a_turn() -> BrowserTab {
   take_step(tab, "Start Ines’s turn")
   tab
 }
-
-fn on_show(tab: BrowserTab) -> List<Text> { tab.texts(css("article .writing")) }
 
 fn winners(tab: BrowserTab) -> List<Text> {
   kept = saved_round(tab)

@@ -9,8 +9,11 @@
 .pitch { display: grid; gap: 1.25rem }
 h1 { font-size: clamp(2.4rem, 5vw, 4rem); line-height: 1.05 }
 h1 em { color: var(--estimate); white-space: nowrap }
-.pitch p { max-width: 32rem; font-size: 1.15rem; line-height: 1.55 }
-.pitch :is(button, .button) { height: 3rem; padding-inline: 1.25rem; font-size: 1rem }
+.pitch > p { max-width: 32rem; font-size: 1.15rem; line-height: 1.55 }
+.pitch > .row :is(button, .button) { height: 3rem; padding-inline: 1.25rem; font-size: 1rem }
+
+.packs { display: grid; gap: 0.6rem; padding-top: 1.25rem; border-top: 1px solid var(--border); overflow-wrap: anywhere }
+.packs p { max-width: 32rem }
 
 .illustration { --writing-size: clamp(0.9rem, 1.5vw, 1.1rem); display: grid; grid-template-columns: 1fr 1fr; gap: 0 1rem }
 .weaker, .stronger { padding-bottom: 2.5rem; border-radius: 0.25rem }

@@ -1,5 +1,6 @@
 // The first screen, which says what the page is for.
 import icons { Icon }
+import ../opened
 import ../parts/plot { Axis, Plot }
 import ../parts/writing { Writing }
 import ../rounds
@@ -8,6 +9,7 @@ import ../rules/grades { Estimate }
 import ../rules/model { Belief }
 import ../rules/names { Names }
 import ../saved
+import ./pack { OpenPack }
 
 const weaker = Anonymous.of(
   "My name is Pavel. I like car. My father have car, is red and very fast. Bus is no good. Many people and I wait long time.",
@@ -45,7 +47,8 @@ pub view Welcome() {
         }
         <button on.click={rounds.start_new()}>"Start with your own essays"</button>
       </div>
-      <small class="muted">"There’s no account, and nothing leaves this browser."</small>
+      <small class="muted">"There’s no account, and nothing leaves this browser unless you send a file."</small>
+      <Packs/>
     </div>
     <Illustration/>
   </div>
@@ -67,6 +70,27 @@ pub view Welcome() {
       </p>
     </li>
   </ol>
+}
+
+view Packs() {
+  var is_choosing = false
+
+  <div class="packs">
+    <h2>"Marking on your own device?"</h2>
+    <p class="muted">
+      "Tutors can all mark at once. Whoever has the round deals each a pack, which is a file of "
+      "pairs. Open yours here, hand it in, and send back the file of answers."
+    </p>
+    <div class="row">
+      <button on.click={@is_choosing = true}><Icon name={icons.package_open}/>"Open a pack"</button>
+      for marking in opened.unfinished key marking.pack.id {
+        <a href="?pack={marking.pack.id}">
+          "Go on with {marking.pack.tutor}’s pack ({marking.choices.size} of {marking.pack.pairs.size} done)"
+        </a>
+      }
+    </div>
+  </div>
+  if @is_choosing { <OpenPack on.close={@is_choosing = false}/> }
 }
 
 view Illustration() {
