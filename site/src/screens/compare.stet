@@ -6,17 +6,27 @@ import ../judging
 import ../rules/round { Refusal }
 import ../rules/turns
 import ../saved
+import ./bring_in { BringIn }
 import ./deal { DealPack }
 import ./desk { Correction, Turn }
 
 pub view Compare() {
-  match saved.round.desk {
-    some(on_show) => <Turn desk={on_show}/>
-    none => <Lobby/>
+  var is_bringing_in = false
+
+  if saved.round.desk is some(on_show) {
+    <Turn desk={on_show}/>
+    <div class="row"><BringInButton class="ghost small end" on.click={@is_bringing_in = true}/></div>
+  } else {
+    <Lobby on.bring_in={@is_bringing_in = true}/>
   }
+  if @is_bringing_in { <BringIn on.close={@is_bringing_in = false}/> }
 }
 
-view Lobby() {
+view BringInButton(...button) {
+  <button ...><Icon name={icons.inbox}/>"Bring in picks"</button>
+}
+
+view Lobby(on.bring_in) {
   live up_next = turns.next_tutor(saved.round)
 
   <header>
@@ -26,6 +36,7 @@ view Lobby() {
         "A turn is {turns.pairs_in_a_turn} pairs. Read both essays, and go with your first impression."
       </p>
     </hgroup>
+    <BringInButton on.click={on.bring_in()}/>
   </header>
   <Obstacle is_anyone_next={@up_next is not none}/>
   <ul class="tutors" tabindex="-1">
