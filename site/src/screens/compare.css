@@ -11,6 +11,7 @@
 .tutors .panel { justify-items: center; text-align: center; overflow-wrap: anywhere }
 .tutors .next { outline: 2px solid var(--estimate); outline-offset: -1px }
 .tutors p { margin-bottom: 0.5rem; font-size: 0.85rem }
+.tutors strong { white-space: nowrap }
 .face { width: 4rem; height: 4rem; font-size: 1.5rem }
 .tutors .badge { position: absolute; inset: 0.7rem auto auto 0.7rem }
 .remove { position: absolute; inset: 0.4rem 0.4rem auto auto }

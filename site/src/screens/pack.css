@@ -13,5 +13,5 @@ progress { width: 9rem; accent-color: var(--estimate) }
 .ending :global(.correction) { justify-content: center }
 
 @media (width < 48rem) {
-  progress { flex: 1; width: 3rem }
+  progress { flex: 1 1 5rem; width: 5rem }
 }

@@ -13,7 +13,7 @@ h1 em { color: var(--estimate); white-space: nowrap }
 .pitch > .row :is(button, .button) { height: 3rem; padding-inline: 1.25rem; font-size: 1rem }
 
 .packs { display: grid; gap: 0.6rem; padding-top: 1.25rem; border-top: 1px solid var(--border); overflow-wrap: anywhere }
-.packs p { max-width: 32rem }
+.packs :is(p, small) { max-width: 32rem }
 
 .illustration { --writing-size: clamp(0.9rem, 1.5vw, 1.1rem); display: grid; grid-template-columns: 1fr 1fr; gap: 0 1rem }
 .weaker, .stronger { padding-bottom: 2.5rem; border-radius: 0.25rem }

@@ -89,6 +89,10 @@ view Packs() {
         </a>
       }
     </div>
+    <small class="muted">
+      "Keep to one browser, since another can’t know how far you’ve got. A name that’s cut from the "
+      "round stays in packs that are already out, and a lost pack’s pairs stay passes."
+    </small>
   </div>
   if @is_choosing { <OpenPack on.close={@is_choosing = false}/> }
 }
