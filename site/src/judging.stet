@@ -41,7 +41,8 @@ pub fn forget_latest() { @latest = none }
 pub fn decide(choice: Choice) {
   if settle.running { return }
   showing = saved.round.desk?.showing else return
-  is_taken = saved.change(round => turns.answer(edit round, showing, turns.answer_for(showing, choice)))
+  is_taken =
+    saved.change(round => turns.answer(edit round, showing, turns.answer_for(showing, choice)))
   @latest = if is_taken { Decision { showing, choice } } else { none }
   settle()
 }

@@ -13,8 +13,11 @@ pub table Screen | title: Str {
 pub live screen = Screen.from_name(router.query("screen") else "")
 
 // The pack that's being marked.
-pub live pack =
-  if @screen is none { PackId.of((router.query("pack") else "").to_int() else -1) } else { none }
+pub live pack = if @screen is none {
+  PackId.of((router.query("pack") else "").to_int() else -1)
+} else {
+  none
+}
 
 // The essay whose details are open over the screen.
 pub live essay = Size.of((router.query("essay") else "").to_int() else -1)

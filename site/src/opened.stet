@@ -24,7 +24,10 @@ pub action open_file(file: File) {
 
   found = page_files.read(await Files.read_text(file) else "")
   some(:pack(pack)) = found else {
-    toasts.show(found?.where_it_belongs() else "That file is damaged, or isn’t a pack.", kind: :error)
+    toasts.show(
+      found?.where_it_belongs() else "That file is damaged, or isn’t a pack.",
+      kind: :error,
+    )
     return
   }
 
@@ -67,5 +70,7 @@ fn may_end() -> Bool {
 }
 
 pub fn download_answers(ended: Marking) {
-  Files.download(File([page_files.of_answers(ended.answers())], "answers-from-{ended.pack.tutor}.json"))
+  Files.download(
+    File([page_files.of_answers(ended.answers())], "answers-from-{ended.pack.tutor}.json")
+  )
 }

@@ -34,7 +34,10 @@ pub fn save_to_file() {
 pub fn open_file(file: File) {
   found = page_files.read(await Files.read_text(file) else "")
   some(:round(opened)) = found else {
-    toasts.show(found?.where_it_belongs() else "That file isn’t a round that this page saved.", kind: :error)
+    toasts.show(
+      found?.where_it_belongs() else "That file isn’t a round that this page saved.",
+      kind: :error,
+    )
     return
   }
 

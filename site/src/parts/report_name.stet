@@ -16,7 +16,9 @@ pub view ReportNameIn(essays: [Anonymous], on.report: Text) {
   <button class="ghost small end" on.click={@is_open = true}>
     <Icon name={icons.eye_off}/>"I can see a name"
   </button>
-  if @is_open { <Question essays={essays} on.report={on.report(value)} on.close={@is_open = false}/> }
+  if @is_open {
+    <Question essays={essays} on.report={on.report(value)} on.close={@is_open = false}/>
+  }
 }
 
 view Question(essays: [Anonymous], on.report: Text, on.close) {

@@ -84,7 +84,8 @@ pub fn stronger_of(left: Str, right: Str) -> Choice {
 }
 
 pub fn marked_in_order(pack: Pack) -> Answers {
-  choices = pack.pairs.map(((left, right)) => stronger_of(pack.essays[left].text, pack.essays[right].text))
+  choices =
+    pack.pairs.map(((left, right)) => stronger_of(pack.essays[left].text, pack.essays[right].text))
   Answers { pack: pack.id, choices }
 }
 

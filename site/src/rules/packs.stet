@@ -2,8 +2,8 @@
 import json { Json }
 import ./anonymous { Anonymous }
 import ./names { Sighting }
-import ./pairs { Choice, PackId, Pair, Showing }
-import ./round { Round }
+import ./pairs { Answer, Choice, PackId, Pair, Showing }
+import ./round { Dealt, Round }
 import ./turns
 
 pub const most_pairs = 100
@@ -49,15 +49,69 @@ pub fn deal(edit round: Round, tutor: Size, size: PackSize, id: PackId) -> Pack?
   claim round.essays == (old round).essays and round.desk == (old round).desk
   claim every earlier, given in (old round).answers { round.answers.get(earlier) == given }
 
+  claim if result is some(pack) {
+    round.packs.get(id) is some(dealt)
+      and pack.id == id
+      and dealt.tutor == tutor
+      and not dealt.is_in
+      and is_dealt_fairly(dealt, size, old round, round)
+      and shows(pack, dealt, round)
+  }
+
   chosen = turns.next_pairs(round, tutor, size)
   if chosen.is_empty() { return none }
   round.send_out(id, tutor, chosen)
   pack_up(round, id, tutor, chosen.map(pair => turns.sides(Showing { tutor, pair })))
 }
 
+// Its pairs were new to the tutor and are now passes, and no other has been used up. It's short
+// only if none is left.
+spec fn is_dealt_fairly(dealt: Dealt, size: Size, before: Round, after: Round) -> Bool {
+  before.are_new_to(dealt.tutor, dealt.pairs)
+    and (every pair in dealt.pairs { turns.is_on_offer(before, dealt.tutor, pair) })
+    and (every showing: Showing {
+      after.answers.get(showing)
+        == if dealt.has(showing) { some(Answer.passed) } else { before.answers.get(showing) }
+    })
+    and dealt.pairs.size <= size
+    and (dealt.pairs.size == size
+      or every pair: Pair { not turns.is_on_offer(after, dealt.tutor, pair) })
+}
+
+// The pack has the pairs that the round remembers, each essay on its side, and no other essay.
+spec fn shows(pack: Pack, dealt: Dealt, round: Round) -> Bool {
+  pack.pairs.size == dealt.pairs.size
+    and (every at, pair in dealt.pairs {
+      (left, right) = turns.sides(Showing { tutor: dealt.tutor, pair })
+      pack.essays.get(pack.pairs[at].0) == round.essays.get(left)?.body
+        and pack.essays.get(pack.pairs[at].1) == round.essays.get(right)?.body
+    })
+    and every place in 0..pack.essays.size {
+      any shown in pack.pairs { shown.0 == place or shown.1 == place }
+    }
+}
+
 fn pack_up(round: Round, id: PackId, tutor: Size, sides: [(Size, Size)]) -> Pack {
+  claim result.id == id and result.pairs.size == sides.size
+  claim every at, side in sides {
+    result.essays.get(result.pairs[at].0) == round.essays.get(side.0)?.body
+      and result.essays.get(result.pairs[at].1) == round.essays.get(side.1)?.body
+  }
+
+  claim every place in 0..result.essays.size {
+    any shown in result.pairs { shown.0 == place or shown.1 == place }
+  }
+
   var places = List<Size>(), pairs = List<(Size, Size)>()
-  for (left, right) in sides {
+  for done, (left, right) in sides {
+    invariant pairs.size == done and every at, shown in pairs {
+      places.get(shown.0) == sides[at].0 and places.get(shown.1) == sides[at].1
+    }
+
+    invariant every place in 0..places.size {
+      any shown in pairs { shown.0 == place or shown.1 == place }
+    }
+
     pairs.push((find_or_add(edit places, left), find_or_add(edit places, right)))
   }
 
@@ -79,6 +133,30 @@ pub fn bring_in(edit round: Round, answers: Answers) -> Receipt {
       and answers.choices.size <= out.pairs.size)
   claim if succeeds { round.packs.get(answers.pack)?.is_in == true }
 
+  // The pack's pairs get the tutor's choices, and every other answer stays as it was.
+  claim if succeeds and (old round).packs.get(answers.pack) is some(out) {
+    (every at, pair in out.pairs {
+      showing = Showing { tutor: out.tutor, pair }
+      round.answers.get(showing) is some(given)
+        and turns.means(given, showing, answers.choices.get(at) else :pass)
+    })
+      and every other: Showing {
+        out.has(other) or round.answers.get(other) == (old round).answers.get(other)
+      }
+  }
+
+  // What changed while it was out stands, and so does a turn that's under way.
+  claim round.tutors == (old round).tutors and round.desk == (old round).desk
+  claim round.essays.size == (old round).essays.size and every place, was in (old round).essays {
+    now = round.essays[place]
+    now.known_grade == was.known_grade and now.is_set_aside == was.is_set_aside
+  }
+
+  claim if answers.sightings.is_empty() { round.essays == (old round).essays }
+  claim if succeeds {
+    every sighting in answers.sightings { round.is_rid_of(sighting) }
+  }
+
   dealt = round.packs.get(answers.pack) else fail Rejection.not_dealt
   if dealt.is_in { fail Rejection.already_in }
   if answers.choices.size > dealt.pairs.size { fail Rejection.damaged }
@@ -91,6 +169,11 @@ pub fn bring_in(edit round: Round, answers: Answers) -> Receipt {
   picks = answers.count_picks()
   receipt = Receipt { tutor: round.tutors[dealt.tutor].name, picks, passes: given.size - picks }
   round.take_in(answers.pack, given)
-  for sighting in answers.sightings { round.hide_sighted(sighting) }
+  for done, sighting in answers.sightings {
+    invariant every cut in answers.sightings[..done] { round.is_rid_of(cut) }
+
+    round.hide_sighted(sighting)
+  }
+
   receipt
 }

@@ -24,6 +24,9 @@ pub data Desk { showing: Showing, number: Int }
 
 // What a round remembers of a pack. The pairs are in the order that the tutor gets them.
 pub data Dealt { tutor: Size, pairs: List<Pair>, is_in: Bool = false }
+  where every later in 0..pairs.size {
+    every earlier in 0..later { pairs[earlier] != pairs[later] }
+  }
 
 pub table Refusal | message: Str {
   no_text         | "Paste the essay’s text first."
@@ -227,6 +230,15 @@ pub fn Round.take_in(edit self, id: PackId, given: [Answer]) {
   proved require @packs.get(id) is some(out) and not out.is_in and given.size == out.pairs.size
   claim @packs.get(id)?.is_in == true
   claim identical(self, Round { ..old self, answers: @answers, packs: @packs })
+
+  claim if old @packs.get(id) is some(out) {
+    (every at, pair in out.pairs {
+      @answers.get(Showing { tutor: out.tutor, pair }) == given[at]
+    })
+      and every other: Showing {
+        out.has(other) or @answers.get(other) == old @answers.get(other)
+      }
+  }
 
   edit pack = @packs.get(id) else panic("it's out")
   for at, pair in pack.pairs { @answers[Showing { tutor: pack.tutor, pair }] = given[at] }
@@ -436,6 +448,12 @@ pub fn Round.hide_name(edit self, name: Str) {
 
   if name.char_count() > longest_name { fail Refusal.long_name }
   @hide_sighted(Sighting.of(name))
+}
+
+// The name has gone from the essays so far, and will be looked for in later ones.
+pub spec fn Round.is_rid_of(self, sighting: Sighting) -> Bool {
+  (every essay in @essays { essay.body.is_free_of(sighting.name, :reported(sighting)) })
+    and every folded: Text { @students.has(folded) or not sighting.name.has(folded) }
 }
 
 pub fn Round.hide_sighted(edit self, sighting: Sighting) {

@@ -105,6 +105,14 @@ pub fn next_pairs(round: Round, tutor: Size, count: Size) -> List<Pair> {
   var packer = Packer.of(round, tutor)
   var on_offer = pairs_on_offer(round, tutor), chosen = List<Pair>()
   while chosen.size < count {
+    invariant chosen.size <= count and round.are_new_to(tutor, chosen)
+    invariant every pair in chosen { is_on_offer(round, tutor, pair) }
+    invariant every pair: Pair {
+      on_offer.has(pair)
+        == (is_on_offer(round, tutor, pair)
+          and every dealt in chosen { not round.pairs_read_alike(dealt, pair) })
+    }
+
     best = on_offer.max_by(pair => packer.rank(pair)) else break
     (first, second) = (originals[best.first], originals[best.second])
     on_offer.retain(pair => {
@@ -205,7 +213,19 @@ pub fn sides(showing: Showing) -> (Size, Size) {
   if is_swapped { (second, first) } else { (first, second) }
 }
 
+// The answer gives the win to the essay on the side that was chosen.
+pub spec fn means(given: Answer, showing: Showing, choice: Choice) -> Bool {
+  (left, right) = sides(showing)
+  match choice {
+    :left => showing.pick(given) == Pick { tutor: showing.tutor, winner: left, loser: right }
+    :right => showing.pick(given) == Pick { tutor: showing.tutor, winner: right, loser: left }
+    :pass => given == :passed
+  }
+}
+
 pub fn answer_for(showing: Showing, choice: Choice) -> Answer {
+  claim means(result, showing, choice)
+
   (left, right) = sides(showing)
   winner = match choice {
     :left => left

@@ -15,16 +15,16 @@ pub view Compare() {
 
   if saved.round.desk is some(on_show) {
     <Turn desk={on_show}/>
-    <div class="row"><BringInButton class="ghost small end" on.click={@is_bringing_in = true}/></div>
+    <div class="row">
+      <BringInButton class="ghost small end" on.click={@is_bringing_in = true}/>
+    </div>
   } else {
     <Lobby on.bring_in={@is_bringing_in = true}/>
   }
   if @is_bringing_in { <BringIn on.close={@is_bringing_in = false}/> }
 }
 
-view BringInButton(...button) {
-  <button ...><Icon name={icons.inbox}/>"Bring in picks"</button>
-}
+view BringInButton(...button) {<button ...><Icon name={icons.inbox}/>"Bring in picks"</button>}
 
 view Lobby(on.bring_in) {
   live up_next = turns.next_tutor(saved.round)

@@ -20,7 +20,11 @@ pub view Turn(desk: Desk) {
       <button class="ghost" on.click={judging.end_turn()}>"Pass and end turn"</button>
     </Heading>
     <Task task={saved.round.task}/>
-    <Sheets left={saved.round.essays[@sides.0].body} right={saved.round.essays[@sides.1].body} key={desk.showing}/>
+    <Sheets
+      left={saved.round.essays[@sides.0].body}
+      right={saved.round.essays[@sides.1].body}
+      key={desk.showing}
+    />
     <Choices on.choose={judging.decide(value)}/>
     <div class="row"><Correction/><ReportName/></div>
   </div>

@@ -47,7 +47,9 @@ pub view Welcome() {
         }
         <button on.click={rounds.start_new()}>"Start with your own essays"</button>
       </div>
-      <small class="muted">"There’s no account, and nothing leaves this browser unless you send a file."</small>
+      <small class="muted">
+        "There’s no account, and nothing leaves this browser unless you send a file."
+      </small>
       <Packs/>
     </div>
     <Illustration/>
