@@ -1,4 +1,6 @@
 import ./helpers { deal_to, ines, marked_in_order, transport_class }
+import ./report { Report }
+import ./standings
 
 fn a_pack() -> Pack {
   var round = transport_class()
@@ -29,4 +31,36 @@ test "a file that's cut short, or has a character changed, is never read as some
 test "answers with a pick turned round are damaged" {
   text = of_answers(Answers { pack: 1, choices: [:left] })
   expect read(text.replace("left", "right")) is none
+}
+
+// The page wrote this before it had packs.
+const earlier_round = `{"task":"","is_sample":false,"scale":"cefr","seed":7,"essays":[`
+  + `{"body":{"text":"Cars are bad."},"fingerprint":3927930451,"known_grade":2,"is_set_aside":false},`
+  + `{"body":{"text":"Buses are slow."},"fingerprint":3002902336,"is_set_aside":false}],`
+  + `"tutors":[{"name":"Ines","has_left":false}],`
+  + `"answers":[[{"tutor":0,"pair":{"first":0,"second":1}},"second"]],"students":{"fingerprints":`
+  + `[69211847,288184921,334815195,1446889765,2515261819,2664680361,3064897313,3548031973]}}`
+
+test "a round that was saved before there were packs opens with the same grades" {
+  some(:round(round)) = read(earlier_round) else panic("it wasn't read as a round")
+  expect standings.spreadsheet(round, Report.of(round))
+    .lines()[1]
+    .starts_with("Indigo Gecko,A2+,A1+ to B2,1,0,")
+}
+
+// A pack may be out while the page is updated, so its check and its sides mustn't change.
+test "files that are already out keep their meaning" {
+  some(:round(saved)) = read(earlier_round) else panic("it wasn't read as a round")
+  var round = saved
+  round.add_tutor("Tom")
+  pack = `{"sent":{"pack":{"id":0,"tutor":"Tom","task":"","essays":[{"text":"Cars are bad."},`
+    + `{"text":"Buses are slow."}],"pairs":[[0,1]]}},"check":3572145991}`
+  expect read(pack) == :pack(deal_to(edit round, 1, 1))
+
+  file = `{"sent":{"answers":{"pack":0,"choices":["left"],"sightings":[{"name":{"fingerprints":`
+    + `[1622628984]},"in_lower_case":{"fingerprints":[1622628984]},"is_one_word":true}]}},`
+    + `"check":392312055}`
+  some(:answers(answers)) = read(file) else panic("they weren't read as answers")
+  _ = packs.bring_in(edit round, answers)
+  expect round.essays[round.picks()[1].winner].body.text == "Cars are █."
 }

@@ -1,7 +1,7 @@
 import random
 import ./disagreement
 import ./grades
-import ./helpers { FewEssays, round_of }
+import ./helpers { FewEssays, judged_class, round_of }
 import ./scale { Grade }
 
 // Plays one turn, and returns what was shown.
@@ -59,6 +59,14 @@ test "essays that read alike once a nickname is cut out count as one for each tu
   round.hide_name("Pip")
   expect play(edit round, 0, _ => :first).is_empty()
   expect play(edit round, 1, _ => :first) == [Pair { first: 1, second: 2 }]
+}
+
+// The hash was taken from the page as it was before it had packs.
+test "a round without packs is dealt the pairs that it always was" {
+  var rng = random.new(1)
+  dealt = judged_class(edit rng, 1.0).answers.keys()
+  order = dealt.map(it => "{it.tutor} {it.pair.first} {it.pair.second}").join(",")
+  expect names.fingerprint(order) == 3_542_697_216
 }
 
 type Step = begin(Bool) | answer(Answer) | walk_away | set_aside(FewEssays, Bool) | leave_and_return
