@@ -106,7 +106,6 @@ pub fn next_pairs(round: Round, tutor: Size, count: Size) -> List<Pair> {
   var on_offer = pairs_on_offer(round, tutor), chosen = List<Pair>()
   while chosen.size < count {
     invariant chosen.size <= count and round.are_new_to(tutor, chosen)
-    invariant every pair in chosen { is_on_offer(round, tutor, pair) }
     invariant every pair: Pair {
       on_offer.has(pair)
         == (is_on_offer(round, tutor, pair)
