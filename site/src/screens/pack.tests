@@ -149,3 +149,8 @@ test "a pack fits a phone" {
     take_step(tab, step)
   }
 }
+
+test "nothing that someone presses or types in a pack makes the page panic" {
+  set_time_limit(120s)
+  in_a_pack(3).run_random_steps(60)
+}
