@@ -19,8 +19,8 @@ It's written in Stet, whose web pages are experimental. It has only been tried i
    comparisons, give it a known grade or set it aside.
 4. **Disputes.** See the essays that divide the tutors, and the pairs that they called both ways.
 
-The **Round** menu saves the round to a file, opens one, or starts again. It asks before it replaces a
-round that has anything in it.
+The **Round** menu saves the round to a file, opens one, opens a pack, or starts again. It asks before
+it replaces a round that has anything in it.
 
 ## Packs
 
@@ -28,10 +28,11 @@ A pack is a file of pairs for one tutor, so that several can mark at once, each 
 
 1. **Deal a pack**, on a tutor's card on Compare, downloads from 1 to 100 pairs, or as many as the
    tutor hasn't seen. They count as seen at once, and as passes until they're brought in. The tutor
-   can still take turns, or be dealt more packs.
+   can still take turns, or be dealt more packs. Dealing doesn't change who's up next.
 2. **Open a pack**, on the first screen or in the Round menu, shows its pairs as a turn does, and
    leaves that browser's own round alone. A reload, or opening the file again, goes on from the same
-   place. **I can see a name** cuts the name from that pack at once.
+   place, and the first screen lists the packs that aren't handed in. **I can see a name** cuts the
+   name from that pack at once.
 3. **Hand in** downloads a file of answers, and ends the pack for good. Pairs that are left stay
    passes. Afterwards the pack shows no essays, and only offers that file again.
 4. **Bring in picks**, on Compare, takes those files, even during a turn, and says what became of
@@ -39,11 +40,20 @@ A pack is a file of pairs for one tutor, so that several can mark at once, each 
    meanwhile stands. It refuses a second file for a pack, a damaged one, and one for a pack that the
    round didn't deal.
 
-A file that's opened in the wrong place is refused, with where it belongs. Packs have these limits:
+A saved round remembers which packs are out and which are in. A file that's opened in the wrong place
+is refused, with where it belongs. Packs have these limits:
 
 - A second browser can't know how far a pack has got, so it starts from the first pair.
 - A name that's cut from the round stays in packs that are already out.
-- A lost pack's pairs stay passes.
+- A lost pack's pairs stay passes, and its tutor's card goes on counting them as out.
+- A pack can only come back to the round that dealt it, or to a copy that was saved afterwards. Two
+  such copies can't be joined, and each takes its own file for the pack.
+- If cutting a name in a pack leaves two essays alike, the pack skips pairs that would repeat its
+  own, which stay passes. It can't know what the tutor has read in turns or in other packs.
+- A file of answers has hashes of a reported name, so whoever holds it could test a guess. A file's
+  checksum notices damage, but not forgery.
+- A browser keeps a pack's essays until it's handed in, in the 5 MB or so that it shares with the
+  round. The page says so if it can't save.
 
 ## The rules that it keeps
 
@@ -61,6 +71,9 @@ and a heading's label, such as "Name:".
 - Proved: beginning a turn, or answering any of its first four pairs, deals a pair unless none is
   left. Neither alters another answer, and no change to a round's essays, tutors, scale or picks
   forgets a pair.
+- Proved: all of the first point holds for a pack's pairs too, among themselves and with every turn
+  and pack before or after. While it's being marked, a pack never goes back, and skips a pair only if
+  that reads like an earlier one of its own, or its essays read alike.
 - Proved: a file of the open round is refused if it lacks a pair that's been dealt, gives one to
   another tutor, or would put one back on show. So is one that lacks an essay or has it under another
   code name, going by the essay's hash. It's taken for the same round if it has the same seed and
@@ -137,6 +150,26 @@ What's been checked:
   The rest of the line is cut, unless it ends as a sentence does or is too long for a name. Then only
   the name at its start is, and a sentence after "Student:" or "Candidate:" is left as dialogue.
 
+**Bringing in a file adds exactly the picks that its tutor made, once.**
+
+- Proved: dealing makes the pack's pairs passes, and changes no other answer and no turn. The pack
+  has as many pairs as were asked for, unless none is left. It has each pair's essays on the sides
+  that the round will take them to be on, and no other essay.
+- Proved: marking records a choice only for the pair on show, and a correction changes only the
+  latest one. Opening a pack again changes nothing, and nor does anything once it's handed in, when
+  it has no essays.
+- Proved: answers are taken exactly when their pack is out and has at least that many pairs. Each
+  pair then goes to the essay on the side that was chosen, or is a pass. No other answer changes, and
+  nor do the tutors, the known grades, what's set aside or the pair on show. Answers that are refused
+  change nothing.
+- Proved: no change to a round forgets a pack or puts one out again, and a file of the open round is
+  refused if it would.
+- Proved: a name that's reported in a pack is cut from it, and from the round once it's in, as fully
+  as any other report. Answers that report no name change no essay.
+- Only tested: writing and reading the files, noticing damage, that a pack's file has nothing else
+  about the round, that a file of answers doesn't spell a name, and the counts that are shown. So is
+  that rounds from before packs open as they did, and that a round without packs deals as it did.
+
 **An essay gets a grade only when comparisons connect it to the graded examples.**
 
 - Proved: each pick counts once, for the essay that was picked. A pass counts for nothing, and nor
@@ -203,13 +236,22 @@ All of this is only tested.
   Examples with wrong grades can raise it.
 - **The next pair** is one that would give an essay its first grade, if there is one. Otherwise close
   rivals are favored, above all where little is known. Two examples are never paired.
+- **A pack's pairs** are chosen likewise, but as if the pairs that are out had been picked. First
+  come essays that no pack would connect, then those that only another pack would, in case it's lost,
+  and then close rivals. Examples get their share, since the class's level rests on them. Turns don't
+  allow for packs that are out, except that the tutor has seen their own.
+- **Fewer, larger packs cost some accuracy,** since they can't follow the picks. The tests play forty
+  classes of 24, with four examples and four tutors who are right 73% of the time over half a band.
+  With three packs of 20 each, at least 90% of grades must be within half a band, and with one of 60
+  each, at least 82%. In longer runs by hand, it was 94% and 90%.
 - **An essay divides the tutors** if one of them picks it much more than another does, by 2.4
   standard errors, allowing for the rivals that each saw. If more than three have judged it, they
   must also differ as a group. In the tests, with three to twenty tutors who share one taste, that
   happens by chance to under 5% of essays.
 
 With 200 essays and 2,000 picks, a pick took about a quarter of a second in Chromium, when measured
-by hand.
+by hand. With that many essays of 300 words, dealing a pack of 100 took under two seconds, and
+bringing it in took one.
 
 ## Working on it
 
