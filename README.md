@@ -72,8 +72,8 @@ and a heading's label, such as "Name:".
   left. Neither alters another answer, and no change to a round's essays, tutors, scale or picks
   forgets a pair.
 - Proved: all of the first point holds for a pack's pairs too, among themselves and with every turn
-  and pack before or after. While it's being marked, a pack never goes back, and skips a pair only if
-  that reads like an earlier one of its own, or its essays read alike.
+  and pack before or after. While it's being marked, a pack never shows a pair that's been answered.
+  It skips just those that read like an earlier one of its own, or whose two essays read alike.
 - Proved: a file of the open round is refused if it lacks a pair that's been dealt, gives one to
   another tutor, or would put one back on show. So is one that lacks an essay or has it under another
   code name, going by the essay's hash. It's taken for the same round if it has the same seed and
