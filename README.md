@@ -16,11 +16,30 @@ It's written in Stet, whose web pages are experimental. It has only been tried i
 2. **Compare.** Add the tutors. Each in turn picks the stronger essay of five pairs, by the buttons
    or by ← and →. P passes. The latest pick can be changed or taken back.
 3. **Grades.** Read each essay's grade and likely range, or download them. Open an essay to see its
-   comparisons, give it a known grade or set it aside.
+   comparisons, comment on it, give it a known grade or set it aside.
 4. **Disputes.** See the essays that divide the tutors, and the pairs that they called both ways.
 
 The **Round** menu saves the round to a file, opens one, opens a pack, or starts again. It asks before
 it replaces a round that has anything in it.
+
+## Comments
+
+Any essay can carry one comment, even a graded example or one that's set aside. Open the essay, type
+in **Comment** and press **Save comment**. That replaces the earlier comment, and saving a blank one
+removes it. Closing the essay without saving changes nothing.
+
+- A comment is one line in any language, of up to 300 characters once the spaces at its ends are
+  dropped. A letter with its accents counts as one, and so does an emoji. A longer comment is refused,
+  and the earlier one stays.
+- It shows in the opened essay, on its card on Essays and in its row on Grades, and it's the
+  spreadsheet's last column. A turn doesn't show it and a pack doesn't hold it, so it can't sway a pick.
+- It's kept as it was typed, except that **students' names are cut out**, since every tutor can read
+  it. "Pablo argues well" is saved as "█ argues well". The rules for that are below.
+- Comments last through a reload, and are in a saved round's file. Opening a file brings that file's
+  comments, even if they're older. A round that was saved before there were comments has none.
+- In the spreadsheet, a ' goes before a comment that would be run as a formula or changed as a number,
+  such as "=B2" or "3-4". If a comment goes beyond ASCII, the file begins with a byte-order mark, which
+  Excel needs to read it.
 
 ## Packs
 
@@ -103,6 +122,9 @@ counts as a classmate's in later essays. These rules say what's cut:
    has one, or is in a run that's cut. Typed in lower case, it's cut from them in any case.
 6. One Chinese character of a name is cut alone only from that student's essay, or from the essays so
    far if it's reported alone. Elsewhere it takes two or more of the name's characters in a row.
+7. A comment is cut as a classmate's essay is, when it's saved and whenever a name is typed or
+   reported later. It isn't searched for headings or e-mail addresses, so "Candidate: weak" and
+   "@Ines" stay.
 
 No rule can always guess right, and these have limits:
 
@@ -117,6 +139,8 @@ No rule can always guess right, and these have limits:
   tick on trust, and doesn't ask again if that example is later made a practice essay.
 - Essays in a saved round aren't cut again when it's opened, so one that was cut by older rules may
   still show a name until that's reported.
+- The page doesn't know whose essay a comment is on, so "Rose argues well" stays even on Rose's own.
+  Reporting the name cuts it, but an earlier file can bring that comment back.
 - The task isn't searched for names, and a code name may match a student's by chance.
 - To find a name in later essays, it keeps a hash of each word, tied to no essay. It also keeps one of
   each essay as it was pasted. Whoever holds the saved file is trusted, since they could test a guess
