@@ -1,4 +1,4 @@
-// The text of an essay, with its names cut out. It's the only form in which an essay is kept.
+// The text of an essay or a comment, with its names cut out. It's the only form in which one is kept.
 import json { Json }
 import unicode
 import ./headings
@@ -21,6 +21,13 @@ pub fn Anonymous.of(pasted: Str, writer: Names, classmates: Names) -> Anonymous 
   var essay = Anonymous { text: without_headings_or_addresses(pasted) }
   essay.hide(writer, :writer, classmates)
   essay
+}
+
+// A tutor's words about an essay. They have no heading to look for, and no student wrote them.
+pub fn Anonymous.of_comment(line: Str, students: Names) -> Anonymous {
+  var comment = Anonymous { text: line }
+  comment.hide(students, :classmate)
+  comment
 }
 
 // Any `classmates` are hidden too, with less suspicion.

@@ -59,6 +59,11 @@ pub fn small_class() -> Round {
 pub const ines = 0
 pub const tom = 1
 
+// The places of some of the transport class's essays.
+pub const cars = 0
+pub const buses = 3
+pub const bikes = 4
+
 // Cars (A2) and Trains (B2) are examples. Ines and Tom each have nine pairs unseen.
 pub fn transport_class() -> Round {
   var round = Round(:cefr, 0)

@@ -10,11 +10,14 @@ import ./pairs { Answer, PackId, Pair, Pick, Showing }
 import ./scale { Grade, Scale }
 import ./words
 
+pub const longest_comment = 300
+
 pub data Essay {
   body: Anonymous,
   fingerprint: u32,  // This is of the text as it was pasted, to notice if it's pasted again.
   known_grade: Grade? = none,  // A graded example has one.
   is_set_aside: Bool = false,
+  comment: Anonymous? = none,
 }
 
 pub data Tutor { name: Text, has_left: Bool = false }
@@ -38,6 +41,7 @@ pub table Refusal | message: Str {
   same_tutor      | "There’s already a tutor with that name."
   off_the_scale   | "That grade isn’t on this round’s scale."
   scale_in_use    | "The scale can’t change once an example has a grade on it."
+  long_comment    | "That’s too long. A comment can have up to {longest_comment} characters."
 }
 
 pub type Round {
@@ -99,6 +103,13 @@ pub Dealt is Json
 pub Round is Json
 
 pub fn Essay.is_example(self) -> Bool { @known_grade is not none }
+
+pub fn Essay.comment_text(self) -> Text { @comment?.text else "" }
+
+fn Essay.hide(edit self, name: Names, suspicion: Suspicion) {
+  @body.hide(name, suspicion)
+  if edit @comment is some(comment) { comment.hide(name, suspicion) }
+}
 
 fn Tutor.is_called(self, name: Str) -> Bool { unicode.name_key(@name) == unicode.name_key(name) }
 
@@ -431,7 +442,7 @@ pub fn Round.add_essay(
   if @essays.any(essay => essay.fingerprint == fingerprint) { fail Refusal.same_essay }
   if @essays.any(essay => essay.body.wording() == wording) { fail Refusal.same_essay }
 
-  for edit essay in @essays { essay.body.hide(writer, :classmate) }
+  for edit essay in @essays { essay.hide(writer, :classmate) }
   @students.add(writer)
   @essays.push(Essay { body, fingerprint, known_grade })
   @essays.size - 1
@@ -439,7 +450,7 @@ pub fn Round.add_essay(
 
 fn letters_of(text: Str) -> Text { words.split(text).map(word => word.folded).join("") }
 
-// Cuts a name that got through, such as a nickname, out of every essay.
+// Cuts a name that got through, such as a nickname, out of every essay and comment.
 pub fn Round.hide_name(edit self, name: Str) {
   claim succeeds == (name.char_count() <= longest_name)
   claim if succeeds {
@@ -460,7 +471,7 @@ pub fn Round.hide_sighted(edit self, sighting: Sighting) {
   claim has_cut_out(sighting.name, :reported(sighting), old self, self)
 
   suspicion = Suspicion.reported(sighting)
-  for edit essay in @essays { essay.body.hide(sighting.name, suspicion) }
+  for edit essay in @essays { essay.hide(sighting.name, suspicion) }
   @students.add(sighting.name)
 }
 
@@ -469,6 +480,25 @@ pub fn Round.bodies(self) -> List<Anonymous> { @essays.map(essay => essay.body) 
 pub fn Round.set_known_grade(edit self, essay: Size, grade: Grade?) {
   if (grade else 0) > @scale.top { fail Refusal.off_the_scale }
   @essays[essay].known_grade = grade
+}
+
+// Replaces the essay's comment, or removes it if this one is blank. Tutors read comments, so the
+// students' names are cut out.
+pub fn Round.set_comment(edit self, essay: Size, typed: Str) {
+  line = as_one_line(typed)
+  if unicode.grapheme_count(line) > longest_comment { fail Refusal.long_comment }
+  @essays[essay].comment = if line.is_empty() {
+    none
+  } else {
+    Anonymous.of_comment(line, @students)
+  }
+}
+
+// Pasted text may still have a line break that the field didn't take out.
+fn as_one_line(typed: Str) -> Text {
+  unicode
+    .split_where(unicode.trim(typed), c => c is '\n'..='\r' | '\u{85}' | '\u{2028}' | '\u{2029}')
+    .join(" ")
 }
 
 // An essay is never deleted, or pasting it again would bring back pairs that tutors have seen.
