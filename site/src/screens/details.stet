@@ -11,6 +11,7 @@ import ../rules/round { Essay }
 import ../rules/scale { Grade, Scale }
 import ../rules/standings
 import ../saved
+import ./comment_form { CommentForm }
 
 pub view Details(place: Size) {
   essay = saved.round.essays.get(place) else return
@@ -38,6 +39,7 @@ pub view Details(place: Size) {
       <Writing body={essay.body}/>
       <div class="row"><ReportName/></div>
     </div>
+    <CommentForm place={place} comment={essay.comment_text()} key={essay.fingerprint}/>
     <Meetings place={place}/>
     <Changes place={place} essay={essay}/>
   </dialog.Sheet>

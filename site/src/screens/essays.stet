@@ -1,5 +1,6 @@
 // The screen where a round is set up: its task, its scale and its essays.
 import ../navigation { EssayLink }
+import ../parts/comment { Comment }
 import ../parts/writing { Writing }
 import ../rules/round { Essay }
 import ../rules/scale { Scale }
@@ -72,5 +73,6 @@ view Card(place: Size, essay: Essay) {
       }
     </div>
     <div class="excerpt" aria-hidden="true"><Writing body={essay.body}/></div>
+    <Comment text={essay.comment_text()}/>
   </li>
 }
