@@ -94,6 +94,21 @@ pub fn marked_in_order(pack: Pack) -> Answers {
   Answers { pack: pack.id, choices }
 }
 
+// Each tutor of the transport class picks all nine pairs, in two turns.
+pub fn marked(take round: Round) -> Round {
+  var judged = round
+  for tutor in [ines, ines, tom, tom] {
+    turns.begin(edit judged, tutor)
+    while judged.desk?.showing is some(showing) {
+      (left, right) = turns.sides(showing)
+      choice = stronger_of(judged.essays[left].body.text, judged.essays[right].body.text)
+      _ = turns.answer(edit judged, showing, turns.answer_for(showing, choice))
+    }
+  }
+
+  judged
+}
+
 // Four tutors judge the pairs that they're dealt, in a class that's spread round band 6. Examples
 // are at 4.0, 5.0, 6.5 and 8.0. `spread` is in half bands, and `sharpness` is the log odds that a
 // tutor picks an essay that's half a band better, so 0 is a coin and 1 is right 73% of the time.

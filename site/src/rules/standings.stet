@@ -15,6 +15,7 @@ pub data Standing {
   grade: Text = "",
   range: Text = "",
   doubt: Text? = none,  // If the grade is uncertain, this is the main reason.
+  comment: Text,
 }
 
 pub Standing is fields.Fields
@@ -79,7 +80,8 @@ fn standing_of(essay: Size, round: Round, report: Report) -> Standing {
   claim result.losses == report.evidence.picks.count(pick => pick.loser == essay)
 
   (wins, losses) = (report.evidence.wins(essay), report.evidence.losses(essay))
-  ungraded = Standing { essay, code_name: round.code_name(essay), wins, losses }
+  comment = round.essays[essay].comment_text()
+  ungraded = Standing { essay, code_name: round.code_name(essay), wins, losses, comment }
   match report.verdicts[essay] {
     :unconnected => ungraded
     :example(grade) => Standing {
@@ -98,14 +100,24 @@ fn standing_of(essay: Size, round: Round, report: Report) -> Standing {
 }
 
 pub fn spreadsheet(round: Round, report: Report) -> Text {
-  var writer = csv.Writer.for_people(',')
-  writer.write_row(["Code name", "Grade", "Likely range", "Wins", "Losses", "Notes"])
+  var writer = csv.Writer.for_people(',', List.filled(6, csv.ColumnFormat.general) + [:words])
+  writer.write_row(["Code name", "Grade", "Likely range", "Wins", "Losses", "Notes", "Comment"])
   for row in standings(round, report) {
     notes = notes_on(row.essay, report).join(". ")
-    writer.write_row([row.code_name, row.grade, row.range, "{row.wins}", "{row.losses}", notes])
+    writer.write_row([
+      row.code_name,
+      row.grade,
+      row.range,
+      "{row.wins}",
+      "{row.losses}",
+      notes,
+      row.comment,
+    ])
   }
 
-  writer.take_text()
+  // Excel garbles anything but ASCII, unless the file begins with a byte-order mark.
+  text = writer.take_text()
+  if text.bytes.all(byte => byte < 128) { text } else { "\u{feff}{text}" }
 }
 
 fn notes_on(essay: Size, report: Report) -> List<Text> {

@@ -1,4 +1,4 @@
-import ./helpers { FewEssays, round_of, with_picks }
+import ./helpers { FewEssays, cars, round_of, transport_class, with_picks }
 
 type Win { is_toms: Bool, winner: FewEssays, loser: FewEssays }
 
@@ -41,4 +41,18 @@ test "the spreadsheet keeps the rules about grades" (offered: [Win], set_aside: 
       expect cells[5].starts_with("Uncertain")
     }
   }
+}
+
+test "a spreadsheet shows a comment as text, in any language" {
+  (comment, start, cell) = each(
+    ("Good, but short.", "Code name", "Good, but short."),
+    ("很好", "\u{feff}Code name", "很好"),
+    ("=B2", "Code name", "'=B2"),
+    ("3-4", "Code name", "'3-4"),
+  )
+  var round = transport_class()
+  round.set_comment(cars, comment)
+  sheet = spreadsheet(round, Report.of(round))
+  expect sheet.starts_with(start)
+  expect csv.rows(sheet, ',')[2] == ["Amber Heron", "A2", "", "0", "0", "Graded example", cell]
 }

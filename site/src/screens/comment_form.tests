@@ -1,7 +1,8 @@
 // These follow a comment from its field to wherever it shows.
-import test_tabs { BrowserTab, css, open_tab, role }
-import ../rules/helpers { bikes, buses, transport_class }
-import ../steps { open_on, saved_round }
+import json
+import test_tabs { BrowserTab, css, open_tab }
+import ../rules/helpers { bikes, buses, cars, marked, transport_class }
+import ../steps { last_download, open_on, saved_round }
 
 with test_tabs
 
@@ -32,6 +33,62 @@ fn on_card(tab: BrowserTab, essay: Size) -> Text {
   tab.texts(css(".pile li:has(a[href$='essay={essay}']) .comment")).join("")
 }
 
+fn in_its_row(tab: BrowserTab, essay: Size) -> Text {
+  tab.click("Grades")
+  tab.texts(css("tr:has(a[href$='essay={essay}']) .comment")).join("")
+}
+
+fn spreadsheet(tab: BrowserTab) -> List<Text> {
+  tab.click("Download CSV")
+  last_download(tab).lines().map(line => "{line}")
+}
+
+test "a comment shows in the essay, on its card, in its row and in the spreadsheet" {
+  set_time_limit(120s)
+  comment = `Clear, but "slow" needs a reason.`
+  tab = open_on(marked(transport_class()), "grades")
+  give(tab, buses, "  {comment}  ")
+  for _ in 0..2 {
+    expect when_opened(tab, buses) == comment
+    expect on_card(tab, buses) == comment and in_its_row(tab, buses) == comment
+    tab.reload()
+  }
+
+  lines = spreadsheet(tab)
+  expect lines[0] == "Code name,Grade,Likely range,Wins,Losses,Notes,Comment"
+  expect lines[2] == "Slate Otter,B2,,4,2,Graded example,"
+  expect lines[3] == `Ivory Finch,B1,A2+ to B1+,4,4,,"Clear, but ""slow"" needs a reason."`
+}
+
+test "a comment stays with its essay as the order changes, and while it's set aside" {
+  set_time_limit(120s)
+  (for_cars, for_bikes) = ("From the handbook.", "Ines and Tom agree: well argued.")
+  tab = open_on(transport_class(), "grades")
+  give(tab, cars, for_cars)
+  give(tab, bikes, for_bikes)
+  expect tab.texts(css("tbody tr"))[4]
+    == "Olive Badger — 0–0 Not connected to an example {for_bikes}"
+
+  tab.store(:unsent, "round", json.encode(marked(saved_round(tab))))
+  expect tab.texts(css("tbody tr"))[0].starts_with("Olive Badger B2+ ")
+  expect [in_its_row(tab, cars), in_its_row(tab, bikes)] == [for_cars, for_bikes]
+  expect spreadsheet(tab)[1..].map(line => "{line.cut_last(',').1 else ""}")
+    == [for_bikes, "", "", for_cars, ""]
+
+  open_essay(tab, bikes)
+  tab.click("Set it aside")
+  tab.click("Close")
+  expect not tab.is_visible("Olive Badger") and tab.texts(css(".comment")) == [for_cars]
+  expect not spreadsheet(tab).any(line => line.contains("Olive Badger") or line.contains(for_bikes))
+
+  expect on_card(tab, bikes) == for_bikes
+  open_essay(tab, bikes)
+  save_comment(tab, "Handed in late.")
+  tab.click("Bring it back")
+  tab.click("Close")
+  expect in_its_row(tab, bikes) == "Handed in late."
+}
+
 test "saving replaces or removes a comment, and closing without saving changes nothing" {
   set_time_limit(120s)
   tab = open_on(transport_class(), "essays")
@@ -46,6 +103,7 @@ test "saving replaces or removes a comment, and closing without saving changes n
 
   give(tab, bikes, "   ")
   expect when_opened(tab, bikes) == "" and tab.count(css(".comment")) == 0
+  expect in_its_row(tab, bikes) == "" and spreadsheet(tab).all(line => not line.contains("CHEAP"))
   expect saved_round(tab) == transport_class()
 }
 
@@ -64,6 +122,11 @@ test "the longest comment fits a phone, and a longer one is refused" {
   expect tab.texts(css("dialog .comment")) == [longest]
   tab.click("Close")
   expect on_card(tab, buses) == longest and not tab.overflows_horizontally(css("html"))
+  expect in_its_row(tab, buses) == longest
+  for width in [390, 768, 1100] {
+    tab.resize(width, 800)
+    expect ["html", ".standings"].all(part => not tab.overflows_horizontally(css(part)))
+  }
 }
 
 test "a name is gone from the field as soon as it's cut from the comment" {

@@ -1,6 +1,7 @@
 .standings :global(.plot-cell) { width: 42%; min-width: min(19rem, 70vw); padding-block: 0 }
 .grade { font: 700 1.3rem var(--font-heading) }
 .notes { display: flex; flex-wrap: wrap; gap: 0.25rem }
+.notes > :global(.comment) { flex: 1 1 100%; margin-block: 0.15rem }
 .notes .badge { max-width: 100%; height: auto; white-space: normal }
 
 /* On a tablet, the wins and losses make way for the notes. */

@@ -3,6 +3,7 @@ import browser
 import icons { Icon }
 import extra/data_table
 import ../navigation { EssayLink }
+import ../parts/comment { Comment }
 import ../parts/plot { Axis, Plot }
 import ../rules/standings { Standing }
 import ../saved
@@ -109,5 +110,6 @@ view Notes(row: Standing) {
     if row.strength is none { <span class="muted">"Not connected to an example"</span> }
     if row.doubt is some(doubt) { <span class="badge">"Uncertain: {doubt}"</span> }
     if saved.report.is_divisive(row.essay) { <span class="badge danger">"Divides tutors"</span> }
+    <Comment text={row.comment}/>
   </div>
 }

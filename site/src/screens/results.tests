@@ -37,13 +37,13 @@ test "the spreadsheet has the same results" {
   tab = open_on(small_class(), "grades")
   tab.click("Download CSV")
   expect tab.downloads()[0].text().replace("\"", "").lines() == [
-    "Code name,Grade,Likely range,Wins,Losses,Notes",
-    "Ivory Finch,8,6 to 10,1,0,Uncertain: never lost, few comparisons, wide range",
-    "Slate Otter,8,,3,1,Graded example",
-    "Coral Lynx,6,5 to 8,3,3,",
-    "Amber Heron,4,,0,3,Graded example",
-    "Olive Badger,,,1,0,Not connected to a graded example",
-    "Ruby Moth,,,0,1,Not connected to a graded example",
+    "Code name,Grade,Likely range,Wins,Losses,Notes,Comment",
+    "Ivory Finch,8,6 to 10,1,0,Uncertain: never lost, few comparisons, wide range,",
+    "Slate Otter,8,,3,1,Graded example,",
+    "Coral Lynx,6,5 to 8,3,3,,",
+    "Amber Heron,4,,0,3,Graded example,",
+    "Olive Badger,,,1,0,Not connected to a graded example,",
+    "Ruby Moth,,,0,1,Not connected to a graded example,",
   ]
 }
 
