@@ -134,7 +134,7 @@ No rule can always guess right, and these have limits:
   everyday word with a capital, as in Tom Green's own "Green buses are best" or anyone's "the Green
   Party". Kim So-young loses her own "so young", and 王小明 each 小.
 - Each word of a report goes by its own case, so reporting "So-young" cuts every "young" so far. The
-  dialog first says how many essays that would change.
+  dialog first says how many essays and comments that would change.
 - It can't know a nickname, a misspelling or a form such as "Annas", so there's a preview. It takes a
   tick on trust, and doesn't ask again if that example is later made a practice essay.
 - Essays in a saved round aren't cut again when it's opened, so one that was cut by older rules may

@@ -7,23 +7,23 @@ import ../saved
 pub view ReportName() {
   fn cut_out(name: Str) { saved.change(round => round.hide_name(name)) }
 
-  <ReportNameIn essays={saved.round.bodies()} on.report={cut_out(value)}/>
+  <ReportNameIn essays={saved.round.bodies()} comments={saved.round.comments()} on.report={cut_out(value)}/>
 }
 
-pub view ReportNameIn(essays: [Anonymous], on.report: Text) {
+pub view ReportNameIn(essays: [Anonymous], comments: [Anonymous] = [], on.report: Text) {
   var is_open = false
 
   <button class="ghost small end" on.click={@is_open = true}>
     <Icon name={icons.eye_off}/>"I can see a name"
   </button>
   if @is_open {
-    <Question essays={essays} on.report={on.report(value)} on.close={@is_open = false}/>
+    <Question essays={essays} comments={comments} on.report={on.report(value)} on.close={@is_open = false}/>
   }
 }
 
-view Question(essays: [Anonymous], on.report: Text, on.close) {
+view Question(essays: [Anonymous], comments: [Anonymous], on.report: Text, on.close) {
   var name = ""
-  live count = anonymous.count_naming(essays, @name)
+  live changed = describe(anonymous.count_naming(essays, @name), anonymous.count_naming(comments, @name))
 
   fn cut_out(typed: Str) {
     on.report(typed)
@@ -42,16 +42,23 @@ view Question(essays: [Anonymous], on.report: Text, on.close) {
       <p class="muted" role="status">
         if @name.is_blank() {
           "It will be cut from every essay."
-        } else if @count == 0 {
-          "No essay has that name."
+        } else if @changed is some(changed) {
+          "It will be cut from {changed}. That can’t be undone."
         } else {
-          "It will be cut from {@count.with_noun("essay", "essays")}. That can’t be undone."
+          "No essay has that name."
         }
       </p>
       <footer>
         <button type="button" on.click={on.close()}>"Cancel"</button>
-        <button class="primary" disabled={@count == 0}>"Cut it out"</button>
+        <button class="primary" disabled={@changed is none}>"Cut it out"</button>
       </footer>
     </form>
   </dialog.Dialog>
+}
+
+table describe(essays: Int, comments: Int) -> Text? {
+  0 | 0 => none
+  _ | 0 => essays.with_noun("essay", "essays")
+  0 | _ => comments.with_noun("comment", "comments")
+  _ | _ => "{essays.with_noun("essay", "essays")} and {comments.with_noun("comment", "comments")}"
 }

@@ -122,11 +122,11 @@ pub fn Anonymous.has_any(self, sought: Names, suspicion: Suspicion) -> Bool {
   black_out(text, sought, suspicion, Names()) != text
 }
 
-// How many of the essays would change if the name were reported.
-pub fn count_naming(essays: [Anonymous], name: Str) -> Int {
+// How many of the texts would change if the name were reported.
+pub fn count_naming(texts: [Anonymous], name: Str) -> Int {
   if name.char_count() > longest_name { return 0 }
   (sought, suspicion) = (Names.of(name), Suspicion.reported(Sighting.of(name)))
-  essays.count(essay => essay.has_any(sought, suspicion))
+  texts.count(text => text.has_any(sought, suspicion))
 }
 
 fn black_out(text: [Word], hidden: Names, suspicion: Suspicion, classmates: Names) -> List<Word> {

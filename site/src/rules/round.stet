@@ -477,6 +477,8 @@ pub fn Round.hide_sighted(edit self, sighting: Sighting) {
 
 pub fn Round.bodies(self) -> List<Anonymous> { @essays.map(essay => essay.body) }
 
+pub fn Round.comments(self) -> List<Anonymous> { @essays.filter_map(essay => essay.comment) }
+
 pub fn Round.set_known_grade(edit self, essay: Size, grade: Grade?) {
   if (grade else 0) > @scale.top { fail Refusal.off_the_scale }
   @essays[essay].known_grade = grade

@@ -155,3 +155,19 @@ test "two tabs that comment at the same time each keep their own essay's" {
   tab.click("Close")
   expect [on_card(tab, buses), on_card(tab, bikes)] == ["Too short.", "Well argued."]
 }
+
+test "a name can be reported though only a comment has it" {
+  (name, count, left) = each(
+    ("Pablito", "1 comment", "█ did better than Katya."),
+    ("Katya", "1 essay and 2 comments", "Pablito did better than █."),
+  )
+  var round = transport_class()
+  round.set_comment(buses, "Pablito did better than Katya.")
+  round.set_comment(bikes, "Far above Katya.")
+  tab = open_on(round, "essays&essay={buses}")
+  tab.click("I can see a name")
+  tab.type("The name, as the essay spells it", name)
+  expect tab.is_visible("It will be cut from {count}. That can’t be undone.")
+  tab.click("Cut it out")
+  expect tab.texts(css("dialog .comment")) == [left]
+}
