@@ -1,6 +1,7 @@
 import random
 import ./helpers {
-  deal_to, ines, marked_in_order, round_of, stronger_of, tom, transport_class, with_picks,
+  FewEssays, deal_to, ines, marked_in_order, round_of, small_class, stronger_of, tom,
+  transport_class, with_picks,
 }
 import ./links
 import ./evidence { Evidence }
@@ -253,4 +254,19 @@ test "once essays are connected, a pack has close rivals" {
   expect round.packs.values()[0].pairs
       .count(pair => is_strong[pair.first] == is_strong[pair.second])
     == 6
+}
+
+test "comments change no grade, no turn and no pack" (comments: [(FewEssays, Text)], is_tom: Bool) {
+  var plain = small_class(), commented = small_class()
+  for (essay, typed) in comments {
+    commented.set_comment(essay, typed) catch :long_comment { continue }
+  }
+
+  expect Report.of(commented) == Report.of(plain)
+
+  tutor = if is_tom { tom } else { ines }
+  turns.begin(edit plain, tutor)
+  turns.begin(edit commented, tutor)
+  expect commented.desk == plain.desk
+  expect deal_to(edit commented, tutor, 6) == deal_to(edit plain, tutor, 6)
 }

@@ -1,4 +1,4 @@
-import ./helpers { deal_to, ines, marked_in_order, transport_class }
+import ./helpers { deal_to, ines, marked, marked_in_order, transport_class }
 import ./report { Report }
 import ./standings
 
@@ -63,4 +63,40 @@ test "files that are already out keep their meaning" {
   some(:answers(answers)) = read(file) else panic("they weren't read as answers")
   _ = packs.bring_in(edit round, answers)
   expect round.essays[round.picks()[1].winner].body.text == "Cars are █."
+}
+
+// The page wrote this before it had comments. It's the transport class, marked in turns.
+const before_comments = `{"task":"","is_sample":false,"scale":"cefr","seed":0,`
+  + `"essays":[{"body":{"text":"Cars are bad."},"fingerprint":3927930451,"known_grade":2,`
+  + `"is_set_aside":false},{"body":{"text":"Trains are good."},"fingerprint":992603725,`
+  + `"known_grade":6,"is_set_aside":false},{"body":{"text":"Hi I am Katya."},`
+  + `"fingerprint":4294693555,"is_set_aside":false},{"body":{"text":"Buses are slow."},`
+  + `"fingerprint":3002902336,"is_set_aside":false},{"body":{"text":"Bikes are cheap."},`
+  + `"fingerprint":1531219252,"is_set_aside":false}],"tutors":[{"name":"Ines","has_left":false},`
+  + `{"name":"Tom","has_left":false}],"answers":[[{"tutor":0,"pair":{"first":0,"second":2}},`
+  + `"first"],[{"tutor":0,"pair":{"first":0,"second":3}},"second"],[{"tutor":0,"pair":{"first":2,`
+  + `"second":4}},"second"],[{"tutor":0,"pair":{"first":1,"second":3}},"first"],[{"tutor":0,`
+  + `"pair":{"first":0,"second":4}},"second"],[{"tutor":0,"pair":{"first":3,"second":4}},`
+  + `"second"],[{"tutor":0,"pair":{"first":1,"second":4}},"second"],[{"tutor":0,`
+  + `"pair":{"first":2,"second":3}},"second"],[{"tutor":0,"pair":{"first":1,"second":2}},`
+  + `"first"],[{"tutor":1,"pair":{"first":0,"second":2}},"first"],[{"tutor":1,"pair":{"first":1,`
+  + `"second":4}},"second"],[{"tutor":1,"pair":{"first":0,"second":3}},"second"],[{"tutor":1,`
+  + `"pair":{"first":1,"second":3}},"first"],[{"tutor":1,"pair":{"first":2,"second":3}},`
+  + `"second"],[{"tutor":1,"pair":{"first":3,"second":4}},"second"],[{"tutor":1,`
+  + `"pair":{"first":1,"second":2}},"first"],[{"tutor":1,"pair":{"first":0,"second":4}},`
+  + `"second"],[{"tutor":1,"pair":{"first":2,"second":4}},"second"]],"packs":[],`
+  + `"students":{"fingerprints":[69211847,288184921,321263171,334815195,338283141,1446889765,`
+  + `1728170507,1760722631,1934449348,2323399816,2515261819,2664680361,3064897313,3089768613,`
+  + `3099572836,3277455606,3548031973,3866124158,3885156099,4016301592]}}`
+
+test "a round that was saved before there were comments opens with the same grades, and none" {
+  some(:round(round)) = read(before_comments) else panic("it wasn't read as a round")
+  expect round == marked(transport_class())
+  expect standings.spreadsheet(round, Report.of(round)).lines()[1..] == [
+    `Olive Badger,B2+,B1+ to C1,8,0,"Uncertain: never lost, above the examples",`,
+    "Slate Otter,B2,,4,2,Graded example,",
+    "Ivory Finch,B1,A2+ to B1+,4,4,,",
+    "Amber Heron,A2,,2,4,Graded example,",
+    `Coral Lynx,A1+,A1 to A2+,0,8,"Uncertain: never won, below the examples",`,
+  ]
 }

@@ -1,8 +1,11 @@
 // These follow a comment from its field to wherever it shows.
 import json
 import test_tabs { BrowserTab, css, open_tab }
-import ../rules/helpers { bikes, buses, cars, marked, transport_class }
-import ../steps { last_download, open_on, saved_round }
+import ../rules/helpers { bikes, buses, cars, marked, marked_in_order, transport_class }
+import ../rules/page_files
+import ../steps {
+  choose, deal_pack, give_file, last_download, on_show, open_file, open_on, saved_round, take_step,
+}
 
 with test_tabs
 
@@ -170,4 +173,61 @@ test "a name can be reported though only a comment has it" {
   expect tab.is_visible("It will be cut from {count}. That can’t be undone.")
   tab.click("Cut it out")
   expect tab.texts(css("dialog .comment")) == [left]
+}
+
+// Ines picks A five times. Returns the pairs that she saw.
+fn take_a_turn(tab: BrowserTab) -> List<List<Text>> {
+  var pairs = List<List<Text>>()
+  take_step(tab, "Start Ines’s turn")
+  for _ in 0..5 {
+    expect on_show(tab).size == 2 and not tab.screen().contains("tenses")
+    pairs.push(on_show(tab))
+    take_step(tab, "A is stronger")
+  }
+
+  pairs
+}
+
+test "comments stay out of turns and packs, and stand when a pack comes back" {
+  set_time_limit(120s)
+  tab = open_on(transport_class(), "essays")
+  for essay in 0..5 { give(tab, essay, "Check the tenses.") }
+  expect tab.screen().contains("tenses")
+  plain = open_tab("/", browser: "laptop")
+  open_file(plain, json.encode(transport_class()))
+  for it in [tab, plain] { it.click("Compare") }
+  expect take_a_turn(tab) == take_a_turn(plain)
+
+  file = deal_pack(tab, "Tom", 9)
+  expect file.contains("Buses are slow.") and not file.contains("tenses")
+  tab.click("Essays")
+  give(tab, buses, "Check the articles.")
+  some(:pack(pack)) = page_files.read(file) else panic("that isn't a pack")
+  tab.click("Compare")
+  tab.click("Bring in picks")
+  give_file(tab, "answers.json", page_files.of_answers(marked_in_order(pack)))
+  expect tab.is_visible("Tom: 9 picks, 0 passes")
+  tab.click("Done")
+  for essay in 0..5 {
+    expect on_card(tab, essay)
+      == if essay == buses { "Check the articles." } else { "Check the tenses." }
+  }
+}
+
+test "opening a file brings that file's comments, here and in another browser" {
+  set_time_limit(120s)
+  tab = open_on(transport_class(), "essays")
+  give(tab, buses, "First thought.")
+  choose(tab, "Save to a file")
+  file = last_download(tab)
+  give(tab, buses, "Second thought.")
+  give(tab, bikes, "An afterthought.")
+  open_file(tab, file)
+  tab.click("Replace it")
+  laptop = open_tab("/", browser: "laptop")
+  open_file(laptop, file)
+  for it in [tab, laptop] {
+    expect it.texts(css(".comment")) == ["First thought."]
+    expect when_opened(it, buses) == "First thought."
+  }
 }
