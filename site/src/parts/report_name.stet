@@ -7,7 +7,11 @@ import ../saved
 pub view ReportName() {
   fn cut_out(name: Str) { saved.change(round => round.hide_name(name)) }
 
-  <ReportNameIn essays={saved.round.bodies()} comments={saved.round.comments()} on.report={cut_out(value)}/>
+  <ReportNameIn
+    essays={saved.round.bodies()}
+    comments={saved.round.comments()}
+    on.report={cut_out(value)}
+  />
 }
 
 pub view ReportNameIn(essays: [Anonymous], comments: [Anonymous] = [], on.report: Text) {
@@ -17,13 +21,19 @@ pub view ReportNameIn(essays: [Anonymous], comments: [Anonymous] = [], on.report
     <Icon name={icons.eye_off}/>"I can see a name"
   </button>
   if @is_open {
-    <Question essays={essays} comments={comments} on.report={on.report(value)} on.close={@is_open = false}/>
+    <Question
+      essays={essays}
+      comments={comments}
+      on.report={on.report(value)}
+      on.close={@is_open = false}
+    />
   }
 }
 
 view Question(essays: [Anonymous], comments: [Anonymous], on.report: Text, on.close) {
   var name = ""
-  live changed = describe(anonymous.count_naming(essays, @name), anonymous.count_naming(comments, @name))
+  live changed =
+    describe(anonymous.count_naming(essays, @name), anonymous.count_naming(comments, @name))
 
   fn cut_out(typed: Str) {
     on.report(typed)

@@ -1,4 +1,5 @@
-// The text of an essay or a comment, with its names cut out. It's the only form in which one is kept.
+// The text of an essay or a comment, with its names cut out. It's the only form in which one is
+// kept.
 import json { Json }
 import unicode
 import ./headings
@@ -25,6 +26,9 @@ pub fn Anonymous.of(pasted: Str, writer: Names, classmates: Names) -> Anonymous 
 
 // A tutor's words about an essay. They have no heading to look for, and no student wrote them.
 pub fn Anonymous.of_comment(line: Str, students: Names) -> Anonymous {
+  claim result.is_free_of(students, :classmate)
+  claim loses_only_names(line, result.text, students, :classmate, Names())
+
   var comment = Anonymous { text: line }
   comment.hide(students, :classmate)
   comment

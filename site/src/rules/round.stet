@@ -95,6 +95,19 @@ pub type Round {
   claim every method {
     if show_no_name(old @essays, old @students) { show_no_name(@essays, @students) }
   }
+  claim every method {
+    if comments_show_no_name(old @essays, old @students) {
+      comments_show_no_name(@essays, @students)
+    }
+  }
+
+  // A comment stays with its essay until another is saved. The methods that cut names claim that it
+  // loses nothing else.
+  claim every method except [set_comment, add_essay, hide_name, hide_sighted] {
+    every place, essay in old @essays {
+      @essays.get(place) is some(now) and now.comment == essay.comment
+    }
+  }
 
 pub Essay is Json
 pub Tutor is Json
@@ -127,11 +140,19 @@ pub fn Round.new(scale: Scale, seed: u16) -> Round { Round { scale, seed } }
 // No essay has a word of a name that's been typed or reported, unless it's an everyday word or a
 // Chinese character. A name's initials aren't among its words.
 spec fn show_no_name(essays: [Essay], students: Names) -> Bool {
+  every essay in essays { shows_no_name(essay.body, students) }
+}
+
+spec fn comments_show_no_name(essays: [Essay], students: Names) -> Bool {
   every essay in essays {
-    every spelling: Text {
-      if words.has_word(essay.body.text, spelling) and students.has(words.fold(spelling)) {
-        everyday.has(spelling) or words.is_chinese(spelling)
-      }
+    if essay.comment is some(comment) { shows_no_name(comment, students) }
+  }
+}
+
+spec fn shows_no_name(writing: Anonymous, students: Names) -> Bool {
+  every spelling: Text {
+    if words.has_word(writing.text, spelling) and students.has(words.fold(spelling)) {
+      everyday.has(spelling) or words.is_chinese(spelling)
     }
   }
 }
@@ -375,8 +396,8 @@ pub fn Round.anonymize(self, text: Str, student: Str) -> Anonymous {
   Anonymous.of(text, Names.of(student), @students)
 }
 
-// The name, and no other word, has gone from the essays so far, and will be looked for in later
-// ones.
+// The name, and no other word, has gone from the essays and comments so far, and will be looked for
+// in later ones.
 spec fn has_cut_out(name: Names, suspicion: Suspicion, before: Round, after: Round) -> Bool {
   (every folded: Text {
     after.students.has(folded) == (before.students.has(folded) or name.has(folded))
@@ -385,6 +406,12 @@ spec fn has_cut_out(name: Names, suspicion: Suspicion, before: Round, after: Rou
       after.essays.get(place) is some(now)
         and now.body.is_free_of(name, suspicion)
         and anonymous.loses_only_names(essay.body.text, now.body.text, name, suspicion, Names())
+        and match essay.comment {
+          some(was) => now.comment is some(comment)
+            and comment.is_free_of(name, suspicion)
+            and anonymous.loses_only_names(was.text, comment.text, name, suspicion, Names())
+          none => now.comment is none
+        }
     }
 }
 
@@ -415,6 +442,7 @@ pub fn Round.add_essay(
       )
       and added.known_grade == known_grade
       and not added.is_set_aside
+      and added.comment is none
   }
 
   claim if succeeds { has_cut_out(Names.of(student), :classmate, old self, self) }
@@ -461,9 +489,12 @@ pub fn Round.hide_name(edit self, name: Str) {
   @hide_sighted(Sighting.of(name))
 }
 
-// The name has gone from the essays so far, and will be looked for in later ones.
+// The name has gone from the essays and comments so far, and will be looked for in later ones.
 pub spec fn Round.is_rid_of(self, sighting: Sighting) -> Bool {
   (every essay in @essays { essay.body.is_free_of(sighting.name, :reported(sighting)) })
+    and (every essay in @essays {
+      if essay.comment is some(comment) { comment.is_free_of(sighting.name, :reported(sighting)) }
+    })
     and every folded: Text { @students.has(folded) or not sighting.name.has(folded) }
 }
 
@@ -487,6 +518,33 @@ pub fn Round.set_known_grade(edit self, essay: Size, grade: Grade?) {
 // Replaces the essay's comment, or removes it if this one is blank. Tutors read comments, so the
 // students' names are cut out.
 pub fn Round.set_comment(edit self, essay: Size, typed: Str) {
+  require essay < @essays.size
+  claim succeeds == (unicode.grapheme_count(as_one_line(typed)) <= longest_comment)
+  claim if fails { identical(self, old self) }
+
+  // Nothing changes but this essay's comment.
+  claim identical(self, Round { ..old self, essays: @essays })
+  claim every place, was in old @essays {
+    @essays[place]
+      == if place == essay { Essay { ..was, comment: @essays[place].comment } } else { was }
+  }
+
+  // What's kept is what was typed, less the names of the class.
+  claim if succeeds {
+    match @essays[essay].comment {
+      some(kept) => not as_one_line(typed).is_empty()
+        and kept.is_free_of(@students, :classmate)
+        and anonymous.loses_only_names(
+          as_one_line(typed),
+          kept.text,
+          @students,
+          :classmate,
+          Names(),
+        )
+      none => as_one_line(typed).is_empty()
+    }
+  }
+
   line = as_one_line(typed)
   if unicode.grapheme_count(line) > longest_comment { fail Refusal.long_comment }
   @essays[essay].comment = if line.is_empty() {

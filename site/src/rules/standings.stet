@@ -49,6 +49,8 @@ pub fn standings(round: Round, report: Report) -> List<Standing> {
 
   claim every row in result {
     row.code_name == round.code_name(row.essay)
+      and round.essays.get(row.essay) is some(own)
+      and row.comment == (own.comment?.text else "")
       and row.wins == report.evidence.picks.count(pick => pick.winner == row.essay)
       and row.losses == report.evidence.picks.count(pick => pick.loser == row.essay)
   }
@@ -72,6 +74,7 @@ pub fn standings(round: Round, report: Report) -> List<Standing> {
 
 fn standing_of(essay: Size, round: Round, report: Report) -> Standing {
   claim result.essay == essay and result.code_name == round.code_name(essay)
+  claim round.essays.get(essay) is some(own) and result.comment == (own.comment?.text else "")
   claim if report.is_about(round) and round.essays.get(essay)?.is_set_aside == false {
     is_fair(result, round) and heeds_guessing(result, round, report)
   }
