@@ -29,8 +29,8 @@ in **Comment** and press **Save comment**. That replaces the earlier comment, an
 removes it. Closing the essay without saving changes nothing.
 
 - A comment is one line in any language, of up to 300 characters once the spaces at its ends are
-  dropped. A letter with its accents counts as one, and so does an emoji. A longer comment is refused,
-  and the earlier one stays.
+  dropped. A letter with its accents counts as one, and so does an emoji. A longer comment is
+  refused, and the earlier one stays.
 - It shows in the opened essay, on its card on Essays and in its row on Grades, and it's the
   spreadsheet's last column. A turn doesn't show it and a pack doesn't hold it, so it can't sway a pick.
 - It's kept as it was typed, except that **students' names are cut out**, since every tutor can read
@@ -140,7 +140,7 @@ No rule can always guess right, and these have limits:
 - Essays in a saved round aren't cut again when it's opened, so one that was cut by older rules may
   still show a name until that's reported.
 - The page doesn't know whose essay a comment is on, so "Rose argues well" stays even on Rose's own.
-  Reporting the name cuts it, but an earlier file can bring that comment back.
+  Reporting such a word cuts it, but a later comment or an earlier file can bring it back.
 - The task isn't searched for names, and a code name may match a student's by chance.
 - To find a name in later essays, it keeps a hash of each word, tied to no essay. It also keeps one of
   each essay as it was pasted. Whoever holds the saved file is trusted, since they could test a guess
@@ -159,7 +159,10 @@ What's been checked:
   neighbors. An everyday word in lower case goes only in a run or if it's reported in lower case, and
   a classmate's run of such words stays. A classmate's Chinese character never goes alone.
 - Proved: no change to a round adds a word to an essay, and a file of the open round is refused if it
-  would add one or forget a name. So a cut name can't come back while the round is open.
+  would add one or forget a name. So a cut name can't come back to an essay while the round is open.
+- Proved: the first and third points hold for comments too, even if the report comes in a file of
+  answers. A new comment keeps no word of a name that's known, except an everyday word or a Chinese
+  character.
 - Only tested: which characters make up a word, ignoring case and accents, and telling which words
   are initials, everyday, Chinese or in lower case. So is all that rule 3 says about an everyday word
   with a capital in a classmate's essay, telling whether a word was reported alone or in lower case,
@@ -173,6 +176,19 @@ What's been checked:
 - A heading is a line that begins "Name:", "Full name:", "Student name:", "Student:" or "Candidate:".
   The rest of the line is cut, unless it ends as a sentence does or is too long for a name. Then only
   the name at its start is, and a sentence after "Student:" or "Candidate:" is left as dialogue.
+
+**A comment stays with its own essay, and saving it changes nothing else.**
+
+- Proved: saving a comment changes nothing in the round but that essay's comment. So every essay's
+  text, every pick and every pair that's been dealt stays as it was. A refusal changes nothing at all.
+- Proved: a comment is refused exactly when it's too long, and a blank one removes it. Otherwise it
+  keeps every word but names, and gains none. Trimming it, making it one line, counting its characters
+  and keeping its order and punctuation are only tested.
+- Proved: no other change to a round moves, adds or removes a comment, and cutting a name takes only
+  that name from it. Each row of the results has its own essay's comment, in any order.
+- Only tested: that grades and later pairs are the same with comments as without, that a turn doesn't
+  show them and a pack's file doesn't hold them, and that they last through a reload and a file. So is
+  writing them in the spreadsheet, and that rounds from before comments open with the same grades.
 
 **Bringing in a file adds exactly the picks that its tutor made, once.**
 
@@ -275,7 +291,7 @@ All of this is only tested.
 
 With 200 essays and 2,000 picks, a pick took about a quarter of a second in Chromium, when measured
 by hand. With that many essays of 300 words, dealing a pack of 100 took under two seconds, and
-bringing it in took one.
+bringing it in took one. With the longest comment on each, saving another took about as long as a pick.
 
 ## Working on it
 
