@@ -184,8 +184,9 @@ What's been checked:
 - Proved: a comment is refused exactly when it's too long, and a blank one removes it. Otherwise it
   keeps every word but names, and gains none. Trimming it, making it one line, counting its characters
   and keeping its order and punctuation are only tested.
-- Proved: no other change to a round moves, adds or removes a comment, and cutting a name takes only
-  that name from it. Each row of the results has its own essay's comment, in any order.
+- Proved: short of replacing the round, as opening a file does, no other change moves, adds or removes
+  a comment, and cutting a name takes only that name from it. Each row of the results has its own
+  essay's comment, in any order.
 - Only tested: that grades and later pairs are the same with comments as without, that a turn doesn't
   show them and a pack's file doesn't hold them, and that they last through a reload and a file. So is
   writing them in the spreadsheet, and that rounds from before comments open with the same grades.
