@@ -77,7 +77,8 @@ is refused, with where it belongs. Packs have these limits:
 ## The rules that it keeps
 
 The proofs are about the rules in site/src/rules. What the screens pass to those and draw from them
-is only tested. Except for the fit, a proof doesn't rule out a panic.
+is only tested. A proof doesn't rule out an action stopping with an error, unless it says so.
+REVIEWS.md lists the known bugs.
 
 **No tutor sees the same pair twice.** A pair counts as seen the moment it's dealt, either way round,
 even if the tutor passes or ends the turn. A reload leaves an unanswered pair where it was. Two
@@ -90,13 +91,13 @@ and a heading's label, such as "Name:".
 - Proved: beginning a turn, or answering any of its first four pairs, deals a pair unless none is
   left. Neither alters another answer, and no change to a round's essays, tutors, scale or picks
   forgets a pair.
-- Proved: all of the first point holds for a pack's pairs too, among themselves and with every turn
-  and pack before or after. While it's being marked, a pack never shows a pair that's been answered.
-  It skips just those that read like an earlier one of its own, or whose two essays read alike.
+- Proved: when a pack is dealt, none of its pairs repeats another, or one from the tutor's turns or
+  other packs. In the browser where it's marked, it never shows a pair that's been answered. It skips
+  just those that read like an earlier one of its own, or whose two essays read alike.
 - Proved: a file of the open round is refused if it lacks a pair that's been dealt, gives one to
   another tutor, or would put one back on show. So is one that lacks an essay or has it under another
-  code name, going by the essay's hash. It's taken for the same round if it has the same seed and
-  first essay.
+  code name. A file counts as the open round's if its first essay is the same, and so is the number
+  that its code names start from. Two different rounds can match in both.
 - Only tested: recognizing a heading, that a tutor who leaves and returns is the same tutor, and that
   a later file of the open round is taken.
 - An essay that's pasted again with a word changed is a new essay. A file that's opened anywhere
@@ -146,33 +147,33 @@ No rule can always guess right, and these have limits:
   each essay as it was pasted. Whoever holds the saved file is trusted, since they could test a guess
   at who's in the class, or at the name that was cut from an essay.
 
-What's been checked:
+What's been checked is below. An *initial* there is any lone letter, and that includes each character
+of kana, Hangul, Thai and the like. So **it's only tested that names in those scripts are cut.**
 
-- Proved: once a round's essays have no word of a typed or reported name, except an everyday word or
-  a Chinese character, no essay or name that's added later gives them one. That covers both orders,
-  name first and essay first. An initial isn't counted as a word of a name.
+- Proved: in a round that's begun under these rules, no essay has a word of a typed or reported name,
+  whichever came first. The exceptions are initials, everyday words and Chinese characters.
 - Proved: a new essay keeps no word of its own writer's name, except an initial, or an everyday word
   in lower case. It's refused without a name, unless it's an example and has the tick.
 - Proved: a report leaves none of its words in the essays so far, except an initial, an everyday word
   in lower case that wasn't typed in lower case, or one Chinese character of a longer name.
-- Proved: cutting names blacks out a word only if its hash matches a name's, alone or with its
-  neighbors. An everyday word in lower case goes only in a run or if it's reported in lower case, and
-  a classmate's run of such words stays. A classmate's Chinese character never goes alone.
+- Proved: a word is cut as a name only if it matches the hashes that are kept for a name, alone or
+  with its neighbors. It isn't proved that only names match, and some other words do: M. Y. Lee loses
+  "My", and Yuki Doi loses "Do I".
+- Proved: an everyday word in lower case is cut only in a run, or if it's reported in lower case. A
+  classmate's run of such words stays, and a classmate's Chinese character is never cut alone.
 - Proved: no change to a round adds a word to an essay, and a file of the open round is refused if it
   would add one or forget a name. So a cut name can't come back to an essay while the round is open.
-- Proved: the first and third points hold for comments too, even if the report comes in a file of
-  answers. A new comment keeps no word of a name that's known, except an everyday word or a Chinese
-  character.
+- Proved: no comment has a word of a typed or reported name, except an initial, an everyday word or a
+  Chinese character. A report cuts comments as fully as essays, even if it comes in a file of answers.
 - Only tested: which characters make up a word, ignoring case and accents, and telling which words
   are initials, everyday, Chinese or in lower case. So is all that rule 3 says about an everyday word
   with a capital in a classmate's essay, telling whether a word was reported alone or in lower case,
   and the count in the dialog.
 - Only tested: finding a name that's split in two, as Xiaoming is in "Xiao Ming", and finding a run of
-  a name's words. That's the only way that a name is found in kana, Hangul, Thai and the like, where
-  each character counts as an initial. In kana and Thai, a run is a whole word of the name, or three
-  or more letters from either end of one, so type a name with its space.
-- Also only tested: cutting out e-mail addresses and headings, which comes first, and that the text
-  keeps its order and punctuation.
+  a name's words. In kana and Thai, a run is a whole word of the name, or three or more letters from
+  either end of one, so type a name with its space.
+- Only tested: cutting out e-mail addresses and headings, which comes first and can take other words
+  with it. So is that an essay or a comment keeps its order, its punctuation and its repeated words.
 - A heading is a line that begins "Name:", "Full name:", "Student name:", "Student:" or "Candidate:".
   The rest of the line is cut, unless it ends as a sentence does or is too long for a name. Then only
   the name at its start is, and a sentence after "Student:" or "Candidate:" is left as dialogue.
@@ -182,11 +183,11 @@ What's been checked:
 - Proved: saving a comment changes nothing in the round but that essay's comment. So every essay's
   text, every pick and every pair that's been dealt stays as it was. A refusal changes nothing at all.
 - Proved: a comment is refused exactly when it's too long, and a blank one removes it. Otherwise it
-  keeps every word but names, and gains none. Trimming it, making it one line, counting its characters
-  and keeping its order and punctuation are only tested.
+  gains no word, and loses only those that match a name, as above. Trimming it, making it one line
+  and counting its characters are only tested.
 - Proved: short of replacing the round, as opening a file does, no other change moves, adds or removes
-  a comment, and cutting a name takes only that name from it. Each row of the results has its own
-  essay's comment, in any order.
+  a comment, and cutting a name takes only the words that match it. Each row of the results has its
+  own essay's comment, in any order.
 - Only tested: that grades and later pairs are the same with comments as without, that a turn doesn't
   show them and a pack's file doesn't hold them, and that they last through a reload and a file. So is
   writing them in the spreadsheet, and that rounds from before comments open with the same grades.
@@ -194,48 +195,51 @@ What's been checked:
 **Bringing in a file adds exactly the picks that its tutor made, once.**
 
 - Proved: dealing makes the pack's pairs passes, and changes no other answer and no turn. The pack
-  has as many pairs as were asked for, unless none is left. It has each pair's essays on the sides
-  that the round will take them to be on, and no other essay.
+  has as many pairs as were asked for, unless none is left. It holds only those pairs' essays, and it
+  agrees with the round on which is A and which is B.
 - Proved: marking records a choice only for the pair on show, and a correction changes only the
   latest one. Opening a pack again changes nothing, and nor does anything once it's handed in, when
   it has no essays.
-- Proved: answers are taken exactly when their pack is out and has at least that many pairs. Each
+- Proved: answers are taken exactly when their pack is out, and they don't outnumber its pairs. Each
   pair then goes to the essay on the side that was chosen, or is a pass. No other answer changes, and
   nor do the tutors, the known grades, what's set aside or the pair on show. Answers that are refused
   change nothing.
 - Proved: no change to a round forgets a pack or puts one out again, and a file of the open round is
   refused if it would.
-- Proved: a name that's reported in a pack is cut from it, and from the round once it's in, as fully
-  as any other report. Answers that report no name change no essay.
-- Only tested: writing and reading the files, noticing damage, that a pack's file has nothing else
-  about the round, that a file of answers doesn't spell a name, and the counts that are shown. So is
-  that rounds from before packs open as they did, and that a round without packs deals as it did.
+- Proved: a name that's reported in a pack is cut from it, and one in a file of answers is cut from
+  the round, each as fully as any other report. Answers that report no name change no essay.
+- Only tested: that the file of answers has the choices and reports that the tutor made. So are
+  writing and reading the files, noticing damage, that a pack's file has nothing else about the
+  round, that a file of answers doesn't spell a name, and the counts that are shown.
+- Only tested: that rounds from before packs open as they did, and that a round without packs deals
+  as it did.
 
 **An essay gets a grade only when comparisons connect it to the graded examples.**
 
-- Proved: each pick counts once, for the essay that was picked. A pass counts for nothing, and nor
-  does a pick about an essay that's set aside.
-- Proved, from a round's answers to the rows of its results: each essay that isn't set aside has one
-  row. A practice essay's has a grade exactly when a chain of those picks leads from it to an
-  example. That grade is on the scale, and an example keeps its own.
-- Only tested: how grades are labeled, and writing the rows as a spreadsheet.
+- Proved: each pick counts once, as a win for the essay that was picked. A pass counts for nothing,
+  and nor does a pick about an essay that's set aside.
+- Proved: each essay that isn't set aside has one row in the results. A practice essay has a grade
+  there exactly when a chain of those picks leads from it to an example. That grade is on the scale,
+  and an example keeps its own.
+- Only tested: which grade and range those wins and losses lead to, how grades are labeled, and
+  writing the rows as a spreadsheet.
 
 **Winning or losing every comparison gives a finite estimate, marked as uncertain.**
 
 - Proved: if such an essay has an estimate, its row is marked as uncertain, and so is its note for
   the spreadsheet.
-- Proved: for any picks, the fit ends without a panic, and gives each essay a finite strength and
-  deviation. That rests on limits within which the fit holds its strengths, variances and weights,
-  so it doesn't say that an estimate is sensible.
+- Proved: for any picks, fitting the model ends without an error, and gives each essay a finite
+  estimate and uncertainty. That's because it caps its numbers, so it doesn't say that an estimate is
+  sensible.
 - Only tested: that estimates are modest after a thousand wins or losses in a row, and that extreme
-  picks stay far inside the limits on strengths and variances.
+  picks leave them far from those caps.
 
 **While the picks look like guesses, every estimate is marked as uncertain.** Grades says so at its
 top, and the grades, ranges and pairs are as they would be without the warning.
 
-- Proved: while the round's report has the warning, every estimate has that as its first doubt, and
-  its row and its note for the spreadsheet are marked as uncertain. Otherwise none has that doubt.
-- Only tested: when the warning is raised, which is described below.
+- Proved: while the warning is raised, every estimate has it as the first reason for doubt, and its
+  row and its note for the spreadsheet are marked as uncertain. Otherwise none has that reason.
+- Only tested: when the warning is raised, which is described below, and that it changes no grade.
 
 ## How the grades are worked out
 
@@ -253,7 +257,9 @@ All of this is only tested.
   how large a grade is. With one example three bands below a varied class, they held 77% of the
   time, and nearly all of those grades were marked as uncertain. These are averages over twelve
   classes, and a whole class can be out together. So give it both a weak example and a strong one.
-  They also fall short if tutors are close to guessing, which is what the warning below is for.
+  Add some in between too, since with just those two, a class that's near one of them can be a band
+  out with no mark of doubt. That's a known bug. Ranges also fall short if tutors are close to
+  guessing, which is what the warning below is for.
 - **A grade is also uncertain** if it has fewer than five comparisons, lies beyond the examples that
   have been compared, or has a range of over three tenths of the scale.
 - **Picks look like guesses** if tossing coins makes them over three times as likely as the model does
