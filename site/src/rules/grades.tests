@@ -1,4 +1,5 @@
-import ./helpers { FewEssays, Mark, generated, marks }
+import random
+import ./helpers { Class, FewEssays, Mark, four_examples, generated, marks }
 
 fn verdicts_on(evidence: Evidence) -> List<Verdict> { verdicts(evidence, Fit.of(evidence)) }
 
@@ -46,4 +47,68 @@ test "a range holds its grade, and four fifths of the chances" (
     expect estimate.chances(10)[estimate.low..=estimate.high].sum() >= 0.8
     expect estimate.chances(10).sum().round_to(9) == 1.0
   }
+}
+
+// A grade is misleading if it isn't marked as uncertain, and its range misses the true grade.
+type Tally { essays: Int = 0, settled: Int = 0, misleading: Int = 0, within_a_grade: Int = 0 }
+
+// Counts the essays that were added last.
+fn Tally.add(edit self, class: Class, essays: Size) {
+  verdicts = verdicts_on(Evidence.of(class.round))
+  for essay in verdicts.size - essays..verdicts.size {
+    @essays += 1
+    estimate = verdicts[essay].estimate() else continue
+    truth = class.truth[essay].round().to_int_clamped(0, class.round.scale.top)
+    if (estimate.grade - truth).abs() <= 1 { @within_a_grade += 1 }
+    if estimate.is_uncertain() { continue }
+    @settled += 1
+    if not (estimate.low <= truth <= estimate.high) { @misleading += 1 }
+  }
+}
+
+const careful = 2.0
+
+test "few grades mislead when a class is near one of two distant examples" {
+  set_time_limit(240s)
+  (weak_example, level) = each((4, 12.0), (6, 8.0))
+  var rng = random.new(1), tally = Tally {}
+  for _ in 0..40 {
+    var class = Class([weak_example, 14])
+    class.add_group(edit rng, 24, level, 1.0)
+    class.take_turns(edit rng, careful, 240)
+    tally.add(class, 24)
+  }
+
+  expect tally.misleading <= 960 / 5
+}
+
+test "few grades mislead in a weaker or stronger group that joins late, and it comes to settle" {
+  set_time_limit(480s)
+  (level, late_level) = each((12.0, 7.0), (8.0, 13.0))
+  var rng = random.new(1), tallies = List.filled(3, Tally {})
+  for _ in 0..40 {
+    var class = Class(four_examples)
+    class.add_group(edit rng, 24, level, 1.0)
+    class.take_turns(edit rng, careful, 240)
+    class.add_group(edit rng, 12, late_level, 1.0)
+    for stage, picks in [60, 60, 120] {
+      class.take_turns(edit rng, careful, picks)
+      tallies[stage].add(class, 12)
+    }
+  }
+
+  for tally in tallies { expect tally.misleading <= 480 / 5 }
+  expect tallies[2].settled >= 480 * 3 / 4
+}
+
+test "an ordinary class settles, nearly always within half a band" {
+  set_time_limit(240s)
+  var rng = random.new(1), tally = Tally {}
+  for _ in 0..40 {
+    var class = Class.ordinary(edit rng)
+    class.take_turns(edit rng, 1.0, 240)
+    tally.add(class, 24)
+  }
+
+  expect tally.settled >= 960 * 85 / 100 and tally.within_a_grade >= 960 * 90 / 100
 }

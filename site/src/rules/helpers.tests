@@ -1,7 +1,7 @@
 import random { Rng }
 import ./evidence { Evidence }
 import ./packs { Answers, Pack, PackSize }
-import ./pairs { Answer, Choice, PackId, Pick, Showing }
+import ./pairs { Answer, Choice, PackId, Pair, Pick, Showing }
 import ./round { Round }
 import ./scale { Grade, Scale }
 import ./turns
@@ -109,9 +109,51 @@ pub fn marked(take round: Round) -> Round {
   judged
 }
 
-// Four tutors judge the pairs that they're dealt, in a class that's spread round band 6. Examples
-// are at 4.0, 5.0, 6.5 and 8.0. `spread` is in half bands, and `sharpness` is the log odds that a
-// tutor picks an essay that's half a band better, so 0 is a coin and 1 is right 73% of the time.
+// A simulated class with four tutors. `truth` has each essay's true strength, in grades. On the
+// scale of bands those are half bands, so 6 is band 4.0 and 10 is band 6.0.
+pub data Class { round: Round, truth: List<F64> }
+
+// These are bands 4.0, 5.0, 6.5 and 8.0.
+pub const four_examples: List<Grade> = [6, 8, 11, 14]
+
+pub fn Class.new(examples: [Grade], scale: Scale = :bands) -> Class {
+  Class {
+    round: round_of(examples.map(grade => some(grade)), ["Ines", "Tom", "Priya", "Owen"], scale),
+    truth: examples.map(grade => F64(grade)),
+  }
+}
+
+// It's spread round band 6.0, with a standard deviation of a band.
+pub fn Class.ordinary(edit rng: Rng) -> Class {
+  var class = Class(four_examples)
+  class.add_group(edit rng, 24, 10.0, 2.0)
+  class
+}
+
+pub fn Class.add_group(edit self, edit rng: Rng, essays: Size, level: F64, spread: F64) {
+  for _ in 0..essays {
+    _ = @round.add_essay("This is {@round.code_name(@truth.size)}.", "Zofia")
+    @truth.push(level + spread * rng.normal())
+  }
+}
+
+// `sharpness` is the log odds that a tutor picks an essay that's one grade better. So 0 is a coin,
+// 1 is right 73% of the time, and 2 is right 88% of the time.
+pub fn Class.judge(self, edit rng: Rng, sharpness: F64, pair: Pair) -> Answer {
+  odds = (sharpness * (@truth[pair.first] - @truth[pair.second])).exp()
+  if rng.chance(odds / (1.0 + odds)) { :first } else { :second }
+}
+
+pub fn Class.take_turns(edit self, edit rng: Rng, sharpness: F64, picks: Int) {
+  for _ in 0..picks / turns.pairs_in_a_turn {
+    turns.begin(edit @round, turns.next_tutor(@round) else panic("no pair is left"))
+    while @round.desk?.showing is some(showing) {
+      given = @judge(edit rng, sharpness, showing.pair)
+      _ = turns.answer(edit @round, showing, given)
+    }
+  }
+}
+
 pub fn judged_class(
   edit rng: Rng,
   sharpness: F64,
@@ -119,19 +161,8 @@ pub fn judged_class(
   essays: Size = 24,
   spread: F64 = 2.0,
 ) -> Round {
-  examples: List<Grade?> = [6, 8, 11, 14]
-  known_grades = examples + List.filled(essays, none)
-  truth =
-    known_grades.map(known => known.map(grade => F64(grade)) else (10.0 + spread * rng.normal()))
-  var round = round_of(known_grades, ["Ines", "Tom", "Priya", "Owen"], scale: :bands)
-  for turn in 0..picks / turns.pairs_in_a_turn {
-    turns.begin(edit round, turn % 4)
-    while round.desk?.showing is some(showing) {
-      odds = (sharpness * (truth[showing.pair.first] - truth[showing.pair.second])).exp()
-      given = if rng.chance(odds / (1.0 + odds)) { Answer.first } else { Answer.second }
-      _ = turns.answer(edit round, showing, given)
-    }
-  }
-
-  round
+  var class = Class(four_examples)
+  class.add_group(edit rng, essays, 10.0, spread)
+  class.take_turns(edit rng, sharpness, picks)
+  class.round
 }
