@@ -1,4 +1,5 @@
 import random
+import ./scale { Scale }
 import ./helpers { Class, FewEssays, Mark, four_examples, generated, marks }
 
 fn verdicts_on(evidence: Evidence) -> List<Verdict> { verdicts(evidence, Fit.of(evidence)) }
@@ -111,4 +112,50 @@ test "an ordinary class settles, nearly always within half a band" {
   }
 
   expect tally.settled >= 960 * 85 / 100 and tally.within_a_grade >= 960 * 90 / 100
+}
+
+// This draws the scale, two to four examples, and a level for the class and for a late group, each
+// near one of the examples. The tutors take turns or mark packs.
+test "few grades mislead, wherever the examples and the class are and whenever an essay joins" {
+  set_time_limit(480s)
+  is_in_packs = each(false, true)
+  var rng = random.new(1), tallies = List.filled(2, Tally {})
+  for _ in 0..30 {
+    scale = Scale.all[rng.below(Scale.all.size)]
+    half_band = F64(scale.top) / 16.0
+    levels = [2.0 + 4.0 * rng.float(), 11.0 + 4.0 * rng.float()]
+      + List.filled_by(rng.below(3), _ => 2.0 + 13.0 * rng.float())
+    var class = Class(levels.map(level => nearest_grade(level * half_band, scale.top)), scale)
+    var groups = [levels[0] + 2.0 * rng.float(), levels[1] - 2.0 * rng.float()]
+    rng.shuffle(edit groups)
+    for group, (essays, sittings) in [(24, 4), (12, 1)] {
+      class.add_group(edit rng, essays, groups[group] * half_band, half_band)
+      for _ in 0..sittings {
+        if is_in_packs {
+          class.mark_packs(edit rng, careful / half_band, 15)
+        } else {
+          class.take_turns(edit rng, careful / half_band, 60)
+        }
+      }
+
+      tallies[group].add(class, essays)
+    }
+  }
+
+  for tally in tallies {
+    expect tally.misleading <= tally.essays / 5 and tally.settled > 0
+  }
+}
+
+// One pack for each tutor is the hardest way to settle, since no pair can follow from a pick.
+test "an ordinary class settles by packs too" {
+  set_time_limit(240s)
+  var rng = random.new(1), tally = Tally {}
+  for _ in 0..20 {
+    var class = Class.ordinary(edit rng)
+    class.mark_packs(edit rng, 1.0, 60)
+    tally.add(class, 24)
+  }
+
+  expect tally.settled >= tally.essays * 85 / 100 and tally.misleading <= tally.essays / 5
 }

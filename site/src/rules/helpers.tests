@@ -154,6 +154,20 @@ pub fn Class.take_turns(edit self, edit rng: Rng, sharpness: F64, picks: Int) {
   }
 }
 
+// Each tutor is dealt a pack before any of them is brought in.
+pub fn Class.mark_packs(edit self, edit rng: Rng, sharpness: F64, size: PackSize) {
+  for pack in List.filled_by(4, tutor => deal_to(edit @round, tutor, size)) {
+    dealt = @round.packs.get(pack.id) else panic("it was dealt")
+    choices = dealt.pairs.map(pair => {
+      winner = if @judge(edit rng, sharpness, pair) == :first { pair.first } else { pair.second }
+      (left, _) = turns.sides(Showing { tutor: dealt.tutor, pair })
+      if winner == left { Choice.left } else { Choice.right }
+    })
+
+    _ = packs.bring_in(edit @round, Answers { pack: pack.id, choices })
+  }
+}
+
 pub fn judged_class(
   edit rng: Rng,
   sharpness: F64,
