@@ -211,8 +211,7 @@ of kana, Hangul, Thai and the like. So **it's only tested that names in those sc
 - Only tested: that the file of answers has the choices and reports that the tutor made. So are
   writing and reading the files, noticing damage, that a pack's file has nothing else about the
   round, that a file of answers doesn't spell a name, and the counts that are shown.
-- Only tested: that rounds from before packs open as they did, and that a round without packs deals
-  as it did.
+- Only tested: that rounds from before packs open as they did.
 
 **An essay gets a grade only when comparisons connect it to the graded examples.**
 
@@ -234,6 +233,18 @@ of kana, Hangul, Thai and the like. So **it's only tested that names in those sc
 - Only tested: that estimates are modest after a thousand wins or losses in a row, and that extreme
   picks leave them far from those caps.
 
+**A grade is settled only once its essay has met a close example on each side of it.** Picks can't
+show how large a grade is anywhere else, so until then it's marked "Uncertain: needs close examples",
+or as above or below the examples. One example that has the essay's very grade counts for both sides.
+
+The two examples may be **at most two bands apart,** or two CEFR levels, 4 marks out of 10, 6 out of
+20 or 8 out of 30. In a wider gap, no number of picks will settle a grade, so add an example there.
+
+- Proved: an estimate that has no doubt is for an essay that a tutor has picked for or against such an
+  example on each side. Showing the doubts in its row and in the spreadsheet is only tested.
+- Only tested: that few wrong grades are shown as settled, and that an ordinary class does settle.
+  The figures are below.
+
 **While the picks look like guesses, every estimate is marked as uncertain.** Grades says so at its
 top, and the grades, ranges and pairs are as they would be without the warning.
 
@@ -253,13 +264,17 @@ All of this is only tested.
   classes, ranges hold the true grade at least that often with four evenly spread examples, and with
   one or two that are up to two and a half bands from the class's average. It hasn't been tried on
   real tutors.
-- **Ranges can fall short** if the examples are all close together, since the picks then can't show
-  how large a grade is. With one example three bands below a varied class, they held 77% of the
-  time, and nearly all of those grades were marked as uncertain. These are averages over twelve
-  classes, and a whole class can be out together. So give it both a weak example and a strong one.
-  Add some in between too, since with just those two, a class that's near one of them can be a band
-  out with no mark of doubt. That's a known bug. Ranges also fall short if tutors are close to
-  guessing, which is what the warning below is for.
+- **Ranges can fall short** without close examples on both sides, and such grades are marked as
+  uncertain. With one example three bands below a varied class, they held 75% of the time. With
+  examples only at 3.0 and 8.0, a class round 7.0 comes out about a band too low, and they hold about
+  half of the time. So spread examples from the weakest to the strongest. Ranges also fall short if
+  tutors are close to guessing, which is what the warning below is for.
+- **A grade misleads** if it isn't marked as uncertain, and its range misses the true grade. With
+  careful tutors, the tests allow that for one grade in five at most. They try distant examples, a
+  weaker or stronger group that joins late, every scale, and packs. These are averages over many
+  classes, and a whole class can be out together.
+- **An ordinary class settles.** That's 24 essays round 6.0, with examples at 4.0, 5.0, 6.5 and 8.0.
+  After 240 picks, at least 85% of its grades must be settled, and 90% within half a band.
 - **A grade is also uncertain** if it has fewer than five comparisons, lies beyond the examples that
   have been compared, or has a range of over three tenths of the scale.
 - **Picks look like guesses** if tossing coins makes them over three times as likely as the model does
@@ -273,24 +288,26 @@ All of this is only tested.
 
   | The tutors | 60 picks | 120 | 240 | 480 |
   |-|-|-|-|-|
-  | Toss coins | 22% | 53% | 89% | 100% |
-  | Are right 62% of the time over half a band | 7% | 16% | 42% | 21% |
-  | Are right 73% of the time | 1% | 1% | 1% | 0% |
-  | The same, when all 24 essays are equally good | 7% | 8% | 4% | 2% |
+  | Toss coins | 42% | 88% | 97% | 100% |
+  | Are right 62% of the time over half a band | 4% | 5% | 11% | 4% |
+  | Are right 73% of the time | 0% | 0% | 0% | 0% |
+  | The same, when all 24 essays are equally good | 0% | 0% | 0% | 0% |
 
   So a short round without the warning may still be guesswork, and a larger class needs more picks
   before it shows. It judges the round as a whole, so it can miss one guesser among careful tutors.
   Examples with wrong grades can raise it.
-- **The next pair** is one that would give an essay its first grade, if there is one. Otherwise close
-  rivals are favored, above all where little is known. Two examples are never paired.
+- **The next pair** is one that would give an essay its first grade, if there is one. Then each essay
+  meets the close examples on either side of its grade, twice each. Otherwise close rivals are
+  favored, above all where little is known. Two examples are never paired.
 - **A pack's pairs** are chosen likewise, but as if the pairs that are out had been picked. First
-  come essays that no pack would connect, then those that only another pack would, in case it's lost,
-  and then close rivals. Examples get their share, since the class's level rests on them. Turns don't
+  come essays that no pack would connect, then those that only another pack would, in case it's lost.
+  Then each essay meets the close examples round its whole likely range, once each, and then come
+  close rivals. Examples get their share of those, since the class's level rests on them. Turns don't
   allow for packs that are out, except that the tutor has seen their own.
 - **Fewer, larger packs cost some accuracy,** since they can't follow the picks. The tests play forty
   classes of 24, with four examples and four tutors who are right 73% of the time over half a band.
   With three packs of 20 each, at least 90% of grades must be within half a band, and with one of 60
-  each, at least 82%. In longer runs by hand, it was 94% and 90%.
+  each, at least 82%. In longer runs by hand, it was 94% and 91%.
 - **An essay divides the tutors** if one of them picks it much more than another does, by 2.4
   standard errors, allowing for the rivals that each saw. If more than three have judged it, they
   must also differ as a group. In the tests, with three to twenty tutors who share one taste, that

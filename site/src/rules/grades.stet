@@ -1,4 +1,5 @@
 // Turns the model's beliefs into grades, and says which of them to doubt.
+import ./brackets
 import ./evidence { Evidence }
 import ./links
 import ./model { Belief, Fit }
@@ -17,6 +18,7 @@ pub table Doubt   | label: Str                | reason: Str {
   few_comparisons | "Few comparisons"         | "It has been compared fewer than five times."
   above_examples  | "Above the examples"      | "No example that tutors have compared is graded this high."
   below_examples  | "Below the examples"      | "No example that tutors have compared is graded this low."
+  unbracketed     | "Needs close examples"    | "It hasn’t been compared with a close example on each side of its grade. Add examples where their grades leave a wide gap, and take more turns."
   wide_range      | "Wide range"              | "Its range covers more than three tenths of the scale."
 }
 
@@ -56,6 +58,13 @@ pub fn verdicts(evidence: Evidence, fit: Fit) -> List<Verdict> {
     if verdict is :estimated(estimate) and is_one_sided(evidence, essay) { estimate.is_uncertain() }
   }
 
+  // A grade is settled only if its essay has been compared with close examples on both sides of it.
+  claim every essay, verdict in result {
+    if verdict is :estimated(estimate) and not estimate.is_uncertain() {
+      brackets.has_bracket(evidence, essay, estimate.grade)
+    }
+  }
+
   // While the picks look like guesses, that's the main doubt about every estimate.
   claim every verdict in result {
     if verdict is :estimated(estimate) { estimate.rests_on_guesses() == fit.looks_like_guesses }
@@ -84,27 +93,35 @@ fn estimate_for(
   claim result.rests_on_guesses() == looks_like_guesses
   claim result.grade <= evidence.top
   claim if is_one_sided(evidence, essay) { result.is_uncertain() }
+  claim result.is_uncertain() or brackets.has_bracket(evidence, essay, result.grade)
 
-  reach = range_in_deviations * belief.deviation
   grade = nearest_grade(belief.mean, evidence.top)
-  low = nearest_grade(belief.mean - reach, evidence.top)
-  high = nearest_grade(belief.mean + reach, evidence.top)
+  (low, high) = likely_range(belief, evidence.top)
   (wins, losses) = (evidence.wins(essay), evidence.losses(essay))
   anchors = compared_example_grades(evidence)
+  is_above = anchors.all(anchor => anchor < grade)
+  is_below = anchors.all(anchor => anchor > grade)
   doubts = Doubt.all.filter(doubt => match doubt {
     :guesses => looks_like_guesses
     :won_all => losses == 0
     :lost_all => wins == 0
     :few_comparisons => wins + losses < enough_comparisons
-    :above_examples => anchors.all(anchor => anchor < grade)
-    :below_examples => anchors.all(anchor => anchor > grade)
+    :above_examples => is_above
+    :below_examples => is_below
+    :unbracketed =>
+      not is_above and not is_below and not brackets.is_bracketed(evidence, essay, grade)
     :wide_range => (high - low) * 10 > evidence.top * 3
   })
 
   Estimate { grade, low, high, belief, doubts }
 }
 
-fn nearest_grade(strength: F64, top: Grade) -> Grade { strength.round().to_int_clamped(0, top) }
+pub fn likely_range(belief: Belief, top: Grade) -> (Grade, Grade) {
+  reach = range_in_deviations * belief.deviation
+  (nearest_grade(belief.mean - reach, top), nearest_grade(belief.mean + reach, top))
+}
+
+pub fn nearest_grade(strength: F64, top: Grade) -> Grade { strength.round().to_int_clamped(0, top) }
 
 // An example that has never been compared anchors nothing.
 fn compared_example_grades(evidence: Evidence) -> List<Grade> {

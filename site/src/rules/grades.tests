@@ -23,7 +23,23 @@ test "each doubt has its own cause" {
   expect doubts_after([(2, 1)], times: 30) == [:won_all, :above_examples]
   expect doubts_after([(0, 2)], times: 30) == [:lost_all, :below_examples]
   expect doubts_after([(3, 0), (1, 3), (2, 3), (3, 2), (2, 3), (3, 2), (2, 3), (3, 2)])
-    == [:wide_range]
+    == [:unbracketed, :wide_range]
+  expect doubts_after([(2, 0), (0, 2), (2, 1), (1, 2), (2, 3)]) == [:wide_range]
+}
+
+test "a grade settles only between examples that it has met, and that are close together" {
+  (weak, strong, rivals, is_settled) = each(
+    (3, 7, [0, 1], true),
+    (2, 7, [0, 1], false),
+    (3, 7, [0, 3], false),
+    (3, 7, [3, 1], false),
+    (5, 9, [0, 3], true),
+  )
+  wins: List<(Size, Size)> = rivals.flat_map(rival => List.filled(3, (Size(rival), Size(2))))
+    + [(2, 3), (3, 0), (1, 3)]
+  evidence = marks([Grade(weak), Grade(strong), none, none], wins)
+  estimate = estimate_for(2, evidence, Belief { mean: 5.0, deviation: 0.5 }, false)
+  expect estimate.doubts == if is_settled { [] } else { [:unbracketed] }
 }
 
 test "an example that has never been compared doesn't vouch for a grade" {

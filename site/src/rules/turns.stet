@@ -1,12 +1,18 @@
 // Tutors take turns or packs, and are each dealt the pairs that there's most to learn from.
+import ./brackets
 import ./evidence { Evidence }
+import ./grades
 import ./links
 import ./model { Fit }
 import ./names
 import ./pairs { Answer, Choice, Pair, Pick, Showing }
 import ./round { Round }
+import ./scale { Grade }
 
 pub const pairs_in_a_turn = 5
+
+// With just one pick against each, a late group is still graded too near the rest of its class.
+const meetings_with_an_example = 2
 
 // Ends any turn that's under way. If the tutor has no pair left, no new one begins.
 pub fn begin(edit round: Round, tutor: Size) {
@@ -88,8 +94,9 @@ fn next_pair(round: Round, tutor: Size) -> Pair? {
   }
 
   matchmaker = Matchmaker.of(round, tutor)
-  pairs_on_offer(round, tutor)
-    .max_by(pair => (matchmaker.connects(pair), matchmaker.interest(pair)))
+  pairs_on_offer(round, tutor).max_by(
+    pair => (matchmaker.connects(pair), matchmaker.helps_bracket(pair), matchmaker.interest(pair))
+  )
 }
 
 // The pairs for a pack. They're chosen as for a turn, but with no answer to go by in between.
@@ -237,16 +244,26 @@ pub fn answer_for(showing: Showing, choice: Choice) -> Answer {
 
 type Matchmaker {
   fit: Fit,
+  known_grades: List<Grade?>,
   is_connected: List<Bool>,
-  times_read: List<Int>,  // How often this tutor has been shown each essay.
+  examples_to_meet: List<List<Grade>>,  // Each essay's, by their grades.
+  times_read: List<Int>,                // How often this tutor has been shown each essay.
   last_read: Pair?,
 }
 
 fn Matchmaker.of(round: Round, tutor: Size) -> Matchmaker {
   evidence = Evidence.of(round)
+  fit = Fit.of(evidence)
+  examples_to_meet = List.filled_by(round.essays.size, essay => {
+    grade = grades.nearest_grade(fit.beliefs[essay].mean, evidence.top)
+    brackets.examples_to_meet(evidence, essay, grade, grade, meetings_with_an_example)
+  })
+
   var matchmaker = Matchmaker {
-    fit: Fit.of(evidence),
+    fit,
+    known_grades: evidence.known_grades,
     is_connected: links.connected(evidence),
+    examples_to_meet,
     times_read: List.filled(round.essays.size, 0),
     last_read: none,
   }
@@ -267,6 +284,16 @@ fn Matchmaker.note_reading(edit self, pair: Pair) {
 // Whether a pick would give an essay its first grade. Such pairs come before all others.
 fn Matchmaker.connects(self, pair: Pair) -> Bool {
   @is_connected[pair.first] != @is_connected[pair.second]
+}
+
+// Such pairs come next. Otherwise essays that are new together would mostly meet each other, which
+// says nothing of where they all stand.
+fn Matchmaker.helps_bracket(self, pair: Pair) -> Bool {
+  match (@known_grades[pair.first], @known_grades[pair.second]) {
+    (some(grade), none) => @examples_to_meet[pair.second].has(grade)
+    (none, some(grade)) => @examples_to_meet[pair.first].has(grade)
+    else => false
+  }
 }
 
 // Close rivals are the most interesting, above all if little is known about one of them. Essays
@@ -322,17 +349,20 @@ fn Packer.of(round: Round, tutor: Size) -> Packer {
   }
 
   packer.is_connected_by_all = links.connected(packer.with_all_packs)
+  for essay in 0..round.essays.size { packer.plan_examples(essay) }
   packer
 }
 
 // First come essays that no pack would connect, and then those that only another would, since that
-// one may be lost. A pair is less interesting for each pack that's out with it.
-fn Packer.rank(self, pair: Pair) -> (Bool, Bool, Int) {
+// one may be lost. Then come the examples that an essay has yet to meet. A pair is less interesting
+// for each pack that's out with it.
+fn Packer.rank(self, pair: Pair) -> (Bool, Bool, Bool, Int) {
   ignorance = @variances[pair.first] + @variances[pair.second]
   interest = 1e9 * @information(pair) * ignorance / F64(1 + (@times_out.get(pair) else 0))
   (
     @is_connected_by_all[pair.first] != @is_connected_by_all[pair.second],
     @matchmaker.connects(pair),
+    @matchmaker.helps_bracket(pair),
     @matchmaker.discount_for_reading(pair, interest),
   )
 }
@@ -364,9 +394,18 @@ fn Packer.add(edit self, showing: Showing) {
   @with_this_pack.picks.push(as_if_picked(showing))
   @matchmaker.is_connected = links.connected(@with_this_pack)
   @matchmaker.note_reading(showing.pair)
+  for essay in [showing.pair.first, showing.pair.second] { @plan_examples(essay) }
 }
 
-// It's only for finding connections, where it doesn't matter who won.
+// A pack can't follow a grade as it moves, so an essay meets the examples round all of its likely
+// range, once each.
+fn Packer.plan_examples(edit self, essay: Size) {
+  (low, high) = grades.likely_range(@matchmaker.fit.beliefs[essay], @with_all_packs.top)
+  @matchmaker.examples_to_meet[essay] =
+    brackets.examples_to_meet(@with_all_packs, essay, low, high, 1)
+}
+
+// It's only for finding which essays meet, where it doesn't matter who won.
 fn as_if_picked(showing: Showing) -> Pick {
   Pick { tutor: showing.tutor, winner: showing.pair.first, loser: showing.pair.second }
 }

@@ -37,6 +37,15 @@ test "an essay meets its closest rival, which is a stronger one once it has won"
   expect play(edit round, 0, _ => given)[..2].map(pair => Int(pair.first)) == [2, next_rival]
 }
 
+test "a late essay meets the examples on both sides of it before the rest of its class" {
+  var rng = random.new(1), round = judged_class(edit rng, 1.0)
+  late = round.add_essay("I am late.", "Mei")
+
+  // It's stronger than the first two examples, and weaker than the others.
+  shown = play(edit round, 0, pair => if pair.first < 2 { :second } else { :first })
+  expect shown[..2] == [Pair { first: 2, second: late }, Pair { first: 1, second: late }]
+}
+
 test "an answer for a pair that has left the desk is refused" {
   var round = round_of([5, none, none], ["Ines"])
   begin(edit round, 0)
@@ -61,12 +70,12 @@ test "essays that read alike once a nickname is cut out count as one for each tu
   expect play(edit round, 1, _ => :first) == [Pair { first: 1, second: 2 }]
 }
 
-// The hash was taken from the page as it was before it had packs.
-test "a round without packs is dealt the pairs that it always was" {
+// This notices any change to how turns are dealt, such as one that was only meant for packs.
+test "a round without packs or passes is dealt the pairs that were recorded for it" {
   var rng = random.new(1)
   dealt = judged_class(edit rng, 1.0).answers.keys()
   order = dealt.map(it => "{it.tutor} {it.pair.first} {it.pair.second}").join(",")
-  expect names.fingerprint(order) == 3_542_697_216
+  expect names.fingerprint(order) == 3_378_686_505
 }
 
 type Step = begin(Bool) | answer(Answer) | walk_away | set_aside(FewEssays, Bool) | leave_and_return

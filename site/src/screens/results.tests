@@ -55,16 +55,26 @@ test "tutors who toss coins get a warning, and every estimate is marked but none
   rows = tab.downloads()[0].text().replace("\"", "").lines()[1..]
   estimates = rows.filter(row => not row.contains("Graded example"))
   expect estimates[..3].map(row => row.split(',').list()[..3].join(" "))
-    == ["Bronze Walrus 6.0 5.0 to 7.0", "Plum Tapir 5.0 3.5 to 6.0", "Ivory Toucan 4.5 3.5 to 5.5"]
+    == ["Navy Crane 7.5 6.5 to 8.5", "Plum Tapir 7.0 6.0 to 8.0", "Bronze Walrus 7.0 6.0 to 8.0"]
   expect estimates.size == 24
   expect estimates.all(row => row.contains(",Uncertain: picks look like guesses"))
 
   expect tab.texts(css("main > header + .alert strong")) == ["Picks look like guesses."]
   expect tab.texts(css(".stats dd"))[..2] == ["24 of 24", "24"]
   expect tab.texts(css("tbody .badge:not(.example)"))
-    == List.filled(21, "Uncertain: picks look like guesses")
+    == List.filled(22, "Uncertain: picks look like guesses")
   tab.click("Bronze Walrus")
   expect tab.texts(css(".doubts li"))[0].starts_with("Picks look like guesses")
+}
+
+test "a grade between distant examples is uncertain, and its essay says what would help" {
+  var round = small_class()
+  round.set_known_grade(0, 3)
+  tab = open_on(round, "grades")
+  expect tab.texts(css("tbody tr"))[2].ends_with("3–3 Uncertain: needs close examples")
+  tab.click("Coral Lynx")
+  expect tab.texts(css(".doubts li"))[0]
+    .ends_with("Add examples where their grades leave a wide gap, and take more turns.")
 }
 
 test "a round with no essays says so" {
