@@ -45,3 +45,94 @@ test "undo and redo bring back no name from an essay, a comment or a report" {
   tab.click("Cut it out")
   expect_none_to_come_back(tab, names + ["Katya"], fields, 60)
 }
+
+// These are the ways in which a name can be typed into a field and then taken.
+type Way =
+  | essay
+  | essay_after_a_refusal
+  | comment
+  | comment_that_changes_nothing
+  | comment_that_is_replaced
+  | comment_cut_by_a_report
+  | draft_replaced_by_a_report
+  | report
+
+// Returns the fields that are then on the screen.
+fn send_katya(tab: BrowserTab, way: Way, enter: fn(Str, Str)) -> List<Str> {
+  if way is :essay | :essay_after_a_refusal {
+    enter("Student’s name", "Katya")
+    if way == :essay_after_a_refusal { tab.click("Add essay") }
+    enter("Essay", "I am Katya.")
+    tab.press_in("Student’s name", "enter")
+    return ["Student’s name", "Essay"]
+  }
+
+  is_reported = way is :comment_cut_by_a_report | :draft_replaced_by_a_report | :report
+  paste_essay(tab, if is_reported { "Ekaterina" } else { "Katya" }, "I am Katya.")
+  tab.click("Amber Heron")
+  comments: List<Str> = match way {
+    :comment_that_changes_nothing => ["Katya is good.", "Katya is good."]
+    :comment_that_is_replaced => ["Katya is good.", ""]
+    :report => []
+    else => ["Katya is good."]
+  }
+
+  for typed in comments {
+    enter("Comment", typed)
+    tab.press_in("Comment", "enter")
+  }
+
+  if way == :draft_replaced_by_a_report { enter("Comment", "Katya is very good.") }
+  if not is_reported { return ["Student’s name", "Essay", "Comment"] }
+  tab.click("I can see a name")
+  enter(report_field, "Katya")
+  tab.press("enter")
+  tab.click("I can see a name")
+  ["Student’s name", "Essay", "Comment", report_field]
+}
+
+test "however a name is entered and taken, undo and redo bring it back in no field" {
+  set_time_limit(480s)
+  (way, is_pasted) = (Way.all[each(0..Way.all.size)], each(false, true))
+  tab = in_chromium()
+  fields = send_katya(tab, way, (field, text) => {
+    tab.type(field, if is_pasted { "" } else { text })
+    if is_pasted { tab.paste(field, text) }
+  })
+
+  expect_none_to_come_back(tab, ["Katya"], fields, 12)
+  if fields.has(report_field) { tab.click("Cancel") }
+  if fields.has("Comment") {
+    tab.focus("Comment")
+    expect_none_to_come_back(tab, ["Katya"], fields[..3], 12)
+  }
+}
+
+test "undo and redo work on what hasn't been sent, or has been refused" {
+  set_time_limit(240s)
+  (field, typed, button) = each(
+    ("Student’s name", "Mei", "Add essay"),
+    ("Essay", "Trams are quiet.", "Add essay"),
+    ("Comment", "x".repeat(301), "Save comment"),
+  )
+  tab = in_chromium()
+  paste_essay(tab, "Ana Ruiz", "Cars are bad.")
+  if field == "Comment" {
+    tab.click("Amber Heron")
+    tab.type("Comment", "Good.")
+    tab.click(button)
+  }
+
+  before = tab.value(field)
+  tab.paste(field, typed)
+  after = tab.value(field)
+  expect after.contains(typed)
+  for is_refused in [false, true] {
+    if is_refused { tab.click(button) }
+    expect tab.count(css("form .alert")) == if is_refused { 1 } else { 0 }
+    tab.press_in(field, "ctrl+z")
+    expect tab.value(field) == before
+    tab.press("ctrl+shift+z")
+    expect tab.value(field) == after
+  }
+}
