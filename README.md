@@ -104,7 +104,9 @@ and a heading's label, such as "Name:".
   else, or after starting a new round, only knows of the pairs that were seen before it was saved.
 
 **No tutor sees a student's name.** Whoever pastes an essay in sees the name that they type. It's cut
-out before the essay is saved, and isn't kept.
+out before the essay is saved, and isn't kept. Once an essay, a comment or a reported name has been
+taken, neither undo nor redo brings back what was typed for it. They still work on text that's unsent
+or refused. That's only tested, in Chromium.
 
 A practice essay needs a name. A graded example needs either its writer's name or a tick in **This
 example names no student**. A name that gets through can be reported by **I can see a name**, and

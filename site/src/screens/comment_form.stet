@@ -7,6 +7,10 @@ pub view CommentForm(place: Size, comment: Str) {
   var draft: Text = comment
   var refusal: Refusal? = none
 
+  // A field's undo steps could bring back a name, so it's replaced after each save and each cut.
+  var saves = 0
+  var has_focus = false
+
   // A name may be cut from the comment while it's open, and mustn't stay in the field.
   task follow_comment {
     restart on comment
@@ -22,6 +26,7 @@ pub view CommentForm(place: Size, comment: Str) {
     }
 
     @draft = saved.round.essays[place].comment_text()
+    @saves += 1
   }
 
   <form class="panel" autocomplete="off" data-never-store="" on.submit={save()}>
@@ -32,6 +37,10 @@ pub view CommentForm(place: Size, comment: Str) {
         dir="auto"
         aria-describedby="comment-hint"
         value={edit @draft}
+        key={(@saves, comment)}
+        autofocus={@has_focus}
+        on.focus={@has_focus = true}
+        on.blur={@has_focus = false}
         on.input={@refusal = none}
       />
     </label>

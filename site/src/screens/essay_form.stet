@@ -17,6 +17,9 @@ pub view EssayForm() {
   var refusal: Refusal? = none
   var code_name: Text? = none
 
+  // A field that's only emptied keeps its undo steps, so each essay gets new fields.
+  var essays_added = 0
+
   // The same position would be another grade on another scale.
   task forget_grade {
     restart on saved.round.scale
@@ -35,6 +38,7 @@ pub view EssayForm() {
 
     (@student, @text, @known_grade, @names_no_student, @refusal) = ("", "", none, false, none)
     @code_name = saved.round.code_name(essay)
+    @essays_added += 1
     Window.focus("student")
   }
 
@@ -49,7 +53,7 @@ pub view EssayForm() {
       <h2>"Paste in an essay"</h2>
       <div class="fields">
         <label>
-          "Student’s name" <input id="student" spellcheck="false" value={edit @student}/>
+          "Student’s name" <input id="student" spellcheck="false" value={edit @student} key={@essays_added}/>
         </label>
         <label>
           "Known grade" <GradeSelect grade={@known_grade} on.choose={@known_grade = value}/>
@@ -60,7 +64,7 @@ pub view EssayForm() {
           <input type="checkbox" checked={edit @names_no_student}/>"This example names no student"
         </label>
       }
-      <label>"Essay" <textarea dir="auto" spellcheck="false" value={edit @text}></textarea></label>
+      <label>"Essay" <textarea dir="auto" spellcheck="false" value={edit @text} key={@essays_added}></textarea></label>
       if @refusal is some(refusal) { <p class="alert danger" role="alert">{refusal.message}</p> }
       <footer>
         <button class="primary"><Icon name={icons.plus}/>"Add essay"</button>

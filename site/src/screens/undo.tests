@@ -136,3 +136,23 @@ test "undo and redo work on what hasn't been sent, or has been refused" {
     expect tab.value(field) == after
   }
 }
+
+test "the focus is where the next thing is typed, though the fields are new" {
+  set_time_limit(120s)
+  tab = in_chromium()
+  tab.type("Essay", "Cars are bad.")
+  tab.type("Student’s name", "Ana Ruiz")
+  if each(true, false) { tab.press("enter") } else { tab.click("Add essay") }
+  expect tab.is_focused("Student’s name")
+
+  tab.click("Amber Heron")
+  for typed in ["Good.", "Good.", "Very good."] {
+    tab.type("Comment", typed)
+    tab.press("enter")
+    expect tab.is_focused("Comment")
+  }
+
+  tab.type("Comment", "Weak.")
+  tab.click("Save comment")
+  expect tab.is_focused("Save comment")
+}
