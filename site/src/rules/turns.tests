@@ -1,7 +1,7 @@
-import random
+import random { Rng }
 import ./disagreement
 import ./grades
-import ./helpers { FewEssays, judged_class, round_of }
+import ./helpers { Class, FewEssays, judged_class, round_of }
 import ./scale { Grade }
 
 // Plays one turn, and returns what was shown.
@@ -76,6 +76,67 @@ test "a round without packs or passes is dealt the pairs that were recorded for 
   dealt = judged_class(edit rng, 1.0).answers.keys()
   order = dealt.map(it => "{it.tutor} {it.pair.first} {it.pair.second}").join(",")
   expect names.fingerprint(order) == 3_378_686_505
+}
+
+// The ordinary class's tutors take turns, and pick in each pair that they don't pass on.
+fn play_on(edit class: Class, edit rng: Rng, pairs: Int, is_passed: fn(Pair) -> Bool) {
+  for _ in 0..pairs / pairs_in_a_turn {
+    begin(edit class.round, next_tutor(class.round) else panic("no pair is left"))
+    while class.round.desk?.showing is some(showing) {
+      pair = showing.pair
+      given = if is_passed(pair) { Answer.passed } else { class.judge(edit rng, 1.0, pair) }
+      _ = answer(edit class.round, showing, given)
+    }
+  }
+}
+
+// For each pair that's been dealt, whether it has the essay.
+fn appearances(round: Round, essay: Size) -> List<Bool> {
+  round.answers.keys().map(showing => showing.pair.has(essay))
+}
+
+fn longest_run(appearances: [Bool]) -> Int {
+  var run = 0, longest = 0
+  for appears in appearances {
+    run = if appears { run + 1 } else { 0 }
+    longest = max(longest, run)
+  }
+
+  longest
+}
+
+fn have_grades(round: Round) -> List<Bool> {
+  evidence = Evidence.of(round)
+  grades.verdicts(evidence, Fit.of(evidence)).map(verdict => verdict != :unconnected)
+}
+
+test "an essay that tutors always pass on gets about its share of the pairs, and no grade" {
+  set_time_limit(240s)
+  var rng = random.new(1)
+  for round in 0..40 {
+    off_topic = 4 + round % 24
+    var class = Class.ordinary(edit rng)
+    play_on(edit class, edit rng, 240, pair => pair.has(off_topic))
+    dealt = appearances(class.round, off_topic)
+    expect dealt.count(it => it) <= 24 and longest_run(dealt) <= 3
+    expect dealt[210..].has(true)
+    expect have_grades(class.round) == List.filled_by(28, essay => essay != off_topic)
+  }
+}
+
+test "one pass doesn't cost an essay its grade" {
+  set_time_limit(120s)
+  var rng = random.new(1)
+  for round in 0..40 {
+    essay = 4 + round % 24
+    var class = Class.ordinary(edit rng), times_dealt = 0
+    play_on(edit class, edit rng, 60, pair => {
+      if pair.has(essay) { times_dealt += 1 }
+      pair.has(essay) and times_dealt == 1
+    })
+
+    expect times_dealt > 1 and have_grades(class.round)[essay]
+  }
 }
 
 type Step = begin(Bool) | answer(Answer) | walk_away | set_aside(FewEssays, Bool) | leave_and_return
