@@ -110,8 +110,9 @@ pub fn marked(take round: Round) -> Round {
 }
 
 // A simulated class with four tutors. `truth` has each essay's true strength, in grades. On the
-// scale of bands those are half bands, so 6 is band 4.0 and 10 is band 6.0.
-pub data Class { round: Round, truth: List<F64> }
+// scale of bands those are half bands, so 6 is band 4.0 and 10 is band 6.0. The tutors pass on any
+// pair that has an essay which is off topic.
+pub data Class { round: Round, truth: List<F64>, off_topic: List<Size> = [] }
 
 // These are bands 4.0, 5.0, 6.5 and 8.0.
 pub const four_examples: List<Grade> = [6, 8, 11, 14]
@@ -140,6 +141,7 @@ pub fn Class.add_group(edit self, edit rng: Rng, essays: Size, level: F64, sprea
 // `sharpness` is the log odds that a tutor picks an essay that's one grade better. So 0 is a coin,
 // 1 is right 73% of the time, and 2 is right 88% of the time.
 pub fn Class.judge(self, edit rng: Rng, sharpness: F64, pair: Pair) -> Answer {
+  if @off_topic.any(essay => pair.has(essay)) { return :passed }
   odds = (sharpness * (@truth[pair.first] - @truth[pair.second])).exp()
   if rng.chance(odds / (1.0 + odds)) { :first } else { :second }
 }
@@ -159,9 +161,9 @@ pub fn Class.mark_packs(edit self, edit rng: Rng, sharpness: F64, size: PackSize
   for pack in List.filled_by(4, tutor => deal_to(edit @round, tutor, size)) {
     dealt = @round.packs.get(pack.id) else panic("it was dealt")
     choices = dealt.pairs.map(pair => {
-      winner = if @judge(edit rng, sharpness, pair) == :first { pair.first } else { pair.second }
-      (left, _) = turns.sides(Showing { tutor: dealt.tutor, pair })
-      if winner == left { Choice.left } else { Choice.right }
+      showing = Showing { tutor: dealt.tutor, pair }
+      pick = showing.pick(@judge(edit rng, sharpness, pair)) else return Choice.pass
+      if pick.winner == turns.sides(showing).0 { Choice.left } else { Choice.right }
     })
 
     _ = packs.bring_in(edit @round, Answers { pack: pack.id, choices })

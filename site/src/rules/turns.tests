@@ -1,7 +1,8 @@
-import random { Rng }
+import random
 import ./disagreement
 import ./grades
-import ./helpers { Class, FewEssays, judged_class, round_of }
+import ./helpers { Class, FewEssays, deal_to, four_examples, judged_class, round_of }
+import ./packs
 import ./scale { Grade }
 
 // Plays one turn, and returns what was shown.
@@ -78,18 +79,6 @@ test "a round without packs or passes is dealt the pairs that were recorded for 
   expect names.fingerprint(order) == 3_378_686_505
 }
 
-// The ordinary class's tutors take turns, and pick in each pair that they don't pass on.
-fn play_on(edit class: Class, edit rng: Rng, pairs: Int, is_passed: fn(Pair) -> Bool) {
-  for _ in 0..pairs / pairs_in_a_turn {
-    begin(edit class.round, next_tutor(class.round) else panic("no pair is left"))
-    while class.round.desk?.showing is some(showing) {
-      pair = showing.pair
-      given = if is_passed(pair) { Answer.passed } else { class.judge(edit rng, 1.0, pair) }
-      _ = answer(edit class.round, showing, given)
-    }
-  }
-}
-
 // For each pair that's been dealt, whether it has the essay.
 fn appearances(round: Round, essay: Size) -> List<Bool> {
   round.answers.keys().map(showing => showing.pair.has(essay))
@@ -116,7 +105,8 @@ test "an essay that tutors always pass on gets about its share of the pairs, and
   for round in 0..40 {
     off_topic = 4 + round % 24
     var class = Class.ordinary(edit rng)
-    play_on(edit class, edit rng, 240, pair => pair.has(off_topic))
+    class.off_topic = [off_topic]
+    class.take_turns(edit rng, 1.0, 240)
     dealt = appearances(class.round, off_topic)
     expect dealt.count(it => it) <= 24 and longest_run(dealt) <= 3
     expect dealt[210..].has(true)
@@ -130,13 +120,70 @@ test "one pass doesn't cost an essay its grade" {
   for round in 0..40 {
     essay = 4 + round % 24
     var class = Class.ordinary(edit rng), times_dealt = 0
-    play_on(edit class, edit rng, 60, pair => {
-      if pair.has(essay) { times_dealt += 1 }
-      pair.has(essay) and times_dealt == 1
-    })
+    for turn in 0..12 {
+      begin(edit class.round, turn % 4)
+      while class.round.desk?.showing is some(showing) {
+        if showing.pair.has(essay) { times_dealt += 1 }
+        class.off_topic = if times_dealt == 1 { [essay] } else { [] }
+        given = class.judge(edit rng, 1.0, showing.pair)
+        _ = answer(edit class.round, showing, given)
+      }
+    }
 
     expect times_dealt > 1 and have_grades(class.round)[essay]
   }
+}
+
+// Any essays may be the ones, even examples or late ones, and tutors may start passing at any time.
+// They have twenty pairs in which to show it, since a pack is dealt before they've read it.
+test "no essay that tutors keep passing on gets much over its share, in turns or in packs" {
+  set_time_limit(240s)
+  is_in_packs = each(false, true)
+  var rng = random.new(1)
+  for _ in 0..30 {
+    var class = Class(four_examples)
+    class.add_group(edit rng, 12 + rng.below(12), 10.0, 2.0)
+    class.take_turns(edit rng, 1.0, 20 * rng.below(4))
+    class.add_group(edit rng, 1 + rng.below(3), 10.0, 2.0)
+    essays = class.truth.size
+    class.off_topic = [
+      4 + rng.below(essays - 4),
+      if rng.chance(0.5) { rng.below(4) } else { essays - 1 },
+    ]
+    start = class.round.answers.size + 20
+    for _ in 0..5 {
+      if is_in_packs {
+        class.mark_packs(edit rng, 1.0, 5)
+      } else {
+        class.take_turns(edit rng, 1.0, 20)
+      }
+    }
+
+    for essay in class.off_topic {
+      dealt = appearances(class.round, essay)[start..]
+      share = 2 * dealt.size / essays
+      expect 1 <= dealt.count(it => it) <= share + 3 and longest_run(dealt) <= 3
+    }
+
+    for essay, has_grade in have_grades(class.round) {
+      expect has_grade or class.off_topic.has(essay)
+    }
+  }
+}
+
+test "a pair that's out in a pack, or was left unread in one, holds no essay back" {
+  is_handed_in = each(false, true)
+  var rng = random.new(1), round = judged_class(edit rng, 1.0, picks: 60, essays: 12)
+  late = round.add_essay("I am late.", "Mei")
+  pack = deal_to(edit round, 0, 4)
+  expect appearances(round, late)[60..].count(it => it) >= 2
+  if is_handed_in {
+    _ = packs.bring_in(edit round, packs.Answers { pack: pack.id, choices: [] })
+  }
+
+  expect deal_to(edit round, 1, 1).essays.has(round.essays[late].body)
+  begin(edit round, 2)
+  expect round.desk?.showing.pair.has(late) == true
 }
 
 type Step = begin(Bool) | answer(Answer) | walk_away | set_aside(FewEssays, Bool) | leave_and_return
