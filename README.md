@@ -306,6 +306,11 @@ All of this is only tested.
   Then each essay meets the close examples round its whole likely range, once each, and then come
   close rivals. Examples get their share of those, since the class's level rests on them. Turns don't
   allow for packs that are out, except that the tutor has seen their own.
+- **An essay that tutors keep passing on rests,** in turns and in packs. Once its last two pairs have
+  both been passed, it waits between pairs until half as many have been dealt as there are essays in
+  play. That's about its share. It's dealt sooner only if the tutor has no other pair left, and one
+  pick ends its rests. A pair that's out in a pack isn't a pass for this, and the passes at the end
+  of a pack that's in count as just one, since its tutor may have stopped there.
 - **Fewer, larger packs cost some accuracy,** since they can't follow the picks. The tests play forty
   classes of 24, with four examples and four tutors who are right 73% of the time over half a band.
   With three packs of 20 each, at least 90% of grades must be within half a band, and with one of 60

@@ -6,6 +6,7 @@ import ./links
 import ./model { Fit }
 import ./names
 import ./pairs { Answer, Choice, Pair, Pick, Showing }
+import ./rests { Rests }
 import ./round { Round }
 import ./scale { Grade }
 
@@ -94,9 +95,7 @@ fn next_pair(round: Round, tutor: Size) -> Pair? {
   }
 
   matchmaker = Matchmaker.of(round, tutor)
-  pairs_on_offer(round, tutor).max_by(
-    pair => (matchmaker.connects(pair), matchmaker.helps_bracket(pair), matchmaker.interest(pair))
-  )
+  pairs_on_offer(round, tutor).max_by(pair => matchmaker.rank(pair))
 }
 
 // The pairs for a pack. They're chosen as for a turn, but with no answer to go by in between.
@@ -249,6 +248,7 @@ type Matchmaker {
   examples_to_meet: List<List<Grade>>,  // Each essay's, by their grades.
   times_read: List<Int>,                // How often this tutor has been shown each essay.
   last_read: Pair?,
+  rests: Rests,
 }
 
 fn Matchmaker.of(round: Round, tutor: Size) -> Matchmaker {
@@ -266,6 +266,7 @@ fn Matchmaker.of(round: Round, tutor: Size) -> Matchmaker {
     examples_to_meet,
     times_read: List.filled(round.essays.size, 0),
     last_read: none,
+    rests: Rests.of(round),
   }
 
   for showing, _ in round.answers {
@@ -281,13 +282,18 @@ fn Matchmaker.note_reading(edit self, pair: Pair) {
   @last_read = pair
 }
 
-// Whether a pick would give an essay its first grade. Such pairs come before all others.
+// The highest is dealt, so an essay that's resting comes up only if no other pair is left.
+fn Matchmaker.rank(self, pair: Pair) -> (Bool, Bool, Bool, Int) {
+  (@rests.allow(pair), @connects(pair), @helps_bracket(pair), @interest(pair))
+}
+
+// Whether a pick would give an essay its first grade.
 fn Matchmaker.connects(self, pair: Pair) -> Bool {
   @is_connected[pair.first] != @is_connected[pair.second]
 }
 
-// Such pairs come next. Otherwise essays that are new together would mostly meet each other, which
-// says nothing of where they all stand.
+// Without this, essays that are new together would mostly meet each other, which says nothing of
+// where they all stand.
 fn Matchmaker.helps_bracket(self, pair: Pair) -> Bool {
   match (@known_grades[pair.first], @known_grades[pair.second]) {
     (some(grade), none) => @examples_to_meet[pair.second].has(grade)
@@ -353,13 +359,14 @@ fn Packer.of(round: Round, tutor: Size) -> Packer {
   packer
 }
 
-// First come essays that no pack would connect, and then those that only another would, since that
-// one may be lost. Then come the examples that an essay has yet to meet. A pair is less interesting
-// for each pack that's out with it.
-fn Packer.rank(self, pair: Pair) -> (Bool, Bool, Bool, Int) {
+// It's as for a turn. But essays that no pack would connect come before those that only another
+// would, though that one may be lost. And a pair is less interesting for each pack that's out with
+// it.
+fn Packer.rank(self, pair: Pair) -> (Bool, Bool, Bool, Bool, Int) {
   ignorance = @variances[pair.first] + @variances[pair.second]
   interest = 1e9 * @information(pair) * ignorance / F64(1 + (@times_out.get(pair) else 0))
   (
+    @matchmaker.rests.allow(pair),
     @is_connected_by_all[pair.first] != @is_connected_by_all[pair.second],
     @matchmaker.connects(pair),
     @matchmaker.helps_bracket(pair),
@@ -386,6 +393,7 @@ fn Packer.foresee(edit self, showing: Showing) {
 
   @with_all_packs.picks.push(as_if_picked(showing))
   @times_out.get_or_insert(showing.pair, 0) += 1
+  @matchmaker.rests.note_dealing(showing.pair)
 }
 
 fn Packer.add(edit self, showing: Showing) {
