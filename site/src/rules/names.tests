@@ -153,6 +153,18 @@ test "a name that's split in two is cut whatever its case" {
   expect beside(["Xiaoming Wang"], "I met {written} there.") == "I met █ there."
 }
 
+test "a name that's split in two is cut though the gap isn't a plain space or hyphen" {
+  gap = each("\u{a0}", "  ", "\t", "\n", "\u{2011}")
+  expect texts(class_of([("Xiaoming Wang", "My name is Xiao{gap}Ming.")])) == ["My name is █."]
+  expect beside(["Xiaoming Wang"], "Ask Xiao{gap}Ming.") == "Ask █."
+}
+
+test "a sentence's end isn't a gap in a name" {
+  text = "I like Xiao. Ming is a dynasty."
+  expect texts(class_of([("Xiaoming Wang", text)])) == [text]
+  expect beside(["Xiaoming Wang"], text) == text
+}
+
 test "ordinary writing isn't taken for a name that's split in two" {
   text = "I am in town, as a rule, by a dam."
   expect beside(["Amin Asa", "Adam"], text) == text

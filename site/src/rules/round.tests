@@ -171,7 +171,7 @@ test "a comment that names no student is kept as it was typed" (parts: [(Char, B
   expect round.essays[buses].comment_text() == typed
 }
 
-test "a comment loses the class's names, and nothing that only looks like one" {
+test "a comment loses the class's names and any address, and nothing that only looks like one" {
   (typed, kept) = each(
     ("Pablo Diaz argues well.", "█ argues well."),
     ("Better than ANA’s, says maría.", "Better than █’s, says █."),
@@ -179,6 +179,8 @@ test "a comment loses the class's names, and nothing that only looks like one" {
     ("Ines and Tom agree: well argued.", "Ines and Tom agree: well argued."),
     ("Candidate: weak", "Candidate: weak"),
     ("@Ines, please look.", "@Ines, please look."),
+    ("@Ines see me @ 3", "@Ines see me @ 3"),
+    ("Send it to pdiaz99@school.example please.", "Send it to █ please."),
   )
   var round = transport_class()
   round.set_comment(buses, typed)
