@@ -232,3 +232,101 @@ test "a name in kana is found though it was typed without its space" {
   expect by_writer("やまださくら", "わたしはさくらです") == "わたしは█です"
   expect by_writer("山田ゆき", "わたしはゆきです") == "わたしは█です"
 }
+
+// The _ stands for a space, and the ~ for a hyphen. There's one for each rule that reads them.
+const spaced_texts: List<(Text, Text)> = [
+  ("Xiaoming Wang", "I am Xiao_Ming, or xiao~ming, or Xiaoming_Wang."),
+  ("Xiaoming Wang", "I like Xiao._Ming is a dynasty."),
+  ("Kim Soyoung", "So_Young is here. Ask So~young, who is so_young."),
+  ("Kim So-young", "Ask kim_so~young. So~young is so_young."),
+  ("Rose White", "Rose_White is here. I like a rose_white as snow."),
+  ("Tom Green", "Ask Mr._Green or T._Green."),
+  ("Asa Amin", "As_a rule I am_in."),
+  ("Ekaterina", "Write to kat~p@mail~box.example now."),
+]
+
+// A heading ends with its line, so these aren't tried with a line break.
+const spaced_headings: List<Text> = [
+  "Full_name:_Katya_Petrova~Orlova_Cars_are loud.",
+  "Student_name_: Petrova,_Katya_We_walk.",
+  "Student: The bus did not come._\nOh.",
+]
+
+table Space    | text: Str {
+  plain        | " "
+  tab          | "\t"
+  no_break     | "\u{a0}"
+  thin         | "\u{2009}"
+  narrow       | "\u{202f}"
+  ideographic  | "\u{3000}"
+  with_nothing | " \u{200b}"
+  new_line     | "\n"
+  line_break   | "\u{2028}"
+}
+
+table Hyphen | text: Str {
+  plain      | "-"
+  true_one   | "\u{2010}"
+  no_break   | "\u{2011}"
+  en_dash    | "\u{2013}"
+  small      | "\u{fe63}"
+  full_width | "\u{ff0d}"
+}
+
+// Just what would be cut with plain spaces and hyphens is cut.
+fn expect_cut_as_if_plain(name: Str, template: Str, spacing: Str, hyphen: Hyphen) {
+  plain = template.replace("_", " ").replace("~", "-")
+  odd = template.replace("_", spacing).replace("~", hyphen.text)
+  for is_own in [true, false] {
+    kept = [odd, plain].map(text => if is_own {
+      by_writer(name, text)
+    } else {
+      by_classmate_of(name, text)
+    })
+
+    expect as_typed(kept[0], hyphen) == as_typed(kept[1], hyphen)
+  }
+}
+
+fn as_typed(text: Str, hyphen: Hyphen) -> Text {
+  unicode.words(text.replace("\u{200b}", "")).join(" ").replace(hyphen.text, "-")
+}
+
+test "any spacing counts as a plain space, and any hyphen as a plain one" (
+  first: Space,
+  others: [Space],
+  hyphen: Hyphen,
+) {
+  spacing = first.text + others[..min(others.size, 3)].map(space => space.text).join("")
+  for (name, template) in spaced_texts { expect_cut_as_if_plain(name, template, spacing, hyphen) }
+  if spacing.has('\n') { return }
+  for template in spaced_headings {
+    expect_cut_as_if_plain("Ekaterina", template, spacing, hyphen)
+  }
+}
+
+test "a line break between two people's names is kept" {
+  essay = Anonymous.of("Dear Pablo\n\nAna is well.", Names.of("Ana Ruiz"), Names.of("Pablo Diaz"))
+  expect essay.text == "Dear █\n\n█ is well."
+}
+
+test "a comment loses an address whole, as an essay does, and keeps what only has an @" (
+  first: Stretch,
+  others: [Stretch],
+  host: Stretch,
+  is_in_chinese: Bool,
+) {
+  mailbox = first.text + others.map(stretch => stretch.text).join("")
+  (before, after) = if is_in_chinese { ("请写给", "谢谢") } else { ("Écris à ", ". À bientôt") }
+  comment = "{before}{mailbox}@{host.text}.example{after}"
+  expect Anonymous.of_comment(comment, Names()).text == before + "█" + after
+
+  for kept in [
+    "{before}@{mailbox}{after}",
+    "{mailbox} @ 3.30",
+    "{mailbox}@3.30",
+    "So...@Ines...ok",
+  ] {
+    expect Anonymous.of_comment(kept, Names()).text == kept
+  }
+}
