@@ -33,8 +33,8 @@ removes it. Closing the essay without saving changes nothing.
   refused, and the earlier one stays.
 - It shows in the opened essay, on its card on Essays and in its row on Grades, and it's the
   spreadsheet's last column. A turn doesn't show it and a pack doesn't hold it, so it can't sway a pick.
-- It's kept as it was typed, except that **students' names are cut out**, since every tutor can read
-  it. "Pablo argues well" is saved as "█ argues well". The rules for that are below.
+- It's kept as it was typed, except that **students' names and e-mail addresses are cut out**, since
+  every tutor can read it. "Pablo argues well" is saved as "█ argues well". The rules are below.
 - Comments last through a reload, and are in a saved round's file. Opening a file brings that file's
   comments, even if they're older. A round that was saved before there were comments has none.
 - In the spreadsheet, a ' goes before a comment that would be run as a formula or changed as a number,
@@ -126,8 +126,10 @@ counts as a classmate's in later essays. These rules say what's cut:
 6. One Chinese character of a name is cut alone only from that student's essay, or from the essays so
    far if it's reported alone. Elsewhere it takes two or more of the name's characters in a row.
 7. A comment is cut as a classmate's essay is, when it's saved and whenever a name is typed or
-   reported later. It isn't searched for headings or e-mail addresses, so "Candidate: weak" and
-   "@Ines" stay.
+   reported later. It also loses any e-mail address, but only when it's saved. That takes a mailbox
+   and a host with a dot in it, so "@Ines" stays. It has no heading, so "Candidate: weak" stays too.
+8. Any spacing counts as one plain space, and any hyphen or short dash as a plain hyphen. Within a
+   name or after "Mr.", that includes a line break, so "Xiao Ming" is cut across two lines.
 
 No rule can always guess right, and these have limits:
 
@@ -138,6 +140,8 @@ No rule can always guess right, and these have limits:
   Party". Kim So-young loses her own "so young", and 王小明 each 小.
 - Each word of a report goes by its own case, so reporting "So-young" cuts every "young" so far. The
   dialog first says how many essays and comments that would change.
+- A name that's split by both a hyphen and a space, as "Xiao- ming" is, isn't found. Nor is one that's
+  split by a long dash. A heading ends with its line, so "Name: Xiao" leaves a "Ming" on the next.
 - It can't know a nickname, a misspelling or a form such as "Annas", so there's a preview. It takes a
   tick on trust, and doesn't ask again if that example is later made a practice essay.
 - Essays in a saved round aren't cut again when it's opened, so one that was cut by older rules may
@@ -171,8 +175,8 @@ of kana, Hangul, Thai and the like. So **it's only tested that names in those sc
   are initials, everyday, Chinese or in lower case. So is all that rule 3 says about an everyday word
   with a capital in a classmate's essay, telling whether a word was reported alone or in lower case,
   and the count in the dialog.
-- Only tested: finding a name that's split in two, as Xiaoming is in "Xiao Ming", and finding a run of
-  a name's words. In kana and Thai, a run is a whole word of the name, or three or more letters from
+- Only tested: rule 8, finding a name that's split in two, as Xiaoming is in "Xiao Ming", and finding
+  a run of a name's words. In kana and Thai, a run is a whole word of the name, or three or more letters from
   either end of one, so type a name with its space.
 - Only tested: cutting out e-mail addresses and headings, which comes first and can take other words
   with it. So is that an essay or a comment keeps its order, its punctuation and its repeated words.
@@ -184,9 +188,9 @@ of kana, Hangul, Thai and the like. So **it's only tested that names in those sc
 
 - Proved: saving a comment changes nothing in the round but that essay's comment. So every essay's
   text, every pick and every pair that's been dealt stays as it was. A refusal changes nothing at all.
-- Proved: a comment is refused exactly when it's too long, and a blank one removes it. Otherwise it
-  gains no word, and loses only those that match a name, as above. Trimming it, making it one line
-  and counting its characters are only tested.
+- Proved: a comment is refused exactly when it's too long, and a blank one removes it. Otherwise, once
+  its e-mail addresses are cut, it gains no word, and loses only those that match a name, as above.
+  Cutting those addresses, trimming it, making it one line and counting its characters are only tested.
 - Proved: short of replacing the round, as opening a file does, no other change moves, adds or removes
   a comment, and cutting a name takes only the words that match it. Each row of the results has its
   own essay's comment, in any order.

@@ -27,9 +27,9 @@ pub fn Anonymous.of(pasted: Str, writer: Names, classmates: Names) -> Anonymous 
 // A tutor's words about an essay. They have no heading to look for, and no student wrote them.
 pub fn Anonymous.of_comment(line: Str, students: Names) -> Anonymous {
   claim result.is_free_of(students, :classmate)
-  claim loses_only_names(line, result.text, students, :classmate, Names())
+  claim loses_only_names(without_mail_addresses(line), result.text, students, :classmate, Names())
 
-  var comment = Anonymous { text: line }
+  var comment = Anonymous { text: without_mail_addresses(line) }
   comment.hide(students, :classmate)
   comment
 }
@@ -40,7 +40,10 @@ pub fn Anonymous.hide(edit self, hidden: Names, suspicion: Suspicion, classmates
   claim loses_only_names(old @text, @text, hidden, suspicion, classmates)
 
   text = words.split(@text)
-  shown = share_bars(black_out(text, hidden, suspicion, classmates))
+  shown = share_bars(
+    black_out(text, hidden, suspicion, classmates),
+    at => hidden.goes_on_at(text, at) or classmates.goes_on_at(text, at),
+  )
   proof words.bar_is_no_part_of_a_word()
   proof words.are_the_words_of(@text, text)
   proof words.are_the_words_of(words.join(shown), shown)
@@ -161,8 +164,9 @@ fn black_out(text: [Word], hidden: Names, suspicion: Suspicion, classmates: Name
   })
 }
 
-// The words of one name share a bar, so that it doesn't show how many there were.
-fn share_bars(text: [Word]) -> List<Word> {
+// The words of one name share a bar, so that it doesn't show how many there were. A line break
+// between two people's names is kept, since it's part of the essay's layout.
+fn share_bars(text: [Word], is_one_name_at: pure fn(Size) -> Bool) -> List<Word> {
   claim result.size == text.size
   claim every at, word in text {
     result[at] == word or (word.spelling == bar and result[at].spelling == "")
@@ -173,38 +177,60 @@ fn share_bars(text: [Word]) -> List<Word> {
   proof words.bar_is_no_part_of_a_word()
   List.filled_by(text.size, at => {
     follows_bar = at > 0 and text[at - 1].spelling == bar
-    is_joined = text[at].is_attached() or text[at].before is " " | "-" | "'" | "’"
-    is_same_name = follows_bar and text[at].spelling == bar and is_joined
+    is_same_name = follows_bar
+      and text[at].spelling == bar
+      and (text[at].is_attached() or text[at].is_joined())
+      and (not text[at].before.has('\n') or is_one_name_at(at))
     if is_same_name { Word { before: "", spelling: "", folded: "" } } else { text[at] }
   })
 }
 
 pub fn without_headings_or_addresses(pasted: Str) -> Text {
-  pasted.trim().lines().map(line => hide_addresses(headings.hide_name(line))).join("\n")
+  pasted.trim()
+    .lines()
+    .map(line => hide_addresses(headings.hide_name(line), is_address_or_handle))
+    .join("\n")
+}
+
+// A handle in a comment is kept, since it's likely to be a tutor's.
+pub fn without_mail_addresses(line: Str) -> Text { hide_addresses(line, is_mail_address) }
+
+fn is_address_or_handle(run: Str) -> Bool { run.size > 1 and run.has('@') }
+
+// It has a mailbox, and a host with a dot in it. So it isn't "@Ines.Garcia" or "me@3.30pm".
+fn is_mail_address(run: Str) -> Bool {
+  (_, some(host)) = unicode.trim_where(run, c => c == '@').cut('@') else return false
+  (_, some(domain)) = host.cut('.') else return false
+  not domain.starts_with(".") and domain.split('.').list().any(label => begins_with_letter(label))
+}
+
+fn begins_with_letter(text: Str) -> Bool {
+  for c in text.chars { return unicode.is_letter(c) }
+  false
 }
 
 // An e-mail address or a handle often has a name run into it.
-fn hide_addresses(line: Str) -> Text {
+fn hide_addresses(line: Str, is_address: pure fn(Str) -> Bool) -> Text {
   var kept = "", run = ""
   for c in line.chars {
     if may_be_in_address(c) {
       run.push_char(c)
     } else {
-      kept.add(hide_if_address(run))
+      kept.add(hide_if_address(run, is_address))
       kept.push_char(c)
       run.clear()
     }
   }
 
-  kept + hide_if_address(run)
+  kept + hide_if_address(run, is_address)
 }
 
-fn hide_if_address(run: Str) -> Text {
-  if run.size <= 1 or not run.has('@') { return run }
+fn hide_if_address(run: Str, is_address: pure fn(Str) -> Bool) -> Text {
+  if not is_address(run) { return run }
   if run.ends_with(".") { "{bar}." } else { bar }
 }
 
 // Where writing has no spaces, its letters would take the whole sentence with them.
 fn may_be_in_address(c: Char) -> Bool {
-  words.continues_word(c) or c is '0'..='9' | '.' | '_' | '-' | '+' | '@'
+  words.continues_word(c) or words.is_hyphen(c) or c is '0'..='9' | '.' | '_' | '+' | '@'
 }

@@ -324,7 +324,7 @@ test "a comment loses an address whole, as an essay does, and keeps what only ha
   for kept in [
     "{before}@{mailbox}{after}",
     "{mailbox} @ 3.30",
-    "{mailbox}@3.30",
+    "{mailbox}@3.30pm",
     "So...@Ines...ok",
   ] {
     expect Anonymous.of_comment(kept, Names()).text == kept

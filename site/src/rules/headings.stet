@@ -11,7 +11,7 @@ const speaker_labels: List<Text> = ["student", "candidate"]
 pub fn hide_name(line: Str) -> Text {
   (label, rest) = cut_label(line) else return line
   if is_sentence(rest) and is_one_of(speaker_labels, label) { return line }
-  if not is_sentence(rest) and rest.char_count() <= longest_name { return "{label}: {bar}" }
+  if not is_sentence(rest) and words.plain(rest).char_count() <= longest_name { return "{label}: {bar}" }
 
   // The essay goes on from its heading, as when it was pasted without its line breaks.
   text = words.split(rest)
@@ -34,11 +34,12 @@ fn cut_label(line: Str) -> (Str, Str)? {
   }
 }
 
-fn is_one_of(labels: [Text], label: Str) -> Bool { labels.has(label.trim().lower_ascii()) }
+fn is_one_of(labels: [Text], label: Str) -> Bool { labels.has(words.plain(label).trim().lower_ascii()) }
 
 // A name may end in a full stop too, as "Katya P." does, but each of its words has a capital.
 fn is_sentence(text: Str) -> Bool {
-  unquoted = unicode.trim_where(text, c => c is ' ' | '\t' | '\u{a0}' | '"' | '”' | '’' | '»' | ')')
+  plain = words.plain(text)
+  unquoted = unicode.trim_where(plain, c => c is ' ' | '"' | '”' | '’' | '»' | ')')
   [".", "!", "?", "…", "。", "！", "？", "؟"].any(stop => unquoted.ends_with(stop))
     and words.split(text)
       .any(word => not word.spelling.is_empty() and not words.has_capital(word.spelling))
@@ -47,9 +48,9 @@ fn is_sentence(text: Str) -> Bool {
 // A word with a capital is taken to open the essay if the next one is in lower case.
 fn continues_name(text: [Word], at: Size) -> Bool {
   word = text[at]
-  if word.before is "" | "-" | "'" | "’" { return true }
+  if word.gap() is "" | "-" | "'" | "’" { return true }
   opens_essay = text.get(at + 1) is some(next)
-    and next.before is " " | "'" | "’"
+    and next.gap() is " " | "'" | "’"
     and words.is_lower_case(next.spelling)
-  word.before is " " | ", " and words.has_capital(word.spelling) and not opens_essay
+  word.gap() is " " | ", " and words.has_capital(word.spelling) and not opens_essay
 }

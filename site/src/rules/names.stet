@@ -187,7 +187,13 @@ fn needs_a_run(spelling: Str, suspicion: Suspicion) -> Bool {
 fn is_ordinary_run(text: [Word], start: Size, end: Size, suspicion: Suspicion) -> Bool {
   if suspicion == :writer { return false }
   for at in start..end {
-    if text[at].spelling != "I" and not is_ordinary(text, at, suspicion) { return false }
+    if text[at].spelling == "I" { continue }
+    if not is_ordinary(text, at, suspicion) { return false }
+
+    // Within a name, a line break is only a space, and is no reason for a capital.
+    if at > start and text[at].is_joined() and not words.is_lower_case(text[at].spelling) {
+      return false
+    }
   }
 
   true
@@ -221,8 +227,7 @@ fn Names.is_in_phrase(self, text: [Word], at: Size, suspicion: Suspicion) -> Boo
 // Tom Green isn't named in "I met Tom. Green buses are best", but initials have stops between them.
 fn is_unbroken(run: [Word]) -> Bool {
   for at in 1..run.size {
-    between = words.visible(run[at].before)
-    is_joined = unicode.trim(between) is "" | "-" | "'" | "’" | "_" | "·" | "・"
+    is_joined = run[at].gap().trim() is "" | "-" | "'" | "’" | "_" | "·" | "・"
     if not is_joined and not run[at - 1].is_initial() and not run[at].is_initial() { return false }
   }
 
@@ -236,16 +241,21 @@ fn Names.is_split_at(self, text: [Word], at: Size, suspicion: Suspicion) -> Bool
   }
 
   next = text.get(at + 1) else return false
-  next.before is " " | "-" | "'" | "’"
+  next.is_joined()
     and @has(run_together(text[at..at + 2]))
     and look_like_halves(text[at], next)
     and not is_ordinary_run(text, at, at + 2, suspicion)
 }
 
+// Whether this word and the one before it are from one name, and not from two people's.
+pub fn Names.goes_on_at(self, text: [Word], at: Size) -> Bool {
+  at > 0 and @has(run_together(text[at - 1..=at]))
+}
+
 // Without capitals to go by, Asa mustn't be found in "As a rule", or Amin in "I am in".
 fn look_like_halves(first: Word, second: Word) -> Bool {
   has_capitals = words.has_capital(first.spelling)
-    and (second.before == "-" or words.has_capital(second.spelling))
+    and (second.gap() == "-" or words.has_capital(second.spelling))
   are_everyday = everyday.has(first.spelling) and everyday.has(second.spelling)
   has_capitals or not (are_everyday or first.is_initial() or second.is_initial())
 }

@@ -516,7 +516,7 @@ pub fn Round.set_known_grade(edit self, essay: Size, grade: Grade?) {
 }
 
 // Replaces the essay's comment, or removes it if this one is blank. Tutors read comments, so the
-// students' names are cut out.
+// students' names and any e-mail address are cut out.
 pub fn Round.set_comment(edit self, essay: Size, typed: Str) {
   require essay < @essays.size
   claim succeeds == (unicode.grapheme_count(as_one_line(typed)) <= longest_comment)
@@ -529,13 +529,13 @@ pub fn Round.set_comment(edit self, essay: Size, typed: Str) {
       == if place == essay { Essay { ..was, comment: @essays[place].comment } } else { was }
   }
 
-  // What's kept is what was typed, less the names of the class.
+  // What's kept is what was typed, less any e-mail address and the names of the class.
   claim if succeeds {
     match @essays[essay].comment {
       some(kept) => not as_one_line(typed).is_empty()
         and kept.is_free_of(@students, :classmate)
         and anonymous.loses_only_names(
-          as_one_line(typed),
+          anonymous.without_mail_addresses(as_one_line(typed)),
           kept.text,
           @students,
           :classmate,

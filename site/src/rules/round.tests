@@ -198,3 +198,11 @@ test "a name that's typed or reported later is cut from the comments, and never 
   expect comments_in(round) == ["", "", "", "Like █’s, but █ did better.", "", ""]
   expect not json.encode(round).contains("Katya") and not open_over(edit round, before)
 }
+
+test "a comment that was saved with an address isn't cut again" {
+  var round = transport_class()
+  round.set_comment(buses, "ADDRESS")
+  var opened = json.decode<Round>(json.encode(round).replace("ADDRESS", "pd99@school.example"))
+  _ = opened.add_essay("Trams are quiet.", "Li Wei")
+  expect opened.essays[buses].comment_text() == "pd99@school.example"
+}

@@ -91,6 +91,39 @@ pub fn visible(spelling: Str) -> Text {
   kept
 }
 
+// Pasted text has many kinds of spacing and of hyphen, so a rule that looks for one reads this. It
+// has a plain space for each run of spacing, a plain hyphen for each hyphen, and nothing invisible.
+pub fn plain(text: Str) -> Text {
+  var read = ""
+  for c in text.chars {
+    if is_spacing(c) {
+      if not read.ends_with(" ") { read.push(' ') }
+    } else if not unicode.is_default_ignorable(c) {
+      read.push_char(if is_hyphen(c) { '-' } else { c })
+    }
+  }
+
+  read
+}
+
+fn is_spacing(c: Char) -> Bool {
+  c is ' ' | '\u{2028}' | '\u{2029}' | '\u{85}' | '\t'..='\r'
+    or unicode.category(c) == :space_separator
+}
+
+// The short dashes and the minus sign count, since they look like one. A long dash parts two
+// clauses.
+pub fn is_hyphen(c: Char) -> Bool {
+  c is '-' | '\u{2010}'..='\u{2013}' | '\u{2043}' | '\u{2212}' | '\u{fe63}' | '\u{ff0d}'
+    or c is '\u{58a}' | '\u{5be}' | '\u{1400}' | '\u{1806}' | '\u{2e17}' | '\u{2e40}' | '\u{2e5d}'
+      | '\u{30a0}'
+}
+
+pub fn Word.gap(self) -> Text { plain(@before) }
+
+// It could be the next part of a name that the word before it began.
+pub fn Word.is_joined(self) -> Bool { @before == " " or @gap() is " " | "-" | "'" | "’" }
+
 // Georgian letters count as lower case in Unicode, though no name there begins with a capital.
 pub fn is_lower_case(spelling: Str) -> Bool {
   for c in spelling.chars { return unicode.is_lower(c) and unicode.title_char(c) != c }
@@ -125,7 +158,7 @@ pub fn Word.is_attached(self) -> Bool {
 // Whether the word at this place in a text begins a sentence or a line.
 pub fn opens_sentence(text: [Word], at: Size) -> Bool {
   before = text[at].before
-  if before is "." | ". " and at > 0 and text[at - 1].is_short_for_a_word() { return false }
+  if text[at].gap() is "." | ". " and at > 0 and text[at - 1].is_short_for_a_word() { return false }
 
   // A bar stands for a word, and if that opened the sentence then this one doesn't.
   lead = before.split_text(bar).list().last() else before
