@@ -1,4 +1,5 @@
 import ./helpers { bikes, buses, round_of, transport_class, with_picks }
+import ./turns
 
 const first_pair = Showing { tutor: 0, pair: Pair { first: 0, second: 1 } }
 
@@ -44,6 +45,29 @@ test "an essay is refused if only a name tells it from one that's there" {
   )
   expect round.add_essay(text, "Mei Lin") fails Refusal.same_essay
   expect round.add_essay("I am Mei. Katarzyna was my friend.", "Mei Lin") == 2
+}
+
+test "essays that differ only in their digits are both taken, and can be dealt as a pair" {
+  var round = round_of([], ["Ines"])
+  _ = round.add_essay("I am 12 years old. I have 2 brothers.", "Ana Ruiz")
+  _ = round.add_essay("I am 15 years old. I have 3 brothers.", "Pablo Diaz")
+  turns.begin(edit round, 0)
+  expect round.desk?.showing == first_pair
+  expect round.add_essay(
+    "i am 12 years old, I have 2 brothers\nAna",
+    "Ana Ruiz",
+  ) fails Refusal.same_essay
+}
+
+test "essays that differ only in their accents are both taken, however those are encoded" {
+  (composed, decomposed) = ("Où est le café?", "Ou\u{300} est le cafe\u{301}?")
+  (first, again) = each((composed, decomposed), (decomposed, composed))
+  var round = round_of([], ["Ines"])
+  _ = round.add_essay(first, "Ana Ruiz")
+  _ = round.add_essay("Ou est le cafe?", "Pablo Diaz")
+  turns.begin(edit round, 0)
+  expect round.desk?.showing == first_pair
+  expect round.add_essay(again, "Mei") fails Refusal.same_essay
 }
 
 test "a pair counts only once it's picked, and only while both essays are in play" {
