@@ -82,8 +82,9 @@ REVIEWS.md lists the known bugs.
 
 **No tutor sees the same pair twice.** A pair counts as seen the moment it's dealt, either way round,
 even if the tutor passes or ends the turn. A reload leaves an unanswered pair where it was. Two
-essays *read alike* if they have the same letters and digits once names are cut out, ignoring case
-and a heading's label, such as "Name:".
+essays *read alike* if they have the same letters, accents and digits once names are cut out. Case,
+spacing, punctuation, how a letter is encoded and a heading's label, such as "Name:", don't count. Any
+mark on a letter is an accent here, such as a Thai tone or the stroke in ł, but i and ı are one letter.
 
 - Proved: a tutor is never dealt two essays that read like a pair that they've had, or like each
   other. An essay is refused if it reads like one that's there. If cutting out a name leaves two
@@ -98,7 +99,9 @@ and a heading's label, such as "Name:".
   another tutor, or would put one back on show. So is one that lacks an essay or has it under another
   code name. A file counts as the open round's if its first essay is the same, and so is the number
   that its code names start from. Two different rounds can match in both.
-- Only tested: recognizing a heading, that a tutor who leaves and returns is the same tutor, and that
+- Only tested: that an essay is refused if it's pasted again and cut differently, and that one with
+  other digits or accents is taken, even in a round that was saved earlier.
+- Only tested: ignoring case and encoding, recognizing a heading, that a tutor who leaves and returns is the same tutor, and that
   a later file of the open round is taken.
 - An essay that's pasted again with a word changed is a new essay. A file that's opened anywhere
   else, or after starting a new round, only knows of the pairs that were seen before it was saved.

@@ -7,6 +7,7 @@ import ./code_names
 import ./everyday
 import ./names { Names, Sighting, Suspicion, longest_name }
 import ./pairs { Answer, PackId, Pair, Pick, Showing }
+import ./pasted { Pasted, letters_of }
 import ./scale { Grade, Scale }
 import ./words
 
@@ -430,11 +431,11 @@ pub fn Round.add_essay(
   // What's kept is what was pasted, less the writer's name and those of the class so far.
   claim if succeeds {
     added = @essays[result]
-    pasted = anonymous.without_headings_or_addresses(text)
+    uncut = anonymous.without_headings_or_addresses(text)
     added.body.is_free_of(Names.of(student), :writer)
       and added.body.is_free_of(old @students, :classmate)
       and anonymous.loses_only_names(
-        pasted,
+        uncut,
         added.body.text,
         Names.of(student),
         :writer,
@@ -454,29 +455,27 @@ pub fn Round.add_essay(
       and (known_grade else 0) <= @scale.top
       and (not Names.of(student).is_empty() or (known_grade is not none and names_no_student))
       and every essay in old @essays {
-        essay.fingerprint != names.fingerprint(letters_of(text))
-          and essay.body.as_read() != Anonymous.of(text, Names.of(student), old @students).as_read()
+        kept = Anonymous.of(text, Names.of(student), old @students)
+        not Pasted.of(text, kept).repeats(essay.body, essay.fingerprint)
+          and essay.body.as_read() != kept.as_read()
       })
 
   body = @anonymize(text, student)
   wording = body.wording()
-  letters = letters_of(text)
-  fingerprint = names.fingerprint(letters)
+  paste = Pasted.of(text, body)
   writer = Names.of(student)
-  if letters.is_empty() { fail Refusal.no_text }
+  if letters_of(text).is_empty() { fail Refusal.no_text }
   if writer.is_empty() and known_grade is none { fail Refusal.no_student }
   if writer.is_empty() and not names_no_student { fail Refusal.no_writer }
   if (known_grade else 0) > @scale.top { fail Refusal.off_the_scale }
-  if @essays.any(essay => essay.fingerprint == fingerprint) { fail Refusal.same_essay }
+  if @essays.any(essay => paste.repeats(essay.body, essay.fingerprint)) { fail Refusal.same_essay }
   if @essays.any(essay => essay.body.wording() == wording) { fail Refusal.same_essay }
 
   for edit essay in @essays { essay.hide(writer, :classmate) }
   @students.add(writer)
-  @essays.push(Essay { body, fingerprint, known_grade })
+  @essays.push(Essay { body, fingerprint: paste.fingerprint, known_grade })
   @essays.size - 1
 }
-
-fn letters_of(text: Str) -> Text { words.split(text).map(word => word.folded).join("") }
 
 // Cuts a name that got through, such as a nickname, out of every essay and comment.
 pub fn Round.hide_name(edit self, name: Str) {

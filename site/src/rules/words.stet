@@ -91,6 +91,26 @@ pub fn visible(spelling: Str) -> Text {
   kept
 }
 
+// The same writing comes out the same, whatever its case or encoding, and keeps its accents. A mark
+// that's on no letter is dropped, such as one that's left when a Thai name is cut.
+pub fn normalized(text: Str) -> Text {
+  if text.bytes.all(byte => byte < 128) { return text }
+
+  var kept = "", last = ' '
+  for c in unicode.nfkc(unicode.fold_full(text)).chars {
+    if unicode.is_default_ignorable(c) { continue }
+    is_mark = unicode.mark_category(c) is not none
+    if is_mark and not unicode.is_letter(last) { continue }
+
+    // Turkish pairs i with İ and ı with I, so case can't be ignored unless all four are one letter.
+    if c == '\u{307}' and last == 'i' { continue }
+    kept.push_char(if c == 'ı' { 'i' } else { c })
+    if not is_mark { last = c }
+  }
+
+  kept
+}
+
 // Pasted text has many kinds of spacing and of hyphen, so a rule that looks for one reads this. It
 // has a plain space for each run of spacing, a plain hyphen for each hyphen, and nothing invisible.
 pub fn plain(text: Str) -> Text {
