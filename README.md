@@ -330,6 +330,7 @@ All of this is only tested.
 With 200 essays and 2,000 picks, a pick took about a quarter of a second in Chromium, when measured
 by hand. With that many essays of 300 words, dealing a pack of 100 took under two seconds, and
 bringing it in took one. With the longest comment on each, saving another took about as long as a pick.
+Essays that are all in another alphabet make a pick about twice as slow.
 
 ## Working on it
 

@@ -93,7 +93,7 @@ pub spec fn Anonymous.as_read(self) -> [Char] {
 
 spec fn as_noticed(code: Int) -> [Char] {
   c = Char.of(code) else return []
-  if unicode.is_letter(c) or unicode.is_digit(c) or unicode.mark_category(c) is not none {
+  if unicode.is_letter(c) or unicode.is_digit(c) or words.is_mark(c) {
     [unicode.fold_char(c)]
   } else {
     []
@@ -126,7 +126,7 @@ fn add_wording(line: Str, edit wording: List<Char>) {
     invariant wording + utf8_chars(_rest).flat_map(code => as_noticed(code))
       == old wording + utf8_chars(line).flat_map(code => as_noticed(code))
 
-    if unicode.is_letter(c) or unicode.is_digit(c) or unicode.mark_category(c) is not none {
+    if unicode.is_letter(c) or unicode.is_digit(c) or words.is_mark(c) {
       wording.push(unicode.fold_char(c))
     }
   }

@@ -35,8 +35,8 @@ test "a grade settles only between examples that it has met, and that are close 
     (3, 7, [3, 1], false),
     (5, 9, [0, 3], true),
   )
-  wins: List<(Size, Size)> = rivals.flat_map(rival => List.filled(3, (Size(rival), Size(2))))
-    + [(2, 3), (3, 0), (1, 3)]
+  wins: List<(Size, Size)> =
+    rivals.flat_map(rival => List.filled(3, (Size(rival), Size(2)))) + [(2, 3), (3, 0), (1, 3)]
   evidence = marks([Grade(weak), Grade(strong), none, none], wins)
   estimate = estimate_for(2, evidence, Belief { mean: 5.0, deviation: 0.5 }, false)
   expect estimate.doubts == if is_settled { [] } else { [:unbracketed] }

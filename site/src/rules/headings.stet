@@ -11,7 +11,9 @@ const speaker_labels: List<Text> = ["student", "candidate"]
 pub fn hide_name(line: Str) -> Text {
   (label, rest) = cut_label(line) else return line
   if is_sentence(rest) and is_one_of(speaker_labels, label) { return line }
-  if not is_sentence(rest) and words.plain(rest).char_count() <= longest_name { return "{label}: {bar}" }
+  if not is_sentence(rest) and words.plain(rest).char_count() <= longest_name {
+    return "{label}: {bar}"
+  }
 
   // The essay goes on from its heading, as when it was pasted without its line breaks.
   text = words.split(rest)
@@ -34,7 +36,9 @@ fn cut_label(line: Str) -> (Str, Str)? {
   }
 }
 
-fn is_one_of(labels: [Text], label: Str) -> Bool { labels.has(words.plain(label).trim().lower_ascii()) }
+fn is_one_of(labels: [Text], label: Str) -> Bool {
+  labels.has(words.plain(label).trim().lower_ascii())
+}
 
 // A name may end in a full stop too, as "Katya P." does, but each of its words has a capital.
 fn is_sentence(text: Str) -> Bool {

@@ -1,7 +1,6 @@
 // Recognizes students' names without keeping them. Only a number is kept for each word of a name,
 // and nothing says which essay it came with.
 import json { Json }
-import unicode
 import ./everyday
 import ./words { Word }
 

@@ -1,3 +1,4 @@
+import unicode
 import ./round { Round }
 import ./anonymous
 

@@ -10,7 +10,7 @@ pub type Rests {
   length: Int,                // In pairs. Each has two essays, so it's half of those in play.
   passes_running: List<Int>,  // Each essay's passes since its last pick.
   pairs_dealt: Int = 0,
-  last_dealt: List<Int>,      // What that count was after each essay's latest pair.
+  last_dealt: List<Int>,  // What that count was after each essay's latest pair.
 }
 
 pub fn Rests.of(round: Round) -> Rests {
@@ -25,7 +25,11 @@ pub fn Rests.of(round: Round) -> Rests {
     if unread.has(showing) { continue }
     rests.note_dealing(showing.pair)
     for essay in [showing.pair.first, showing.pair.second] {
-      rests.passes_running[essay] = if answer == :passed { rests.passes_running[essay] + 1 } else { 0 }
+      rests.passes_running[essay] = if answer == :passed {
+        rests.passes_running[essay] + 1
+      } else {
+        0
+      }
     }
   }
 

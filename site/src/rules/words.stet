@@ -94,33 +94,39 @@ pub fn visible(spelling: Str) -> Text {
 // The same writing comes out the same, whatever its case or encoding, and keeps its accents. A mark
 // that's on no letter is dropped, such as one that's left when a Thai name is cut.
 pub fn normalized(text: Str) -> Text {
+  // Whatever is proved about essays that read alike assumes that this returns.
+  claim never panics
+  claim terminates
+
   if text.bytes.all(byte => byte < 128) { return text }
 
-  var kept = "", last = ' '
-  for c in unicode.nfkc(unicode.fold_full(text)).chars {
-    if unicode.is_default_ignorable(c) { continue }
-    is_mark = unicode.mark_category(c) is not none
-    if is_mark and not unicode.is_letter(last) { continue }
+  // Turkish pairs i with İ and ı with I, so case can't be ignored unless all four are one letter.
+  folded = unicode.nfkc(unicode.fold_full(text)).replace("ı", "i").replace("i\u{307}", "i")
 
-    // Turkish pairs i with İ and ı with I, so case can't be ignored unless all four are one letter.
-    if c == '\u{307}' and last == 'i' { continue }
-    kept.push_char(if c == 'ı' { 'i' } else { c })
-    if not is_mark { last = c }
+  // Every essay is read like this for each pair that's dealt, and most have no mark to look at.
+  if not folded.chars.any(c => is_mark(c)) { return folded }
+
+  var kept = "", is_on_letter = false
+  for c in folded.chars {
+    if not is_mark(c) { is_on_letter = unicode.is_letter(c) }
+    if not is_mark(c) or (is_on_letter and not unicode.is_default_ignorable(c)) {
+      kept.push_char(c)
+    }
   }
 
   kept
 }
 
+pub fn is_mark(c: Char) -> Bool { unicode.mark_category(c) is not none }
+
 // Pasted text has many kinds of spacing and of hyphen, so a rule that looks for one reads this. It
 // has a plain space for each run of spacing, a plain hyphen for each hyphen, and nothing invisible.
 pub fn plain(text: Str) -> Text {
-  var read = ""
+  var read = "", follows_space = false
   for c in text.chars {
-    if is_spacing(c) {
-      if not read.ends_with(" ") { read.push(' ') }
-    } else if not unicode.is_default_ignorable(c) {
-      read.push_char(if is_hyphen(c) { '-' } else { c })
-    }
+    if unicode.is_default_ignorable(c) or (follows_space and is_spacing(c)) { continue }
+    follows_space = is_spacing(c)
+    read.push_char(if follows_space { ' ' } else if is_hyphen(c) { '-' } else { c })
   }
 
   read

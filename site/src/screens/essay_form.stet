@@ -53,7 +53,8 @@ pub view EssayForm() {
       <h2>"Paste in an essay"</h2>
       <div class="fields">
         <label>
-          "Student’s name" <input id="student" spellcheck="false" value={edit @student} key={@essays_added}/>
+          "Student’s name"
+          <input id="student" spellcheck="false" value={edit @student} key={@essays_added}/>
         </label>
         <label>
           "Known grade" <GradeSelect grade={@known_grade} on.choose={@known_grade = value}/>
@@ -64,7 +65,10 @@ pub view EssayForm() {
           <input type="checkbox" checked={edit @names_no_student}/>"This example names no student"
         </label>
       }
-      <label>"Essay" <textarea dir="auto" spellcheck="false" value={edit @text} key={@essays_added}></textarea></label>
+      <label>
+        "Essay"
+        <textarea dir="auto" spellcheck="false" value={edit @text} key={@essays_added}></textarea>
+      </label>
       if @refusal is some(refusal) { <p class="alert danger" role="alert">{refusal.message}</p> }
       <footer>
         <button class="primary"><Icon name={icons.plus}/>"Add essay"</button>
