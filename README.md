@@ -78,7 +78,7 @@ is refused, with where it belongs. Packs have these limits:
 
 The proofs are about the rules in site/src/rules. What the screens pass to those and draw from them
 is only tested. A proof doesn't rule out an action stopping with an error, unless it says so.
-REVIEWS.md lists the known bugs.
+REVIEWS.md lists the known bugs, and says which have been fixed.
 
 **No tutor sees the same pair twice.** A pair counts as seen the moment it's dealt, either way round,
 even if the tutor passes or ends the turn. A reload leaves an unanswered pair where it was. Two
@@ -151,6 +151,7 @@ No rule can always guess right, and these have limits:
   still show a name until that's reported.
 - The page doesn't know whose essay a comment is on, so "Rose argues well" stays even on Rose's own.
   Reporting such a word cuts it, but a later comment or an earlier file can bring it back.
+- A comment keeps an address whose whole mailbox or host name is in a script such as Chinese or Thai.
 - The task isn't searched for names, and a code name may match a student's by chance.
 - To find a name in later essays, it keeps a hash of each word, tied to no essay. It also keeps one of
   each essay as it was pasted. Whoever holds the saved file is trusted, since they could test a guess

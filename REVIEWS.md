@@ -1,5 +1,11 @@
 # Reviews
 
+Some of these findings have since been fixed, and the rest stand.
+
+- From the first review: bug 1, and the e-mail address in the owner's item 5. Such a class's grades
+  are still low, but they're marked as uncertain.
+- From the second: bugs 1, 2, 4 and 5, and the owner's item 1.
+
 ## 2027-01-08, at da7ebe5
 
 I drove the built page in Chromium, at desktop and phone sizes, and played simulated classes through
