@@ -101,8 +101,8 @@ mark on a letter is an accent here, such as a Thai tone or the stroke in ł, but
   that its code names start from. Two different rounds can match in both.
 - Only tested: that an essay is refused if it's pasted again and cut differently, and that one with
   other digits or accents is taken, even in a round that was saved earlier.
-- Only tested: ignoring case and encoding, recognizing a heading, that a tutor who leaves and returns is the same tutor, and that
-  a later file of the open round is taken.
+- Only tested: ignoring case and encoding, recognizing a heading, that a tutor who leaves and returns
+  is the same tutor, and that a later file of the open round is taken.
 - An essay that's pasted again with a word changed is a new essay. A file that's opened anywhere
   else, or after starting a new round, only knows of the pairs that were seen before it was saved.
 
@@ -180,8 +180,8 @@ of kana, Hangul, Thai and the like. So **it's only tested that names in those sc
   with a capital in a classmate's essay, telling whether a word was reported alone or in lower case,
   and the count in the dialog.
 - Only tested: rule 8, finding a name that's split in two, as Xiaoming is in "Xiao Ming", and finding
-  a run of a name's words. In kana and Thai, a run is a whole word of the name, or three or more letters from
-  either end of one, so type a name with its space.
+  a run of a name's words. In kana and Thai, a run is a whole word of the name, or three or more
+  letters from either end of one, so type a name with its space.
 - Only tested: cutting out e-mail addresses and headings, which comes first and can take other words
   with it. So is that an essay or a comment keeps its order, its punctuation and its repeated words.
 - A heading is a line that begins "Name:", "Full name:", "Student name:", "Student:" or "Candidate:".
