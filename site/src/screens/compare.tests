@@ -115,6 +115,25 @@ test "tutors are added once, and keep their picks if they leave and come back" {
   expect tab.texts(css(".tutors p"))[0] == "1 pick · 4 pairs unseen"
 }
 
+// Returns the refusal, if there is one.
+fn add_tutor(tab: BrowserTab, name: Str) -> List<Text> {
+  tab.type("Tutor’s name", name)
+  tab.click("Add tutor")
+  tab.texts(css("form [role=alert]"))
+}
+
+test "a tutor's name has up to 80 letters, and its spacing and case don't make it another" {
+  tab = open_on(round_of([], []), "compare")
+  expect add_tutor(tab, "a".repeat(81)) == ["That’s too long for a name."]
+  expect add_tutor(tab, "a".repeat(80)).is_empty()
+  expect add_tutor(tab, "  Ana   Maria ").is_empty()
+  expect add_tutor(tab, "ana maria") == ["There’s already a tutor with that name."]
+  expect tab.texts(css(".tutors h2")) == ["a".repeat(80), "Ana Maria"]
+
+  // A page runs spaces together as it draws them, so this looks at what's kept too.
+  expect saved_round(tab).tutors[1].name == "Ana Maria"
+}
+
 test "the screen says what a round still lacks" {
   expect open_on(round_of([3, 7], ["Ines"]), "compare")
     .has_text(css(".alert"), "nothing to compare")

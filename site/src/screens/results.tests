@@ -1,6 +1,7 @@
 import random
 import test_tabs { css }
 import ../rules/helpers { judged_class, round_of, small_class, with_picks }
+import ../rules/scale { Grade, Scale }
 import ../steps { open_on }
 
 with test_tabs
@@ -75,6 +76,26 @@ test "a grade between distant examples is uncertain, and its essay says what wou
   tab.click("Coral Lynx")
   expect tab.texts(css(".doubts li"))[0]
     .ends_with("Add examples where their grades leave a wide gap, and take more turns.")
+}
+
+test "examples may be 6 marks apart out of 20, and 8 out of 30, but no more" {
+  (scale, weak, strong, is_settled) = each(
+    (Scale.out_of_20, 7, 13, true),
+    (Scale.out_of_20, 7, 14, false),
+    (Scale.out_of_30, 11, 19, true),
+    (Scale.out_of_30, 11, 20, false),
+  )
+  var round = round_of([], ["Ines", "Tom", "Priya", "Owen"], scale)
+  cars = round.add_essay("Cars are bad.", "Maria Lopez", Grade(weak))
+  trains = round.add_essay("Trains are good.", "Omar Haddad", Grade(strong))
+  buses = round.add_essay("Buses are slow.", "Pablo Diaz")
+  for tutor in 0..4 {
+    round = with_picks(round, [(tutor, buses, cars), (tutor, trains, buses)])
+  }
+
+  row = open_on(round, "grades").texts(css("tbody tr"))[1]
+  expect row.ends_with(if is_settled { " 4–4" } else { " 4–4 Uncertain: needs close examples" })
+  if strong == 13 { expect row == "Coral Lynx 10 8 to 12 4–4" }
 }
 
 test "a round with no essays says so" {
