@@ -1,4 +1,5 @@
 import random
+import ./classes { is_picked }
 import ./scale { Grade }
 
 // Each pick is (tutor, winner, loser).
@@ -54,8 +55,7 @@ fn simulate_divisions(tutors: Size, split: F64 = 0.0) -> List<Size> {
       for second in 0..16 {
         for first in 0..second {
           if rng.chance(0.5) { continue }
-          odds = (opinions[first] - opinions[second]).exp()
-          is_first = rng.chance(odds / (1.0 + odds))
+          is_first = is_picked(edit rng, 1.0, opinions[first] - opinions[second])
           picks.push(if is_first { (tutor, first, second) } else { (tutor, second, first) })
         }
       }

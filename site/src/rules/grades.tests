@@ -1,6 +1,8 @@
 import random
+import ./classes { Accuracy, Class, four_examples }
+import ./disagreement
+import ./helpers { FewEssays, Mark, generated, marks }
 import ./scale { Scale }
-import ./helpers { Class, FewEssays, Mark, four_examples, generated, marks }
 
 fn verdicts_on(evidence: Evidence) -> List<Verdict> { verdicts(evidence, Fit.of(evidence)) }
 
@@ -66,21 +68,52 @@ test "a range holds its grade, and four fifths of the chances" (
   }
 }
 
-// A grade is misleading if it isn't marked as uncertain, and its range misses the true grade.
-type Tally { essays: Int = 0, settled: Int = 0, misleading: Int = 0, within_a_grade: Int = 0 }
-
-// Counts the essays that were added last.
-fn Tally.add(edit self, class: Class, essays: Size) {
-  verdicts = verdicts_on(Evidence.of(class.round))
-  for essay in verdicts.size - essays..verdicts.size {
-    @essays += 1
-    estimate = verdicts[essay].estimate() else continue
-    truth = class.truth[essay].round().to_int_clamped(0, class.round.scale.top)
-    if (estimate.grade - truth).abs() <= 1 { @within_a_grade += 1 }
-    if estimate.is_uncertain() { continue }
-    @settled += 1
-    if not (estimate.low <= truth <= estimate.high) { @misleading += 1 }
+// Three tutors pick by the essays' true grades, with more or less noise.
+test "the estimates find the true grades, and their ranges are honest" {
+  set_time_limit(120s)
+  (sharpness, most_error) = each((0.7, 1.1), (1.5, 0.7))
+  var rng = random.new(1), accuracy = Accuracy {}, divided = 0
+  for _ in 0..8 {
+    var class = Class([2, 4, 6, 8], :out_of_10, tutors: 3)
+    for _ in 0..15 { class.add_essay(1.5 + 7.0 * rng.float()) }
+    class.take_turns(edit rng, sharpness, 105)
+    accuracy.add(class, 15)
+    evidence = Evidence.of(class.round)
+    divided += disagreement.divisions(evidence, Fit.of(evidence)).size
   }
+
+  expect divided <= 7  // These tutors share one taste, so under 5% of essays should divide them.
+  expect accuracy.graded == 120 and accuracy.in_range >= 96
+  expect F64(accuracy.total_error) / 120.0 < most_error
+}
+
+// Twelve classes of 24 essays round band 6.0, each judged in 240 picks by three tutors.
+fn accuracy_with(examples: [Grade], spread: F64) -> Accuracy {
+  var rng = random.new(1), accuracy = Accuracy {}
+  for number in 0..12 {
+    var class = Class(examples, tutors: 3)
+    class.add_group(edit rng, 24, 10.0, spread)
+    class.take_turns(edit rng, if number % 2 == 0 { 0.5 } else { 1.2 }, 240)
+    accuracy.add(class, 24)
+  }
+
+  accuracy
+}
+
+test "ranges are honest though the examples are few, and all below or above the class" {
+  set_time_limit(240s)
+  cases: List<(List<Grade>, F64)> = [([7], 2.0), ([15], 2.0), ([6, 7], 1.0)]
+  (examples, spread) = cases[each(0..3)]
+  accuracy = accuracy_with(examples, spread)
+  expect accuracy.graded == 12 * 24 and 100 * accuracy.in_range / accuracy.graded >= 80
+}
+
+// This is the limit that README.md gives.
+test "ranges fall short if one example is three bands from a varied class, but are marked" {
+  set_time_limit(240s)
+  accuracy = accuracy_with([4], 3.0)
+  expect 100 * accuracy.in_range / accuracy.graded >= 75
+  expect accuracy.graded - accuracy.settled >= accuracy.graded * 95 / 100
 }
 
 const careful = 2.0
@@ -88,21 +121,21 @@ const careful = 2.0
 test "few grades mislead when a class is near one of two distant examples" {
   set_time_limit(240s)
   (weak_example, level) = each((4, 12.0), (6, 8.0))
-  var rng = random.new(1), tally = Tally {}
+  var rng = random.new(1), accuracy = Accuracy {}
   for _ in 0..40 {
     var class = Class([weak_example, 14])
     class.add_group(edit rng, 24, level, 1.0)
     class.take_turns(edit rng, careful, 240)
-    tally.add(class, 24)
+    accuracy.add(class, 24)
   }
 
-  expect tally.misleading <= 960 / 5
+  expect accuracy.misleading <= 960 / 5
 }
 
 test "few grades mislead in a weaker or stronger group that joins late, and it comes to settle" {
   set_time_limit(480s)
   (level, late_level) = each((12.0, 7.0), (8.0, 13.0))
-  var rng = random.new(1), tallies = List.filled(3, Tally {})
+  var rng = random.new(1), accuracies = List.filled(3, Accuracy {})
   for _ in 0..40 {
     var class = Class(four_examples)
     class.add_group(edit rng, 24, level, 1.0)
@@ -110,24 +143,24 @@ test "few grades mislead in a weaker or stronger group that joins late, and it c
     class.add_group(edit rng, 12, late_level, 1.0)
     for stage, picks in [60, 60, 120] {
       class.take_turns(edit rng, careful, picks)
-      tallies[stage].add(class, 12)
+      accuracies[stage].add(class, 12)
     }
   }
 
-  for tally in tallies { expect tally.misleading <= 480 / 5 }
-  expect tallies[2].settled >= 480 * 3 / 4
+  for accuracy in accuracies { expect accuracy.misleading <= 480 / 5 }
+  expect accuracies[2].settled >= 480 * 3 / 4
 }
 
 test "an ordinary class settles, nearly always within half a band" {
   set_time_limit(240s)
-  var rng = random.new(1), tally = Tally {}
+  var rng = random.new(1), accuracy = Accuracy {}
   for _ in 0..40 {
     var class = Class.ordinary(edit rng)
     class.take_turns(edit rng, 1.0, 240)
-    tally.add(class, 24)
+    accuracy.add(class, 24)
   }
 
-  expect tally.settled >= 960 * 85 / 100 and tally.within_a_grade >= 960 * 90 / 100
+  expect accuracy.settled >= 960 * 85 / 100 and accuracy.within_a_grade >= 960 * 90 / 100
 }
 
 // This draws the scale, two to four examples, and a level for the class and for a late group, each
@@ -135,7 +168,7 @@ test "an ordinary class settles, nearly always within half a band" {
 test "few grades mislead, wherever the examples and the class are and whenever an essay joins" {
   set_time_limit(480s)
   is_in_packs = each(false, true)
-  var rng = random.new(1), tallies = List.filled(2, Tally {})
+  var rng = random.new(1), accuracies = List.filled(2, Accuracy {})
   for _ in 0..30 {
     scale = Scale.all[rng.below(Scale.all.size)]
     half_band = F64(scale.top) / 16.0
@@ -154,24 +187,25 @@ test "few grades mislead, wherever the examples and the class are and whenever a
         }
       }
 
-      tallies[group].add(class, essays)
+      accuracies[group].add(class, essays)
     }
   }
 
-  for tally in tallies {
-    expect tally.misleading <= tally.essays / 5 and tally.settled > 0
+  for accuracy in accuracies {
+    expect accuracy.misleading <= accuracy.essays / 5 and accuracy.settled > 0
   }
 }
 
 // One pack for each tutor is the hardest way to settle, since no pair can follow from a pick.
 test "an ordinary class settles by packs too" {
   set_time_limit(240s)
-  var rng = random.new(1), tally = Tally {}
+  var rng = random.new(1), accuracy = Accuracy {}
   for _ in 0..20 {
     var class = Class.ordinary(edit rng)
     class.mark_packs(edit rng, 1.0, 60)
-    tally.add(class, 24)
+    accuracy.add(class, 24)
   }
 
-  expect tally.settled >= tally.essays * 85 / 100 and tally.misleading <= tally.essays / 5
+  expect accuracy.settled >= accuracy.essays * 85 / 100
+    and accuracy.misleading <= accuracy.essays / 5
 }

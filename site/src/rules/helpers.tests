@@ -1,4 +1,3 @@
-import random { Rng }
 import ./evidence { Evidence }
 import ./packs { Answers, Pack, PackSize }
 import ./pairs { Answer, Choice, PackId, Pair, Pick, Showing }
@@ -46,6 +45,18 @@ pub fn with_picks(take round: Round, picks: [(Size, Size, Size)]) -> Round {
 
   judged.clear_desk()
   judged
+}
+
+// Returns the pairs that were shown.
+pub fn play_turn(edit round: Round, tutor: Size, judge: fn(Pair) -> Answer) -> List<Pair> {
+  var shown = List<Pair>()
+  turns.begin(edit round, tutor)
+  while round.desk?.showing is some(showing) {
+    shown.push(showing.pair)
+    _ = turns.answer(edit round, showing, judge(showing.pair))
+  }
+
+  shown
 }
 
 // Amber Heron and Slate Otter are examples, graded 4 and 8. All three tutors put Coral Lynx between
@@ -96,89 +107,15 @@ pub fn marked_in_order(pack: Pack) -> Answers {
 
 // Each tutor of the transport class picks all nine pairs, in two turns.
 pub fn marked(take round: Round) -> Round {
+  texts = round.bodies().map(body => body.text)
   var judged = round
   for tutor in [ines, ines, tom, tom] {
-    turns.begin(edit judged, tutor)
-    while judged.desk?.showing is some(showing) {
+    _ = play_turn(edit judged, tutor, pair => {
+      showing = Showing { tutor, pair }
       (left, right) = turns.sides(showing)
-      choice = stronger_of(judged.essays[left].body.text, judged.essays[right].body.text)
-      _ = turns.answer(edit judged, showing, turns.answer_for(showing, choice))
-    }
+      turns.answer_for(showing, stronger_of(texts[left], texts[right]))
+    })
   }
 
   judged
-}
-
-// A simulated class with four tutors. `truth` has each essay's true strength, in grades. On the
-// scale of bands those are half bands, so 6 is band 4.0 and 10 is band 6.0. The tutors pass on any
-// pair that has an essay which is off topic.
-pub data Class { round: Round, truth: List<F64>, off_topic: List<Size> = [] }
-
-// These are bands 4.0, 5.0, 6.5 and 8.0.
-pub const four_examples: List<Grade> = [6, 8, 11, 14]
-
-pub fn Class.new(examples: [Grade], scale: Scale = :bands) -> Class {
-  Class {
-    round: round_of(examples.map(grade => some(grade)), ["Ines", "Tom", "Priya", "Owen"], scale),
-    truth: examples.map(grade => F64(grade)),
-  }
-}
-
-// It's spread round band 6.0, with a standard deviation of a band.
-pub fn Class.ordinary(edit rng: Rng) -> Class {
-  var class = Class(four_examples)
-  class.add_group(edit rng, 24, 10.0, 2.0)
-  class
-}
-
-pub fn Class.add_group(edit self, edit rng: Rng, essays: Size, level: F64, spread: F64) {
-  for _ in 0..essays {
-    _ = @round.add_essay("This is {@round.code_name(@truth.size)}.", "Zofia")
-    @truth.push(level + spread * rng.normal())
-  }
-}
-
-// `sharpness` is the log odds that a tutor picks an essay that's one grade better. So 0 is a coin,
-// 1 is right 73% of the time, and 2 is right 88% of the time.
-pub fn Class.judge(self, edit rng: Rng, sharpness: F64, pair: Pair) -> Answer {
-  if @off_topic.any(essay => pair.has(essay)) { return :passed }
-  odds = (sharpness * (@truth[pair.first] - @truth[pair.second])).exp()
-  if rng.chance(odds / (1.0 + odds)) { :first } else { :second }
-}
-
-pub fn Class.take_turns(edit self, edit rng: Rng, sharpness: F64, picks: Int) {
-  for _ in 0..picks / turns.pairs_in_a_turn {
-    turns.begin(edit @round, turns.next_tutor(@round) else panic("no pair is left"))
-    while @round.desk?.showing is some(showing) {
-      given = @judge(edit rng, sharpness, showing.pair)
-      _ = turns.answer(edit @round, showing, given)
-    }
-  }
-}
-
-// Each tutor is dealt a pack before any of them is brought in.
-pub fn Class.mark_packs(edit self, edit rng: Rng, sharpness: F64, size: PackSize) {
-  for pack in List.filled_by(4, tutor => deal_to(edit @round, tutor, size)) {
-    dealt = @round.packs.get(pack.id) else panic("it was dealt")
-    choices = dealt.pairs.map(pair => {
-      showing = Showing { tutor: dealt.tutor, pair }
-      pick = showing.pick(@judge(edit rng, sharpness, pair)) else return Choice.pass
-      if pick.winner == turns.sides(showing).0 { Choice.left } else { Choice.right }
-    })
-
-    _ = packs.bring_in(edit @round, Answers { pack: pack.id, choices })
-  }
-}
-
-pub fn judged_class(
-  edit rng: Rng,
-  sharpness: F64,
-  picks: Int = 240,
-  essays: Size = 24,
-  spread: F64 = 2.0,
-) -> Round {
-  var class = Class(four_examples)
-  class.add_group(edit rng, essays, 10.0, spread)
-  class.take_turns(edit rng, sharpness, picks)
-  class.round
 }

@@ -1,6 +1,7 @@
 import random
+import ./classes { Accuracy, Class }
 import ./helpers {
-  FewEssays, deal_to, ines, marked_in_order, round_of, small_class, stronger_of, tom,
+  FewEssays, deal_to, ines, marked, marked_in_order, play_turn, round_of, small_class, tom,
   transport_class, with_picks,
 }
 import ./links
@@ -23,11 +24,9 @@ test "a pack's pairs count as seen and passed, and the next turn has the others"
   expect (round.count_pairs_out(ines), unseen(round, ines)) == (4, 5)
   expect (round.count_pairs_out(tom), unseen(round, tom)) == (0, 9)
   expect round.picks().is_empty()
-  turns.begin(edit round, ines)
-  while round.desk?.showing is some(showing) {
-    (first, second) = (round.essays[showing.pair.first], round.essays[showing.pair.second])
+  for pair in play_turn(edit round, ines, _ => :first) {
+    (first, second) = (round.essays[pair.first], round.essays[pair.second])
     expect seen.add([first.body.text, second.body.text].sorted())
-    _ = turns.answer(edit round, showing, :first)
   }
 
   expect seen.size == 9 and deal(edit round, ines, 1, 99) is none
@@ -61,7 +60,7 @@ test "a pack doesn't change whose turn is next" {
 fn spreadsheet(round: Round) -> Text { standings.spreadsheet(round, Report.of(round)) }
 
 test "packs give the grades that turns would have, whichever comes in first" {
-  var round = transport_class(), in_turns = transport_class()
+  var round = transport_class()
   files = [ines, tom].map(tutor => marked_in_order(deal_to(edit round, tutor, 9)))
   expect Report.of(round).estimates().is_empty()
   for at in each([0, 1], [1, 0]) { _ = bring_in(edit round, files[at]) }
@@ -70,17 +69,7 @@ test "packs give the grades that turns would have, whichever comes in first" {
   expect rows.map(row => (row.essay, row.wins, row.losses))
     == [(4, 8, 0), (1, 4, 2), (3, 4, 4), (0, 2, 4), (2, 0, 8)]
   expect round.picks().size == 18 and (rows[0].doubt, rows[4].doubt) == ("never lost", "never won")
-
-  while turns.next_tutor(in_turns) is some(tutor) {
-    turns.begin(edit in_turns, tutor)
-    while in_turns.desk?.showing is some(showing) {
-      (left, right) = turns.sides(showing)
-      choice = stronger_of(in_turns.essays[left].body.text, in_turns.essays[right].body.text)
-      _ = turns.answer(edit in_turns, showing, turns.answer_for(showing, choice))
-    }
-  }
-
-  expect spreadsheet(round) == spreadsheet(in_turns)
+  expect spreadsheet(round) == spreadsheet(marked(transport_class()))
 }
 
 test "a round takes one file for each of its packs, and no other" {
@@ -173,39 +162,20 @@ fn note_pick(edit made: List<(Text, Text, Text)>, tutor: Str, a: Str, b: Str, ch
   }
 }
 
-// Forty classes of 24 round band 6, with examples at 4.0, 5.0, 6.5 and 8.0. Grades are counted in
-// half bands, and the tutors pick an essay that's one of those better 73% of the time.
+// Forty ordinary classes, whose tutors pick an essay that's half a band better 73% of the time.
 fn percent_within_half_a_band(sittings: Int, size: PackSize) -> Int {
-  examples: List<Grade?> = [6, 8, 11, 14]
-  known_grades = examples + List.filled(24, none)
-  var rng = random.new(1), close = 0
+  var rng = random.new(1), accuracy = Accuracy {}
   for _ in 0..40 {
-    truth =
-      known_grades.map(known => known.map(grade => F64(grade)) else (10.0 + 2.0 * rng.normal()))
-    var round = round_of(known_grades, ["Ines", "Tom", "Priya", "Owen"], scale: :bands)
+    var class = Class.ordinary(edit rng)
     for _ in 0..sittings {
-      for pack in List.filled_by(4, tutor => deal_to(edit round, tutor, size)) {
-        shown = pack.essays.map(
-          body => truth[round.essays.find_where(it => it.body == body) else panic("it's there")]
-        )
-        choices = pack.pairs.map(((left, right)) => {
-          odds = (shown[left] - shown[right]).exp()
-          if rng.chance(odds / (1.0 + odds)) { Choice.left } else { Choice.right }
-        })
-
-        _ = bring_in(edit round, Answers { pack: pack.id, choices })
-      }
-
-      expect links.connected(Evidence.of(round)).all(is_connected => is_connected)
+      class.mark_packs(edit rng, 1.0, size)
+      expect links.connected(Evidence.of(class.round)).all(is_connected => is_connected)
     }
 
-    for essay, verdict in Report.of(round).verdicts {
-      :estimated(estimate) = verdict else continue
-      if (estimate.grade - truth[essay].round().to_int_clamped(0, 16)).abs() <= 1 { close += 1 }
-    }
+    accuracy.add(class, 24)
   }
 
-  100 * close / (40 * 24)
+  100 * accuracy.within_a_grade / (40 * 24)
 }
 
 test "packs that are out together grade the whole class, and nearly always within half a band" {

@@ -1,5 +1,6 @@
 import random
-import ./helpers { judged_class, round_of, with_picks }
+import ./classes { judged_class }
+import ./helpers { round_of, with_picks }
 import ./standings
 
 // The warning has to be on every estimate in the spreadsheet, or else on none.

@@ -1,26 +1,12 @@
 import random
-import ./disagreement
-import ./grades
-import ./helpers { Class, FewEssays, deal_to, four_examples, judged_class, round_of }
+import ./classes { Class, four_examples, judged_class }
+import ./helpers { FewEssays, deal_to, play_turn, round_of }
 import ./packs
-import ./scale { Grade }
-
-// Plays one turn, and returns what was shown.
-fn play(edit round: Round, tutor: Size, choose: fn(Pair) -> Answer) -> List<Pair> {
-  var shown = List<Pair>()
-  begin(edit round, tutor)
-  while round.desk is some(desk) {
-    shown.push(desk.showing.pair)
-    _ = answer(edit round, desk.showing, choose(desk.showing.pair))
-  }
-
-  shown
-}
 
 test "a turn has five pairs, and the tutors take turns until they've seen every pair" {
   var round = round_of([3, 7, none, none, none], ["Ines", "Tom"]), played = List<(Size, Size)>()
   while next_tutor(round) is some(tutor) {
-    played.push((tutor, play(edit round, tutor, _ => :passed).size))
+    played.push((tutor, play_turn(edit round, tutor, _ => :passed).size))
   }
 
   expect played == [(0, 5), (1, 5), (0, 4), (1, 4)]
@@ -28,14 +14,14 @@ test "a turn has five pairs, and the tutors take turns until they've seen every 
 
 test "the first pairs connect every essay to the examples" {
   var round = round_of([0, 10, none, none, none, none, none], ["Ines"])
-  _ = play(edit round, 0, _ => :first)
+  _ = play_turn(edit round, 0, _ => :first)
   expect links.connected(Evidence.of(round)).all(is_connected => is_connected)
 }
 
 test "an essay meets its closest rival, which is a stronger one once it has won" {
   (given, next_rival) = each((Answer.second, 3), (Answer.first, 1))
   var round = round_of([1, 3, 5, 7, 9, none], ["Ines"])
-  expect play(edit round, 0, _ => given)[..2].map(pair => Int(pair.first)) == [2, next_rival]
+  expect play_turn(edit round, 0, _ => given)[..2].map(pair => Int(pair.first)) == [2, next_rival]
 }
 
 test "a late essay meets the examples on both sides of it before the rest of its class" {
@@ -43,7 +29,7 @@ test "a late essay meets the examples on both sides of it before the rest of its
   late = round.add_essay("I am late.", "Mei")
 
   // It's stronger than the first two examples, and weaker than the others.
-  shown = play(edit round, 0, pair => if pair.first < 2 { :second } else { :first })
+  shown = play_turn(edit round, 0, pair => if pair.first < 2 { :second } else { :first })
   expect shown[..2] == [Pair { first: 2, second: late }, Pair { first: 1, second: late }]
 }
 
@@ -64,11 +50,11 @@ test "essays that read alike once a nickname is cut out count as one for each tu
   var round = round_of([], ["Ines", "Tom"])
   _ = round.add_essay("I walk. Pip", "Philippa")
   _ = round.add_essay("I cycle.", "", known_grade: 5, names_no_student: true)
-  expect play(edit round, 0, _ => :first).size == 1
+  expect play_turn(edit round, 0, _ => :first).size == 1
   _ = round.add_essay("I walk.", "Philippa")
   round.hide_name("Pip")
-  expect play(edit round, 0, _ => :first).is_empty()
-  expect play(edit round, 1, _ => :first) == [Pair { first: 1, second: 2 }]
+  expect play_turn(edit round, 0, _ => :first).is_empty()
+  expect play_turn(edit round, 1, _ => :first) == [Pair { first: 1, second: 2 }]
 }
 
 // This notices any change to how turns are dealt, such as one that was only meant for packs.
@@ -94,9 +80,8 @@ fn longest_run(appearances: [Bool]) -> Int {
   longest
 }
 
-fn have_grades(round: Round) -> List<Bool> {
-  evidence = Evidence.of(round)
-  grades.verdicts(evidence, Fit.of(evidence)).map(verdict => verdict != :unconnected)
+fn have_grades(class: Class) -> List<Bool> {
+  class.verdicts().map(verdict => verdict != :unconnected)
 }
 
 test "an essay that tutors always pass on gets about its share of the pairs, and no grade" {
@@ -110,7 +95,7 @@ test "an essay that tutors always pass on gets about its share of the pairs, and
     dealt = appearances(class.round, off_topic)
     expect dealt.count(it => it) <= 24 and longest_run(dealt) <= 3
     expect dealt[210..].has(true)
-    expect have_grades(class.round) == List.filled_by(28, essay => essay != off_topic)
+    expect have_grades(class) == List.filled_by(28, essay => essay != off_topic)
   }
 }
 
@@ -120,17 +105,20 @@ test "one pass doesn't cost an essay its grade" {
   for round in 0..40 {
     essay = 4 + round % 24
     var class = Class.ordinary(edit rng), times_dealt = 0
+    var judged = copy class.round
     for turn in 0..12 {
-      begin(edit class.round, turn % 4)
-      while class.round.desk?.showing is some(showing) {
-        if showing.pair.has(essay) { times_dealt += 1 }
-        class.off_topic = if times_dealt == 1 { [essay] } else { [] }
-        given = class.judge(edit rng, 1.0, showing.pair)
-        _ = answer(edit class.round, showing, given)
-      }
+      _ = play_turn(edit judged, turn % 4, pair => {
+        if pair.has(essay) { times_dealt += 1 }
+        if pair.has(essay) and times_dealt == 1 {
+          :passed
+        } else {
+          class.judge(edit rng, 1.0, pair)
+        }
+      })
     }
 
-    expect times_dealt > 1 and have_grades(class.round)[essay]
+    class.round = judged
+    expect times_dealt > 1 and have_grades(class)[essay]
   }
 }
 
@@ -165,9 +153,7 @@ test "no essay that tutors keep passing on gets much over its share, in turns or
       expect 1 <= dealt.count(it => it) <= share + 3 and longest_run(dealt) <= 3
     }
 
-    for essay, has_grade in have_grades(class.round) {
-      expect has_grade or class.off_topic.has(essay)
-    }
+    for essay, has_grade in have_grades(class) { expect has_grade or class.off_topic.has(essay) }
   }
 }
 
@@ -236,82 +222,4 @@ test "no tutor reads two texts together twice, however they're pasted and signed
       }
     }
   }
-}
-
-// Simulated tutors pick by the essays' true grades, with more or less noise.
-test "the estimates find the true grades, and their ranges are honest" {
-  set_time_limit(120s)
-  (sharpness, most_error) = each((0.7, 1.1), (1.5, 0.7))
-  var rng = random.new(1), errors = List<Int>(), covered = 0, divided = 0
-  for _ in 0..8 {
-    truth: List<F64> = [2.0, 4.0, 6.0, 8.0] + List.filled_by(15, _ => 1.5 + 7.0 * rng.float())
-    examples: List<Grade?> = [2, 4, 6, 8]
-    var round = round_of(examples + List.filled(15, none), ["A", "B", "C"])
-    for turn in 0..21 {
-      _ = play(edit round, turn % 3, pair => {
-        odds = (sharpness * (truth[pair.first] - truth[pair.second])).exp()
-        if rng.chance(odds / (1.0 + odds)) { :first } else { :second }
-      })
-    }
-
-    evidence = Evidence.of(round)
-    divided += disagreement.divisions(evidence, Fit.of(evidence)).size
-    for essay, verdict in grades.verdicts(evidence, Fit.of(evidence)) {
-      :estimated(estimate) = verdict else continue
-      true_grade = truth[essay].round().to_int_clamped()
-      errors.push((estimate.grade - true_grade).abs())
-      if estimate.low <= true_grade <= estimate.high { covered += 1 }
-    }
-  }
-
-  expect divided <= 7  // These tutors share one taste, so under 5% of essays should divide them.
-  expect errors.size == 120 and covered >= 96
-  expect F64(errors.sum()) / 120.0 < most_error
-}
-
-// Twelve classes of 24 essays round band 6, each judged by 240 picks. Each estimate comes with its
-// true grade. Grades are counted in half bands, so 7 is band 4.5 and 10 is band 6.
-fn simulate_classes(examples: [Grade], spread: F64) -> List<(grades.Estimate, Int)> {
-  var rng = random.new(1), found = List<(grades.Estimate, Int)>()
-  known_grades = examples.map(grade => some(grade)) + List.filled(24, none)
-  for class in 0..12 {
-    sharpness = if class % 2 == 0 { 0.5 } else { 1.2 }
-    truth =
-      known_grades.map(known => known.map(grade => F64(grade)) else (10.0 + spread * rng.normal()))
-    var round = round_of(known_grades, ["A", "B", "C"], scale: :bands)
-    for turn in 0..48 {
-      _ = play(edit round, turn % 3, pair => {
-        odds = (sharpness * (truth[pair.first] - truth[pair.second])).exp()
-        if rng.chance(odds / (1.0 + odds)) { :first } else { :second }
-      })
-    }
-
-    evidence = Evidence.of(round)
-    for essay, verdict in grades.verdicts(evidence, Fit.of(evidence)) {
-      :estimated(estimate) = verdict else continue
-      found.push((estimate, truth[essay].round().to_int_clamped(0, 16)))
-    }
-  }
-
-  found
-}
-
-fn percent_in_range(found: [(grades.Estimate, Int)]) -> Int {
-  100 * found.count(((estimate, truth)) => estimate.low <= truth <= estimate.high) / found.size
-}
-
-test "ranges are honest though the examples are few, and all below or above the class" {
-  set_time_limit(240s)
-  cases: List<(List<Grade>, F64)> = [([7], 2.0), ([15], 2.0), ([6, 7], 1.0)]
-  (examples, spread) = cases[each(0..3)]
-  found = simulate_classes(examples, spread)
-  expect found.size == 12 * 24 and percent_in_range(found) >= 80
-}
-
-// This is the limit that README.md gives.
-test "ranges fall short if one example is three bands from a varied class, but are marked" {
-  set_time_limit(240s)
-  found = simulate_classes([4], 3.0)
-  expect percent_in_range(found) >= 75
-  expect found.count(it => it.0.is_uncertain()) >= found.size * 95 / 100
 }

@@ -1,6 +1,7 @@
 import random
 import test_tabs { css }
-import ../rules/helpers { judged_class, round_of, small_class, with_picks }
+import ../rules/classes { judged_class }
+import ../rules/helpers { round_of, small_class, with_picks }
 import ../rules/scale { Grade, Scale }
 import ../steps { open_on }
 
