@@ -22,6 +22,23 @@ pub fn take_step(tab: BrowserTab, button: Str) {
   wait(1s)
 }
 
+pub const report_field = "The name, as the essay spells it"
+
+pub fn begin_report(tab: BrowserTab) { tab.click("I can see a name") }
+
+// Returns what the dialog said would be cut.
+pub fn report_name(tab: BrowserTab, name: Str) -> Text {
+  begin_report(tab)
+  finish_report(tab, name)
+}
+
+pub fn finish_report(tab: BrowserTab, name: Str) -> Text {
+  tab.type(report_field, name)
+  said = tab.texts(css("dialog form [role=status]")).join("")
+  tab.click("Cut it out")
+  said
+}
+
 pub fn choose(tab: BrowserTab, item: Str) {
   tab.click("Round")
   tab.click(item)

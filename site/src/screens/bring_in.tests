@@ -6,7 +6,7 @@ import ../rules/report { Report }
 import ../sample/sample
 import ../steps {
   choose, deal_pack, give_file, last_download, on_show, open_on, open_pack, paste_essay,
-  saved_round, take_step,
+  report_name, saved_round, take_step,
 }
 
 with test_tabs
@@ -170,9 +170,7 @@ test "a name that was reported in a pack is cut from the round, and from later e
   open_pack(phone, deal_pack(desk, "Ines", 9))
   desk.click("Essays")
   paste_essay(desk, "Li Wei", "Ask Katya about trams.")
-  phone.click("I can see a name")
-  phone.type("The name, as the essay spells it", "Katya")
-  phone.click("Cut it out")
+  _ = report_name(phone, "Katya")
   file = hand_in(phone)
   expect not file.lower_ascii().contains("katya")
 

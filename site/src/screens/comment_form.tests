@@ -4,7 +4,8 @@ import test_tabs { BrowserTab, css, open_tab }
 import ../rules/helpers { bikes, buses, cars, marked, marked_in_order, transport_class }
 import ../rules/page_files
 import ../steps {
-  choose, deal_pack, give_file, last_download, on_show, open_file, open_on, saved_round, take_step,
+  choose, deal_pack, give_file, last_download, on_show, open_file, open_on, report_name,
+  saved_round, take_step,
 }
 
 with test_tabs
@@ -140,9 +141,7 @@ test "a name is gone from the field as soon as it's cut from the comment" {
     expect tab.value("Comment") == "█ did better than Katya."
   }
 
-  tab.click("I can see a name")
-  tab.type("The name, as the essay spells it", "Katya")
-  tab.click("Cut it out")
+  _ = report_name(tab, "Katya")
   expect tab.value("Comment") == "█ did better than █."
   expect tab.texts(css("dialog .comment")) == ["█ did better than █."]
 }
@@ -168,10 +167,7 @@ test "a name can be reported though only a comment has it" {
   round.set_comment(buses, "Pablito did better than Katya.")
   round.set_comment(bikes, "Far above Katya.")
   tab = open_on(round, "essays&essay={buses}")
-  tab.click("I can see a name")
-  tab.type("The name, as the essay spells it", name)
-  expect tab.is_visible("It will be cut from {count}. That can’t be undone.")
-  tab.click("Cut it out")
+  expect report_name(tab, name) == "It will be cut from {count}. That can’t be undone."
   expect tab.texts(css("dialog .comment")) == [left]
 }
 

@@ -1,7 +1,9 @@
 import json
 import test_tabs { BrowserTab, css, open_tab, wait }
 import ../rules/helpers { round_of, small_class, with_picks }
-import ../steps { on_show, open_on, saved_round, take_step }
+import ../steps {
+  begin_report, finish_report, on_show, open_on, report_field, saved_round, take_step,
+}
 
 with test_tabs
 
@@ -147,13 +149,11 @@ test "a turn shows no name, code name or grade, and a nickname that got through 
   tab = open_on(class, "compare")
   take_step(tab, "Start Ines’s turn")
   expect ["Philippa", "Omar", "Heron", "Otter", "7"].all(word => not tab.screen().contains(word))
-  tab.click("I can see a name")
-  tab.type("The name, as the essay spells it", "Pi")
+  begin_report(tab)
+  tab.type(report_field, "Pi")
   expect tab.is_visible("No essay has that name.") and tab.is_disabled("Cut it out")
   tab.press("p")
-  tab.type("The name, as the essay spells it", "Pip")
-  expect tab.is_visible("It will be cut from 2 essays. That can’t be undone.")
-  tab.click("Cut it out")
+  expect finish_report(tab, "Pip") == "It will be cut from 2 essays. That can’t be undone."
   expect on_show(tab).sorted() == ["I am , or .", "sits by and ."]
 }
 

@@ -1,6 +1,6 @@
 import test_tabs { css, role }
 import ../rules/helpers { round_of }
-import ../steps { open_on, paste_essay, saved_round }
+import ../steps { open_on, paste_essay, report_name, saved_round }
 
 with test_tabs
 
@@ -99,9 +99,7 @@ test "a reported name is cut from an essay that's added after a reload" {
   tab = open_on(round_of([], []), "essays")
   paste_essay(tab, "Ekaterina Orlova", "Hi I am katya.")
   tab.click("Amber Heron")
-  tab.click("I can see a name")
-  tab.type("The name, as the essay spells it", "katya")
-  tab.click("Cut it out")
+  _ = report_name(tab, "katya")
   tab.click("Close")
   tab.reload()
   paste_essay(tab, "Pablo Diaz", "my friend katya says no.")
@@ -118,10 +116,7 @@ test "a reported everyday word that's typed with a capital is cut only where it 
   paste_essay(tab, "William Tan", "I will go. Yours, Will")
   paste_essay(tab, "Pablo Diaz", "Cars will vanish.")
   tab.click("Amber Heron")
-  tab.click("I can see a name")
-  tab.type("The name, as the essay spells it", typed)
-  expect tab.is_visible("It will be cut from {count}. That can’t be undone.")
-  tab.click("Cut it out")
+  expect report_name(tab, typed) == "It will be cut from {count}. That can’t be undone."
   expect saved_round(tab).essays.map(essay => essay.body.text) == [first, second]
 }
 

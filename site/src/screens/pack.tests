@@ -4,7 +4,9 @@ import ../rules/helpers { deal_to, ines, small_class, tom, transport_class }
 import ../rules/packs { Answers, PackSize }
 import ../rules/page_files
 import ../rules/pairs { Choice }
-import ../steps { give_file, last_download, on_show, open_on, open_pack, saved_round, take_step }
+import ../steps {
+  give_file, last_download, on_show, open_on, open_pack, report_name, saved_round, take_step,
+}
 
 with test_tabs
 
@@ -112,10 +114,7 @@ test "handing in early asks first, and afterwards the pack only offers the same 
 test "a name that's reported stays cut when the pack's file is opened again" {
   tab = in_a_pack(9)
   expect on_show(tab).has("Hi I am Katya.")
-  tab.click("I can see a name")
-  tab.type("The name, as the essay spells it", "Katya")
-  expect tab.is_visible("It will be cut from 1 essay. That can’t be undone.")
-  tab.click("Cut it out")
+  expect report_name(tab, "Katya") == "It will be cut from 1 essay. That can’t be undone."
   expect on_show(tab).has("Hi I am .")
   open_pack(tab, two_packs(9).0)
   expect on_show(tab).has("Hi I am .")

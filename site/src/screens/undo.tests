@@ -1,11 +1,9 @@
 // Tutors share the device, so a browser's undo mustn't bring back a name that has been cut.
 import test_tabs { BrowserTab, css }
 import ../rules/helpers { round_of }
-import ../steps { open_on, paste_essay }
+import ../steps { begin_report, open_on, paste_essay, report_field, report_name }
 
 with test_tabs
-
-const report_field = "The name, as the essay spells it"
 
 // Only Chromium has undo, and a question about layout moves a test there.
 fn in_chromium() -> BrowserTab {
@@ -40,9 +38,7 @@ test "undo and redo bring back no name from an essay, a comment or a report" {
   expect_none_to_come_back(tab, names, fields, 60)
 
   expect tab.screen().contains("Katya")
-  tab.click("I can see a name")
-  tab.type(report_field, "Katya")
-  tab.click("Cut it out")
+  _ = report_name(tab, "Katya")
   expect_none_to_come_back(tab, names + ["Katya"], fields, 60)
 }
 
@@ -84,10 +80,10 @@ fn send_katya(tab: BrowserTab, way: Way, enter: fn(Str, Str)) -> List<Str> {
 
   if way == :draft_replaced_by_a_report { enter("Comment", "Katya is very good.") }
   if not is_reported { return ["Student’s name", "Essay", "Comment"] }
-  tab.click("I can see a name")
+  begin_report(tab)
   enter(report_field, "Katya")
   tab.press("enter")
-  tab.click("I can see a name")
+  begin_report(tab)
   ["Student’s name", "Essay", "Comment", report_field]
 }
 
