@@ -1,6 +1,7 @@
 // What a tutor can do during a turn, by the buttons or by the keys.
 import widgets/shortcuts { Command }
 import ./rules/pairs { Choice, Showing }
+import ./rules/sides
 import ./rules/turns
 import ./saved
 
@@ -42,13 +43,13 @@ pub fn decide(choice: Choice) {
   if settle.running { return }
   showing = saved.round.desk?.showing else return
   is_taken =
-    saved.change(round => turns.answer(edit round, showing, turns.answer_for(showing, choice)))
+    saved.change(round => turns.answer(edit round, showing, sides.answer_for(showing, choice)))
   @latest = if is_taken { Decision { showing, choice } } else { none }
   settle()
 }
 
 pub fn correct(choice: Choice) {
   showing = @latest?.showing else return
-  saved.change(round => round.answer(showing, turns.answer_for(showing, choice)))
+  saved.change(round => round.answer(showing, sides.answer_for(showing, choice)))
   @latest = Decision { showing, choice }
 }

@@ -8,6 +8,7 @@ import ./packs { Answers, PackSize }
 import ./pairs { Answer, Choice, Pair, Showing }
 import ./round { Round }
 import ./scale { Grade, Scale }
+import ./sides
 import ./turns
 
 // `truth` has each essay's true strength, in grades. On the scale of bands those are half bands, so
@@ -74,7 +75,7 @@ pub fn Class.mark_packs(edit self, edit rng: Rng, sharpness: F64, size: PackSize
     choices = dealt.pairs.map(pair => {
       showing = Showing { tutor: dealt.tutor, pair }
       pick = showing.pick(@judge(edit rng, sharpness, pair)) else return Choice.pass
-      if pick.winner == turns.sides(showing).0 { Choice.left } else { Choice.right }
+      if pick.winner == sides.of(showing).0 { Choice.left } else { Choice.right }
     })
 
     _ = packs.bring_in(edit @round, Answers { pack: pack.id, choices })

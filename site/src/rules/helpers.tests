@@ -3,6 +3,7 @@ import ./packs { Answers, Pack, PackSize }
 import ./pairs { Answer, Choice, PackId, Pair, Pick, Showing }
 import ./round { Round }
 import ./scale { Grade, Scale }
+import ./sides
 import ./turns
 
 // With only a few essays, generated picks often share one.
@@ -112,8 +113,8 @@ pub fn marked(take round: Round) -> Round {
   for tutor in [ines, ines, tom, tom] {
     _ = play_turn(edit judged, tutor, pair => {
       showing = Showing { tutor, pair }
-      (left, right) = turns.sides(showing)
-      turns.answer_for(showing, stronger_of(texts[left], texts[right]))
+      (left, right) = sides.of(showing)
+      sides.answer_for(showing, stronger_of(texts[left], texts[right]))
     })
   }
 

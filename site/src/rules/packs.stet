@@ -2,8 +2,10 @@
 import json { Json }
 import ./anonymous { Anonymous }
 import ./names { Sighting }
+import ./offers
 import ./pairs { Answer, Choice, PackId, Pair, Showing }
 import ./round { Dealt, Round }
+import ./sides
 import ./turns
 
 pub const most_pairs = 100
@@ -44,7 +46,7 @@ pub fn Receipt.summary(self) -> Text {
 // Returns none if the tutor has no pair left.
 pub fn deal(edit round: Round, tutor: Size, size: PackSize, id: PackId) -> Pack? {
   require tutor < round.tutors.size and not round.packs.has(id)
-  claim (result is none) == every pair: Pair { not turns.is_on_offer(old round, tutor, pair) }
+  claim (result is none) == every pair: Pair { not offers.is_on_offer(old round, tutor, pair) }
   claim if result is none { identical(round, old round) }
   claim round.essays == (old round).essays and round.desk == (old round).desk
   claim every earlier, given in (old round).answers { round.answers.get(earlier) == given }
@@ -61,28 +63,28 @@ pub fn deal(edit round: Round, tutor: Size, size: PackSize, id: PackId) -> Pack?
   chosen = turns.next_pairs(round, tutor, size)
   if chosen.is_empty() { return none }
   round.send_out(id, tutor, chosen)
-  pack_up(round, id, tutor, chosen.map(pair => turns.sides(Showing { tutor, pair })))
+  pack_up(round, id, tutor, chosen.map(pair => sides.of(Showing { tutor, pair })))
 }
 
 // Its pairs were new to the tutor and are now passes, and no other has been used up. It's short
 // only if none is left.
 spec fn is_dealt_fairly(dealt: Dealt, size: Size, before: Round, after: Round) -> Bool {
   before.are_new_to(dealt.tutor, dealt.pairs)
-    and (every pair in dealt.pairs { turns.is_on_offer(before, dealt.tutor, pair) })
+    and (every pair in dealt.pairs { offers.is_on_offer(before, dealt.tutor, pair) })
     and (every showing: Showing {
       after.answers.get(showing)
         == if dealt.has(showing) { some(Answer.passed) } else { before.answers.get(showing) }
     })
     and dealt.pairs.size <= size
     and (dealt.pairs.size == size
-      or every pair: Pair { not turns.is_on_offer(after, dealt.tutor, pair) })
+      or every pair: Pair { not offers.is_on_offer(after, dealt.tutor, pair) })
 }
 
 // The pack has the pairs that the round remembers, each essay on its side, and no other essay.
 spec fn shows(pack: Pack, dealt: Dealt, round: Round) -> Bool {
   pack.pairs.size == dealt.pairs.size
     and (every at, pair in dealt.pairs {
-      (left, right) = turns.sides(Showing { tutor: dealt.tutor, pair })
+      (left, right) = sides.of(Showing { tutor: dealt.tutor, pair })
       pack.essays.get(pack.pairs[at].0) == round.essays.get(left)?.body
         and pack.essays.get(pack.pairs[at].1) == round.essays.get(right)?.body
     })
@@ -91,9 +93,9 @@ spec fn shows(pack: Pack, dealt: Dealt, round: Round) -> Bool {
     }
 }
 
-fn pack_up(round: Round, id: PackId, tutor: Size, sides: [(Size, Size)]) -> Pack {
-  claim result.id == id and result.pairs.size == sides.size
-  claim every at, side in sides {
+fn pack_up(round: Round, id: PackId, tutor: Size, laid_out: [(Size, Size)]) -> Pack {
+  claim result.id == id and result.pairs.size == laid_out.size
+  claim every at, side in laid_out {
     result.essays.get(result.pairs[at].0) == round.essays.get(side.0)?.body
       and result.essays.get(result.pairs[at].1) == round.essays.get(side.1)?.body
   }
@@ -103,9 +105,9 @@ fn pack_up(round: Round, id: PackId, tutor: Size, sides: [(Size, Size)]) -> Pack
   }
 
   var places = List<Size>(), pairs = List<(Size, Size)>()
-  for done, (left, right) in sides {
+  for done, (left, right) in laid_out {
     invariant pairs.size == done and every at, shown in pairs {
-      places.get(shown.0) == sides[at].0 and places.get(shown.1) == sides[at].1
+      places.get(shown.0) == laid_out[at].0 and places.get(shown.1) == laid_out[at].1
     }
 
     invariant every place in 0..places.size {
@@ -138,7 +140,7 @@ pub fn bring_in(edit round: Round, answers: Answers) -> Receipt {
     (every at, pair in out.pairs {
       showing = Showing { tutor: out.tutor, pair }
       round.answers.get(showing) is some(given)
-        and turns.means(given, showing, answers.choices.get(at) else :pass)
+        and sides.means(given, showing, answers.choices.get(at) else :pass)
     })
       and every other: Showing {
         out.has(other) or round.answers.get(other) == (old round).answers.get(other)
@@ -163,7 +165,7 @@ pub fn bring_in(edit round: Round, answers: Answers) -> Receipt {
 
   given = List.filled_by(dealt.pairs.size, at => {
     showing = Showing { tutor: dealt.tutor, pair: dealt.pairs[at] }
-    turns.answer_for(showing, answers.choices.get(at) else :pass)
+    sides.answer_for(showing, answers.choices.get(at) else :pass)
   })
 
   picks = answers.count_picks()

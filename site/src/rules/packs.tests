@@ -1,17 +1,19 @@
 import random
 import ./classes { Accuracy, Class }
+import ./evidence { Evidence }
 import ./helpers {
   FewEssays, deal_to, ines, marked, marked_in_order, play_turn, round_of, small_class, tom,
   transport_class, with_picks,
 }
 import ./links
-import ./evidence { Evidence }
-import ./scale { Grade }
+import ./offers
 import ./report { Report }
 import ./round { open_over }
+import ./scale { Grade }
+import ./sides
 import ./standings
 
-fn unseen(round: Round, tutor: Size) -> Size { turns.pairs_on_offer(round, tutor).size }
+fn unseen(round: Round, tutor: Size) -> Size { offers.pairs_on_offer(round, tutor).size }
 
 // The texts of each pair, whichever way round it's shown.
 fn texts_in(pack: Pack) -> List<List<Text>> {
@@ -118,12 +120,12 @@ test "in any mix of turns and packs, no pair comes twice and the picks are the t
       :turn(is_tom, choice) => {
         turns.begin(edit round, if is_tom { tom } else { ines })
         showing = round.desk?.showing else continue
-        (left, right) = turns.sides(showing)
+        (left, right) = sides.of(showing)
         (a, b) = (round.essays[left].body.text, round.essays[right].body.text)
         tutor = round.tutors[showing.tutor].name
         expect seen.add((tutor, [a, b].sorted()))
         note_pick(edit made, tutor, a, b, choice)
-        round.answer(showing, turns.answer_for(showing, choice))
+        round.answer(showing, sides.answer_for(showing, choice))
       }
       :hand_in(which, all_choices) => {
         pack = dealt.get(which % 4) else continue

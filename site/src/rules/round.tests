@@ -1,4 +1,5 @@
 import ./helpers { bikes, buses, round_of, transport_class, with_picks }
+import ./offers
 import ./turns
 
 const first_pair = Showing { tutor: 0, pair: Pair { first: 0, second: 1 } }
@@ -117,7 +118,7 @@ test "an essay is refused just if it has another's letters, accents and digits" 
       }
 
       expect (first, second, is_taken) == (first, second, first != second)
-      if is_taken { expect turns.pairs_on_offer(later, 0).size == 1 }
+      if is_taken { expect offers.pairs_on_offer(later, 0).size == 1 }
     }
   }
 }

@@ -4,8 +4,8 @@ import ./evidence { Evidence }
 import ./grades
 import ./links
 import ./model { Fit }
-import ./names
-import ./pairs { Answer, Choice, Pair, Pick, Showing }
+import ./offers
+import ./pairs { Answer, Pair, Pick, Showing }
 import ./rests { Rests }
 import ./round { Round }
 import ./scale { Grade }
@@ -56,10 +56,10 @@ spec fn is_dealt_to(tutor: Size, number: Int, before: Round, after: Round) -> Bo
   match after.desk {
     some(desk) => desk.showing.tutor == tutor
       and desk.number == number
-      and is_on_offer(before, tutor, desk.showing.pair)
+      and offers.is_on_offer(before, tutor, desk.showing.pair)
       and not before.answers.has(desk.showing)
       and after.answers.get(desk.showing) == :passed
-    none => every pair: Pair { not is_on_offer(before, tutor, pair) }
+    none => every pair: Pair { not offers.is_on_offer(before, tutor, pair) }
   }
 }
 
@@ -81,8 +81,8 @@ fn deal(edit round: Round, tutor: Size, number: Int) {
 
 fn next_pair(round: Round, tutor: Size) -> Pair? {
   claim match result {
-    some(pair) => is_on_offer(round, tutor, pair)
-    none => every pair: Pair { not is_on_offer(round, tutor, pair) }
+    some(pair) => offers.is_on_offer(round, tutor, pair)
+    none => every pair: Pair { not offers.is_on_offer(round, tutor, pair) }
   }
 
   // However essays are told apart, the tutor has never been dealt these two texts together.
@@ -95,26 +95,26 @@ fn next_pair(round: Round, tutor: Size) -> Pair? {
   }
 
   matchmaker = Matchmaker.of(round, tutor)
-  pairs_on_offer(round, tutor).max_by(pair => matchmaker.rank(pair))
+  offers.pairs_on_offer(round, tutor).max_by(pair => matchmaker.rank(pair))
 }
 
 // The pairs for a pack. They're chosen as for a turn, but with no answer to go by in between.
 pub fn next_pairs(round: Round, tutor: Size, count: Size) -> List<Pair> {
   claim result.size <= count and round.are_new_to(tutor, result)
-  claim every pair in result { is_on_offer(round, tutor, pair) }
+  claim every pair in result { offers.is_on_offer(round, tutor, pair) }
   claim result.size == count or every pair: Pair {
-    not is_on_offer(round, tutor, pair)
+    not offers.is_on_offer(round, tutor, pair)
       or any dealt in result { round.pairs_read_alike(dealt, pair) }
   }
 
   originals = round.originals()
   var packer = Packer.of(round, tutor)
-  var on_offer = pairs_on_offer(round, tutor), chosen = List<Pair>()
+  var on_offer = offers.pairs_on_offer(round, tutor), chosen = List<Pair>()
   while chosen.size < count {
     invariant chosen.size <= count and round.are_new_to(tutor, chosen)
     invariant every pair: Pair {
       on_offer.has(pair)
-        == (is_on_offer(round, tutor, pair)
+        == (offers.is_on_offer(round, tutor, pair)
           and every dealt in chosen { not round.pairs_read_alike(dealt, pair) })
     }
 
@@ -138,107 +138,18 @@ spec fn texts(round: Round, pair: Pair) -> (Text, Text) {
   (round.essays[pair.first].body.text, round.essays[pair.second].body.text)
 }
 
-pub fn pairs_on_offer(round: Round, tutor: Size) -> List<Pair> {
-  claim every pair: Pair { result.has(pair) == is_on_offer(round, tutor, pair) }
-
-  originals = round.originals()
-  read = pairs_read(round, tutor, originals)
-  var pairs = List<Pair>()
-  for second in 0..round.essays.size {
-    for first in 0..second {
-      invariant every found: Pair {
-        was_tried = found.second < second or (found.second == second and found.first < first)
-        pairs.has(found) == (was_tried and is_on_offer(round, tutor, found))
-      }
-
-      pair = Pair { first, second }
-      prove read.has((originals[first], originals[second]))
-        == round.has_read(Showing { tutor, pair })
-      is_new = originals[first] != originals[second]
-        and not read.has((originals[first], originals[second]))
-      are_examples = round.essays[first].is_example() and round.essays[second].is_example()
-      if is_new and round.is_in_play(pair) and not are_examples { pairs.push(pair) }
-    }
-  }
-
-  pairs
-}
-
-// Two examples are never paired, since their grades already say which is the stronger.
-pub spec fn is_on_offer(round: Round, tutor: Size, pair: Pair) -> Bool {
-  second = round.essays.get(pair.second) else return false
-  first = round.essays[pair.first]
-  not first.is_set_aside
-    and not second.is_set_aside
-    and (first.known_grade is none or second.known_grade is none)
-    and not round.read_alike(pair.first, pair.second)
-    and not round.has_read(Showing { tutor, pair })
-}
-
-// The originals of each pair that the tutor has been dealt, both ways round.
-fn pairs_read(round: Round, tutor: Size, originals: [Size]) -> Set<(Size, Size)> {
-  require originals.size == round.essays.size
-  claim every found: (Size, Size) {
-    result.has(found) == any seen, _ in round.answers {
-      (first, second) = (originals[seen.pair.first], originals[seen.pair.second])
-      seen.tutor == tutor and (found == (first, second) or found == (second, first))
-    }
-  }
-
-  var read = Set<(Size, Size)>()
-  for seen, _ in round.answers {
-    if seen.tutor != tutor { continue }
-    (first, second) = (originals[seen.pair.first], originals[seen.pair.second])
-    _ = read.add((first, second))
-    _ = read.add((second, first))
-  }
-
-  read
-}
-
 // The first tutor after the latest to take a turn who still has a pair to see.
 pub fn next_tutor(round: Round) -> Size? {
   latest = round.answers.keys().last_where(seen => not round.packs.any((_, pack) => pack.has(seen)))
   start = latest.map(showing => showing.tutor + 1) else 0
   for offset in 0..round.tutors.size {
     tutor = (start + offset) % round.tutors.size
-    if not round.tutors[tutor].has_left and not pairs_on_offer(round, tutor).is_empty() {
+    if not round.tutors[tutor].has_left and not offers.pairs_on_offer(round, tutor).is_empty() {
       return tutor
     }
   }
 
   none
-}
-
-// The pair as (left, right). The sides are mixed, so that a liking for one side favors no essay.
-// Packs that are out depend on it, since their answers only say which side won.
-pub fn sides(showing: Showing) -> (Size, Size) {
-  Pair { first, second } = showing.pair
-  is_swapped = names.fingerprint("{showing.tutor} {first} {second}") % 1001 < 500
-  if is_swapped { (second, first) } else { (first, second) }
-}
-
-// The answer gives the win to the essay on the side that was chosen.
-pub spec fn means(given: Answer, showing: Showing, choice: Choice) -> Bool {
-  (left, right) = sides(showing)
-  match choice {
-    :left => showing.pick(given) == Pick { tutor: showing.tutor, winner: left, loser: right }
-    :right => showing.pick(given) == Pick { tutor: showing.tutor, winner: right, loser: left }
-    :pass => given == :passed
-  }
-}
-
-pub fn answer_for(showing: Showing, choice: Choice) -> Answer {
-  claim means(result, showing, choice)
-
-  (left, right) = sides(showing)
-  winner = match choice {
-    :left => left
-    :right => right
-    :pass => return :passed
-  }
-
-  if winner == showing.pair.first { :first } else { :second }
 }
 
 type Matchmaker {

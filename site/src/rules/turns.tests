@@ -1,6 +1,7 @@
 import random
 import ./classes { Class, four_examples, judged_class }
 import ./helpers { FewEssays, deal_to, play_turn, round_of }
+import ./names
 import ./packs
 
 test "a turn has five pairs, and the tutors take turns until they've seen every pair" {
@@ -39,11 +40,6 @@ test "an answer for a pair that has left the desk is refused" {
   showing = round.desk?.showing else panic("a pair was dealt")
   expect answer(edit round, showing, :first)
   expect not answer(edit round, showing, :second)
-}
-
-test "the earlier essay of a pair is on the left about half of the time" {
-  pairs = pairs_on_offer(round_of(List.filled(20, none), []), 0)
-  expect 80 <= pairs.count(pair => sides(Showing { tutor: 0, pair }).0 == pair.first) <= 110
 }
 
 test "essays that read alike once a nickname is cut out count as one for each tutor" {

@@ -3,6 +3,7 @@ import avatar { Avatar }
 import icons { Icon }
 import widgets/toasts
 import ../judging
+import ../rules/offers
 import ../rules/round { Refusal }
 import ../rules/turns
 import ../saved
@@ -92,7 +93,7 @@ view Obstacle(is_anyone_next: Bool) {
 
 view Tile(tutor: Size, name: Str, is_next: Bool) {
   live picks = saved.round.picks().count(pick => pick.tutor == tutor)
-  live unseen = turns.pairs_on_offer(saved.round, tutor).size
+  live unseen = offers.pairs_on_offer(saved.round, tutor).size
   live out = saved.round.count_pairs_out(tutor)
 
   fn remove(place: Size) {

@@ -2,14 +2,16 @@
 import ../judging
 import ../parts/judge { Choices, Heading, LatestPick, Sheets, Task }
 import ../parts/report_name { ReportName }
+import ../rules/offers
 import ../rules/round { Desk }
+import ../rules/sides
 import ../rules/turns
 import ../saved
 
 pub view Turn(desk: Desk) {
-  live sides = turns.sides(desk.showing)
+  live shown = sides.of(desk.showing)
   live tutor = saved.round.tutors[desk.showing.tutor].name
-  live unseen = turns.pairs_on_offer(saved.round, desk.showing.tutor).size
+  live unseen = offers.pairs_on_offer(saved.round, desk.showing.tutor).size
   live length = min(turns.pairs_in_a_turn, desk.number + @unseen)
 
   <div class="turn">
@@ -21,8 +23,8 @@ pub view Turn(desk: Desk) {
     </Heading>
     <Task task={saved.round.task}/>
     <Sheets
-      left={saved.round.essays[@sides.0].body}
-      right={saved.round.essays[@sides.1].body}
+      left={saved.round.essays[@shown.0].body}
+      right={saved.round.essays[@shown.1].body}
       key={desk.showing}
     />
     <Choices on.choose={judging.decide(value)}/>
