@@ -3,6 +3,7 @@
 // group a band out with narrow ranges. An essay is *bracketed* once it has met two such examples,
 // one on each side of its grade. One that has its very grade is on both sides.
 import ./evidence { Evidence }
+import ./pairs { Pair }
 import ./scale { Grade }
 
 // It's a quarter of the scale, rounded up to an even number of grades.
@@ -55,6 +56,17 @@ pub fn examples_to_meet(
   }
 
   wanted
+}
+
+// Whether the pair has an essay and one of the examples that it has to meet. Unless such pairs come
+// first, essays that are new together mostly meet each other, which says nothing of where they all
+// stand.
+pub fn is_helped_by(pair: Pair, known_grades: [Grade?], to_meet: [List<Grade>]) -> Bool {
+  match (known_grades[pair.first], known_grades[pair.second]) {
+    (some(grade), none) => to_meet[pair.second].has(grade)
+    (none, some(grade)) => to_meet[pair.first].has(grade)
+    else => false
+  }
 }
 
 // There's a grade for each pick.

@@ -93,6 +93,11 @@ pub fn deal_to(edit round: Round, tutor: Size, size: PackSize) -> Pack {
   packs.deal(edit round, tutor, size, PackId(round.packs.size)) else panic("no pair is left")
 }
 
+// The texts of each pair, whichever way round it's shown.
+pub fn texts_in(pack: Pack) -> List<List<Text>> {
+  pack.pairs.map(((left, right)) => [pack.essays[left].text, pack.essays[right].text].sorted())
+}
+
 // The tutors of the transport class agree on this order, which has the strongest first.
 pub fn stronger_of(left: Str, right: Str) -> Choice {
   order = ["Bikes", "Trains", "Buses", "Cars", "Hi"]

@@ -1,6 +1,6 @@
 // Finds which essays are connected to a graded example by comparisons, whoever won them.
 import ./evidence { Evidence }
-import ./pairs { Pick }
+import ./pairs { Pair, Pick }
 import ./round { Round }
 
 // A chain of at most this many comparisons leads from the essay to a graded example.
@@ -130,4 +130,9 @@ proof fn misses_no_chain(evidence: Evidence, lengths: [Int?], length: Int) {
   }
 
   if length > 0 { misses_no_chain(evidence, lengths, length - 1) }
+}
+
+// Whether a pick between the two would connect one of them. `is_connected` is from `connected`.
+pub fn would_connect(pair: Pair, is_connected: [Bool]) -> Bool {
+  is_connected[pair.first] != is_connected[pair.second]
 }

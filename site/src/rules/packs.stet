@@ -3,10 +3,10 @@ import json { Json }
 import ./anonymous { Anonymous }
 import ./names { Sighting }
 import ./offers
+import ./packer
 import ./pairs { Answer, Choice, PackId, Pair, Showing }
 import ./round { Dealt, Round }
 import ./sides
-import ./turns
 
 pub const most_pairs = 100
 pub const usual_pairs = 20
@@ -60,7 +60,7 @@ pub fn deal(edit round: Round, tutor: Size, size: PackSize, id: PackId) -> Pack?
       and shows(pack, dealt, round)
   }
 
-  chosen = turns.next_pairs(round, tutor, size)
+  chosen = packer.next_pairs(round, tutor, size)
   if chosen.is_empty() { return none }
   round.send_out(id, tutor, chosen)
   pack_up(round, id, tutor, chosen.map(pair => sides.of(Showing { tutor, pair })))
