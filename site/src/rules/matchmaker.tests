@@ -1,7 +1,7 @@
 import random
 import ./classes { judged_class }
+import ./hash
 import ./helpers { play_turn, round_of }
-import ./names
 import ./pairs { Answer }
 
 test "the first pairs connect every essay to the examples" {
@@ -30,5 +30,5 @@ test "a round without packs or passes is dealt the pairs that were recorded for 
   var rng = random.new(1)
   dealt = judged_class(edit rng, 1.0).answers.keys()
   order = dealt.map(it => "{it.tutor} {it.pair.first} {it.pair.second}").join(",")
-  expect names.fingerprint(order) == 3_378_686_505
+  expect hash.of(order) == 3_378_686_505
 }

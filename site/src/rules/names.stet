@@ -2,6 +2,7 @@
 // and nothing says which essay it came with.
 import json { Json }
 import ./everyday
+import ./hash
 import ./words { Word }
 
 pub const longest_name = 80
@@ -27,7 +28,7 @@ pub fn Sighting.of(typed: Str) -> Sighting {
   lower_case = parts.filter(part => words.is_lower_case(part.spelling))
   Sighting {
     name: Names.of(typed),
-    in_lower_case: Names { fingerprints: lower_case.map(part => fingerprint(part.folded)) },
+    in_lower_case: Names { fingerprints: lower_case.map(part => hash.of(part.folded)) },
     is_one_word: parts.size <= 1,
   }
 }
@@ -46,12 +47,12 @@ pub fn Names.of(name: Str) -> Names {
   for start, part in parts {
     invariant every done in parts[..start] { done.is_initial() or names.has(done.folded) }
 
-    if not part.is_initial() { names.fingerprints.push(fingerprint(part.folded)) }
+    if not part.is_initial() { names.fingerprints.push(hash.of(part.folded)) }
     for end in start + 2..=parts.size {
       if is_scrap(parts, start, end) { continue }
       run = parts[start..end]
-      names.fingerprints.push(fingerprint(phrase(run)))
-      names.fingerprints.push(fingerprint(run_together(run)))
+      names.fingerprints.push(hash.of(phrase(run)))
+      names.fingerprints.push(hash.of(run_together(run)))
     }
   }
 
@@ -89,7 +90,7 @@ pub fn Names.add(edit self, others: Names) {
 
 pub fn Names.is_empty(self) -> Bool { @fingerprints.is_empty() }
 
-pub fn Names.has(self, folded: Str) -> Bool { @fingerprints.has(fingerprint(folded)) }
+pub fn Names.has(self, folded: Str) -> Bool { @fingerprints.has(hash.of(folded)) }
 
 pub fn Names.has_all(self, others: Names) -> Bool {
   others.fingerprints.all(other => @fingerprints.has(other))
@@ -265,11 +266,4 @@ fn run_together(run: [Word]) -> Text {
   var text = ""
   for word in run { text.add(word.folded) }
   text
-}
-
-// This is the FNV-1a hash. It hides a word from someone who reads it, but not from one who guesses.
-pub fn fingerprint(text: Str) -> u32 {
-  var hash: u32 = 0x811c9dc5
-  for byte in text.bytes { hash = (hash ^ byte) *% 0x01000193 }
-  hash
 }

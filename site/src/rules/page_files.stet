@@ -1,6 +1,6 @@
 // The three kinds of file that the page writes and opens, and how to tell them apart.
 import json { Json }
-import ./names
+import ./hash
 import ./packs { Answers, Pack }
 import ./round { Round }
 
@@ -13,7 +13,7 @@ data Envelope { sent: Sent, check: u32 }
 Sent is Json
 Envelope is Json { is_saved = true }
 
-fn check_of(sent: Sent) -> u32 { names.fingerprint(json.encode(sent)) }
+fn check_of(sent: Sent) -> u32 { hash.of(json.encode(sent)) }
 
 fn seal(take sent: Sent) -> Text { json.encode(Envelope { check: check_of(sent), sent }) }
 

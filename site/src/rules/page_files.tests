@@ -1,4 +1,5 @@
 import ./helpers { deal_to, ines, marked, marked_in_order, transport_class }
+import ./names
 import ./report { Report }
 import ./standings
 

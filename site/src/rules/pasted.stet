@@ -1,7 +1,7 @@
 // Notices an essay that's pasted again, even if it's cut differently, as under another's name.
 import unicode
 import ./anonymous { Anonymous }
-import ./names
+import ./hash
 import ./words
 
 pub data Pasted {
@@ -20,8 +20,8 @@ pub data Pasted {
 pub fn Pasted.of(text: Str, body: Anonymous) -> Pasted {
   wording = anonymous.wording_of(text)
   Pasted {
-    fingerprint: names.fingerprint(wording.map(c => "{c}").join("")),
-    loose_fingerprint: names.fingerprint(letters_of(text)),
+    fingerprint: hash.of(wording.map(c => "{c}").join("")),
+    loose_fingerprint: hash.of(letters_of(text)),
     telling_parts: body.wording().filter(c => c is not 'a'..='z' and unicode.script(c) != :han),
     wording,
   }

@@ -1,3 +1,4 @@
+import ./hash
 import ./helpers { bikes, buses, round_of, transport_class, with_picks }
 import ./offers
 import ./turns
@@ -94,7 +95,7 @@ table Token  | text: Str   | again: Str {
 
 // The page used to take an essay's fingerprint from its letters alone, without their accents.
 fn as_saved_earlier(round: Round, pasted: Str) -> Round {
-  earlier = names.fingerprint(words.split(pasted).map(word => word.folded).join(""))
+  earlier = hash.of(words.split(pasted).map(word => word.folded).join(""))
   saved = json.encode(round).replace("{round.essays[0].fingerprint}", "{earlier}")
   json.try_decode<Round>(saved) else panic("it's a round")
 }

@@ -1,5 +1,5 @@
 // Which essay of a pair is A and which is B, and so what a tutor's choice of a side means.
-import ./names
+import ./hash
 import ./pairs { Answer, Choice, Pair, Pick, Showing }
 
 // A pair is swapped if its hash falls in the lower half of these. The number is odd because the
@@ -10,7 +10,7 @@ const lots = 1001
 // They must never change, since a pack that's out only says which side won.
 pub fn of(showing: Showing) -> (Size, Size) {
   Pair { first, second } = showing.pair
-  is_swapped = names.fingerprint("{showing.tutor} {first} {second}") % lots < lots / 2
+  is_swapped = hash.of("{showing.tutor} {first} {second}") % lots < lots / 2
   if is_swapped { (second, first) } else { (first, second) }
 }
 
