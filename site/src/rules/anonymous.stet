@@ -81,57 +81,6 @@ pub spec fn loses_only_names(
   }
 }
 
-// What a tutor would know it by. That's its letters, accents and digits, whatever their case and
-// layout, and wherever a name has been cut.
-pub spec fn Anonymous.as_read(self) -> [Char] {
-  opaque
-  @text.lines().flat_map(
-    line => utf8_chars(words.normalized(headings.without_label(line)))
-      .flat_map(code => as_noticed(code))
-  )
-}
-
-spec fn as_noticed(code: Int) -> [Char] {
-  c = Char.of(code) else return []
-  if unicode.is_letter(c) or unicode.is_digit(c) or words.is_mark(c) {
-    [unicode.fold_char(c)]
-  } else {
-    []
-  }
-}
-
-pub fn Anonymous.wording(self) -> List<Char> {
-  claim result == @as_read()
-
-  var wording = List<Char>()
-  wording.reserve(@text.size)
-  for line in @text.lines() {
-    add_wording(words.normalized(headings.without_label(line)), edit wording)
-  }
-
-  wording
-}
-
-// That of a text as it was pasted, with nothing cut.
-pub fn wording_of(pasted: Str) -> List<Char> {
-  var wording = List<Char>()
-  add_wording(words.normalized(pasted), edit wording)
-  wording
-}
-
-fn add_wording(line: Str, edit wording: List<Char>) {
-  claim wording == old wording + utf8_chars(line).flat_map(code => as_noticed(code))
-
-  for c in line.chars {
-    invariant wording + utf8_chars(_rest).flat_map(code => as_noticed(code))
-      == old wording + utf8_chars(line).flat_map(code => as_noticed(code))
-
-    if unicode.is_letter(c) or unicode.is_digit(c) or words.is_mark(c) {
-      wording.push(unicode.fold_char(c))
-    }
-  }
-}
-
 pub fn Anonymous.has_only_words_of(self, other: Anonymous) -> Bool {
   claim result == adds_no_word(other.text, @text)
 

@@ -1,3 +1,5 @@
+import ./same_essay { wording }
+
 fn by_writer(name: Str, text: Str) -> Text { Anonymous.of(text, Names.of(name), Names()).text }
 
 fn by_classmate_of(name: Str, text: Str) -> Text {
@@ -53,11 +55,6 @@ test "a classmate's full name is hidden though it shares a word with the writer'
   expect essay.text == "I met █ there."
 }
 
-test "an essay's wording ignores all but its letters and digits" {
-  essay = Anonymous.of("Name: Kat\nIt’s ÉTÉ, Zofia:\n\n2 夏!", Names.of("Zofia"), Names())
-  expect essay.wording() == ['i', 't', 's', 'é', 't', 'é', '2', '夏']
-}
-
 table Token | typed: Str         | kept: Str {
   ordinary  | "it’s 2 cafés"     | "it’s 2 cafés"
   new_line  | "end.\nNote: so"   | "end.\nNote: so"
@@ -110,7 +107,7 @@ test "a heading loses its name, and every sentence after it is kept and read" (
   writing = first.text + others.map(sentence => " {sentence.text}").join("")
   essay = Anonymous.of(heading.typed + writing, Names(), Names())
   expect essay.text == heading.kept + writing
-  expect essay.wording() == Anonymous.of(writing, Names(), Names()).wording()
+  expect wording(essay) == wording(Anonymous.of(writing, Names(), Names()))
 }
 
 test "a heading that has no sentence in it is hidden whole" {

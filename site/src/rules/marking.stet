@@ -4,6 +4,7 @@ import ./anonymous
 import ./names { Sighting, Suspicion }
 import ./packs { Answers, Pack }
 import ./pairs { Choice, PackId }
+import ./same_essay { as_read, wording }
 
 pub type Marking {
   pub readonly pack: Pack,
@@ -47,7 +48,7 @@ pub fn Marking.on_show(self) -> Size? {
     none => every skipped in @choices.size..@pack.pairs.size { is_repeat(@pack, skipped) }
   }
 
-  wordings = @pack.essays.map(essay => essay.wording())
+  wordings = @pack.essays.map(essay => wording(essay))
   for at in @choices.size..@pack.pairs.size {
     (left, right) = (wordings[@pack.pairs[at].0], wordings[@pack.pairs[at].1])
     was_read = @pack.pairs[..at].any(((a, b)) => {
@@ -64,9 +65,9 @@ pub fn Marking.on_show(self) -> Size? {
 spec fn is_repeat(pack: Pack, at: Int) -> Bool {
   require 0 <= at < pack.pairs.size
 
-  (left, right) = (pack.essays[pack.pairs[at].0].as_read(), pack.essays[pack.pairs[at].1].as_read())
+  (left, right) = (as_read(pack.essays[pack.pairs[at].0]), as_read(pack.essays[pack.pairs[at].1]))
   left == right or any earlier in pack.pairs[..at] {
-    (a, b) = (pack.essays[earlier.0].as_read(), pack.essays[earlier.1].as_read())
+    (a, b) = (as_read(pack.essays[earlier.0]), as_read(pack.essays[earlier.1]))
     (a == left and b == right) or (a == right and b == left)
   }
 }

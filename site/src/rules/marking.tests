@@ -58,7 +58,7 @@ test "if a cut leaves two essays alike, the tutor meets only one of them against
   marking.hide(Sighting.of("Pip"))
   while marking.on_show() is some(at) {
     (left, right) = marking.pack.pairs[at]
-    expect seen.add([left, right].map(essay => marking.pack.essays[essay].wording()).sorted())
+    expect seen.add([left, right].map(essay => wording(marking.pack.essays[essay])).sorted())
     marking.choose(at, :left)
   }
 

@@ -7,7 +7,7 @@ import ./code_names
 import ./everyday
 import ./names { Names, Sighting, Suspicion, longest_name }
 import ./pairs { Answer, PackId, Pair, Pick, Showing }
-import ./pasted { Pasted, letters_of }
+import ./same_essay { Pasted, as_read, wording }
 import ./scale { Grade, Scale }
 import ./words
 
@@ -15,7 +15,10 @@ pub const longest_comment = 300
 
 pub data Essay {
   body: Anonymous,
-  fingerprint: u32,  // This is of the text as it was pasted, to notice if it's pasted again.
+
+  // A hash of the text as it was pasted. In a saved round it may be of the old kind, which leaves
+  // out digits and accents, so a new essay is compared with it by `Pasted.is_pasted_again`.
+  fingerprint: u32,
   known_grade: Grade? = none,  // A graded example has one.
   is_set_aside: Bool = false,
   comment: Anonymous? = none,
@@ -173,7 +176,7 @@ pub fn Round.is_blank(self) -> Bool { self == Round(@scale, @seed) }
 pub spec fn Round.read_alike(self, essay: Size, other: Size) -> Bool {
   require essay < @essays.size and other < @essays.size
 
-  @essays[essay].body.as_read() == @essays[other].body.as_read()
+  as_read(@essays[essay].body) == as_read(@essays[other].body)
 }
 
 // The two pairs read alike, either way round.
@@ -213,8 +216,8 @@ pub fn Round.originals(self) -> List<Size> {
     }
   }
 
-  wordings = @essays.map(essay => essay.body.wording())
-  wordings.map(wording => wordings.find(wording) else panic("it's in the list"))
+  wordings = @essays.map(essay => wording(essay.body))
+  wordings.map(own => wordings.find(own) else panic("it's in the list"))
 }
 
 // This is the only way for a pair to reach the desk.
@@ -451,25 +454,22 @@ pub fn Round.add_essay(
   // It's taken unless it's blank, has no usable name or grade, or is already there.
   claim succeeds
     == (student.char_count() <= longest_name
-      and not letters_of(text).is_empty()
+      and words.has_letters(text)
       and (known_grade else 0) <= @scale.top
       and (not Names.of(student).is_empty() or (known_grade is not none and names_no_student))
       and every essay in old @essays {
         kept = Anonymous.of(text, Names.of(student), old @students)
-        not Pasted.of(text, kept).repeats(essay.body, essay.fingerprint)
-          and essay.body.as_read() != kept.as_read()
+        not Pasted.of(text, kept).is_pasted_again(essay) and as_read(essay.body) != as_read(kept)
       })
 
   body = @anonymize(text, student)
-  wording = body.wording()
   paste = Pasted.of(text, body)
   writer = Names.of(student)
-  if letters_of(text).is_empty() { fail Refusal.no_text }
+  if not words.has_letters(text) { fail Refusal.no_text }
   if writer.is_empty() and known_grade is none { fail Refusal.no_student }
   if writer.is_empty() and not names_no_student { fail Refusal.no_writer }
   if (known_grade else 0) > @scale.top { fail Refusal.off_the_scale }
-  if @essays.any(essay => paste.repeats(essay.body, essay.fingerprint)) { fail Refusal.same_essay }
-  if @essays.any(essay => essay.body.wording() == wording) { fail Refusal.same_essay }
+  if paste.is_among(@essays) { fail Refusal.same_essay }
 
   for edit essay in @essays { essay.hide(writer, :classmate) }
   @students.add(writer)

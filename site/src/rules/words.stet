@@ -54,6 +54,9 @@ pub fn split(text: Str) -> List<Word> {
   words
 }
 
+// Digits and punctuation alone don't make an essay.
+pub fn has_letters(text: Str) -> Bool { split(text).any(word => not word.folded.is_empty()) }
+
 pub fn join(words: [Word]) -> Text {
   claim result == written(words)
 
@@ -90,34 +93,6 @@ pub fn visible(spelling: Str) -> Text {
 
   kept
 }
-
-// The same writing comes out the same, whatever its case or encoding, and keeps its accents. A mark
-// that's on no letter is dropped, such as one that's left when a Thai name is cut.
-pub fn normalized(text: Str) -> Text {
-  // Whatever is proved about essays that read alike assumes that this returns.
-  claim never panics
-  claim terminates
-
-  if text.bytes.all(byte => byte < 128) { return text }
-
-  // Turkish pairs i with İ and ı with I, so case can't be ignored unless all four are one letter.
-  folded = unicode.nfkc(unicode.fold_full(text)).replace("ı", "i").replace("i\u{307}", "i")
-
-  // Every essay is read like this for each pair that's dealt, and most have no mark to look at.
-  if not folded.chars.any(c => is_mark(c)) { return folded }
-
-  var kept = "", is_on_letter = false
-  for c in folded.chars {
-    if not is_mark(c) { is_on_letter = unicode.is_letter(c) }
-    if not is_mark(c) or (is_on_letter and not unicode.is_default_ignorable(c)) {
-      kept.push_char(c)
-    }
-  }
-
-  kept
-}
-
-pub fn is_mark(c: Char) -> Bool { unicode.mark_category(c) is not none }
 
 // Pasted text has many kinds of spacing and of hyphen, so a rule that looks for one reads this. It
 // has a plain space for each run of spacing, a plain hyphen for each hyphen, and nothing invisible.
