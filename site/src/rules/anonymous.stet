@@ -1,7 +1,8 @@
 // The text of an essay or a comment, with its names cut out. It's the only form in which one is
 // kept.
 import json { Json }
-import unicode
+import ./addresses
+import ./clean
 import ./headings
 import ./names { Names, Sighting, Suspicion, longest_name }
 import ./words { Word, bar }
@@ -27,9 +28,9 @@ pub fn Anonymous.of(pasted: Str, writer: Names, classmates: Names) -> Anonymous 
 // A tutor's words about an essay. They have no heading to look for, and no student wrote them.
 pub fn Anonymous.of_comment(line: Str, students: Names) -> Anonymous {
   claim result.is_free_of(students, :classmate)
-  claim loses_only_names(without_mail_addresses(line), result.text, students, :classmate, Names())
+  claim loses_only_names(addresses.without_mail(line), result.text, students, :classmate, Names())
 
-  var comment = Anonymous { text: without_mail_addresses(line) }
+  var comment = Anonymous { text: addresses.without_mail(line) }
   comment.hide(students, :classmate)
   comment
 }
@@ -53,7 +54,7 @@ pub fn Anonymous.hide(edit self, hidden: Names, suspicion: Suspicion, classmates
 pub spec fn Anonymous.is_free_of(self, hidden: Names, suspicion: Suspicion) -> Bool {
   every spelling: Text {
     if words.has_word(@text, spelling) {
-      hidden.may_leave(spelling, words.fold(spelling), suspicion)
+      hidden.may_leave(spelling, clean.without_case_or_accents(spelling), suspicion)
     }
   }
 }
@@ -153,51 +154,5 @@ fn share_bars(text: [Word], is_one_name_at: pure fn(Size) -> Bool) -> List<Word>
 }
 
 pub fn without_headings_or_addresses(pasted: Str) -> Text {
-  pasted.trim()
-    .lines()
-    .map(line => hide_addresses(headings.hide_name(line), is_address_or_handle))
-    .join("\n")
-}
-
-// A handle in a comment is kept, since it's likely to be a tutor's.
-pub fn without_mail_addresses(line: Str) -> Text { hide_addresses(line, is_mail_address) }
-
-fn is_address_or_handle(run: Str) -> Bool { run.size > 1 and run.has('@') }
-
-// It has a mailbox, and a host with a dot in it. So it isn't "@Ines.Garcia" or "me@3.30pm".
-fn is_mail_address(run: Str) -> Bool {
-  (_, some(host)) = unicode.trim_where(run, c => c == '@').cut('@') else return false
-  (_, some(domain)) = host.cut('.') else return false
-  not domain.starts_with(".") and domain.split('.').list().any(label => begins_with_letter(label))
-}
-
-fn begins_with_letter(text: Str) -> Bool {
-  for c in text.chars { return unicode.is_letter(c) }
-  false
-}
-
-// An e-mail address or a handle often has a name run into it.
-fn hide_addresses(line: Str, is_address: pure fn(Str) -> Bool) -> Text {
-  var kept = "", run = ""
-  for c in line.chars {
-    if may_be_in_address(c) {
-      run.push_char(c)
-    } else {
-      kept.add(hide_if_address(run, is_address))
-      kept.push_char(c)
-      run.clear()
-    }
-  }
-
-  kept + hide_if_address(run, is_address)
-}
-
-fn hide_if_address(run: Str, is_address: pure fn(Str) -> Bool) -> Text {
-  if not is_address(run) { return run }
-  if run.ends_with(".") { "{bar}." } else { bar }
-}
-
-// Where writing has no spaces, its letters would take the whole sentence with them.
-fn may_be_in_address(c: Char) -> Bool {
-  words.continues_word(c) or words.is_hyphen(c) or c is '0'..='9' | '.' | '_' | '+' | '@'
+  pasted.trim().lines().map(line => addresses.without_any(headings.hide_name(line))).join("\n")
 }

@@ -1,3 +1,4 @@
+import unicode
 import ./same_essay { wording }
 
 fn by_writer(name: Str, text: Str) -> Text { Anonymous.of(text, Names.of(name), Names()).text }

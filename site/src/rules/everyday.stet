@@ -1,9 +1,9 @@
 // The words that may stay in an essay though they're in a student's name. Hiding every "will" would
 // spoil Will's essay, and give him away.
-import ./words
+import ./clean
 
 // It goes by accents, so that Sơn isn't taken for "son".
-pub fn has(spelling: Str) -> Bool { all.has(words.visible(spelling).lower_ascii()) }
+pub fn has(spelling: Str) -> Bool { all.has(clean.without_invisibles(spelling).lower_ascii()) }
 
 const all: Set<Text> = Set.of("{english} {particles}".words().list().map(word => Text(word)))
 

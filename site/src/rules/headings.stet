@@ -1,5 +1,6 @@
 // A heading such as "Name: Katya" may spell the name in a way that nobody typed in.
 import unicode
+import ./clean
 import ./names { longest_name }
 import ./words { Word, bar }
 
@@ -11,7 +12,7 @@ const speaker_labels: List<Text> = ["student", "candidate"]
 pub fn hide_name(line: Str) -> Text {
   (label, rest) = cut_label(line) else return line
   if is_sentence(rest) and is_one_of(speaker_labels, label) { return line }
-  if not is_sentence(rest) and words.plain(rest).char_count() <= longest_name {
+  if not is_sentence(rest) and clean.with_plain_gaps(rest).char_count() <= longest_name {
     return "{label}: {bar}"
   }
 
@@ -37,12 +38,12 @@ fn cut_label(line: Str) -> (Str, Str)? {
 }
 
 fn is_one_of(labels: [Text], label: Str) -> Bool {
-  labels.has(words.plain(label).trim().lower_ascii())
+  labels.has(clean.with_plain_gaps(label).trim().lower_ascii())
 }
 
 // A name may end in a full stop too, as "Katya P." does, but each of its words has a capital.
 fn is_sentence(text: Str) -> Bool {
-  plain = words.plain(text)
+  plain = clean.with_plain_gaps(text)
   unquoted = unicode.trim_where(plain, c => c is ' ' | '"' | '”' | '’' | '»' | ')')
   [".", "!", "?", "…", "。", "！", "？", "؟"].any(stop => unquoted.ends_with(stop))
     and words.split(text)

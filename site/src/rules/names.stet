@@ -119,18 +119,18 @@ pub fn Names.is_name_at(self, text: [Word], at: Size, suspicion: Suspicion) -> B
 // The word isn't one of the names, or else it may be meant as an ordinary word.
 pub spec fn Names.may_leave(self, spelling: Str, folded: Str, suspicion: Suspicion) -> Bool {
   not @has(folded)
-    or is_plain(spelling, folded, suspicion)
+    or is_surely_ordinary(spelling, folded, suspicion)
     or needs_a_run(spelling, suspicion)
     or (suspicion == :classmate and everyday.has(spelling))
 }
 
-// The word is one of the names, by itself or together with its neighbors, and isn't plain English.
+// The word is one of the names, by itself or together with its neighbors, and may not be ordinary.
 pub spec fn Names.may_cut(self, text: [Word], at: Int, suspicion: Suspicion) -> Bool {
   require 0 <= at < text.size
 
   Word { spelling, folded, .. } = text[at]
   (@has(folded)
-      and not is_plain(spelling, folded, suspicion)
+      and not is_surely_ordinary(spelling, folded, suspicion)
       and not needs_a_run(spelling, suspicion))
     or @may_cut_in_a_run(text, at, suspicion)
 }
@@ -149,12 +149,12 @@ spec fn Names.may_cut_run(self, text: [Word], start: Int, end: Int, suspicion: S
   2 <= end - start <= longest_run
     and (@has(phrase(text[start..end])) or @has(run_together(text[start..end])))
     and (suspicion == :writer or any part in start..end {
-      not is_plain(text[part].spelling, text[part].folded, suspicion)
+      not is_surely_ordinary(text[part].spelling, text[part].folded, suspicion)
     })
 }
 
 // It's an everyday word in lower case, and hasn't just been reported in lower case.
-spec fn is_plain(spelling: Str, folded: Str, suspicion: Suspicion) -> Bool {
+spec fn is_surely_ordinary(spelling: Str, folded: Str, suspicion: Suspicion) -> Bool {
   everyday.has(spelling)
     and words.is_lower_case(spelling)
     and not (suspicion is :reported(sighting) and sighting.in_lower_case.has(folded))

@@ -5,7 +5,9 @@
 // `every method` cover those parts too.
 import json { Json }
 import unicode
+import ./addresses
 import ./anonymous { Anonymous }
+import ./clean
 import ./code_names
 import ./everyday
 import ./names { Names, Sighting, Suspicion, longest_name }

@@ -1,6 +1,6 @@
 // Splits a text into words, in a way that lets it be put back together exactly.
-import text_search
 import unicode
+import ./clean
 
 part proofs/words
 
@@ -17,14 +17,17 @@ pub data Word {
 // spaces or punctuation, those lead up to a last word that is empty.
 pub fn split(text: Str) -> List<Word> {
   claim written(result) == text and is_cut_between_words(result)
-  claim every word in result { word.folded == fold(word.spelling) }
+  claim every word in result { word.folded == clean.without_case_or_accents(word.spelling) }
   claim every word in result { word.is_real() == not word.spelling.is_empty() }
 
   var words = List<Word>(), before = "", spelling = "", is_alone = false
   for c in text.chars {
     invariant written(words) + before + spelling + _rest == text
     invariant is_cut_between_words(words)
-    invariant every word in words { word.folded == fold(word.spelling) and word.is_real() }
+    invariant every word in words {
+      word.folded == clean.without_case_or_accents(word.spelling) and word.is_real()
+    }
+
     invariant is_gap(utf8_chars(before))
     invariant spelling.is_empty()
       or (is_word(utf8_chars(spelling)) and is_alone == stands_alone(utf8_chars(spelling)[0]))
@@ -33,7 +36,7 @@ pub fn split(text: Str) -> List<Word> {
     }
 
     if not spelling.is_empty() and (is_alone or not continues_word(c)) {
-      words.push(Word { before, spelling, folded: fold(spelling) })
+      words.push(Word { before, spelling, folded: clean.without_case_or_accents(spelling) })
       (before, spelling) = ("", "")
     }
 
@@ -48,7 +51,7 @@ pub fn split(text: Str) -> List<Word> {
   }
 
   if not before.is_empty() or not spelling.is_empty() {
-    words.push(Word { before, spelling, folded: fold(spelling) })
+    words.push(Word { before, spelling, folded: clean.without_case_or_accents(spelling) })
   }
 
   words
@@ -80,47 +83,7 @@ fn is_unspaced(c: Char) -> Bool {
     or unicode.category(c) == :modifier_letter
 }
 
-pub fn fold(spelling: Str) -> Text {
-  if spelling.bytes.all(byte => byte < 128) { return spelling.lower_ascii() }
-  text_search.fold(visible(spelling))
-}
-
-pub fn visible(spelling: Str) -> Text {
-  var kept = ""
-  for c in spelling.chars {
-    if not unicode.is_default_ignorable(c) { kept.push_char(c) }
-  }
-
-  kept
-}
-
-// Pasted text has many kinds of spacing and of hyphen, so a rule that looks for one reads this. It
-// has a plain space for each run of spacing, a plain hyphen for each hyphen, and nothing invisible.
-pub fn plain(text: Str) -> Text {
-  var read = "", follows_space = false
-  for c in text.chars {
-    if unicode.is_default_ignorable(c) or (follows_space and is_spacing(c)) { continue }
-    follows_space = is_spacing(c)
-    read.push_char(if follows_space { ' ' } else if is_hyphen(c) { '-' } else { c })
-  }
-
-  read
-}
-
-fn is_spacing(c: Char) -> Bool {
-  c is ' ' | '\u{2028}' | '\u{2029}' | '\u{85}' | '\t'..='\r'
-    or unicode.category(c) == :space_separator
-}
-
-// The short dashes and the minus sign count, since they look like one. A long dash parts two
-// clauses.
-pub fn is_hyphen(c: Char) -> Bool {
-  c is '-' | '\u{2010}'..='\u{2013}' | '\u{2043}' | '\u{2212}' | '\u{fe63}' | '\u{ff0d}'
-    or c is '\u{58a}' | '\u{5be}' | '\u{1400}' | '\u{1806}' | '\u{2e17}' | '\u{2e40}' | '\u{2e5d}'
-      | '\u{30a0}'
-}
-
-pub fn Word.gap(self) -> Text { plain(@before) }
+pub fn Word.gap(self) -> Text { clean.with_plain_gaps(@before) }
 
 // It could be the next part of a name that the word before it began.
 pub fn Word.is_joined(self) -> Bool { @before == " " or @gap() is " " | "-" | "'" | "’" }

@@ -27,7 +27,7 @@ pub fn Round.set_comment(edit self, essay: Size, typed: Str) {
       some(kept) => not as_one_line(typed).is_empty()
         and kept.is_free_of(@students, :classmate)
         and anonymous.loses_only_names(
-          anonymous.without_mail_addresses(as_one_line(typed)),
+          addresses.without_mail(as_one_line(typed)),
           kept.text,
           @students,
           :classmate,

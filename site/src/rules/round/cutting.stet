@@ -67,7 +67,8 @@ pub spec fn no_comment_has_a_name(essays: [Essay], students: Names) -> Bool {
 // Chinese character. A name's initials aren't among its words.
 spec fn is_nameless(writing: Anonymous, students: Names) -> Bool {
   every spelling: Text {
-    if words.has_word(writing.text, spelling) and students.has(words.fold(spelling)) {
+    if words.has_word(writing.text, spelling)
+        and students.has(clean.without_case_or_accents(spelling)) {
       everyday.has(spelling) or words.is_chinese(spelling)
     }
   }
