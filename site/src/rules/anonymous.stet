@@ -147,7 +147,7 @@ fn share_bars(text: [Word], is_one_name_at: pure fn(Size) -> Bool) -> List<Word>
     follows_bar = at > 0 and text[at - 1].spelling == bar
     is_same_name = follows_bar
       and text[at].spelling == bar
-      and (text[at].is_attached() or text[at].is_joined())
+      and (text[at].is_attached() or text[at].gap().in_any_name)
       and (not text[at].before.has('\n') or is_one_name_at(at))
     if is_same_name { Word { before: "", spelling: "", folded: "" } } else { text[at] }
   })

@@ -50,12 +50,17 @@ fn is_sentence(text: Str) -> Bool {
       .any(word => not word.spelling.is_empty() and not words.has_capital(word.spelling))
 }
 
-// A word with a capital is taken to open the essay if the next one is in lower case.
 fn continues_name(text: [Word], at: Size) -> Bool {
-  word = text[at]
-  if word.gap() is "" | "-" | "'" | "’" { return true }
-  opens_essay = text.get(at + 1) is some(next)
-    and next.gap() is " " | "'" | "’"
+  match text[at].gap().in_heading {
+    :goes_on => true
+    :may_go_on => words.has_capital(text[at].spelling) and not opens_essay(text, at)
+    :ends => false
+  }
+}
+
+// A word is taken to open the essay if the next one is in lower case, as in "Cars are" or "It’s".
+fn opens_essay(text: [Word], at: Size) -> Bool {
+  text.get(at + 1) is some(next)
+    and next.gap() is :space | :apostrophe
     and words.is_lower_case(next.spelling)
-  word.gap() is " " | ", " and words.has_capital(word.spelling) and not opens_essay
 }

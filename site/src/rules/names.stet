@@ -191,7 +191,7 @@ fn is_ordinary_run(text: [Word], start: Size, end: Size, suspicion: Suspicion) -
     if not is_ordinary(text, at, suspicion) { return false }
 
     // Within a name, a line break is only a space, and is no reason for a capital.
-    if at > start and text[at].is_joined() and not words.is_lower_case(text[at].spelling) {
+    if at > start and text[at].gap().in_any_name and not words.is_lower_case(text[at].spelling) {
       return false
     }
   }
@@ -227,8 +227,8 @@ fn Names.is_in_phrase(self, text: [Word], at: Size, suspicion: Suspicion) -> Boo
 // Tom Green isn't named in "I met Tom. Green buses are best", but initials have stops between them.
 fn is_unbroken(run: [Word]) -> Bool {
   for at in 1..run.size {
-    is_joined = run[at].gap().trim() is "" | "-" | "'" | "’" | "_" | "·" | "・"
-    if not is_joined and not run[at - 1].is_initial() and not run[at].is_initial() { return false }
+    if run[at].gap().in_known_name { continue }
+    if not run[at - 1].is_initial() and not run[at].is_initial() { return false }
   }
 
   true
@@ -241,7 +241,7 @@ fn Names.is_split_at(self, text: [Word], at: Size, suspicion: Suspicion) -> Bool
   }
 
   next = text.get(at + 1) else return false
-  next.is_joined()
+  next.gap().in_any_name
     and @has(run_together(text[at..at + 2]))
     and look_like_halves(text[at], next)
     and not is_ordinary_run(text, at, at + 2, suspicion)
@@ -255,7 +255,7 @@ pub fn Names.goes_on_at(self, text: [Word], at: Size) -> Bool {
 // Without capitals to go by, Asa mustn't be found in "As a rule", or Amin in "I am in".
 fn look_like_halves(first: Word, second: Word) -> Bool {
   has_capitals = words.has_capital(first.spelling)
-    and (second.gap() == "-" or words.has_capital(second.spelling))
+    and (second.gap() == :hyphen or words.has_capital(second.spelling))
   are_everyday = everyday.has(first.spelling) and everyday.has(second.spelling)
   has_capitals or not (are_everyday or first.is_initial() or second.is_initial())
 }

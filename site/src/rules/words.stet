@@ -1,6 +1,7 @@
 // Splits a text into words, in a way that lets it be put back together exactly.
 import unicode
 import ./clean
+import ./gaps { Gap }
 
 part proofs/words
 
@@ -83,10 +84,7 @@ fn is_unspaced(c: Char) -> Bool {
     or unicode.category(c) == :modifier_letter
 }
 
-pub fn Word.gap(self) -> Text { clean.with_plain_gaps(@before) }
-
-// It could be the next part of a name that the word before it began.
-pub fn Word.is_joined(self) -> Bool { @before == " " or @gap() is " " | "-" | "'" | "’" }
+pub fn Word.gap(self) -> Gap { Gap.of(@before) }
 
 // Georgian letters count as lower case in Unicode, though no name there begins with a capital.
 pub fn is_lower_case(spelling: Str) -> Bool {
@@ -122,7 +120,7 @@ pub fn Word.is_attached(self) -> Bool {
 // Whether the word at this place in a text begins a sentence or a line.
 pub fn opens_sentence(text: [Word], at: Size) -> Bool {
   before = text[at].before
-  if text[at].gap() is "." | ". " and at > 0 and text[at - 1].is_short_for_a_word() { return false }
+  if text[at].gap() == :full_stop and at > 0 and text[at - 1].is_short_for_a_word() { return false }
 
   // A bar stands for a word, and if that opened the sentence then this one doesn't.
   lead = before.split_text(bar).list().last() else before
