@@ -14,8 +14,8 @@ import ./screens/compare { Compare }
 import ./screens/details { Details }
 import ./screens/disputes { Disputes }
 import ./screens/essays { Essays }
+import ./screens/grades { Grades }
 import ./screens/pack { OpenPack, PackScreen }
-import ./screens/results { Results }
 import ./screens/welcome { Welcome }
 
 const config = site.Config { base: "./" }
@@ -48,7 +48,7 @@ view Page() {
         none => <Welcome/>
         some(:essays) => <Essays/>
         some(:compare) => <Compare/>
-        some(:grades) => <Results/>
+        some(:grades) => <Grades/>
         some(:disputes) => <Disputes/>
       }
     </main>

@@ -18,7 +18,7 @@ pub var latest: Decision? = none
 
 // For a moment after the screen changes, presses are ignored. Otherwise a double click would judge
 // a pair that nobody has read.
-pub action settle() {
+pub action pause() {
   restart if running
 
   Window.scroll_to("top")
@@ -26,26 +26,26 @@ pub action settle() {
 }
 
 pub fn begin_turn(tutor: Size) {
-  if settle.running { return }
+  if pause.running { return }
   saved.change(round => turns.begin(edit round, tutor))
   @latest = none
-  settle()
+  pause()
 }
 
 pub fn end_turn() {
   saved.change(round => round.clear_desk())
-  settle()
+  pause()
 }
 
 pub fn forget_latest() { @latest = none }
 
 pub fn decide(choice: Choice) {
-  if settle.running { return }
+  if pause.running { return }
   showing = saved.round.desk?.showing else return
   is_taken =
     saved.change(round => turns.answer(edit round, showing, sides.answer_for(showing, choice)))
   @latest = if is_taken { Decision { showing, choice } } else { none }
-  settle()
+  pause()
 }
 
 pub fn correct(choice: Choice) {

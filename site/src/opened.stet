@@ -40,10 +40,10 @@ fn change(id: PackId, make_change: pure fn(edit Marking)) {
 }
 
 pub fn decide(choice: Choice) {
-  if judging.settle.running { return }
+  if judging.pause.running { return }
   (some(id), some(at)) = (navigation.pack, @pair_on_show) else return
   change(id, it => it.choose(at, choice))
-  judging.settle()
+  judging.pause()
 }
 
 pub fn correct(id: PackId, at: Size, choice: Choice) { change(id, it => it.correct(at, choice)) }
@@ -53,7 +53,7 @@ pub fn hide_name(id: PackId, name: Str) { change(id, it => it.hide(Sighting.of(n
 pub action hand_in(id: PackId) {
   skip if running
 
-  if judging.settle.running or not await may_end() { return }
+  if judging.pause.running or not await may_end() { return }
   change(id, it => it.hand_in())
   if @slot.value.get(id) is some(ended) { download_answers(ended) }
 }

@@ -7,7 +7,7 @@ const baseline = 190
 const margin = 70
 
 pub view Arcs() {
-  live row = standings.standings(saved.round, saved.report).reversed()
+  live row = standings.standings(saved.round, saved.findings).reversed()
   live spacing = max(26, 980 / max(1, @row.size - 1))
   live width = 2 * margin + @spacing * (@row.size - 1)
   live positions =
@@ -20,7 +20,7 @@ pub view Arcs() {
       role="img"
       aria-label="The essays in order, with an arc for each pair that has been compared"
     >
-      for votes in saved.report.votes.sorted_by(it => it.is_split()) {
+      for votes in saved.findings.votes.sorted_by(it => it.is_split()) {
         <Arc votes={votes} from={@positions[votes.pair.first]} to={@positions[votes.pair.second]}/>
       }
       for standing in @row key standing.essay {

@@ -1,9 +1,9 @@
 import random
 import ./classes { Accuracy, Class }
+import ./findings { Findings }
 import ./helpers { deal_to, ines, round_of, texts_in, tom, with_picks }
 import ./packs { Answers, PackSize, bring_in }
 import ./pairs { Choice }
-import ./report { Report }
 
 // Forty ordinary classes, whose tutors pick an essay that's half a band better 73% of the time.
 fn percent_within_half_a_band(sittings: Int, size: PackSize) -> Int {
@@ -38,7 +38,7 @@ test "four packs of six share out a class of 24, and grade all of it" {
     _ = bring_in(edit round, Answers { pack: pack.id, choices: List.filled(6, Choice.left) })
   }
 
-  expect Report.of(round).estimates().size == 24
+  expect Findings.of(round).estimates().size == 24
 }
 
 test "a pack connects essays by itself, in case the others are lost, but by other pairs" {
@@ -46,7 +46,7 @@ test "a pack connects essays by itself, in case the others are lost, but by othe
   lost = texts_in(deal_to(edit round, ines, 24))
   pack = deal_to(edit round, tom, 24)
   _ = bring_in(edit round, Answers { pack: pack.id, choices: List.filled(24, Choice.left) })
-  expect Report.of(round).estimates().size == 24
+  expect Findings.of(round).estimates().size == 24
   expect texts_in(pack).all(texts => not lost.has(texts))
 }
 

@@ -1,9 +1,9 @@
+import ./findings { Findings }
 import ./helpers {
   FewEssays, deal_to, ines, marked, marked_in_order, play_turn, round_of, small_class, texts_in,
   tom, transport_class, with_picks,
 }
 import ./offers
-import ./report { Report }
 import ./round { open_over }
 import ./sides
 import ./standings
@@ -50,15 +50,15 @@ test "a pack doesn't change whose turn is next" {
   expect turns.next_tutor(round) == tom
 }
 
-fn spreadsheet(round: Round) -> Text { standings.spreadsheet(round, Report.of(round)) }
+fn spreadsheet(round: Round) -> Text { standings.spreadsheet(round, Findings.of(round)) }
 
 test "packs give the grades that turns would have, whichever comes in first" {
   var round = transport_class()
   files = [ines, tom].map(tutor => marked_in_order(deal_to(edit round, tutor, 9)))
-  expect Report.of(round).estimates().is_empty()
+  expect Findings.of(round).estimates().is_empty()
   for at in each([0, 1], [1, 0]) { _ = bring_in(edit round, files[at]) }
 
-  rows = standings.standings(round, Report.of(round))
+  rows = standings.standings(round, Findings.of(round))
   expect rows.map(row => (row.essay, row.wins, row.losses))
     == [(4, 8, 0), (1, 4, 2), (3, 4, 4), (0, 2, 4), (2, 0, 8)]
   expect round.picks().size == 18 and (rows[0].doubt, rows[4].doubt) == ("never lost", "never won")
@@ -161,7 +161,7 @@ test "comments change no grade, no turn and no pack" (comments: [(FewEssays, Tex
     commented.set_comment(essay, typed) catch :long_comment { continue }
   }
 
-  expect Report.of(commented) == Report.of(plain)
+  expect Findings.of(commented) == Findings.of(plain)
 
   tutor = if is_tom { tom } else { ines }
   turns.begin(edit plain, tutor)

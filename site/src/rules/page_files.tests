@@ -1,6 +1,6 @@
+import ./findings { Findings }
 import ./helpers { deal_to, ines, marked, marked_in_order, transport_class }
 import ./names
-import ./report { Report }
 import ./standings
 
 fn a_pack() -> Pack {
@@ -44,7 +44,7 @@ const earlier_round = `{"task":"","is_sample":false,"scale":"cefr","seed":7,"ess
 
 test "a round that was saved before there were packs opens with the same grades" {
   some(:round(round)) = read(earlier_round) else panic("it wasn't read as a round")
-  expect standings.spreadsheet(round, Report.of(round))
+  expect standings.spreadsheet(round, Findings.of(round))
     .lines()[1]
     .starts_with("Indigo Gecko,A2+,A1+ to B2,1,0,")
 }
@@ -93,7 +93,7 @@ const before_comments = `{"task":"","is_sample":false,"scale":"cefr","seed":0,`
 test "a round that was saved before there were comments opens with the same grades, and none" {
   some(:round(round)) = read(before_comments) else panic("it wasn't read as a round")
   expect round == marked(transport_class())
-  expect standings.spreadsheet(round, Report.of(round)).lines()[1..] == [
+  expect standings.spreadsheet(round, Findings.of(round)).lines()[1..] == [
     `Olive Badger,B2+,B1+ to C1,8,0,"Uncertain: never lost, above the examples",`,
     "Slate Otter,B2,,4,2,Graded example,",
     "Ivory Finch,B1,A2+ to B1+,4,4,,",

@@ -1,9 +1,9 @@
-// The results as a list, for the table of grades and for a spreadsheet.
+// The findings as a list, for the table of grades and for a spreadsheet.
 import csv
 import fields
+import ./findings { Findings, is_one_sided }
 import ./links
 import ./pairs { Pick }
-import ./report { Report, is_one_sided }
 import ./round { Round }
 
 pub data Standing {
@@ -36,13 +36,13 @@ spec fn is_fair(row: Standing, round: Round) -> Bool {
 }
 
 // If the picks look like guesses, a practice essay has either no grade or an uncertain one.
-spec fn heeds_guessing(row: Standing, round: Round, report: Report) -> Bool {
+spec fn heeds_guessing(row: Standing, round: Round, findings: Findings) -> Bool {
   essay = round.essays.get(row.essay) else return false
-  not report.looks_like_guesses or essay.is_example() or row.grade == "" or row.doubt is not none
+  not findings.looks_like_guesses or essay.is_example() or row.grade == "" or row.doubt is not none
 }
 
 // The essays that are in play, with the strongest first and those that have no grade last.
-pub fn standings(round: Round, report: Report) -> List<Standing> {
+pub fn standings(round: Round, findings: Findings) -> List<Standing> {
   claim every place, essay in round.essays {
     result.count(row => row.essay == place) == if essay.is_set_aside { 0 } else { 1 }
   }
@@ -51,12 +51,12 @@ pub fn standings(round: Round, report: Report) -> List<Standing> {
     row.code_name == round.code_name(row.essay)
       and round.essays.get(row.essay) is some(own)
       and row.comment == (own.comment?.text else "")
-      and row.wins == report.evidence.picks.count(pick => pick.winner == row.essay)
-      and row.losses == report.evidence.picks.count(pick => pick.loser == row.essay)
+      and row.wins == findings.evidence.picks.count(pick => pick.winner == row.essay)
+      and row.losses == findings.evidence.picks.count(pick => pick.loser == row.essay)
   }
 
-  claim if report.is_about(round) {
-    every row in result { is_fair(row, round) and heeds_guessing(row, round, report) }
+  claim if findings.is_about(round) {
+    every row in result { is_fair(row, round) and heeds_guessing(row, round, findings) }
   }
 
   var list = List<Standing>()
@@ -65,27 +65,27 @@ pub fn standings(round: Round, report: Report) -> List<Standing> {
       list.count(row => row.essay == at) == if at >= place or listed.is_set_aside { 0 } else { 1 }
     }
 
-    if not essay.is_set_aside { list.push(standing_of(place, round, report)) }
+    if not essay.is_set_aside { list.push(standing_of(place, round, findings)) }
   }
 
   list.sort_with((a, b) => (a.strength else F64.min_value()) > (b.strength else F64.min_value()))
   list
 }
 
-fn standing_of(essay: Size, round: Round, report: Report) -> Standing {
+fn standing_of(essay: Size, round: Round, findings: Findings) -> Standing {
   claim result.essay == essay and result.code_name == round.code_name(essay)
   claim round.essays.get(essay) is some(own) and result.comment == (own.comment?.text else "")
-  claim if report.is_about(round) and round.essays.get(essay)?.is_set_aside == false {
-    is_fair(result, round) and heeds_guessing(result, round, report)
+  claim if findings.is_about(round) and round.essays.get(essay)?.is_set_aside == false {
+    is_fair(result, round) and heeds_guessing(result, round, findings)
   }
 
-  claim result.wins == report.evidence.picks.count(pick => pick.winner == essay)
-  claim result.losses == report.evidence.picks.count(pick => pick.loser == essay)
+  claim result.wins == findings.evidence.picks.count(pick => pick.winner == essay)
+  claim result.losses == findings.evidence.picks.count(pick => pick.loser == essay)
 
-  (wins, losses) = (report.evidence.wins(essay), report.evidence.losses(essay))
+  (wins, losses) = (findings.evidence.wins(essay), findings.evidence.losses(essay))
   comment = round.essays[essay].comment_text()
   ungraded = Standing { essay, code_name: round.code_name(essay), wins, losses, comment }
-  match report.verdicts[essay] {
+  match findings.verdicts[essay] {
     :unconnected => ungraded
     :example(grade) => Standing {
       ..ungraded,
@@ -102,11 +102,11 @@ fn standing_of(essay: Size, round: Round, report: Report) -> Standing {
   }
 }
 
-pub fn spreadsheet(round: Round, report: Report) -> Text {
+pub fn spreadsheet(round: Round, findings: Findings) -> Text {
   var writer = csv.Writer.for_people(',', List.filled(6, csv.ColumnFormat.general) + [:words])
   writer.write_row(["Code name", "Grade", "Likely range", "Wins", "Losses", "Notes", "Comment"])
-  for row in standings(round, report) {
-    notes = notes_on(row.essay, report).join(". ")
+  for row in standings(round, findings) {
+    notes = notes_on(row.essay, findings).join(". ")
     writer.write_row([
       row.code_name,
       row.grade,
@@ -123,12 +123,12 @@ pub fn spreadsheet(round: Round, report: Report) -> Text {
   if text.bytes.all(byte => byte < 128) { text } else { "\u{feff}{text}" }
 }
 
-fn notes_on(essay: Size, report: Report) -> List<Text> {
-  claim if report.verdicts[essay] is :estimated(estimate) and estimate.doubts.size > 0 {
+fn notes_on(essay: Size, findings: Findings) -> List<Text> {
+  claim if findings.verdicts[essay] is :estimated(estimate) and estimate.doubts.size > 0 {
     result.size > 0 and result[0].starts_with("Uncertain: ")
   }
 
-  var notes: List<Text> = match report.verdicts[essay] {
+  var notes: List<Text> = match findings.verdicts[essay] {
     :unconnected => ["Not connected to a graded example"]
     :example(_) => ["Graded example"]
     :estimated(estimate) if estimate.is_uncertain() => [
@@ -137,7 +137,7 @@ fn notes_on(essay: Size, report: Report) -> List<Text> {
     :estimated(_) => []
   }
 
-  if report.is_divisive(essay) { notes.push("Divides tutors") }
+  if findings.is_divisive(essay) { notes.push("Divides tutors") }
   notes
 }
 
@@ -146,9 +146,9 @@ pub data Meeting { rival: Text, for_essay: Text, for_rival: Text }
 pub Meeting is fields.Fields
 
 // The strongest rival comes first.
-pub fn meetings(essay: Size, round: Round, report: Report) -> List<Meeting> {
-  picks = report.evidence.picks.filter(pick => pick.has(essay))
-  standings(round, report).filter_map(rival => {
+pub fn meetings(essay: Size, round: Round, findings: Findings) -> List<Meeting> {
+  picks = findings.evidence.picks.filter(pick => pick.has(essay))
+  standings(round, findings).filter_map(rival => {
     between = picks.filter(pick => pick.rival_of(essay) == rival.essay)
     if between.is_empty() { return none }
     Meeting {

@@ -26,7 +26,7 @@ test "the spreadsheet keeps the rules about grades" (offered: [Win], set_aside: 
   }
 
   if set_aside is some(essay) { round.set_aside(essay, true) }
-  lines = spreadsheet(round, Report.of(round)).replace("\"", "").lines()
+  lines = spreadsheet(round, Findings.of(round)).replace("\"", "").lines()
   for essay in 0..6 {
     found = lines.filter(line => line.starts_with(round.code_name(essay)))
     expect found.size == if set_aside == essay { 0 } else { 1 }
@@ -52,7 +52,7 @@ test "a spreadsheet shows a comment as text, in any language" {
   )
   var round = transport_class()
   round.set_comment(cars, comment)
-  sheet = spreadsheet(round, Report.of(round))
+  sheet = spreadsheet(round, Findings.of(round))
   expect sheet.starts_with(start)
   expect csv.rows(sheet, ',')[2] == ["Amber Heron", "A2", "", "0", "0", "Graded example", cell]
 }

@@ -1,13 +1,13 @@
 import json
-import ../rules/report { Report }
+import ../rules/findings { Findings }
 
 test "the sample has an essay that never lost, one that never won, a divisive one and a late one" {
-  report = Report.of(class())
-  expect report.verdicts[2].estimate()?.doubts.has(:won_all) == true
-  expect report.verdicts[8].estimate()?.doubts.has(:lost_all) == true
-  expect report.divisions.map(division => Int(division.essay)) == [3]
-  expect report.verdicts[13] == :unconnected
-  expect not report.looks_like_guesses
+  findings = Findings.of(class())
+  expect findings.verdicts[2].estimate()?.doubts.has(:won_all) == true
+  expect findings.verdicts[8].estimate()?.doubts.has(:lost_all) == true
+  expect findings.divisions.map(division => Int(division.essay)) == [3]
+  expect findings.verdicts[13] == :unconnected
+  expect not findings.looks_like_guesses
 }
 
 test "none of its students' names is kept" {

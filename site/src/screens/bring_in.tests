@@ -1,8 +1,8 @@
 // These follow a pack all the way: from the round, to a tutor's browser and back.
 import json
 import test_tabs { BrowserTab, css, open_tab }
+import ../rules/findings { Findings }
 import ../rules/helpers { deal_to, ines, marked_in_order, stronger_of, tom, transport_class }
-import ../rules/report { Report }
 import ../sample/sample
 import ../steps {
   choose, deal_pack, give_file, last_download, on_show, open_on, open_pack, paste_essay,
@@ -157,7 +157,7 @@ test "what changed while a pack was out stands, and a turn goes on" {
   take_step(laptop, "Pass and end turn")
   expect laptop.texts(css(".tutors h2")) == ["Tom"]
   expect picks_so_far(laptop) == "5"
-  expect Report.of(saved_round(laptop)).verdicts[trams] is :unconnected
+  expect Findings.of(saved_round(laptop)).verdicts[trams] is :unconnected
 
   var restored = saved_round(laptop)
   restored.set_aside(3, false)

@@ -53,7 +53,7 @@ view Lobby(on.bring_in) {
 // Shows whether more turns are needed, without giving away any essay's grade.
 view Progress() {
   live total = saved.round.essays.count(essay => not essay.is_set_aside and not essay.is_example())
-  live estimates = saved.report.estimates()
+  live estimates = saved.findings.estimates()
   live settled = @estimates.count(estimate => not estimate.is_uncertain())
 
   if @total == 0 { return }

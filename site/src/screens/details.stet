@@ -25,7 +25,7 @@ pub view Details(place: Size) {
   >
     <div class="row">
       <h2>{code_name}</h2>
-      if saved.report.is_divisive(place) { <span class="badge danger">"Divides tutors"</span> }
+      if saved.findings.is_divisive(place) { <span class="badge danger">"Divides tutors"</span> }
       <button class="ghost icon end" aria-label="Close" on.click={navigation.close_essay()}>
         <Icon name={icons.x}/>
       </button>
@@ -33,7 +33,7 @@ pub view Details(place: Size) {
     if essay.is_set_aside {
       <p class="alert">"It’s set aside, so tutors aren’t shown it and its picks don’t count."</p>
     } else {
-      <Outcome verdict={saved.report.verdicts[place]} scale={saved.round.scale}/>
+      <Outcome verdict={saved.findings.verdicts[place]} scale={saved.round.scale}/>
     }
     <div class="panel">
       <Writing body={essay.body}/>
@@ -92,7 +92,7 @@ view Chances(estimate: Estimate, scale: Scale) {
 }
 
 view Meetings(place: Size) {
-  live meetings = standings.meetings(place, saved.round, saved.report)
+  live meetings = standings.meetings(place, saved.round, saved.findings)
   live columns = [
     data_table.column("rival", "Against"),
     data_table.column("for_essay", "Picked this essay", sortable: false, cell_class: "wrap"),

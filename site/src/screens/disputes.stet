@@ -16,13 +16,13 @@ pub view Disputes() {
       </p>
     </hgroup>
   </header>
-  if saved.report.divisions.is_empty() {
+  if saved.findings.divisions.is_empty() {
     <p class="empty panel">
       "None so far. It takes a few picks on the same essay by each of two tutors to tell."
     </p>
   }
-  for division in saved.report.divisions { <Divisive division={division}/> }
-  if not saved.report.votes.is_empty() {
+  for division in saved.findings.divisions { <Divisive division={division}/> }
+  if not saved.findings.votes.is_empty() {
     <section>
       <hgroup>
         <h2>"Every comparison"</h2>
@@ -90,7 +90,7 @@ fn split_row(votes: Votes) -> Split {
 }
 
 view Splits() {
-  live rows = saved.report.votes.filter(votes => votes.is_split()).map(votes => split_row(votes))
+  live rows = saved.findings.votes.filter(votes => votes.is_split()).map(votes => split_row(votes))
   live columns = [
     data_table.column("first", "Essay"),
     data_table.column("for_first", "Picked by", sortable: false, cell_class: "wrap"),

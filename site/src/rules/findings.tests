@@ -5,11 +5,11 @@ import ./standings
 
 // The warning has to be on every estimate in the spreadsheet, or else on none.
 fn has_warning(round: Round) -> Bool {
-  report = Report.of(round)
-  rows = standings.spreadsheet(round, report).lines()
+  findings = Findings.of(round)
+  rows = standings.spreadsheet(round, findings).lines()
   marked = rows.count(row => row.contains("Uncertain: picks look like guesses"))
-  expect marked == if report.looks_like_guesses { report.estimates().size } else { 0 }
-  report.looks_like_guesses
+  expect marked == if findings.looks_like_guesses { findings.estimates().size } else { 0 }
+  findings.looks_like_guesses
 }
 
 fn warnings_in(

@@ -8,11 +8,11 @@ import ../parts/plot { Axis, Plot }
 import ../rules/standings { Standing }
 import ../saved
 
-pub view Results() {
-  live rows = standings.standings(saved.round, saved.report)
+pub view Grades() {
+  live rows = standings.standings(saved.round, saved.findings)
 
   fn download() {
-    Files.download(File([standings.spreadsheet(saved.round, saved.report)], "grades.csv"))
+    Files.download(File([standings.spreadsheet(saved.round, saved.findings)], "grades.csv"))
   }
 
   <header>
@@ -29,7 +29,7 @@ pub view Results() {
       <a class="button primary" href="?screen=compare">"Take a turn"</a>
     </div>
   </header>
-  if saved.report.looks_like_guesses {
+  if saved.findings.looks_like_guesses {
     <p class="alert warning">
       <span>
         <strong>"Picks look like guesses."</strong>
@@ -54,7 +54,7 @@ pub view Results() {
 }
 
 view Figures(rows: [Standing]) {
-  live estimates = saved.report.estimates()
+  live estimates = saved.findings.estimates()
   live ungraded = rows.count(row => row.strength is none)
 
   <dl class="stats">
@@ -62,8 +62,8 @@ view Figures(rows: [Standing]) {
       <dt>"Essays with a grade"</dt><dd>"{@estimates.size} of {@estimates.size + @ungraded}"</dd>
     </div>
     <div><dt>"Uncertain grades"</dt><dd>"{@estimates.count(it => it.is_uncertain())}"</dd></div>
-    <div><dt>"Dividing the tutors"</dt><dd>"{saved.report.divisions.size}"</dd></div>
-    <div><dt>"Picks so far"</dt><dd>"{saved.report.evidence.picks.size}"</dd></div>
+    <div><dt>"Dividing the tutors"</dt><dd>"{saved.findings.divisions.size}"</dd></div>
+    <div><dt>"Picks so far"</dt><dd>"{saved.findings.evidence.picks.size}"</dd></div>
   </dl>
 }
 
@@ -92,7 +92,7 @@ view Standings(rows: List<Standing>) {
         "strength" => <strong class="grade">
           if row.grade.is_empty() { "—" } else { {row.grade} }
         </strong>
-        "plot" => <Plot verdict={saved.report.verdicts[row.essay]} scale={saved.round.scale}/>
+        "plot" => <Plot verdict={saved.findings.verdicts[row.essay]} scale={saved.round.scale}/>
         "range" => "{row.range}"
         "wins" => "{row.wins}–{row.losses}"
         else => <Notes row={row}/>
@@ -104,12 +104,12 @@ view Standings(rows: List<Standing>) {
 
 view Notes(row: Standing) {
   <div class="notes">
-    if saved.report.verdicts[row.essay] is :example(_) {
+    if saved.findings.verdicts[row.essay] is :example(_) {
       <span class="badge example">"Graded example"</span>
     }
     if row.strength is none { <span class="muted">"Not connected to an example"</span> }
     if row.doubt is some(doubt) { <span class="badge">"Uncertain: {doubt}"</span> }
-    if saved.report.is_divisive(row.essay) { <span class="badge danger">"Divides tutors"</span> }
+    if saved.findings.is_divisive(row.essay) { <span class="badge danger">"Divides tutors"</span> }
     <Comment text={row.comment}/>
   </div>
 }

@@ -7,7 +7,7 @@ import ./model { Fit }
 import ./pairs { Pick }
 import ./round { Round }
 
-pub data Report {
+pub data Findings {
   evidence: Evidence,
   verdicts: List<Verdict>,
   divisions: List<Division>,
@@ -22,7 +22,7 @@ pub spec fn is_one_sided(round: Round, essay: Int) -> Bool {
 }
 
 // The rules about grades, for each of the round's essays that's in play.
-pub spec fn Report.is_about(self, round: Round) -> Bool {
+pub spec fn Findings.is_about(self, round: Round) -> Bool {
   @evidence.is_from(round)
     and @verdicts.size == round.essays.size
     and every place, essay in round.essays {
@@ -38,14 +38,14 @@ pub spec fn Report.is_about(self, round: Round) -> Bool {
     }
 }
 
-pub fn Report.of(round: Round) -> Report {
+pub fn Findings.of(round: Round) -> Findings {
   claim result.is_about(round)
   claim result.evidence.picks == round.picks()
 
   evidence = Evidence.of(round)
   proof links.evidence_connects_as_its_round_does(evidence, round)
   fit = Fit.of(evidence)
-  Report {
+  Findings {
     verdicts: grades.verdicts(evidence, fit),
     divisions: disagreement.divisions(evidence, fit),
     votes: disagreement.votes(evidence.picks),
@@ -54,10 +54,10 @@ pub fn Report.of(round: Round) -> Report {
   }
 }
 
-pub fn Report.estimates(self) -> List<Estimate> {
+pub fn Findings.estimates(self) -> List<Estimate> {
   @verdicts.filter_map(verdict => verdict.estimate())
 }
 
-pub fn Report.is_divisive(self, essay: Size) -> Bool {
+pub fn Findings.is_divisive(self, essay: Size) -> Bool {
   @divisions.any(division => division.essay == essay)
 }
