@@ -78,7 +78,7 @@ test "a file that was saved mid-turn is refused once its pair has left the desk"
 
 test "a file that was saved before a name was cut is refused" {
   var current = small_class()
-  current.hide_name("Otter")
+  current.report_name("Otter")
   tab = open_on(current, "grades")
   open_file(tab, json.encode(small_class()))
   expect tab.has_text(css(".toast"), "older copy") and saved_round(tab) == current

@@ -8,7 +8,7 @@ import widgets/toasts
 import ./judging
 import ./navigation
 import ./rules/marking { Marking }
-import ./rules/names { Sighting }
+import ./rules/names { NameReport }
 import ./rules/page_files
 import ./rules/pairs { Choice, PackId }
 
@@ -48,7 +48,7 @@ pub fn decide(choice: Choice) {
 
 pub fn correct(id: PackId, at: Size, choice: Choice) { change(id, it => it.correct(at, choice)) }
 
-pub fn hide_name(id: PackId, name: Str) { change(id, it => it.hide(Sighting.of(name))) }
+pub fn report_name(id: PackId, name: Str) { change(id, it => it.take_report(NameReport.of(name))) }
 
 pub action hand_in(id: PackId) {
   skip if running

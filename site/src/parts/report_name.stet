@@ -5,7 +5,7 @@ import ../rules/anonymous { Anonymous }
 import ../saved
 
 pub view ReportName() {
-  fn cut_out(name: Str) { saved.change(round => round.hide_name(name)) }
+  fn cut_out(name: Str) { saved.change(round => round.report_name(name)) }
 
   <ReportNameIn
     essays={saved.round.bodies()}

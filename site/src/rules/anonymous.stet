@@ -4,7 +4,7 @@ import json { Json }
 import ./addresses
 import ./clean
 import ./headings
-import ./names { Names, Sighting, Suspicion, longest_name }
+import ./names { NameReport, Names, Suspicion, longest_name }
 import ./words { Word, bar }
 
 pub type Anonymous { pub readonly text: Text }
@@ -100,7 +100,7 @@ pub fn Anonymous.has_any(self, sought: Names, suspicion: Suspicion) -> Bool {
 // How many of the texts would change if the name were reported.
 pub fn count_naming(texts: [Anonymous], name: Str) -> Int {
   if name.char_count() > longest_name { return 0 }
-  (sought, suspicion) = (Names.of(name), Suspicion.reported(Sighting.of(name)))
+  (sought, suspicion) = (Names.of(name), Suspicion.reported(NameReport.of(name)))
   texts.count(text => text.has_any(sought, suspicion))
 }
 
@@ -154,5 +154,5 @@ fn share_bars(text: [Word], is_one_name_at: pure fn(Size) -> Bool) -> List<Word>
 }
 
 pub fn without_headings_or_addresses(pasted: Str) -> Text {
-  pasted.trim().lines().map(line => addresses.without_any(headings.hide_name(line))).join("\n")
+  pasted.trim().lines().map(line => addresses.without_any(headings.without_name(line))).join("\n")
 }

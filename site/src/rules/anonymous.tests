@@ -42,7 +42,7 @@ test "addresses and name headings are hidden though nobody typed them in" {
 
 test "a word that's reported in lower case is hidden even if it's an everyday one" {
   var essay = Anonymous.of("my friend will", Names(), Names())
-  essay.hide(Names.of("will"), :reported(names.Sighting.of("will")))
+  essay.hide(Names.of("will"), :reported(names.NameReport.of("will")))
   expect essay.text == "my friend █"
 }
 

@@ -9,7 +9,7 @@ const name_labels: List<Text> = ["name", "full name", "student name"]
 // These may also say who's speaking in a dialogue.
 const speaker_labels: List<Text> = ["student", "candidate"]
 
-pub fn hide_name(line: Str) -> Text {
+pub fn without_name(line: Str) -> Text {
   (label, rest) = cut_label(line) else return line
   if is_sentence(rest) and is_one_of(speaker_labels, label) { return line }
   if not is_sentence(rest) and clean.with_plain_gaps(rest).char_count() <= longest_name {

@@ -1,7 +1,7 @@
 // A pack as far as its tutor has marked it. Their browser keeps one of these for each pack.
 import json { Json }
 import ./anonymous
-import ./names { Sighting, Suspicion }
+import ./names { NameReport, Suspicion }
 import ./packs { Answers, Pack }
 import ./pairs { Choice, PackId }
 import ./same_essay { as_read, wording }
@@ -9,7 +9,7 @@ import ./same_essay { as_read, wording }
 pub type Marking {
   pub readonly pack: Pack,
   pub readonly choices: List<Choice> = [],
-  pub readonly sightings: List<Sighting> = [],
+  pub readonly reports: List<NameReport> = [],
   pub readonly is_handed_in: Bool = false,
 }
   claim if @is_handed_in { @pack.essays.is_empty() and @pack.pairs.is_empty() }
@@ -28,7 +28,7 @@ pub type Marking {
     }
   }
 
-pub Marking is Json
+pub Marking is Json { reports as "sightings" }
 
 // A pack that's been opened before stays as it is, since its file has none of the cuts or picks.
 pub fn open(edit opened: Map<PackId, Marking>, pack: Pack) {
@@ -101,15 +101,15 @@ pub fn Marking.correct(edit self, at: Size, choice: Choice) {
   if not @is_handed_in and at + 1 == @choices.size { @choices[at] = choice }
 }
 
-pub fn Marking.hide(edit self, sighting: Sighting) {
+pub fn Marking.take_report(edit self, report: NameReport) {
   claim @choices == old @choices
-  claim @is_handed_in or @sightings == old @sightings + [sighting]
-  claim every essay in @pack.essays { essay.is_free_of(sighting.name, :reported(sighting)) }
+  claim @is_handed_in or @reports == old @reports + [report]
+  claim every essay in @pack.essays { essay.is_free_of(report.name, :reported(report)) }
 
   if @is_handed_in { return }
-  suspicion = Suspicion.reported(sighting)
-  for edit essay in @pack.essays { essay.hide(sighting.name, suspicion) }
-  @sightings.push(sighting)
+  suspicion = Suspicion.reported(report)
+  for edit essay in @pack.essays { essay.hide(report.name, suspicion) }
+  @reports.push(report)
 }
 
 pub fn Marking.hand_in(edit self) {
@@ -120,5 +120,5 @@ pub fn Marking.hand_in(edit self) {
 }
 
 pub fn Marking.answers(self) -> Answers {
-  Answers { pack: @pack.id, choices: @choices, sightings: @sightings }
+  Answers { pack: @pack.id, choices: @choices, reports: @reports }
 }

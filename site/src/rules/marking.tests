@@ -24,7 +24,7 @@ test "a pack that's handed in has no essays, and nothing changes its answers" {
   marking.hand_in()
   marking.correct(0, :right)
   marking.choose(1, :right)
-  marking.hide(Sighting.of("Katya"))
+  marking.take_report(NameReport.of("Katya"))
   open(edit opened, pack)
   expect opened.values().map(it => it.answers()) == [Answers { pack: pack.id, choices: [:left] }]
   expect not json.encode(opened).contains(" are ")
@@ -34,13 +34,13 @@ test "a name that's reported in a pack is cut there at once, and from the round 
   var round = transport_class()
   var marking = Marking { pack: deal_to(edit round, ines, 9) }
   _ = round.add_essay("Ask Katya about trams.", "Li Wei")
-  marking.hide(Sighting.of("Katya"))
+  marking.take_report(NameReport.of("Katya"))
   expect marking.pack.essays.any(essay => essay.text == "Hi I am █.")
   expect not json.encode(marking).lower_ascii().contains("katya")
   expect not page_files.of_answers(marking.answers()).lower_ascii().contains("katya")
 
   var reported_now = copy round
-  reported_now.hide_name("Katya")
+  reported_now.report_name("Katya")
   _ = packs.bring_in(edit round, marking.answers())
   expect round.essays == reported_now.essays
   _ = round.add_essay("my friend katya walks.", "Jon Berg")
@@ -55,7 +55,7 @@ test "if a cut leaves two essays alike, the tutor meets only one of them against
   _ = round.add_essay("I walk.", "Philippa")
   _ = round.add_essay("I drive.", "Mei")
   var marking = Marking { pack: deal_to(edit round, ines, 6) }, seen = Set<List<List<Char>>>()
-  marking.hide(Sighting.of("Pip"))
+  marking.take_report(NameReport.of("Pip"))
   while marking.on_show() is some(at) {
     (left, right) = marking.pack.pairs[at]
     expect seen.add([left, right].map(essay => wording(marking.pack.essays[essay])).sorted())
@@ -63,4 +63,18 @@ test "if a cut leaves two essays alike, the tutor meets only one of them against
   }
 
   expect packs.bring_in(edit round, marking.answers()).summary() == "Ines: 3 picks, 3 passes"
+}
+
+// The page saved this when its reports were called sightings.
+const saved_earlier =
+  `[[0,{"pack":{"id":0,"tutor":"Ines","task":"","essays":[{"text":"Hi I am █."},`
+    + `{"text":"Cars are bad."},{"text":"Buses are slow."},{"text":"Trains are good."}],`
+    + `"pairs":[[0,1],[2,3]]},"choices":["left"],"sightings":[{"name":{"fingerprints":[1409856041]},`
+    + `"in_lower_case":{"fingerprints":[1409856041]},"is_one_word":true}],"is_handed_in":false}]]`
+
+test "a pack that a browser saved partway through keeps its choices and its reports" {
+  opened = json.decode<Map<PackId, Marking>>(saved_earlier)
+  expect opened.values().map(it => (it.choices, it.reports))
+    == [([:left], [NameReport.of("katya")])]
+  expect json.encode(opened) == saved_earlier
 }

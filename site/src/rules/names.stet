@@ -11,22 +11,22 @@ pub const longest_name = 80
 const longest_run = 12
 
 // How much reason there is to think that a word is meant as a name.
-pub type Suspicion = classmate | writer | reported(Sighting)
+pub type Suspicion = classmate | writer | reported(NameReport)
 
 pub type Names { fingerprints: List<u32> = [] }
 pub Names is Json
 
 // A name that a tutor has reported. It has all that cutting the name depends on, but not the
 // spelling, so it can be sent in a file.
-pub type Sighting { pub readonly name: Names, in_lower_case: Names, is_one_word: Bool }
-pub Sighting is Json
+pub type NameReport { pub readonly name: Names, in_lower_case: Names, is_one_word: Bool }
+pub NameReport is Json
 
-pub fn Sighting.of(typed: Str) -> Sighting {
+pub fn NameReport.of(typed: Str) -> NameReport {
   claim result.name == Names.of(typed)
 
   parts = words.split(typed).filter(word => not word.spelling.is_empty())
   lower_case = parts.filter(part => words.is_lower_case(part.spelling))
-  Sighting {
+  NameReport {
     name: Names.of(typed),
     in_lower_case: Names { fingerprints: lower_case.map(part => hash.of(part.folded)) },
     is_one_word: parts.size <= 1,
@@ -157,7 +157,7 @@ spec fn Names.may_cut_run(self, text: [Word], start: Int, end: Int, suspicion: S
 spec fn is_surely_ordinary(spelling: Str, folded: Str, suspicion: Suspicion) -> Bool {
   everyday.has(spelling)
     and words.is_lower_case(spelling)
-    and not (suspicion is :reported(sighting) and sighting.in_lower_case.has(folded))
+    and not (suspicion is :reported(report) and report.in_lower_case.has(folded))
 }
 
 // Whether it's an everyday word, in a place where it's taken for one.
@@ -166,7 +166,7 @@ fn is_ordinary(text: [Word], at: Size, suspicion: Suspicion) -> Bool {
   everyday.has(text[at].spelling) and match suspicion {
     :classmate => is_lower_case or words.opens_sentence(text, at)
     :writer => is_lower_case
-    :reported(sighting) => is_lower_case and not sighting.in_lower_case.has(text[at].folded)
+    :reported(report) => is_lower_case and not report.in_lower_case.has(text[at].folded)
   }
 }
 
@@ -179,7 +179,7 @@ fn needs_a_run(spelling: Str, suspicion: Suspicion) -> Bool {
   words.is_chinese(spelling) and match suspicion {
     :classmate => true
     :writer => false
-    :reported(sighting) => not sighting.is_one_word
+    :reported(report) => not report.is_one_word
   }
 }
 

@@ -1,6 +1,6 @@
 import unicode
-import ./round { Round }
 import ./anonymous
+import ./round { Round }
 
 // Each essay is given as (student, text), and they're added in that order.
 fn class_of(essays: [(Str, Str)]) -> Round {
@@ -138,7 +138,7 @@ test "no essay shows a name that's been typed or reported, in any case or order"
         _ = known.add(writer)
       }
       :report(person, case) => {
-        round.hide_name(in_case(person.spelling, case))
+        round.report_name(in_case(person.spelling, case))
         _ = known.add(person)
       }
     }
@@ -181,7 +181,7 @@ test "a reported everyday word is cut where it has a capital, or anywhere if it'
       class_of([("Ana", "It is {word}."), ("Ana", "{capital} is."), ("Ana", "Ask {capital} now.")])
     expect anonymous.count_naming(round.bodies(), reported)
       == if is_typed_with_capital { 2 } else { 3 }
-    round.hide_name(reported)
+    round.report_name(reported)
     _ = round.add_essay("{capital} is {word}, says {capital}.", "Ana")
     expect texts(round) == [
       if is_typed_with_capital { "It is {word}." } else { "It is █." },
@@ -195,7 +195,7 @@ test "a reported everyday word is cut where it has a capital, or anywhere if it'
 test "a reported run of everyday words follows the capitals that it's typed with" {
   (typed, kept) = each(("So Young", "█ is so young."), ("so young", "█ is █."))
   var round = class_of([("Ana", "So Young is so young.")])
-  round.hide_name(typed)
+  round.report_name(typed)
   expect texts(round) == [kept]
 }
 
@@ -225,8 +225,8 @@ test "a lone character of a name goes only from its student's essay, or if it's 
     == [with_bars(written, at => written[at] is :wang | :xiao | :ming)]
 
   var whole = class_of([("Ana", text)]), alone = class_of([("Ana", text)])
-  whole.hide_name("王小明")
-  alone.hide_name(" 明 ")
+  whole.report_name("王小明")
+  alone.report_name(" 明 ")
   _ = alone.add_essay("明天", "Ana")
   expect texts(whole) == [with_bars(written, at => is_in_run[at])]
   expect texts(alone) == [with_bars(written, at => written[at] == :ming), "明天"]

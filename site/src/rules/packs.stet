@@ -1,7 +1,7 @@
 // A pack has pairs for one tutor to mark on their own device.
 import json { Json }
 import ./anonymous { Anonymous }
-import ./names { Sighting }
+import ./names { NameReport }
 import ./offers
 import ./packer
 import ./pairs { Answer, Choice, PackId, Pair, Showing }
@@ -24,7 +24,7 @@ pub data Pack {
 } where pairs.all(pair => pair.0 < essays.size and pair.1 < essays.size)
 
 // What a tutor hands in. Any pairs after the last choice are passes.
-pub data Answers { pack: PackId, choices: List<Choice>, sightings: List<Sighting> = [] }
+pub data Answers { pack: PackId, choices: List<Choice>, reports: List<NameReport> = [] }
 
 pub data Receipt { tutor: Text, picks: Int, passes: Int }
 
@@ -35,7 +35,7 @@ pub table Rejection | message: Str {
 }
 
 pub Pack is Json
-pub Answers is Json
+pub Answers is Json { reports as "sightings" }
 
 pub fn Answers.count_picks(self) -> Int { @choices.count(choice => choice != :pass) }
 
@@ -154,9 +154,9 @@ pub fn bring_in(edit round: Round, answers: Answers) -> Receipt {
     now.known_grade == was.known_grade and now.is_set_aside == was.is_set_aside
   }
 
-  claim if answers.sightings.is_empty() { round.essays == (old round).essays }
+  claim if answers.reports.is_empty() { round.essays == (old round).essays }
   claim if succeeds {
-    every sighting in answers.sightings { round.is_rid_of(sighting) }
+    every report in answers.reports { round.is_rid_of(report) }
   }
 
   dealt = round.packs.get(answers.pack) else fail Rejection.not_dealt
@@ -171,10 +171,10 @@ pub fn bring_in(edit round: Round, answers: Answers) -> Receipt {
   picks = answers.count_picks()
   receipt = Receipt { tutor: round.tutors[dealt.tutor].name, picks, passes: given.size - picks }
   round.take_in(answers.pack, given)
-  for done, sighting in answers.sightings {
-    invariant every cut in answers.sightings[..done] { round.is_rid_of(cut) }
+  for done, report in answers.reports {
+    invariant every cut in answers.reports[..done] { round.is_rid_of(cut) }
 
-    round.hide_sighted(sighting)
+    round.take_report(report)
   }
 
   receipt

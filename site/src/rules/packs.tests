@@ -40,7 +40,7 @@ test "essays that read alike count as one within a pack" {
   _ = round.add_essay("I walk. Pip", "Philippa")
   _ = round.add_essay("I cycle.", "Omar", known_grade: 5)
   _ = round.add_essay("I walk.", "Philippa")
-  round.hide_name("Pip")
+  round.report_name("Pip")
   expect deal_to(edit round, ines, 20).pairs.size == 1 and unseen(round, ines) == 0
 }
 

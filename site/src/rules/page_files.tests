@@ -9,7 +9,7 @@ fn a_pack() -> Pack {
 }
 
 fn some_answers() -> Answers {
-  Answers { ..marked_in_order(a_pack()), sightings: [names.Sighting.of("katya")] }
+  Answers { ..marked_in_order(a_pack()), reports: [names.NameReport.of("katya")] }
 }
 
 test "each kind of file reads back as what it is" {

@@ -10,7 +10,7 @@ import ./anonymous { Anonymous }
 import ./clean
 import ./code_names
 import ./everyday
-import ./names { Names, Sighting, Suspicion, longest_name }
+import ./names { NameReport, Names, Suspicion, longest_name }
 import ./pairs { Answer, PackId, Pair, Pick, Showing }
 import ./same_essay { Pasted, as_read, wording }
 import ./scale { Grade, Scale }
@@ -72,7 +72,7 @@ pub type Round {
       @essays.get(place) is some(now) and anonymous.adds_no_word(essay.body.text, now.body.text)
     }
   }
-  claim every method except [add_essay, hide_name, hide_sighted] {
+  claim every method except [add_essay, report_name, take_report] {
     identical(@students, old @students)
       and @essays.size == old @essays.size
       and every place, essay in old @essays { @essays[place].body == essay.body }
@@ -91,7 +91,7 @@ pub type Round {
 
   // A comment stays with its essay until another is saved. The methods that cut names claim that it
   // loses nothing else.
-  claim every method except [set_comment, add_essay, hide_name, hide_sighted] {
+  claim every method except [set_comment, add_essay, report_name, take_report] {
     every place, essay in old @essays {
       @essays.get(place) is some(now) and now.comment == essay.comment
     }

@@ -18,7 +18,7 @@ test "a name is cut from the essays that came before it and after it, and is nev
   var round = round_on_show()
   expect round.essays[0].body.text == "█ and Kasia walk to school."
   expect round.essays[1].body.text == "I am █. █ is my friend."
-  round.hide_name("kasia")
+  round.report_name("kasia")
   saved = json.encode(round).lower_ascii()
   expect ["bruno", "costa", "katarzyna", "nowak", "kasia"].all(name => not saved.contains(name))
 }
@@ -89,8 +89,8 @@ test "a report that's sent without its spelling still goes by its case and its l
   )
   var round = round_of([], [])
   _ = round.add_essay("Will will see 王小明 and 小猫.", "Zofia")
-  sent = json.encode(Sighting.of(typed))
+  sent = json.encode(NameReport.of(typed))
   expect not sent.lower_ascii().contains(typed.lower_ascii())
-  round.hide_sighted(json.decode<Sighting>(sent))
+  round.take_report(json.decode<NameReport>(sent))
   expect round.essays[0].body.text == left
 }

@@ -23,7 +23,7 @@ test "essays that read alike once a nickname is cut out count as one for each tu
   _ = round.add_essay("I cycle.", "", known_grade: 5, names_no_student: true)
   expect play_turn(edit round, 0, _ => :first).size == 1
   _ = round.add_essay("I walk.", "Philippa")
-  round.hide_name("Pip")
+  round.report_name("Pip")
   expect play_turn(edit round, 0, _ => :first).is_empty()
   expect play_turn(edit round, 1, _ => :first) == [Pair { first: 1, second: 2 }]
 }
@@ -66,7 +66,7 @@ test "no tutor reads two texts together twice, however they're pasted and signed
         continue
       }
       :cut_out(nickname) => {
-        round.hide_name(nickname.name)
+        round.report_name(nickname.name)
         seen =
           Set.of(seen.keys().map(texts => texts.map(it => it.replace(nickname.name, "█")).sorted()))
       }

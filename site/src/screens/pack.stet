@@ -38,7 +38,7 @@ view NextPair(marking: Marking, at: Size) {
     <Choices on.choose={opened.decide(value)}/>
     <div class="row">
       <Correction marking={marking}/>
-      <ReportNameIn essays={pack.essays} on.report={opened.hide_name(pack.id, value)}/>
+      <ReportNameIn essays={pack.essays} on.report={opened.report_name(pack.id, value)}/>
     </div>
   </div>
 }

@@ -56,7 +56,7 @@ test "a name that's typed or reported later is cut from the comments, and never 
   _ = round.add_essay("Trams are quiet.", "Li Wei")
   expect comments_in(round) == ["", "", "", "Like Katya’s, but █ did better.", "", ""]
   before = copy round
-  round.hide_name("Katya")
+  round.report_name("Katya")
   expect comments_in(round) == ["", "", "", "Like █’s, but █ did better.", "", ""]
   expect not json.encode(round).contains("Katya") and not open_over(edit round, before)
 }

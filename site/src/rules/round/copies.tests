@@ -26,7 +26,7 @@ test "a copy is refused if it lacks a cut, even of a name that it knows" {
   var here = round_on_show()
   _ = here.add_essay("I will sit.", "Will Tan")
   there = copy here
-  here.hide_name("will")
+  here.report_name("will")
   expect not open_over(edit here, there)
 }
 
@@ -37,7 +37,7 @@ test "a later copy is taken, whatever has been done to it" (changes: [Change]) {
   for change in changes {
     match change {
       :paste(text) => _ = there.add_essay(text, "Kasia") catch _ { continue }
-      :cut_out(is_school) => there.hide_name(if is_school { "school" } else { "friend" })
+      :cut_out(is_school) => there.report_name(if is_school { "school" } else { "friend" })
       :add_tutor(name) => there.add_tutor(name) catch _ { continue }
       :leave_and_return => {
         there.remove_tutor(0)

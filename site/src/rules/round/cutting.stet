@@ -2,22 +2,22 @@
 part of round
 
 // Cuts a name that got through, such as a nickname, out of every essay and comment.
-pub fn Round.hide_name(edit self, name: Str) {
+pub fn Round.report_name(edit self, name: Str) {
   claim succeeds == (name.char_count() <= longest_name)
   claim if succeeds {
-    has_cut_out(Names.of(name), :reported(Sighting.of(name)), old self, self)
+    has_cut_out(Names.of(name), :reported(NameReport.of(name)), old self, self)
   }
 
   if name.char_count() > longest_name { fail Refusal.long_name }
-  @hide_sighted(Sighting.of(name))
+  @take_report(NameReport.of(name))
 }
 
-pub fn Round.hide_sighted(edit self, sighting: Sighting) {
-  claim has_cut_out(sighting.name, :reported(sighting), old self, self)
+pub fn Round.take_report(edit self, report: NameReport) {
+  claim has_cut_out(report.name, :reported(report), old self, self)
 
-  suspicion = Suspicion.reported(sighting)
-  for edit essay in @essays { essay.hide(sighting.name, suspicion) }
-  @students.add(sighting.name)
+  suspicion = Suspicion.reported(report)
+  for edit essay in @essays { essay.hide(report.name, suspicion) }
+  @students.add(report.name)
 }
 
 fn Essay.hide(edit self, name: Names, suspicion: Suspicion) {
@@ -45,12 +45,12 @@ spec fn has_cut_out(name: Names, suspicion: Suspicion, before: Round, after: Rou
 }
 
 // The name has gone from the essays and comments so far, and will be looked for in later ones.
-pub spec fn Round.is_rid_of(self, sighting: Sighting) -> Bool {
-  (every essay in @essays { essay.body.is_free_of(sighting.name, :reported(sighting)) })
+pub spec fn Round.is_rid_of(self, report: NameReport) -> Bool {
+  (every essay in @essays { essay.body.is_free_of(report.name, :reported(report)) })
     and (every essay in @essays {
-      if essay.comment is some(comment) { comment.is_free_of(sighting.name, :reported(sighting)) }
+      if essay.comment is some(comment) { comment.is_free_of(report.name, :reported(report)) }
     })
-    and every folded: Text { @students.has(folded) or not sighting.name.has(folded) }
+    and every folded: Text { @students.has(folded) or not report.name.has(folded) }
 }
 
 pub spec fn no_essay_has_a_name(essays: [Essay], students: Names) -> Bool {
