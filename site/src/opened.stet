@@ -55,7 +55,7 @@ pub action hand_in(id: PackId) {
 
   if judging.pause.running or not await may_end() { return }
   change(id, it => it.hand_in())
-  if @slot.value.get(id) is some(ended) { download_answers(ended) }
+  if @slot.value.get(id) is some(ended) { download_reply(ended) }
 }
 
 fn may_end() -> Bool {
@@ -69,8 +69,8 @@ fn may_end() -> Bool {
   )
 }
 
-pub fn download_answers(ended: Marking) {
+pub fn download_reply(ended: Marking) {
   Files.download(
-    File([page_files.of_answers(ended.answers())], "answers-from-{ended.pack.tutor}.json")
+    File([page_files.of_reply(ended.reply())], "answers-from-{ended.pack.tutor}.json")
   )
 }

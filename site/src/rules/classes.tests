@@ -4,7 +4,7 @@ import ./evidence { Evidence }
 import ./grades { Verdict }
 import ./helpers { deal_to, play_turn, round_of }
 import ./model { Fit }
-import ./packs { Answers, PackSize }
+import ./packs { PackSize, Reply }
 import ./pairs { Answer, Choice, Pair, Showing }
 import ./round { Round }
 import ./scale { Grade, Scale }
@@ -78,7 +78,7 @@ pub fn Class.mark_packs(edit self, edit rng: Rng, sharpness: F64, size: PackSize
       if pick.winner == sides.of(showing).0 { Choice.left } else { Choice.right }
     })
 
-    _ = packs.bring_in(edit @round, Answers { pack: pack.id, choices })
+    _ = packs.bring_in(edit @round, Reply { pack: pack.id, choices })
   }
 }
 

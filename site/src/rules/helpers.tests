@@ -1,5 +1,5 @@
 import ./evidence { Evidence }
-import ./packs { Answers, Pack, PackSize }
+import ./packs { Pack, PackSize, Reply }
 import ./pairs { Answer, Choice, PackId, Pair, Pick, Showing }
 import ./round { Round }
 import ./scale { Grade, Scale }
@@ -105,10 +105,10 @@ pub fn stronger_of(left: Str, right: Str) -> Choice {
   if left.starts_with(best else panic("it's one of the class")) { :left } else { :right }
 }
 
-pub fn marked_in_order(pack: Pack) -> Answers {
+pub fn marked_in_order(pack: Pack) -> Reply {
   choices =
     pack.pairs.map(((left, right)) => stronger_of(pack.essays[left].text, pack.essays[right].text))
-  Answers { pack: pack.id, choices }
+  Reply { pack: pack.id, choices }
 }
 
 // Each tutor of the transport class picks all nine pairs, in two turns.

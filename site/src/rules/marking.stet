@@ -2,7 +2,7 @@
 import json { Json }
 import ./anonymous
 import ./names { NameReport, Suspicion }
-import ./packs { Answers, Pack }
+import ./packs { Pack, Reply }
 import ./pairs { Choice, PackId }
 import ./same_essay { as_read, wording }
 
@@ -113,12 +113,12 @@ pub fn Marking.take_report(edit self, report: NameReport) {
 }
 
 pub fn Marking.hand_in(edit self) {
-  claim @is_handed_in and @answers() == old @answers()
+  claim @is_handed_in and @reply() == old @reply()
 
   @pack = Pack { ..@pack, essays: [], pairs: [] }
   @is_handed_in = true
 }
 
-pub fn Marking.answers(self) -> Answers {
-  Answers { pack: @pack.id, choices: @choices, reports: @reports }
+pub fn Marking.reply(self) -> Reply {
+  Reply { pack: @pack.id, choices: @choices, reports: @reports }
 }

@@ -26,7 +26,7 @@ test "a pack that's handed in has no essays, and nothing changes its answers" {
   marking.choose(1, :right)
   marking.take_report(NameReport.of("Katya"))
   open(edit opened, pack)
-  expect opened.values().map(it => it.answers()) == [Answers { pack: pack.id, choices: [:left] }]
+  expect opened.values().map(it => it.reply()) == [Reply { pack: pack.id, choices: [:left] }]
   expect not json.encode(opened).contains(" are ")
 }
 
@@ -37,11 +37,11 @@ test "a name that's reported in a pack is cut there at once, and from the round 
   marking.take_report(NameReport.of("Katya"))
   expect marking.pack.essays.any(essay => essay.text == "Hi I am █.")
   expect not json.encode(marking).lower_ascii().contains("katya")
-  expect not page_files.of_answers(marking.answers()).lower_ascii().contains("katya")
+  expect not page_files.of_reply(marking.reply()).lower_ascii().contains("katya")
 
   var reported_now = copy round
   reported_now.report_name("Katya")
-  _ = packs.bring_in(edit round, marking.answers())
+  _ = packs.bring_in(edit round, marking.reply())
   expect round.essays == reported_now.essays
   _ = round.add_essay("my friend katya walks.", "Jon Berg")
   expect texts(round)[2] == "Hi I am █."
@@ -62,7 +62,7 @@ test "if a cut leaves two essays alike, the tutor meets only one of them against
     marking.choose(at, :left)
   }
 
-  expect packs.bring_in(edit round, marking.answers()).summary() == "Ines: 3 picks, 3 passes"
+  expect packs.bring_in(edit round, marking.reply()).summary() == "Ines: 3 picks, 3 passes"
 }
 
 // The page saved this when its reports were called sightings.

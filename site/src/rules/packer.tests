@@ -2,7 +2,7 @@ import random
 import ./classes { Accuracy, Class }
 import ./findings { Findings }
 import ./helpers { deal_to, ines, round_of, texts_in, tom, with_picks }
-import ./packs { Answers, PackSize, bring_in }
+import ./packs { PackSize, Reply, bring_in }
 import ./pairs { Choice }
 
 // Forty ordinary classes, whose tutors pick an essay that's half a band better 73% of the time.
@@ -35,7 +35,7 @@ fn class_of_24() -> Round {
 test "four packs of six share out a class of 24, and grade all of it" {
   var round = class_of_24()
   for pack in List.filled_by(4, tutor => deal_to(edit round, tutor, 6)) {
-    _ = bring_in(edit round, Answers { pack: pack.id, choices: List.filled(6, Choice.left) })
+    _ = bring_in(edit round, Reply { pack: pack.id, choices: List.filled(6, Choice.left) })
   }
 
   expect Findings.of(round).estimates().size == 24
@@ -45,7 +45,7 @@ test "a pack connects essays by itself, in case the others are lost, but by othe
   var round = class_of_24()
   lost = texts_in(deal_to(edit round, ines, 24))
   pack = deal_to(edit round, tom, 24)
-  _ = bring_in(edit round, Answers { pack: pack.id, choices: List.filled(24, Choice.left) })
+  _ = bring_in(edit round, Reply { pack: pack.id, choices: List.filled(24, Choice.left) })
   expect Findings.of(round).estimates().size == 24
   expect texts_in(pack).all(texts => not lost.has(texts))
 }

@@ -23,8 +23,9 @@ pub data Pack {
   pairs: List<(Size, Size)>,  // Each is (left, right), by their places in `essays`.
 } where pairs.all(pair => pair.0 < essays.size and pair.1 < essays.size)
 
-// What a tutor hands in. Any pairs after the last choice are passes.
-pub data Answers { pack: PackId, choices: List<Choice>, reports: List<NameReport> = [] }
+// What a tutor hands in, which the page calls a file of answers. Its choices only become answers in
+// the round, which knows the sides. Any pairs after the last choice are passes.
+pub data Reply { pack: PackId, choices: List<Choice>, reports: List<NameReport> = [] }
 
 pub data Receipt { tutor: Text, picks: Int, passes: Int }
 
@@ -35,9 +36,9 @@ pub table Rejection | message: Str {
 }
 
 pub Pack is Json
-pub Answers is Json { reports as "sightings" }
+pub Reply is Json { reports as "sightings" }
 
-pub fn Answers.count_picks(self) -> Int { @choices.count(choice => choice != :pass) }
+pub fn Reply.count_picks(self) -> Int { @choices.count(choice => choice != :pass) }
 
 pub fn Receipt.summary(self) -> Text {
   "{@tutor}: {@picks.with_noun("pick", "picks")}, {@passes.with_noun("pass", "passes")}"
@@ -127,20 +128,20 @@ fn find_or_add(edit places: List<Size>, essay: Size) -> Size {
   places.size - 1
 }
 
-pub fn bring_in(edit round: Round, answers: Answers) -> Receipt {
+pub fn bring_in(edit round: Round, reply: Reply) -> Receipt {
   claim if fails { identical(round, old round) }
   claim succeeds
-    == ((old round).packs.get(answers.pack) is some(out)
+    == ((old round).packs.get(reply.pack) is some(out)
       and not out.is_in
-      and answers.choices.size <= out.pairs.size)
-  claim if succeeds { round.packs.get(answers.pack)?.is_in == true }
+      and reply.choices.size <= out.pairs.size)
+  claim if succeeds { round.packs.get(reply.pack)?.is_in == true }
 
   // The pack's pairs get the tutor's choices, and every other answer stays as it was.
-  claim if succeeds and (old round).packs.get(answers.pack) is some(out) {
+  claim if succeeds and (old round).packs.get(reply.pack) is some(out) {
     (every at, pair in out.pairs {
       showing = Showing { tutor: out.tutor, pair }
       round.answers.get(showing) is some(given)
-        and sides.means(given, showing, answers.choices.get(at) else :pass)
+        and sides.means(given, showing, reply.choices.get(at) else :pass)
     })
       and every other: Showing {
         out.has(other) or round.answers.get(other) == (old round).answers.get(other)
@@ -154,25 +155,25 @@ pub fn bring_in(edit round: Round, answers: Answers) -> Receipt {
     now.known_grade == was.known_grade and now.is_set_aside == was.is_set_aside
   }
 
-  claim if answers.reports.is_empty() { round.essays == (old round).essays }
+  claim if reply.reports.is_empty() { round.essays == (old round).essays }
   claim if succeeds {
-    every report in answers.reports { round.is_rid_of(report) }
+    every report in reply.reports { round.is_rid_of(report) }
   }
 
-  dealt = round.packs.get(answers.pack) else fail Rejection.not_dealt
+  dealt = round.packs.get(reply.pack) else fail Rejection.not_dealt
   if dealt.is_in { fail Rejection.already_in }
-  if answers.choices.size > dealt.pairs.size { fail Rejection.damaged }
+  if reply.choices.size > dealt.pairs.size { fail Rejection.damaged }
 
   given = List.filled_by(dealt.pairs.size, at => {
     showing = Showing { tutor: dealt.tutor, pair: dealt.pairs[at] }
-    sides.answer_for(showing, answers.choices.get(at) else :pass)
+    sides.answer_for(showing, reply.choices.get(at) else :pass)
   })
 
-  picks = answers.count_picks()
+  picks = reply.count_picks()
   receipt = Receipt { tutor: round.tutors[dealt.tutor].name, picks, passes: given.size - picks }
-  round.take_in(answers.pack, given)
-  for done, report in answers.reports {
-    invariant every cut in answers.reports[..done] { round.is_rid_of(cut) }
+  round.take_in(reply.pack, given)
+  for done, report in reply.reports {
+    invariant every cut in reply.reports[..done] { round.is_rid_of(cut) }
 
     round.take_report(report)
   }

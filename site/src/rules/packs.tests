@@ -68,16 +68,16 @@ test "packs give the grades that turns would have, whichever comes in first" {
 test "a round takes one file for each of its packs, and no other" {
   var round = transport_class()
   id = deal_to(edit round, tom, 9).id
-  expect bring_in(edit round, Answers { pack: id + 1, choices: [] }) fails Rejection.not_dealt
-  expect bring_in(edit round, Answers {
+  expect bring_in(edit round, Reply { pack: id + 1, choices: [] }) fails Rejection.not_dealt
+  expect bring_in(edit round, Reply {
     pack: id,
     choices: List.filled(10, Choice.left),
   }) fails Rejection.damaged
 
-  receipt = bring_in(edit round, Answers { pack: id, choices: [:left, :pass, :right] })
+  receipt = bring_in(edit round, Reply { pack: id, choices: [:left, :pass, :right] })
   expect receipt.summary() == "Tom: 2 picks, 7 passes"
   expect (round.count_pairs_out(tom), unseen(round, tom)) == (0, 0)
-  expect bring_in(edit round, Answers { pack: id, choices: [:right] }) fails Rejection.already_in
+  expect bring_in(edit round, Reply { pack: id, choices: [:right] }) fails Rejection.already_in
 }
 
 test "a copy of the round is refused if it lacks a pack, or has one out that's in" {
@@ -121,7 +121,7 @@ test "in any mix of turns and packs, no pair comes twice and the picks are the t
       :hand_in(which, all_choices) => {
         pack = dealt.get(which % 4) else continue
         choices = all_choices[..min(all_choices.size, pack.pairs.size)]
-        _ = bring_in(edit round, Answers { pack: pack.id, choices }) catch e {
+        _ = bring_in(edit round, Reply { pack: pack.id, choices }) catch e {
           expect e == :already_in and are_in.has(pack.id)
           continue
         }

@@ -1,16 +1,16 @@
 // The three kinds of file that the page writes and opens, and how to tell them apart.
 import json { Json }
 import ./hash
-import ./packs { Answers, Pack }
+import ./packs { Pack, Reply }
 import ./round { Round }
 
-pub type PageFile = round(Round) | pack(Pack) | answers(Answers)
+pub type PageFile = round(Round) | pack(Pack) | reply(Reply)
 
-// Packs and answers are sent between people. `check` notices damage on the way, but not forgery.
-type Sent = pack(Pack) | answers(Answers)
+// Packs and replies are sent between people. `check` notices damage on the way, but not forgery.
+type Sent = pack(Pack) | reply(Reply)
 data Envelope { sent: Sent, check: u32 }
 
-Sent is Json
+Sent is Json { reply as "answers" }
 Envelope is Json { is_saved = true }
 
 fn check_of(sent: Sent) -> u32 { hash.of(json.encode(sent)) }
@@ -19,7 +19,7 @@ fn seal(take sent: Sent) -> Text { json.encode(Envelope { check: check_of(sent),
 
 pub fn of_pack(pack: Pack) -> Text { seal(:pack(pack)) }
 
-pub fn of_answers(answers: Answers) -> Text { seal(:answers(answers)) }
+pub fn of_reply(reply: Reply) -> Text { seal(:reply(reply)) }
 
 // Returns none if it's damaged, or isn't one of this page's.
 pub fn read(text: Str) -> PageFile? {
@@ -28,7 +28,7 @@ pub fn read(text: Str) -> PageFile? {
   if check != check_of(sent) { return none }
   match sent {
     :pack(pack) => :pack(pack)
-    :answers(answers) => :answers(answers)
+    :reply(reply) => :reply(reply)
   }
 }
 
@@ -36,6 +36,6 @@ pub fn PageFile.where_it_belongs(self) -> Str {
   match self {
     :round(_) => "That’s a saved round. It belongs in “Open a saved round”, in the Round menu."
     :pack(_) => "That’s a pack to mark. It belongs in “Open a pack”, in the Round menu."
-    :answers(_) => "That’s a file of answers. It belongs in “Bring in picks”, on Compare."
+    :reply(_) => "That’s a file of answers. It belongs in “Bring in picks”, on Compare."
   }
 }

@@ -8,18 +8,18 @@ fn a_pack() -> Pack {
   deal_to(edit round, ines, 4)
 }
 
-fn some_answers() -> Answers {
-  Answers { ..marked_in_order(a_pack()), reports: [names.NameReport.of("katya")] }
+fn a_reply() -> Reply {
+  Reply { ..marked_in_order(a_pack()), reports: [names.NameReport.of("katya")] }
 }
 
 test "each kind of file reads back as what it is" {
   expect read(json.encode(transport_class())) == :round(transport_class())
   expect read(of_pack(a_pack())) == :pack(a_pack())
-  expect read(json.pretty(of_answers(some_answers()))) == :answers(some_answers())
+  expect read(json.pretty(of_reply(a_reply()))) == :reply(a_reply())
 }
 
 test "a file that's cut short, or has a character changed, is never read as something else" {
-  text = each(of_pack(a_pack()), of_answers(some_answers()))
+  text = each(of_pack(a_pack()), of_reply(a_reply()))
   for at in 0..text.size {
     expect read(text[..at]) is none
     for other in ["0", "7", "x", " ", ""] {
@@ -30,7 +30,7 @@ test "a file that's cut short, or has a character changed, is never read as some
 }
 
 test "answers with a pick turned round are damaged" {
-  text = of_answers(Answers { pack: 1, choices: [:left] })
+  text = of_reply(Reply { pack: 1, choices: [:left] })
   expect read(text.replace("left", "right")) is none
 }
 
@@ -61,8 +61,8 @@ test "files that are already out keep their meaning" {
   file = `{"sent":{"answers":{"pack":0,"choices":["left"],"sightings":[{"name":{"fingerprints":`
     + `[1622628984]},"in_lower_case":{"fingerprints":[1622628984]},"is_one_word":true}]}},`
     + `"check":392312055}`
-  some(:answers(answers)) = read(file) else panic("they weren't read as answers")
-  _ = packs.bring_in(edit round, answers)
+  some(:reply(reply)) = read(file) else panic("they weren't read as answers")
+  _ = packs.bring_in(edit round, reply)
   expect round.essays[round.picks()[1].winner].body.text == "Cars are █."
 }
 

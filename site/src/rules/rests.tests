@@ -103,7 +103,7 @@ test "a pair that's out in a pack, or was left unread in one, holds no essay bac
   pack = deal_to(edit round, 0, 4)
   expect appearances(round, late)[60..].count(it => it) >= 2
   if is_handed_in {
-    _ = packs.bring_in(edit round, packs.Answers { pack: pack.id, choices: [] })
+    _ = packs.bring_in(edit round, packs.Reply { pack: pack.id, choices: [] })
   }
 
   expect deal_to(edit round, 1, 1).essays.has(round.essays[late].body)

@@ -46,12 +46,12 @@ pub view BringIn(on.close) {
 
 fn bring_in(file: Str, text: Str) -> Outcome {
   found = page_files.read(text)
-  some(:answers(answers)) = found else {
+  some(:reply(reply)) = found else {
     message = found?.where_it_belongs() else Rejection.damaged.message
     return Outcome { file, is_taken: false, message }
   }
 
-  receipt = saved.change(round => packs.bring_in(edit round, answers)) catch e {
+  receipt = saved.change(round => packs.bring_in(edit round, reply)) catch e {
     return Outcome { file, is_taken: false, message: e.message }
   }
 

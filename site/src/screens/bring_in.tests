@@ -4,10 +4,7 @@ import test_tabs { BrowserTab, css, open_tab }
 import ../rules/findings { Findings }
 import ../rules/helpers { deal_to, ines, marked_in_order, stronger_of, tom, transport_class }
 import ../sample/sample
-import ../steps {
-  choose, deal_pack, give_file, last_download, on_show, open_on, open_pack, paste_essay,
-  report_name, saved_round, take_step,
-}
+import ../steps { choose, deal_pack, give_file, last_download, on_show, open_on, open_pack, paste_essay, report_name, saved_round, take_step }
 
 with test_tabs
 
@@ -131,7 +128,7 @@ test "files that come together all count in the grades" {
   set_time_limit(120s)
   var round = transport_class()
   files =
-    [ines, tom].map(tutor => page_files.of_answers(marked_in_order(deal_to(edit round, tutor, 9))))
+    [ines, tom].map(tutor => page_files.of_reply(marked_in_order(deal_to(edit round, tutor, 9))))
   desk = open_on(round, "compare")
   expect bring_together(desk, files) == ["Ines: 9 picks, 0 passes", "Tom: 9 picks, 0 passes"]
   expect picks_so_far(desk) == "18"

@@ -3,10 +3,7 @@ import json
 import test_tabs { BrowserTab, css, open_tab }
 import ../rules/helpers { bikes, buses, cars, marked, marked_in_order, transport_class }
 import ../rules/page_files
-import ../steps {
-  choose, deal_pack, give_file, last_download, on_show, open_file, open_on, report_name,
-  saved_round, take_step,
-}
+import ../steps { choose, deal_pack, give_file, last_download, on_show, open_file, open_on, report_name, saved_round, take_step }
 
 with test_tabs
 
@@ -201,7 +198,7 @@ test "comments stay out of turns and packs, and stand when a pack comes back" {
   some(:pack(pack)) = page_files.read(file) else panic("that isn't a pack")
   tab.click("Compare")
   tab.click("Bring in picks")
-  give_file(tab, "answers.json", page_files.of_answers(marked_in_order(pack)))
+  give_file(tab, "answers.json", page_files.of_reply(marked_in_order(pack)))
   expect tab.is_visible("Tom: 9 picks, 0 passes")
   tab.click("Done")
   for essay in 0..5 {

@@ -67,9 +67,9 @@ view HandedIn(marking: Marking) {
     <h1>"{marking.pack.tutor}’s pack is handed in"</h1>
     <p>
       "Send the file of answers to whoever dealt the pack. "
-      "It has {marking.answers().count_picks().with_noun("pick", "picks")}."
+      "It has {marking.reply().count_picks().with_noun("pick", "picks")}."
     </p>
-    <button on.click={opened.download_answers(marking)}>
+    <button on.click={opened.download_reply(marking)}>
       <Icon name={icons.download}/>"Download the answers again"
     </button>
   </div>

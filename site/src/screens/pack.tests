@@ -1,12 +1,10 @@
 import json
 import test_tabs { BrowserTab, css, open_tab, wait }
 import ../rules/helpers { deal_to, ines, small_class, tom, transport_class }
-import ../rules/packs { Answers, PackSize }
+import ../rules/packs { PackSize, Reply }
 import ../rules/page_files
 import ../rules/pairs { Choice }
-import ../steps {
-  give_file, last_download, on_show, open_on, open_pack, report_name, saved_round, take_step,
-}
+import ../steps { give_file, last_download, on_show, open_on, open_pack, report_name, saved_round, take_step }
 
 with test_tabs
 
@@ -26,8 +24,8 @@ fn in_a_pack(size: PackSize) -> BrowserTab {
 }
 
 fn handed_in(tab: BrowserTab) -> List<Choice> {
-  some(:answers(answers)) = page_files.read(last_download(tab)) else panic("those aren't answers")
-  answers.choices
+  some(:reply(reply)) = page_files.read(last_download(tab)) else panic("those aren't answers")
+  reply.choices
 }
 
 test "a pack is marked by the keys, with no break after five, and the last pick can be changed" {
@@ -124,7 +122,7 @@ test "only a whole pack is opened as one" {
   pack = two_packs(4).0
   (file, message) = each(
     (json.encode(transport_class()), "It belongs in “Open a saved round”"),
-    (page_files.of_answers(Answers { pack: 0, choices: [] }), "It belongs in “Bring in picks”"),
+    (page_files.of_reply(Reply { pack: 0, choices: [] }), "It belongs in “Bring in picks”"),
     (pack[..pack.size / 2], "damaged"),
   )
   tab = open_tab("/")
