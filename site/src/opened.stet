@@ -70,7 +70,5 @@ fn may_end() -> Bool {
 }
 
 pub fn download_reply(ended: Marking) {
-  Files.download(
-    File([page_files.of_reply(ended.reply())], "answers-from-{ended.pack.tutor}.json")
-  )
+  Files.download(File([page_files.of_reply(ended.reply())], "answers-from-{ended.pack.tutor}.json"))
 }

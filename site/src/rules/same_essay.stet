@@ -64,6 +64,7 @@ fn without_case_or_encoding(text: Str) -> Text {
   claim never panics
   claim terminates
 
+  // ASCII has one encoding, and its case is dropped as the wording is read.
   if text.bytes.all(byte => byte < 128) { return text }
 
   // Turkish pairs i with İ and ı with I, so case can't be ignored unless all four are one letter.

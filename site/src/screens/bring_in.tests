@@ -4,7 +4,10 @@ import test_tabs { BrowserTab, css, open_tab }
 import ../rules/findings { Findings }
 import ../rules/helpers { deal_to, ines, marked_in_order, stronger_of, tom, transport_class }
 import ../sample/sample
-import ../steps { choose, deal_pack, give_file, last_download, on_show, open_on, open_pack, paste_essay, report_name, saved_round, take_step }
+import ../steps {
+  choose, deal_pack, give_file, last_download, on_show, open_on, open_pack, paste_essay,
+  report_name, saved_round, take_step,
+}
 
 with test_tabs
 

@@ -3,7 +3,10 @@ import json
 import test_tabs { BrowserTab, css, open_tab }
 import ../rules/helpers { bikes, buses, cars, marked, marked_in_order, transport_class }
 import ../rules/page_files
-import ../steps { choose, deal_pack, give_file, last_download, on_show, open_file, open_on, report_name, saved_round, take_step }
+import ../steps {
+  choose, deal_pack, give_file, last_download, on_show, open_file, open_on, report_name,
+  saved_round, take_step,
+}
 
 with test_tabs
 

@@ -4,7 +4,9 @@ import ../rules/helpers { deal_to, ines, small_class, tom, transport_class }
 import ../rules/packs { PackSize, Reply }
 import ../rules/page_files
 import ../rules/pairs { Choice }
-import ../steps { give_file, last_download, on_show, open_on, open_pack, report_name, saved_round, take_step }
+import ../steps {
+  give_file, last_download, on_show, open_on, open_pack, report_name, saved_round, take_step,
+}
 
 with test_tabs
 
