@@ -185,9 +185,9 @@ compared examples, or has a range of over three tenths of the scale. It "needs c
 it has met one on each side, at most two bands apart. One with its very grade counts for both sides.
 
 Every grade is uncertain while the picks *look like guesses*, and Grades says so, though no grade or
-pair changes. That takes 20 picks, which coins must make over three times as likely as careful
-tutors would. Those pick an essay that's a fifth of the scale better at least 88% of the time. The
-three doubles for each 50 picks that a round is short of 240, or of ten for each compared practice
+pair changes. That takes at least 20 picks, and odds of over three to one for coins against careful
+tutors, who pick an essay that's a fifth of the scale better at least 88% of the time. The odds that
+it takes double for each 50 picks that a round is short of 240, or of ten for each compared practice
 essay if that's more.
 
 - It's proved that for any picks, fitting ends without an error and gives finite numbers. That's
@@ -280,8 +280,8 @@ outside Chromium.
   own essays, Wei He loses "He", Nguyễn Văn Thế "The", Kim So-young "so young" and 王小明 each 小.
 - Joined words can match too, so M. Y. Lee loses "My", Yuki Doi loses "Do I", and T. V. Rao's class
   loses "TV". In other languages, 이유진 takes 이유, علي takes على, and けん takes part of しけん.
-- A heading can take the essay's words if its line doesn't end as a sentence does. "Name: Jon. Cars
-  are bad" becomes "Name: █", and a dialogue's "Student: OK." becomes "Student: █".
+- A heading can take an essay's words with it. "Name: Jon. Cars are bad" becomes "Name: █", since it
+  has no final stop, and a dialogue's "Student: OK." is taken for a name too.
 - Each word of a report goes by its own case, so reporting "So-young" cuts every "young" so far. A
   report in a pack counts only that pack's essays, but later cuts the whole round without saying so.
 
